@@ -1,0 +1,15 @@
+# Notes
+
+## Open questions about the spec
+- **Does the per-claim limit cap the loss or the payment?** Here it caps the payment. The deductible comes off first, so with a deductible of 10 and a limit of 100, a claim of 500 is paid 100 and not 90.
+- **What is a bad year, and what does the risk limit bound?** The plan names a 1-in-N year. The bad-year cost is the lowest cost, premium included, that is exceeded with a chance of at most 1 in N. The risk limit bounds that cost, and says nothing about how bad the rarer years get.
+- **Is there an annual deductible?** The spec lists one deductible, so there is none. The only annual term is the annual limit.
+- **What are "bounded odds"?** Two finite tables of whole-number odds, one for the number of claims in a year and one for the size of a claim. Sizes are independent of each other and of the number of claims.
+
+## Rules that must always hold
+1. What we pay and what the insurer pays add up exactly to the loss, and neither is ever negative.
+2. The deductible and the per-claim limit apply to each claim first, and the annual limit applies to what they leave.
+3. The insurer never pays more than the per-claim limit for a claim, or more than the annual limit in a year.
+4. The odds are exact: every possible year counts with its true chance, and nothing is rounded before it's printed.
+5. A quote that breaks our risk limit is never recommended, however low its average cost.
+6. If any quote is within the limit, we're recommended the one of those with the lowest expected cost.
