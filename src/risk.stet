@@ -1,5 +1,6 @@
 // The odds for the number and size of a year's claims.
 
+import json { Json }
 import ./policy { Money }
 
 // Odds are relative to the others in their table, so 3 and 1 mean 75% and 25%.
@@ -7,11 +8,14 @@ pub type Odds = Int where it >= 1
 
 pub type ClaimCount = Int where it >= 0
 
-pub data CountOdds { claims: ClaimCount, odds: Odds }
-pub data SizeOdds { size: Money, odds: Odds }
+pub data CountOdds is Json { claims: ClaimCount, odds: Odds }
+pub data SizeOdds is Json { size: Money, odds: Odds }
 
-pub data Risk { claim_counts: List<CountOdds>, claim_sizes: List<SizeOdds> }
-  where claim_counts.size > 0 and claim_sizes.size > 0
+// Rows may come in any order, and the odds of rows with the same value add up.
+pub type CountTable = List<CountOdds> where it.size > 0, "needs at least one row"
+pub type SizeTable = List<SizeOdds> where it.size > 0, "needs at least one row"
+
+pub data Risk { claim_counts: CountTable, claim_sizes: SizeTable }
 
 pub fn Risk.most_claims(self) -> ClaimCount {
   @claim_counts.map(row => row.claims).max() else panic("a table has at least one row")

@@ -1,0 +1,68 @@
+// Reads and checks what the finance department supplies: the odds, the risk limit and the quotes.
+
+import json { Json }
+import unicode
+import ./measures { ReturnPeriod }
+import ./policy { Money, Policy }
+import ./risk { CountTable, Risk, SizeTable }
+
+pub type Name = Text where is_name(it), "can't be blank or hold control characters"
+
+fn is_name(text: Str) -> Bool {
+  not unicode.trim(text).is_empty() and not text.char_list().any(char => char.is_unsafe_to_print())
+}
+
+// Every term is required, since a quote would look better than it is if one were forgotten.
+pub data Quote is Json {
+  name: Name,
+  premium: Money,
+  deductible: Money,
+  claim_limit: Money,
+  annual_limit: Money,
+}
+
+pub fn Quote.policy(self) -> Policy {
+  Policy { deductible: @deductible, claim_limit: @claim_limit, annual_limit: @annual_limit }
+}
+
+pub type Quotes = List<Quote> where it.size > 0, "needs at least one quote"
+
+pub data Plan is Json {
+  claim_counts: CountTable,
+  claim_sizes: SizeTable,
+  bad_year_one_in: ReturnPeriod,
+  risk_limit: Money,
+  quotes: Quotes,
+}
+
+pub fn Plan.risk(self) -> Risk {
+  Risk { claim_counts: @claim_counts, claim_sizes: @claim_sizes }
+}
+
+pub data InvalidPlan { message: Text }
+
+fn check_names(quotes: [Quote]) {
+  var seen = Set<Text>()
+  for quote in quotes {
+    if not seen.add(unicode.name_key(quote.name)) {
+      fail InvalidPlan { message: "two quotes are named \"{quote.name}\"" }
+    }
+  }
+}
+
+// No amount that's worked out later is more than the largest premium plus the largest loss.
+fn check_amounts_fit(plan: Plan) {
+  risk = plan.risk()
+  largest_loss = i128(risk.most_claims()) * risk.largest_claim()
+  if plan.quotes.any(quote => largest_loss + quote.premium > Int.max_value()) {
+    most = Int.max_value().with_commas()
+    fail InvalidPlan { message: "the worst year's losses and a premium add up to more than {most}" }
+  }
+}
+
+pub fn Plan.parse(text: Str) -> Plan {
+  plan = json.decode_strict<Plan>(text) catch e { fail InvalidPlan { message: "{e}" } }
+  check_names(plan.quotes)
+  check_amounts_fit(plan)
+  plan
+}

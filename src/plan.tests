@@ -1,0 +1,60 @@
+const sample = """
+  \{
+    "claim_counts": [\{"claims": 0, "odds": 3}, \{"claims": 2, "odds": 1}],
+    "claim_sizes": [\{"size": 500, "odds": 7}],
+    "bad_year_one_in": 100,
+    "risk_limit": 900,
+    "quotes": [
+      \{"name": "Ash", "premium": 40, "deductible": 10, "claim_limit": 200, "annual_limit": 300},
+      \{"name": "Elm", "premium": 0, "deductible": 0, "claim_limit": 0, "annual_limit": 0}
+    ]
+  }
+  """
+
+// Returns the complaint about the sample after one replacement in it.
+fn complaint(from: Str, to: Str) -> Text {
+  _ = Plan.parse(sample.replace(from, to)) catch e { return e.message }
+  "accepted"
+}
+
+test "reads the odds, the risk limit and the quotes" {
+  plan = Plan.parse(sample)
+  expect plan.risk().claim_counts.map(row => (row.claims, row.odds)) == [(0, 3), (2, 1)]
+  expect plan.risk().claim_sizes.map(row => (row.size, row.odds)) == [(500, 7)]
+  expect plan.bad_year_one_in == 100 and plan.risk_limit == 900
+  expect plan.quotes.map(quote => quote.premium) == [40, 0]
+  expect plan.quotes[0].policy() == Policy { deductible: 10, claim_limit: 200, annual_limit: 300 }
+}
+
+test "a number that makes no sense is refused, with its place" {
+  expect complaint("500", "-1") == `"claim_sizes[0].size": must be at least 0`
+  expect complaint("500", "500.5") == `"claim_sizes[0].size": must be a whole number`
+  expect complaint("500", "99999999999999999999") == `"claim_sizes[0].size": is out of range`
+  expect complaint(": 7", ": 0") == `"claim_sizes[0].odds": must be at least 1`
+  expect complaint(": 2,", ": -2,") == `"claim_counts[1].claims": must be at least 0`
+  expect complaint("100", "1") == `"bad_year_one_in": must be at least 2`
+}
+
+test "a missing, misspelled or repeated term is refused" {
+  expect complaint(`, "annual_limit": 300`, "") == `"quotes[0].annual_limit": is needed`
+  expect complaint("deductible", "deductable")
+    == `"quotes[0]": line 7: deductable isn't allowed here. Did you mean deductible?`
+  expect complaint(": 40", `: 40, "premium": 4`) == `"quotes[0].premium": appears twice`
+}
+
+test "an empty table and broken JSON are refused" {
+  expect complaint(`{"size": 500, "odds": 7}`, "") == `"claim_sizes": needs at least one row`
+  expect complaint("900,", "900") == "must be JSON, but has a syntax error at line 6, column 3"
+}
+
+test "each quote needs a printable name of its own" {
+  expect complaint("Elm", each("", " ", `E\nlm`))
+    == `"quotes[1].name": can't be blank or hold control characters`
+  expect complaint("Elm", "ASH") == `two quotes are named "ASH"`
+}
+
+test "the worst year's cost has to fit in 64 bits" {
+  expect complaint(": 40", ": {Int.max_value() - 1000}") == "accepted"
+  expect complaint(": 40", ": {Int.max_value() - 999}")
+    == "the worst year's losses and a premium add up to more than 9,223,372,036,854,775,807"
+}
