@@ -1,0 +1,72 @@
+import ./model { Amount, Tables, Terms, all_years, risk_of }
+import ./risk { Risk }
+
+type Offers = List<(Amount, Terms)> where 1 <= it.size <= 4
+type ShortPeriod = Int where 2 <= it <= 40
+type LowLimit = Int where 0 <= it <= 40
+
+fn quote_of(premium: Int, deductible: Int, claim_limit: Int, annual_limit: Int) -> Quote {
+  Quote { name: "any", premium, deductible, claim_limit, annual_limit }
+}
+
+fn choice(risk: Risk, one_in: Int, risk_limit: Int, quotes: [Quote]) -> Size? {
+  plan = Plan {
+    claim_counts: risk.claim_counts,
+    claim_sizes: risk.claim_sizes,
+    bad_year_one_in: one_in,
+    risk_limit,
+    quotes,
+  }
+
+  Comparison(plan).recommended
+}
+
+// One year in ten has a loss of 1,000.
+fn rare_loss() -> Risk { risk_of([(0, 9), (1, 1)], [(1000, 1)]) }
+
+test "a lower average doesn't excuse breaking the risk limit" {
+  quotes = [quote_of(0, 0, 0, 0), quote_of(150, 0, 1000, 1000)]
+  expect choice(rare_loss(), 100, 1000, quotes) == 0
+  expect choice(rare_loss(), 100, 999, quotes) == 1
+  expect choice(rare_loss(), 100, 150, quotes) == 1
+  expect choice(rare_loss(), 100, 149, quotes) is none
+}
+
+test "a tie goes to the milder bad year, and then to the first listed" {
+  uninsured = quote_of(0, 0, 0, 0)
+  insured = quote_of(100, 0, 1000, 1000)
+  expect choice(rare_loss(), 100, 1000, [uninsured, insured, insured]) == 1
+  expect choice(rare_loss(), 100, 1000, [insured, uninsured]) == 0
+}
+
+test "a difference that's too small to print still decides" {
+  risk = risk_of([(0, Int.max_value()), (1, 1)], [(10, 1)])
+  expect choice(risk, 100, 50, [quote_of(5, 1, 10, 10), quote_of(5, 0, 10, 10)]) == 1
+}
+
+test "agrees with a list of every possible year" (
+  tables: Tables,
+  offers: Offers,
+  one_in: ShortPeriod,
+  risk_limit: LowLimit,
+) {
+  quotes = offers.map(((premium, terms)) => {
+    quote_of(premium, terms.deductible, terms.claim_limit, terms.annual_limit)
+  })
+
+  years = all_years(tables.risk())
+  total = years.sum(year => year.weight)
+  var safe_costs = Map<Int, Int>()
+  for at, (premium, terms) in offers {
+    too_costly = years.filter(year => premium + year.kept(terms.policy()) > risk_limit)
+    if too_costly.sum(year => year.weight) * one_in <= total {
+      safe_costs[at] = years.sum(year => year.weight * (premium + year.kept(terms.policy())))
+    }
+  }
+
+  if choice(tables.risk(), one_in, risk_limit, quotes) is some(chosen) {
+    expect safe_costs.has(chosen) and safe_costs.values().min() == safe_costs[chosen]
+  } else {
+    expect safe_costs.is_empty()
+  }
+}
