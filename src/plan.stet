@@ -1,6 +1,7 @@
 // Reads and checks what the finance department supplies: the odds, the risk limit and the quotes.
 
 import json { Json }
+import system
 import unicode
 import ./measures { ReturnPeriod }
 import ./policy { Money, Policy }
@@ -41,6 +42,10 @@ pub fn Plan.risk(self) -> Risk {
 
 pub data InvalidPlan { message: Text }
 
+pub InvalidPlan is Shown {
+  fn text(self) -> LogLine { system.unquoted_line(@message) }
+}
+
 fn check_names(quotes: [Quote]) {
   var seen = Set<Text>()
   for quote in quotes {
@@ -60,8 +65,8 @@ fn check_amounts_fit(plan: Plan) {
   }
 }
 
-pub fn Plan.parse(text: Str) -> Plan {
-  plan = json.decode_strict<Plan>(text) catch e { fail InvalidPlan { message: "{e}" } }
+pub fn Plan.parse(source: [u8]) -> Plan {
+  plan = json.decode_strict<Plan>(source) catch e { fail InvalidPlan { message: "{e}" } }
   check_names(plan.quotes)
   check_amounts_fit(plan)
   plan
