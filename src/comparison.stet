@@ -1,5 +1,6 @@
 // Measures every quote in a plan, and chooses the one to recommend.
 
+import parallel
 import ./distribution { Distribution }
 import ./measures { Measures }
 import ./plan { Plan, Quote }
@@ -41,6 +42,6 @@ fn assess(plan: Plan, quote: Quote) -> Assessment {
 }
 
 pub fn Comparison.new(plan: Plan) -> Comparison {
-  assessments = plan.quotes.map(quote => assess(plan, quote))
+  assessments = parallel.map(plan.quotes, quote => assess(plan, quote))
   Comparison { recommended: recommend(assessments, plan.risk_limit), assessments }
 }

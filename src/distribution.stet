@@ -25,15 +25,23 @@ fn add_weight(edit years: Years, progress: Progress, weight: Nat) {
   sum = sum.add(weight)
 }
 
-// Returns the years after each has had one more claim, of every possible size.
-fn with_next_claim(years: Years, sizes: [SizeOdds], policy: Policy) -> Years {
+// `reach` is the most cover that the claims still to come could use. Every amount above it ends the
+// same way, so one stands for them all, which lets far more years be counted together. It has to
+// stay above `reach`, or the cover would seem to run out.
+fn cover_that_matters(cover_left: Money, reach: Money) -> Money {
+  if cover_left > reach { reach + 1 } else { cover_left }
+}
+
+// Returns the years after each has had one more claim, of every possible size. `reach` is the most
+// cover that the claims after this one could use.
+fn with_next_claim(years: Years, sizes: [SizeOdds], policy: Policy, reach: Money) -> Years {
   var next = Years()
   for row in sizes {
     odds = to_weight(row.odds)
     for progress, weight in years {
       shares = policy.divide(row.size, progress.cover_left)
       kept = progress.kept + shares.company
-      cover_left = progress.cover_left - shares.insurer
+      cover_left = cover_that_matters(progress.cover_left - shares.insurer, reach)
       add_weight(edit next, Progress { kept, cover_left }, weight.mul(odds))
     }
   }
@@ -61,6 +69,7 @@ fn sum_of_odds(sizes: [SizeOdds]) -> Nat {
 // missed, each of which multiplied the other years' weights by the sum of the size odds.
 fn finished_years(risk: Risk, policy: Policy) -> Years {
   size_odds = sum_of_odds(risk.claim_sizes)
+  most_owed = policy.owed(risk.largest_claim())
   start = Progress { kept: 0, cover_left: policy.annual_limit }
   var years = Years(), scale = Nat.from_u64(1), claims_left = risk.most_claims()
   loop {
@@ -69,7 +78,7 @@ fn finished_years(risk: Risk, policy: Policy) -> Years {
     if claims_left == 0 { return years }
 
     claims_left -= 1
-    years = with_next_claim(years, risk.claim_sizes, policy)
+    years = with_next_claim(years, risk.claim_sizes, policy, claims_left * most_owed)
     scale = scale.mul(size_odds)
   }
 }
