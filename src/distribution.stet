@@ -90,6 +90,6 @@ pub fn Distribution.new(risk: Risk, policy: Policy) -> Distribution {
     outcomes.push(Outcome { kept: progress.kept, is_exhausted: progress.cover_left == 0, weight })
   }
 
-  outcomes.sort_by(outcome => outcome.kept)
+  outcomes.sort_by(outcome => (outcome.kept, outcome.is_exhausted))
   Distribution { outcomes, total }
 }

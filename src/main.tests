@@ -47,3 +47,48 @@ test "bad input exits with 2 and prints no report" with scenarios {
     expect run_command(each("", "compare", "guess plan.json")).exit_code == 2
   })
 }
+
+const small_plan = """
+  \{
+    "claim_counts": [\{"claims": 0, "odds": 1}, \{"claims": 1, "odds": 2}, \{"claims": 2, "odds": 1}],
+    "claim_sizes": [\{"size": 100, "odds": 1}, \{"size": 10, "odds": 3}],
+    "bad_year_one_in": 10,
+    "risk_limit": 100,
+    "quotes": [\{"name": "Ash", "premium": 5, "deductible": 20, "claim_limit": 50, "annual_limit": 70}]
+  }
+  """
+
+test "prints the distribution of the year's losses" with scenarios {
+  expected = """
+    loss,chance,weight,out_of
+    0,0.25,16,64
+    10,0.375,24,64
+    20,0.140625,9,64
+    100,0.125,8,64
+    110,0.09375,6,64
+    200,0.015625,1,64
+
+    """
+  with_tool(() => {
+    expect run_command("distribution -", input: small_plan) == CommandResult { stdout: expected }
+  })
+}
+
+test "prints the distribution of a quote's cost" with scenarios {
+  expected = """
+    kept,cost,cover_runs_out,chance,weight,out_of
+    0,5,false,0.25,16,64
+    10,15,false,0.375,24,64
+    20,25,false,0.140625,9,64
+    50,55,false,0.125,8,64
+    60,65,false,0.09375,6,64
+    130,135,true,0.015625,1,64
+
+    """
+  with_tool(() => {
+    expect run_command("distribution - --quote ash", input: small_plan)
+      == CommandResult { stdout: expected }
+    expect run_command("distribution - --quote Oak", input: small_plan)
+      == CommandResult { exit_code: 2, stderr: "losses: no quote is named Oak\n" }
+  })
+}

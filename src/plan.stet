@@ -40,6 +40,10 @@ pub fn Plan.risk(self) -> Risk {
   Risk { claim_counts: @claim_counts, claim_sizes: @claim_sizes }
 }
 
+pub fn Plan.find_quote(self, name: Str) -> read Quote? {
+  @quotes.first_where(quote => unicode.name_key(quote.name) == unicode.name_key(name))
+}
+
 pub data InvalidPlan { message: Text }
 
 pub InvalidPlan is Shown {

@@ -5,6 +5,8 @@ pub type Money = Int where it >= 0
 
 pub data Policy { deductible: Money, claim_limit: Money, annual_limit: Money }
 
+pub const uninsured = Policy { deductible: 0, claim_limit: 0, annual_limit: 0 }
+
 // Who pays what for one claim.
 pub data Shares { company: Money, insurer: Money }
 

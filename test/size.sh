@@ -33,6 +33,11 @@ echo "30 claims of 10 sizes took $(( $(date +%s) - start )) s"
 # average, or 5,000 at most.
 grep -q '^C  *400,000  *445,750.00  *[0-9,]*  *550,000  *0%  within$' out
 
+# The chances add up to 1, and the average loss is 15 claims of 16,100.
+"$PROGRAM" distribution busy.json > out
+sums=$(awk -F, 'NR > 1 { chance += $2; loss += $1 * $2 } END { printf "%.9f %.2f", chance, loss }' out)
+[ "$sums" = "1.000000000 241500.00" ]
+
 most=9223372036854775807
 cat > huge.json <<END
 {
