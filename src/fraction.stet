@@ -4,7 +4,13 @@ import big { Nat }
 
 pub data Fraction { numerator: Nat, denominator: Nat } where not denominator.is_zero()
 
+pub spec fn is_at_most(a: Fraction, b: Fraction) -> Bool {
+  a.numerator.value() * b.denominator.value() <= b.numerator.value() * a.denominator.value()
+}
+
 pub fn Fraction.is_less_than(self, other: Fraction) -> Bool {
+  claim result == not is_at_most(other, self)
+
   @numerator.mul(other.denominator).compare(other.numerator.mul(@denominator)) < 0
 }
 
