@@ -3,7 +3,10 @@
 // A chance is a whole-number weight out of a total, so nothing is rounded. Weights are big
 // integers, because each further claim multiplies the total by the sum of the size odds.
 
+part proofs/distribution
+
 import big { Nat }
+import ./definition { Question, answer, over_count, over_sequences, over_years, per_claim_payment }
 import ./policy { Money, Policy }
 import ./risk { ClaimCount, Odds, Risk, SizeOdds }
 
@@ -12,6 +15,10 @@ pub data Outcome { kept: Money, is_exhausted: Bool, weight: Nat }
 
 // The outcomes are in order of the amount kept.
 pub type Distribution { pub readonly outcomes: List<Outcome>, pub readonly total: Nat }
+  claim @total.value() == over_outcomes(:any_year, @outcomes)
+  claim every i in 0..@outcomes.size {
+    every j in i..@outcomes.size { @outcomes[i].kept <= @outcomes[j].kept }
+  }
 
 // All that matters about the claims so far. Years with equal progress are counted together.
 type Progress { kept: Money, cover_left: Money }
@@ -21,6 +28,12 @@ type Years = Map<Progress, Nat>
 fn to_weight(odds: Odds) -> Nat { Nat.from_u64(u64(odds)) }
 
 fn add_weight(edit years: Years, progress: Progress, weight: Nat) {
+  claim every view: View, claims: Int {
+    view.sum_ahead(years.entry_list(), claims)
+      == view.sum_ahead((old years).entry_list(), claims)
+        + weight.value() * view.ahead(claims, progress.kept, progress.cover_left)
+  }
+
   edit sum = years.get_or_insert(progress, Nat.zero())
   sum = sum.add(weight)
 }
@@ -32,24 +45,54 @@ fn cover_that_matters(cover_left: Money, reach: Money) -> Money {
   if cover_left > reach { reach + 1 } else { cover_left }
 }
 
-// Returns the years after each has had one more claim, of every possible size. `reach` is the most
-// cover that the claims after this one could use.
-fn with_next_claim(years: Years, sizes: [SizeOdds], policy: Policy, reach: Money) -> Years {
+// Adds each of `years` to `next`, after a claim of one size. `claims_left` more are still to come.
+fn add_claim(
+  edit next: Years,
+  years: Years,
+  row: SizeOdds,
+  risk: Risk,
+  policy: Policy,
+  claims_left: ClaimCount,
+) {
+  claim have_joined(next, old next, years.entry_list(), row, risk, policy, claims_left)
+
+  odds = to_weight(row.odds)
+  reach = claims_left * policy.owed(risk.largest_claim())
+  for at in 0..years.size {
+    invariant have_joined(next, old next, years.entry_list()[..at], row, risk, policy, claims_left)
+
+    progress = years.key_at(at)
+    shares = policy.divide(row.size, progress.cover_left)
+    kept = progress.kept + shares.company
+    cover_left = cover_that_matters(progress.cover_left - shares.insurer, reach)
+    proof merging_is_safe(risk, policy, claims_left, kept, progress.cover_left - shares.insurer)
+    add_weight(edit next, Progress { kept, cover_left }, years.value_at(at).mul(odds))
+  }
+}
+
+// Returns the years after each has had one more claim, of every possible size.
+fn with_next_claim(years: Years, risk: Risk, policy: Policy, claims_left: ClaimCount) -> Years {
+  claim every question: Question {
+    outlook(question, risk, policy, result, claims_left)
+      == outlook(question, risk, policy, years, claims_left + 1)
+  } by {
+    sizes_can_go_first(View { question, risk, policy }, years.entry_list(), claims_left)
+  }
+
   var next = Years()
-  for row in sizes {
-    odds = to_weight(row.odds)
-    for progress, weight in years {
-      shares = policy.divide(row.size, progress.cover_left)
-      kept = progress.kept + shares.company
-      cover_left = cover_that_matters(progress.cover_left - shares.insurer, reach)
-      add_weight(edit next, Progress { kept, cover_left }, weight.mul(odds))
-    }
+  for at, row in risk.claim_sizes {
+    invariant holds_sizes(next, years, risk.claim_sizes[..at], risk, policy, claims_left)
+
+    add_claim(edit next, years, row, risk, policy, claims_left)
   }
 
   next
 }
 
 fn odds_of_count(risk: Risk, claims: ClaimCount) -> Nat {
+  claim result.value()
+    == risk.claim_counts.sum(row => if row.claims == claims { row.odds } else { 0 })
+
   var sum = Nat.zero()
   for row in risk.claim_counts {
     if row.claims == claims { sum = sum.add(to_weight(row.odds)) }
@@ -59,6 +102,8 @@ fn odds_of_count(risk: Risk, claims: ClaimCount) -> Nat {
 }
 
 fn sum_of_odds(sizes: [SizeOdds]) -> Nat {
+  claim result.value() == sizes.sum(row => row.odds)
+
   var sum = Nat.zero()
   for row in sizes { sum = sum.add(to_weight(row.odds)) }
   sum
@@ -68,24 +113,54 @@ fn sum_of_odds(sizes: [SizeOdds]) -> Nat {
 // that years of every length share their remaining steps. `scale` makes up for the steps that it
 // missed, each of which multiplied the other years' weights by the sum of the size odds.
 fn finished_years(risk: Risk, policy: Policy) -> Years {
+  claim every question: Question {
+    outlook(question, risk, policy, result, 0) == over_years(question, risk, policy)
+  }
+
   size_odds = sum_of_odds(risk.claim_sizes)
-  most_owed = policy.owed(risk.largest_claim())
   start = Progress { kept: 0, cover_left: policy.annual_limit }
   var years = Years(), scale = Nat.from_u64(1), claims_left = risk.most_claims()
   loop {
+    invariant 0 <= claims_left <= risk.most_claims()
+    invariant scale.value() == big.power(size_odds.value(), risk.most_claims() - claims_left)
+    invariant every question: Question {
+      outlook(question, risk, policy, years, claims_left)
+        == over_longer_years(question, risk, policy, claims_left)
+    }
+
     odds = odds_of_count(risk, claims_left)
     if not odds.is_zero() { add_weight(edit years, start, odds.mul(scale)) }
+    proof years_join(risk, policy, claims_left)
     if claims_left == 0 { return years }
 
     claims_left -= 1
-    years = with_next_claim(years, risk.claim_sizes, policy, claims_left * most_owed)
+    years = with_next_claim(years, risk, policy, claims_left)
     scale = scale.mul(size_odds)
   }
 }
 
+pub spec fn over_outcomes(question: Question, outcomes: [Outcome]) -> Int {
+  outcomes.sum(
+    outcome => outcome.weight.value() * answer(question, outcome.kept, outcome.is_exhausted)
+  )
+}
+
 pub fn Distribution.new(risk: Risk, policy: Policy) -> Distribution {
+  claim every question: Question {
+    over_outcomes(question, result.outcomes) == over_years(question, risk, policy)
+  }
+
+  years = finished_years(risk, policy)
   var outcomes = List<Outcome>(), total = Nat.zero()
-  for progress, weight in finished_years(risk, policy) {
+  for at in 0..years.size {
+    invariant total.value() == over_outcomes(:any_year, outcomes)
+    invariant every question: Question {
+      over_outcomes(question, outcomes)
+        == View { question, risk, policy }.sum_ahead(years.entry_list()[..at], 0)
+    }
+
+    progress = years.key_at(at)
+    weight = years.value_at(at)
     total = total.add(weight)
     outcomes.push(Outcome { kept: progress.kept, is_exhausted: progress.cover_left == 0, weight })
   }

@@ -1,0 +1,69 @@
+// What the program's figures mean, in the spec's words. This is only for claims, and is kept apart
+// from the code that it judges. It goes through every sequence of claims, and applies the annual
+// limit at the year's end.
+
+import big
+import ./policy { Policy }
+import ./risk { CountOdds, Risk, SizeOdds }
+
+// Something to add up over all the years. Each one but `amount_kept` picks out some of them.
+pub type Question =
+  | any_year
+  | ends_with(kept: Int, is_exhausted: Bool)
+  | keeps_more_than(Int)
+  | exhausts_cover
+  | amount_kept
+
+pub spec fn answer(question: Question, kept: Int, is_exhausted: Bool) -> Int {
+  match question {
+    :any_year => 1
+    :ends_with(amount, exhausted) => if kept == amount and is_exhausted == exhausted {
+      1
+    } else {
+      0
+    }
+    :keeps_more_than(amount) => if kept > amount { 1 } else { 0 }
+    :exhausts_cover => if is_exhausted { 1 } else { 0 }
+    :amount_kept => kept
+  }
+}
+
+pub spec fn per_claim_payment(policy: Policy, size: Int) -> Int {
+  min(max(size - policy.deductible, 0), policy.claim_limit)
+}
+
+// Adds up the answers for every way that `claims` more claims can go, each times the product of its
+// sizes' odds. The claims so far came to `loss`, of which the per-claim terms allow `owed`.
+pub spec fn over_sequences(
+  question: Question,
+  sizes: [SizeOdds],
+  policy: Policy,
+  claims: Int,
+  loss: Int,
+  owed: Int,
+) -> Int {
+  decreases claims
+
+  if claims <= 0 {
+    paid = min(owed, policy.annual_limit)
+    return answer(question, loss - paid, paid == policy.annual_limit)
+  }
+
+  sizes.sum(row => {
+    next_owed = owed + per_claim_payment(policy, row.size)
+    row.odds * over_sequences(question, sizes, policy, claims - 1, loss + row.size, next_owed)
+  })
+}
+
+// The same for all the years that have one row's number of claims. A sequence of n claims has its
+// chance over the nth power of the size odds' sum, so the power here puts years of every length
+// over the same denominator.
+pub spec fn over_count(question: Question, risk: Risk, policy: Policy, row: CountOdds) -> Int {
+  scale = big.power(risk.claim_sizes.sum(size => size.odds), risk.most_claims() - row.claims)
+  row.odds * scale * over_sequences(question, risk.claim_sizes, policy, row.claims, 0, 0)
+}
+
+// Divided by its value for `any_year`, this is the question's chance or average.
+pub spec fn over_years(question: Question, risk: Risk, policy: Policy) -> Int {
+  risk.claim_counts.sum(row => over_count(question, risk, policy, row))
+}
