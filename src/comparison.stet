@@ -1,6 +1,7 @@
 // Measures every quote in a plan, and chooses the one to recommend.
 
 import parallel
+import ./definition { over_years }
 import ./distribution { Distribution }
 import ./fraction { is_at_most }
 import ./measures { Measures }
@@ -53,13 +54,46 @@ fn recommend(assessments: [Assessment], risk_limit: Money) -> Size? {
   best
 }
 
+// True if the chance that this quote costs more than `cost` is at most 1 in the plan's N.
+pub spec fn is_rarely_exceeded(cost: Money, plan: Plan, quote: Quote) -> Bool {
+  spec worse_years = over_years(:keeps_more_than(cost - quote.premium), plan.risk(), quote.policy())
+  cost >= quote.premium
+    and worse_years * plan.bad_year_one_in <= over_years(:any_year, plan.risk(), quote.policy())
+}
+
+// True if these are the figures that a list of every possible year would give.
+pub spec fn is_exact(measures: Measures, plan: Plan, quote: Quote) -> Bool {
+  spec risk = plan.risk()
+  spec policy = quote.policy()
+  spec total = over_years(:any_year, risk, policy)
+  measures.expected_cost.denominator.value() == total
+    and measures.expected_cost.numerator.value()
+      == quote.premium * total + over_years(:amount_kept, risk, policy)
+    and measures.exhaustion_chance.denominator.value() == total
+    and measures.exhaustion_chance.numerator.value() == over_years(:exhausts_cover, risk, policy)
+    and every cost: Money {
+      is_rarely_exceeded(cost, plan, quote) == (cost >= measures.bad_year_cost)
+    }
+}
+
 fn assess(plan: Plan, quote: Quote) -> Assessment {
+  claim result.quote == quote and is_exact(result.measures, plan, quote)
+
   losses = Distribution(plan.risk(), quote.policy())
   Assessment { quote, measures: Measures(losses, quote.premium, plan.bad_year_one_in) }
 }
 
 pub fn Comparison.new(plan: Plan) -> Comparison {
   claim is_right_choice(result.recommended, result.assessments, plan.risk_limit)
+  claim result.assessments.size == plan.quotes.size
+  claim every at, assessment in result.assessments {
+    assessment.quote == plan.quotes[at] and is_exact(assessment.measures, plan, plan.quotes[at])
+  }
+
+  // The harm that must never happen: the company is advised to run more risk than it allows.
+  claim if result.recommended is some(at) {
+    is_rarely_exceeded(plan.risk_limit, plan, plan.quotes[at])
+  }
 
   assessments = parallel.map(plan.quotes, quote => assess(plan, quote))
   Comparison { recommended: recommend(assessments, plan.risk_limit), assessments }
