@@ -37,17 +37,19 @@ fn row(assessment: Assessment, risk_limit: Money) -> List<Text> {
 fn verdict(comparison: Comparison) -> Text {
   at = comparison.recommended
     else return "No quote is within the risk limit, so none is recommended."
-  "Recommended: {comparison.assessments[at].quote.name}, the cheapest on average within the risk limit."
+  name = comparison.assessments[at].quote.name
+  "Recommended: {name}, the cheapest on average within the risk limit."
 }
 
 pub fn comparison_text(plan: Plan, comparison: Comparison) -> Text {
   var rows: List<List<Text>> = [headings]
   for assessment in comparison.assessments { rows.push(row(assessment, plan.risk_limit)) }
   quotes = unicode.format_table(rows, [:left, :right, :right, :right, :right, :right, :left])
+  one_in = plan.bad_year_one_in.with_commas()
 
   """
     Each cost is the premium plus the losses that the company keeps.
-    Risk limit: a 1-in-{plan.bad_year_one_in.with_commas()} bad year may cost at most {plan.risk_limit.with_commas()}.
+    Risk limit: a 1-in-{one_in} bad year may cost at most {plan.risk_limit.with_commas()}.
 
     {quotes}
     {verdict(comparison)}
