@@ -1,3 +1,48 @@
 # Losses the Company Keeps
 
-Compares insurance quotes by what the company still pays. SPEC.md has the brief, and NOTES.md the rules.
+Builds the exact distribution of a year's losses, compares insurance quotes by what the company still pays, and recommends the cheapest one within its risk limit.
+
+    $ stet build -o tmp/losses
+    $ tmp/losses compare examples/warehouse.json
+    Each cost is the premium plus the losses that the company keeps.
+    Risk limit: a 1-in-100 bad year may cost at most 125,000.
+
+    Quote  Premium  Expected cost  Bad-year cost  Worst year  Cover runs out  Risk limit
+    Alder   14,000      31,108.24        218,000   1,664,000           0.37%  over by 93,000
+    Birch   27,000      37,385.06         83,000   1,527,000           0.17%  within
+    Cedar   42,000      43,713.99         48,000   1,242,000           0.01%  within
+
+    Recommended: Birch, the cheapest on average within the risk limit.
+
+`distribution` prints the odds of every loss as CSV, or with `--quote`, of every cost under that quote. A row's exact chance is `weight / out_of`.
+
+    $ tmp/losses distribution examples/warehouse.json --quote Birch | head -3
+    kept,cost,cover_runs_out,chance,weight,out_of
+    0,27000,false,0.2,20000000000000,100000000000000
+    2000,29000,false,0.165,16500000000000,100000000000000
+
+The exit code is 0 on success, 1 if `compare` finds no quote within the limit, 2 for a bad plan or command line, and 3 if the output couldn't be written.
+
+## The plan
+A plan is a JSON file like [examples/warehouse.json](examples/warehouse.json), or `-` for standard input. Every field is required, and every number is whole.
+
+| Field | Meaning |
+|-|-|
+| `claim_counts` | The `odds` of each number of `claims` in a year. Odds are relative, so 3 and 1 mean 75% and 25%. Leave out a row that can't happen. |
+| `claim_sizes` | The `odds` of each `size` of claim. Claims are independent. |
+| `bad_year_one_in` | With 100, the bad-year cost is the lowest one that's exceeded with a chance of at most 1 in 100. |
+| `risk_limit` | The most that a bad year may cost, premium included. |
+| `quotes` | Each has a `name`, a `premium`, a `deductible` for each claim, a `claim_limit` on what's paid after that deductible, and an `annual_limit` on the year's payments. For no limit, give a very large one. To compare going uninsured, give all zeros. |
+
+Time and memory grow with the number of different totals that claims can reach, so use round sizes. With three quotes and ten round sizes, up to 10 claims a year is instant, 30 takes about 5 seconds, and 70 about a minute. With ten sizes such as 10,987, just 20 claims takes two minutes and 2.5 GB.
+
+## What's proved and what's tested
+Proved, for every run that finishes:
+- For each claim, the company's and the insurer's shares add up to the loss, and the insurer's is within both the per-claim limit and the cover that's left.
+- The distribution is exactly what you'd get by listing every sequence of claims, applying the per-claim terms to each claim, and then the annual limit to their total (src/definition.stet).
+- So are each quote's expected cost, bad-year cost and chance that the cover runs out, before they're rounded for printing.
+- The recommended quote's chance of costing more than the risk limit is at most 1 in N. No quote within the limit has a lower expected cost, and one is recommended whenever any is within it.
+
+Only tested: reading the plan and passing on its tables and terms, the worst-year column, how ties are broken, rounding, the printed report and CSV, and the exit codes. The tests also compare the figures with a slow model that lists every year.
+
+Checked at run time: a plan whose worst year wouldn't fit in 64 bits is refused, and arithmetic stops the program rather than overflow.
