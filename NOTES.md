@@ -1,10 +1,7 @@
 # Notes
 
 ## Open questions about the spec
-- **Does the per-claim limit cap the loss or the payment?** Here it caps the payment. The deductible comes off first, so with a deductible of 10 and a limit of 100, a claim of 500 is paid 100 and not 90.
-- **What is a bad year, and what does the risk limit bound?** The plan names a 1-in-N year. The bad-year cost is the lowest cost, premium included, that is exceeded with a chance of at most 1 in N. The risk limit bounds that cost, and says nothing about how bad the rarer years get.
-- **Is there an annual deductible?** The spec lists one deductible, so there is none. The only annual term is the annual limit.
-- **What are "bounded odds"?** Two finite tables of whole-number odds, one for the number of claims in a year and one for the size of a claim. Sizes are independent of each other and of the number of claims.
+None.
 
 ## Rules that must always hold
 1. What we pay and what the insurer pays add up exactly to the loss, and neither is ever negative.
@@ -15,6 +12,10 @@
 6. If any quote is within the limit, we're recommended the one of those with the lowest expected cost.
 
 ## Other rules
+- The per-claim limit caps the payment, after the deductible. So with a deductible of 10 and a limit of 100, a claim of 500 is paid 100 and not 90.
+- A quote's `deductible` applies to each claim, never to the year.
+- Odds are finite tables of whole numbers, and claims are independent, of each other and of how many there are.
+- The bad-year cost is the lowest cost, premium included, that is exceeded with a chance of at most 1 in N. The risk limit bounds that cost, and says nothing about how bad the rarer years get.
 - A bad year that costs exactly the risk limit is within it.
 - Quotes are ranked by exact expected cost, so two that print the same may not tie. A true tie goes to the lower bad-year cost, and then to the one listed first.
 - Cover has run out when the insurer has paid the whole annual limit, even if nothing went unpaid because of it. So an annual limit of 0 always runs out, and hitting the per-claim limit doesn't count.
