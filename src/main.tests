@@ -1,5 +1,8 @@
 // These tests run the real main on a simulated machine.
+import json
 import server/scenarios { CommandResult, run_command }
+import ./model { risk_of }
+import ./plan { Quote }
 
 const warehouse: Str = embed "../examples/warehouse.json"
 
@@ -91,4 +94,101 @@ test "prints the distribution of a quote's cost" with scenarios {
     expect run_command("distribution - --quote Oak", input: small_plan)
       == CommandResult { exit_code: 2, stderr: "losses: no quote is named Oak\n" }
   })
+}
+
+// Takes each table as pairs of a value and its odds.
+fn plan_text(counts: [(Int, Int)], sizes: [(Int, Int)], quotes: [Quote]) -> Text {
+  risk = risk_of(counts, sizes)
+  json.encode(Plan {
+    claim_counts: risk.claim_counts,
+    claim_sizes: risk.claim_sizes,
+    bad_year_one_in: 10,
+    risk_limit: 200,
+    quotes,
+  })
+}
+
+fn expect_output(command: Str, input: Str, stdout: Str) {
+  with_tool(() => {
+    expect run_command(command, input: input) == CommandResult { stdout }
+  })
+}
+
+test "years with no claim share a row with years whose claim is paid in full" with scenarios {
+  full = Quote { name: "Full", premium: 50, deductible: 0, claim_limit: 500, annual_limit: 2000 }
+  input = plan_text([(0, 1), (1, 3)], [(100, 4), (900, 1)], [full])
+  costs = """
+    kept,cost,cover_runs_out,chance,weight,out_of
+    0,50,false,0.85,17,20
+    400,450,false,0.15,3,20
+
+    """
+  expect_output("distribution - --quote Full", input, costs)
+}
+
+test "a cost that's certain has the only row" with scenarios {
+  whole = Quote {
+    name: "Whole",
+    premium: 150,
+    deductible: 0,
+    claim_limit: 1000,
+    annual_limit: 1000,
+  }
+
+  input = plan_text([(0, 1), (1, 2), (2, 1)], [(100, 1)], [whole])
+  costs = """
+    kept,cost,cover_runs_out,chance,weight,out_of
+    0,150,false,1,4,4
+
+    """
+  expect_output("distribution - --quote Whole", input, costs)
+}
+
+test "years with no claim share a row with years whose claims have a size of 0" with scenarios {
+  ash = Quote { name: "Ash", premium: 30, deductible: 20, claim_limit: 500, annual_limit: 1000 }
+  input = plan_text([(0, 2), (1, 2), (2, 1)], [(0, 1), (100, 1)], [ash])
+  losses = """
+    loss,chance,weight,out_of
+    0,0.65,13,20
+    100,0.3,6,20
+    200,0.05,1,20
+
+    """
+  expect_output("distribution -", input, losses)
+
+  costs = """
+    kept,cost,cover_runs_out,chance,weight,out_of
+    0,30,false,0.65,13,20
+    20,50,false,0.3,6,20
+    40,70,false,0.05,1,20
+
+    """
+  expect_output("distribution - --quote Ash", input, costs)
+}
+
+test "a cost has one row where the cover lasts, and then one where it runs out" with scenarios {
+  tight = Quote { name: "Tight", premium: 120, deductible: 0, claim_limit: 200, annual_limit: 300 }
+  oak = Quote { name: "Oak", premium: 80, deductible: 50, claim_limit: 200, annual_limit: 300 }
+  input = plan_text([(0, 1), (1, 2), (2, 1)], [(100, 3), (200, 1)], [tight, oak])
+  comparison = """
+    Each cost is the premium plus the losses that the company keeps.
+    Risk limit: a 1-in-10 bad year may cost at most 200.
+
+    Quote  Premium  Expected cost  Bad-year cost  Worst year  Cover runs out  Risk limit
+    Tight      120         121.56            120         220          10.94%  within
+    Oak         80         130.00            180         180           1.56%  within
+
+    Recommended: Tight, the cheapest on average within the risk limit.
+
+    """
+  expect_output("compare -", input, comparison)
+
+  costs = """
+    kept,cost,cover_runs_out,chance,weight,out_of
+    0,120,false,0.890625,57,64
+    0,120,true,0.09375,6,64
+    100,220,true,0.015625,1,64
+
+    """
+  expect_output("distribution - --quote Tight", input, costs)
 }
