@@ -10,6 +10,8 @@ None.
 4. The odds are exact: every possible year counts with its true chance, and nothing is rounded before it's printed.
 5. A quote that breaks our risk limit is never recommended, however low its average cost.
 6. If any quote is within the limit, we're recommended the one of those with the lowest expected cost.
+7. Each way that a year can end (what we keep, and whether the cover ran out) has exactly one row, which gives its whole chance.
+8. No row is printed for something that can't happen, and the rows' weights add up to `out_of`.
 
 ## Other rules
 - The per-claim limit caps the payment, after the deductible. So with a deductible of 10 and a limit of 100, a claim of 500 is paid 100 and not 90.
@@ -22,4 +24,4 @@ None.
 - Table rows may come in any order, and the odds of rows with the same value add up. Odds of 0 are refused, since they may be a rare loss that was rounded away.
 - Unknown and repeated fields are refused. So are two quotes whose names differ only in case or outer spaces, and `--quote` matches names in the same way.
 - Expected costs and percentages print with two places, and a half rounds up. Only an impossible event prints as 0%, and only a certain one as 100%.
-- In the CSV, a cost that can arise both with and without the cover running out has a row for each. The `chance` column is rounded to about 16 digits, and is 0 below about 1e-324.
+- In the CSV, rows are in rising order of cost. A cost that can arise both with and without the cover running out has a row for each, `false` first. `out_of` isn't reduced. The `chance` column is rounded to about 16 digits, and is 0 below about 1e-324.

@@ -13,12 +13,18 @@ import ./risk { ClaimCount, Odds, Risk, SizeOdds }
 // A way for the year to end, and its weight.
 pub data Outcome { kept: Money, is_exhausted: Bool, weight: Nat }
 
-// The outcomes are in order of the amount kept.
+// In order of the amount kept, and for the same amount, with the cover lasting first.
+spec fn comes_before(a: Outcome, b: Outcome) -> Bool {
+  a.kept < b.kept or (a.kept == b.kept and not a.is_exhausted and b.is_exhausted)
+}
+
+// Each way that a year can end has exactly one outcome, and nothing else has any.
 pub type Distribution { pub readonly outcomes: List<Outcome>, pub readonly total: Nat }
   claim @total.value() == over_outcomes(:any_year, @outcomes)
   claim every i in 0..@outcomes.size {
-    every j in i..@outcomes.size { @outcomes[i].kept <= @outcomes[j].kept }
+    every j in i + 1..@outcomes.size { comes_before(@outcomes[i], @outcomes[j]) }
   }
+  claim every outcome in @outcomes { outcome.weight.value() > 0 }
 
 // All that matters about the claims so far. Years with equal progress are counted together.
 type Progress { kept: Money, cover_left: Money }
@@ -148,6 +154,12 @@ pub spec fn over_outcomes(question: Question, outcomes: [Outcome]) -> Int {
 pub fn Distribution.new(risk: Risk, policy: Policy) -> Distribution {
   claim every question: Question {
     over_outcomes(question, result.outcomes) == over_years(question, risk, policy)
+  }
+
+  // The harm that must never happen: someone looks up an outcome, and sees only part of its chance.
+  claim every outcome in result.outcomes {
+    outcome.weight.value()
+      == over_years(:ends_with(outcome.kept, outcome.is_exhausted), risk, policy)
   }
 
   years = finished_years(risk, policy)

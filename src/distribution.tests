@@ -4,12 +4,6 @@ fn small(weight: Nat) -> Int {
   Int(weight.to_u64() else panic("this test's weights are small"))
 }
 
-fn Distribution.weight_of(self, kept: Int, is_exhausted: Bool) -> Int {
-  @outcomes
-    .filter(outcome => outcome.kept == kept and outcome.is_exhausted == is_exhausted)
-    .sum(outcome => small(outcome.weight))
-}
-
 test "a year of up to two claims, worked by hand" {
   risk = risk_of([(0, 1), (1, 2), (2, 1)], [(10, 3), (100, 1)])
   losses = Distribution(risk, Policy { deductible: 20, claim_limit: 50, annual_limit: 70 })
@@ -29,19 +23,19 @@ test "agrees with a list of every possible year" (tables: Tables, terms: Terms) 
   policy = terms.policy()
   losses = Distribution(risk, policy)
 
-  var expected = Map<(Int, Bool), Int>()
+  var expected = Map<(Money, Bool), Int>()
   for year in all_years(risk) {
-    ending = (year.kept(policy), year.paid_by_insurer(policy) == policy.annual_limit)
+    ending = (Money(year.kept(policy)), year.paid_by_insurer(policy) == policy.annual_limit)
     expected.get_or_insert(ending, 0) += year.weight
   }
 
-  total = expected.values().sum()
-  for (kept, is_exhausted), weight in expected {
-    expect losses.weight_of(kept, is_exhausted) * total == weight * small(losses.total)
-  }
+  endings = losses.outcomes.map(outcome => (outcome.kept, outcome.is_exhausted))
+  expect endings == expected.keys().sorted()
 
-  expect losses.outcomes.all(outcome => expected.has((outcome.kept, outcome.is_exhausted)))
-  expect losses.outcomes.map(outcome => outcome.kept).is_sorted()
+  total = expected.values().sum()
+  for at, outcome in losses.outcomes {
+    expect small(outcome.weight) * total == expected[endings[at]] * small(losses.total)
+  }
 }
 
 test "a chance of 1 in 10^400 isn't lost" {
