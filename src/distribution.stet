@@ -40,15 +40,37 @@ fn add_weight(edit years: Years, progress: Progress, weight: Nat) {
         + weight.value() * view.ahead(claims, progress.kept, progress.cover_left)
   }
 
+  claim every claims: Int {
+    if are_tidy(old years, claims) and is_tidy(progress, weight, claims) { are_tidy(years, claims) }
+  }
+
   edit sum = years.get_or_insert(progress, Nat.zero())
   sum = sum.add(weight)
 }
 
-// `reach` is the most cover that the claims still to come could use. Every amount above it ends the
-// same way, so one stands for them all, which lets far more years be counted together. It has to
-// stay above `reach`, or the cover would seem to run out.
+// The most cover that the claims still to come could use.
+fn cover_in_reach(risk: Risk, policy: Policy, claims_left: ClaimCount) -> Money {
+  claims_left * policy.owed(risk.largest_claim())
+}
+
+// Every amount of cover above `reach` ends the same way, so one stands for them all, which lets far
+// more years be counted together. It has to stay above `reach`, or the cover would seem to run out.
+// With no claims to come it's 0 or 1, so years that end the same way have equal progress.
 fn cover_that_matters(cover_left: Money, reach: Money) -> Money {
   if cover_left > reach { reach + 1 } else { cover_left }
+}
+
+// The progress of a year that will have this many claims, before the first of them.
+fn starting_progress(risk: Risk, policy: Policy, claims: ClaimCount) -> Progress {
+  claim every question: Question {
+    spec view = View { question, risk, policy }
+    view.ahead(claims, result.kept, result.cover_left) == view.ahead(claims, 0, policy.annual_limit)
+  } by {
+    merging_is_safe(risk, policy, claims, 0, policy.annual_limit)
+  }
+
+  reach = cover_in_reach(risk, policy, claims)
+  Progress { kept: 0, cover_left: cover_that_matters(policy.annual_limit, reach) }
 }
 
 // Adds each of `years` to `next`, after a claim of one size. `claims_left` more are still to come.
@@ -60,11 +82,14 @@ fn add_claim(
   policy: Policy,
   claims_left: ClaimCount,
 ) {
+  proved require are_tidy(years, claims_left + 1), are_tidy(next, claims_left)
+  claim are_tidy(next, claims_left)
   claim have_joined(next, old next, years.entry_list(), row, risk, policy, claims_left)
 
   odds = to_weight(row.odds)
-  reach = claims_left * policy.owed(risk.largest_claim())
+  reach = cover_in_reach(risk, policy, claims_left)
   for at in 0..years.size {
+    invariant are_tidy(next, claims_left)
     invariant have_joined(next, old next, years.entry_list()[..at], row, risk, policy, claims_left)
 
     progress = years.key_at(at)
@@ -78,6 +103,8 @@ fn add_claim(
 
 // Returns the years after each has had one more claim, of every possible size.
 fn with_next_claim(years: Years, risk: Risk, policy: Policy, claims_left: ClaimCount) -> Years {
+  proved require are_tidy(years, claims_left + 1)
+  claim are_tidy(result, claims_left)
   claim every question: Question {
     outlook(question, risk, policy, result, claims_left)
       == outlook(question, risk, policy, years, claims_left + 1)
@@ -87,6 +114,7 @@ fn with_next_claim(years: Years, risk: Risk, policy: Policy, claims_left: ClaimC
 
   var next = Years()
   for at, row in risk.claim_sizes {
+    invariant are_tidy(next, claims_left)
     invariant holds_sizes(next, years, risk.claim_sizes[..at], risk, policy, claims_left)
 
     add_claim(edit next, years, row, risk, policy, claims_left)
@@ -119,15 +147,16 @@ fn sum_of_odds(sizes: [SizeOdds]) -> Nat {
 // that years of every length share their remaining steps. `scale` makes up for the steps that it
 // missed, each of which multiplied the other years' weights by the sum of the size odds.
 fn finished_years(risk: Risk, policy: Policy) -> Years {
+  claim are_tidy(result, 0)
   claim every question: Question {
     outlook(question, risk, policy, result, 0) == over_years(question, risk, policy)
   }
 
   size_odds = sum_of_odds(risk.claim_sizes)
-  start = Progress { kept: 0, cover_left: policy.annual_limit }
   var years = Years(), scale = Nat.from_u64(1), claims_left = risk.most_claims()
   loop {
     invariant 0 <= claims_left <= risk.most_claims()
+    invariant are_tidy(years, claims_left) and scale.value() > 0
     invariant scale.value() == big.power(size_odds.value(), risk.most_claims() - claims_left)
     invariant every question: Question {
       outlook(question, risk, policy, years, claims_left)
@@ -135,7 +164,10 @@ fn finished_years(risk: Risk, policy: Policy) -> Years {
     }
 
     odds = odds_of_count(risk, claims_left)
-    if not odds.is_zero() { add_weight(edit years, start, odds.mul(scale)) }
+    if not odds.is_zero() {
+      add_weight(edit years, starting_progress(risk, policy, claims_left), odds.mul(scale))
+    }
+
     proof years_join(risk, policy, claims_left)
     if claims_left == 0 { return years }
 
@@ -166,6 +198,13 @@ pub fn Distribution.new(risk: Risk, policy: Policy) -> Distribution {
   var outcomes = List<Outcome>(), total = Nat.zero()
   for at in 0..years.size {
     invariant total.value() == over_outcomes(:any_year, outcomes)
+    invariant outcomes.size == at
+    invariant every i in 0..at {
+      outcomes[i].kept == years.key_at(i).kept
+        and outcomes[i].is_exhausted == (years.key_at(i).cover_left == 0)
+    }
+
+    invariant every outcome in outcomes { outcome.weight.value() > 0 }
     invariant every question: Question {
       over_outcomes(question, outcomes)
         == View { question, risk, policy }.sum_ahead(years.entry_list()[..at], 0)
@@ -177,6 +216,10 @@ pub fn Distribution.new(risk: Risk, policy: Policy) -> Distribution {
     outcomes.push(Outcome { kept: progress.kept, is_exhausted: progress.cover_left == 0, weight })
   }
 
+  spec unsorted = outcomes
+  prove outcomes.all_distinct(outcome => (outcome.kept, outcome.is_exhausted))
   outcomes.sort_by(outcome => (outcome.kept, outcome.is_exhausted))
+  proof permutation_distinct(outcomes, unsorted, outcome => (outcome.kept, outcome.is_exhausted))
+  proof each_has_its_whole_weight(outcomes)
   Distribution { outcomes, total }
 }

@@ -224,3 +224,28 @@ proof fn years_join(risk: Risk, policy: Policy, claims: Int) {
     )
   }
 }
+
+// True if these years can happen, and once they've ended, their progress only says how they did.
+spec fn is_tidy(progress: Progress, weight: Nat, claims_left: Int) -> Bool {
+  weight.value() > 0 and (claims_left > 0 or progress.cover_left <= 1)
+}
+
+spec fn are_tidy(years: Years, claims_left: Int) -> Bool {
+  every progress, weight in years { is_tidy(progress, weight, claims_left) }
+}
+
+// If no two outcomes end the same way, only one counts towards each ending.
+proof fn each_has_its_whole_weight(outcomes: [Outcome]) {
+  require outcomes.all_distinct(outcome => (outcome.kept, outcome.is_exhausted))
+  claim every at, own in outcomes {
+    over_outcomes(:ends_with(own.kept, own.is_exhausted), outcomes) == own.weight.value()
+  } by {
+    spec question = Question.ends_with(own.kept, own.is_exhausted)
+    sum_differs_at(
+      outcomes,
+      at,
+      outcome => outcome.weight.value() * answer(question, outcome.kept, outcome.is_exhausted),
+      _ => 0,
+    )
+  }
+}
