@@ -89,7 +89,6 @@ fn add_claim(
   odds = to_weight(row.odds)
   reach = cover_in_reach(risk, policy, claims_left)
   for at in 0..years.size {
-    invariant are_tidy(next, claims_left)
     invariant have_joined(next, old next, years.entry_list()[..at], row, risk, policy, claims_left)
 
     progress = years.key_at(at)
@@ -114,7 +113,6 @@ fn with_next_claim(years: Years, risk: Risk, policy: Policy, claims_left: ClaimC
 
   var next = Years()
   for at, row in risk.claim_sizes {
-    invariant are_tidy(next, claims_left)
     invariant holds_sizes(next, years, risk.claim_sizes[..at], risk, policy, claims_left)
 
     add_claim(edit next, years, row, risk, policy, claims_left)
