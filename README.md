@@ -40,7 +40,8 @@ Time and memory grow with the number of different totals that claims can reach, 
 Proved, for every run that finishes:
 - For each claim, the company's and the insurer's shares add up to the loss, and the insurer's is within both the per-claim limit and the cover that's left.
 - The distribution is exactly what you'd get by listing every sequence of claims, applying the per-claim terms to each claim, and then the annual limit to their total (src/definition.stet).
-- So are each quote's expected cost, bad-year cost and chance that the cover runs out, before they're rounded for printing.
+- Each way that a year can end (what the company keeps, and whether the cover ran out) is in the distribution exactly once, with its whole chance. Nothing that can't happen is in it, and the weights add up to the total. They're in rising order of cost, with the cover lasting before it running out.
+- That list of every sequence also gives each quote's expected cost, bad-year cost and chance that the cover runs out, before they're rounded for printing.
 - The recommended quote's chance of costing more than the risk limit is at most 1 in N. No quote within the limit has a lower expected cost, and one is recommended whenever any is within it.
 
 Only tested: reading the plan and passing on its tables and terms, the worst-year column, how ties are broken, rounding, the printed report and CSV, and the exit codes. The tests also compare the figures with a slow model that lists every year.

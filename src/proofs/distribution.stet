@@ -225,7 +225,8 @@ proof fn years_join(risk: Risk, policy: Policy, claims: Int) {
   }
 }
 
-// True if these years can happen, and once they've ended, their progress only says how they did.
+// True if years with this progress can happen, and once no claims are left, their cover is just 0
+// or 1. That makes each entry of the finished years a different outcome.
 spec fn is_tidy(progress: Progress, weight: Nat, claims_left: Int) -> Bool {
   weight.value() > 0 and (claims_left > 0 or progress.cover_left <= 1)
 }
