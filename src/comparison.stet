@@ -1,7 +1,7 @@
 // Measures every quote in a plan, and chooses the one to recommend.
 
 import parallel
-import ./definition { over_years }
+import ./definition { under_quote }
 import ./distribution { Distribution }
 import ./fraction { is_at_most }
 import ./measures { Measures }
@@ -56,21 +56,19 @@ fn recommend(assessments: [Assessment], risk_limit: Money) -> Size? {
 
 // True if the chance that this quote costs more than `cost` is at most 1 in the plan's N.
 pub spec fn is_rarely_exceeded(cost: Money, plan: Plan, quote: Quote) -> Bool {
-  spec worse_years = over_years(:keeps_more_than(cost - quote.premium), plan.risk(), quote.policy())
+  spec worse_years = under_quote(:keeps_more_than(cost - quote.premium), plan, quote)
   cost >= quote.premium
-    and worse_years * plan.bad_year_one_in <= over_years(:any_year, plan.risk(), quote.policy())
+    and worse_years * plan.bad_year_one_in <= under_quote(:any_year, plan, quote)
 }
 
 // True if these are the figures that a list of every possible year would give.
 pub spec fn is_exact(measures: Measures, plan: Plan, quote: Quote) -> Bool {
-  spec risk = plan.risk()
-  spec policy = quote.policy()
-  spec total = over_years(:any_year, risk, policy)
+  spec total = under_quote(:any_year, plan, quote)
   measures.expected_cost.denominator.value() == total
     and measures.expected_cost.numerator.value()
-      == quote.premium * total + over_years(:amount_kept, risk, policy)
+      == quote.premium * total + under_quote(:amount_kept, plan, quote)
     and measures.exhaustion_chance.denominator.value() == total
-    and measures.exhaustion_chance.numerator.value() == over_years(:exhausts_cover, risk, policy)
+    and measures.exhaustion_chance.numerator.value() == under_quote(:exhausts_cover, plan, quote)
     and every cost: Money {
       is_rarely_exceeded(cost, plan, quote) == (cost >= measures.bad_year_cost)
     }

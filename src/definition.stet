@@ -1,8 +1,9 @@
 // What the program's figures mean, in the spec's words. This is only for claims, and is kept apart
-// from the code that it judges. It goes through every sequence of claims, and applies the annual
-// limit at the year's end.
+// from the code that it judges: it reads the plan's fields, and calls none of the program's
+// functions. It goes through every sequence of claims, and applies the annual limit at year's end.
 
 import big
+import ./plan { Plan, Quote }
 import ./policy { Policy }
 import ./risk { CountOdds, Risk, SizeOdds }
 
@@ -55,15 +56,42 @@ pub spec fn over_sequences(
   })
 }
 
-// The same for all the years that have one row's number of claims. A sequence of n claims has its
-// chance over the nth power of the size odds' sum, so the power here puts years of every length
-// over the same denominator.
+// The highest number of claims that any row gives.
+pub spec fn longest_year(counts: [CountOdds]) -> Int {
+  claim every row in counts { row.claims <= result }
+  claim counts.is_empty() or any row in counts { row.claims == result }
+
+  last = counts.last() else return 0
+  max(longest_year(counts[..counts.size - 1]), last.claims)
+}
+
+// `over_sequences` for all the years that have one row's number of claims. A sequence of n claims
+// has its chance over the nth power of the size odds' sum, so the power here puts years of every
+// length over the same denominator.
 pub spec fn over_count(question: Question, risk: Risk, policy: Policy, row: CountOdds) -> Int {
-  scale = big.power(risk.claim_sizes.sum(size => size.odds), risk.most_claims() - row.claims)
+  missing_claims = longest_year(risk.claim_counts) - row.claims
+  scale = big.power(risk.claim_sizes.sum(size => size.odds), missing_claims)
   row.odds * scale * over_sequences(question, risk.claim_sizes, policy, row.claims, 0, 0)
 }
 
 // Divided by its value for `any_year`, this is the question's chance or average.
 pub spec fn over_years(question: Question, risk: Risk, policy: Policy) -> Int {
   risk.claim_counts.sum(row => over_count(question, risk, policy, row))
+}
+
+pub spec fn stated_risk(plan: Plan) -> Risk {
+  Risk { claim_counts: plan.claim_counts, claim_sizes: plan.claim_sizes }
+}
+
+pub spec fn stated_terms(quote: Quote) -> Policy {
+  Policy {
+    deductible: quote.deductible,
+    claim_limit: quote.claim_limit,
+    annual_limit: quote.annual_limit,
+  }
+}
+
+// `over_years` for the plan's odds and the quote's terms.
+pub spec fn under_quote(question: Question, plan: Plan, quote: Quote) -> Int {
+  over_years(question, stated_risk(plan), stated_terms(quote))
 }

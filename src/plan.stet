@@ -3,6 +3,7 @@
 import json { Json }
 import system
 import unicode
+import ./definition { stated_risk, stated_terms }
 import ./measures { ReturnPeriod }
 import ./policy { Money, Policy }
 import ./risk { CountTable, Risk, SizeTable }
@@ -23,6 +24,8 @@ pub data Quote is Json {
 }
 
 pub fn Quote.policy(self) -> Policy {
+  claim result == stated_terms(self)
+
   Policy { deductible: @deductible, claim_limit: @claim_limit, annual_limit: @annual_limit }
 }
 
@@ -37,6 +40,8 @@ pub data Plan is Json {
 }
 
 pub fn Plan.risk(self) -> Risk {
+  claim result == stated_risk(self)
+
   Risk { claim_counts: @claim_counts, claim_sizes: @claim_sizes }
 }
 

@@ -1,6 +1,7 @@
 // The odds for the number and size of a year's claims.
 
 import json { Json }
+import ./definition { longest_year }
 import ./policy { Money }
 
 // Odds are relative to the others in their table, so 3 and 1 mean 75% and 25%.
@@ -18,9 +19,14 @@ pub type SizeTable = List<SizeOdds> where it.size > 0, "needs at least one row"
 pub data Risk { claim_counts: CountTable, claim_sizes: SizeTable }
 
 pub fn Risk.most_claims(self) -> ClaimCount {
+  claim result == longest_year(@claim_counts)
+
   @claim_counts.map(row => row.claims).max() else panic("a table has at least one row")
 }
 
 pub fn Risk.largest_claim(self) -> Money {
+  claim every row in @claim_sizes { row.size <= result }
+  claim any row in @claim_sizes { row.size == result }
+
   @claim_sizes.map(row => row.size).max() else panic("a table has at least one row")
 }
