@@ -61,6 +61,11 @@ pub spec fn is_rarely_exceeded(cost: Money, plan: Plan, quote: Quote) -> Bool {
     and worse_years * plan.bad_year_one_in <= under_quote(:any_year, plan, quote)
 }
 
+// True if no year that can happen costs more than `cost` under this quote.
+pub spec fn is_never_exceeded(cost: Money, plan: Plan, quote: Quote) -> Bool {
+  cost >= quote.premium and under_quote(:keeps_more_than(cost - quote.premium), plan, quote) == 0
+}
+
 // True if these are the figures that a list of every possible year would give.
 pub spec fn is_exact(measures: Measures, plan: Plan, quote: Quote) -> Bool {
   spec total = under_quote(:any_year, plan, quote)
@@ -71,6 +76,9 @@ pub spec fn is_exact(measures: Measures, plan: Plan, quote: Quote) -> Bool {
     and measures.exhaustion_chance.numerator.value() == under_quote(:exhausts_cover, plan, quote)
     and every cost: Money {
       is_rarely_exceeded(cost, plan, quote) == (cost >= measures.bad_year_cost)
+    }
+    and every cost: Money {
+      is_never_exceeded(cost, plan, quote) == (cost >= measures.worst_year_cost)
     }
 }
 

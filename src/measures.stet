@@ -87,12 +87,22 @@ fn kept_in_bad_year(losses: Distribution, one_in: ReturnPeriod) -> Money {
   panic("all the outcomes together are more likely than a bad year")
 }
 
-pub fn Measures.new(losses: Distribution, premium: Money, one_in: ReturnPeriod) -> Measures {
+// Returns the lowest amount that's never exceeded.
+fn kept_in_worst_year(losses: Distribution) -> Money {
+  claim every amount: Money {
+    (over_outcomes(:keeps_more_than(amount), losses.outcomes) == 0) == (amount >= result)
+  }
+
   worst = losses.outcomes.last() else panic("a year has some outcome")
+  proof tail_at(losses.outcomes, losses.outcomes.size - 1)
+  worst.kept
+}
+
+pub fn Measures.new(losses: Distribution, premium: Money, one_in: ReturnPeriod) -> Measures {
   Measures {
     expected_cost: expected_cost(losses, premium),
     bad_year_cost: premium + kept_in_bad_year(losses, one_in),
-    worst_year_cost: premium + worst.kept,
+    worst_year_cost: premium + kept_in_worst_year(losses),
     exhaustion_chance: exhaustion_chance(losses),
   }
 }
