@@ -35,13 +35,29 @@ pub spec fn is_right_choice(choice: Size?, assessments: [Assessment], risk_limit
     }
 }
 
+// True if each other quote that's within the limit, and as cheap as the choice, has a harsher bad
+// year, or else the same one and comes later.
+pub spec fn wins_ties(choice: Size?, assessments: [Assessment], risk_limit: Int) -> Bool {
+  at = choice else return true
+  at < assessments.size and every other_at, other in assessments {
+    spec chosen = assessments[at].measures
+    spec rival = other.measures
+    if rival.bad_year_cost <= risk_limit and is_at_most(rival.expected_cost, chosen.expected_cost) {
+      chosen.bad_year_cost < rival.bad_year_cost
+        or (chosen.bad_year_cost == rival.bad_year_cost and at <= other_at)
+    }
+  }
+}
+
 // Returns the position of the best quote within the risk limit, or of the first if several tie.
 fn recommend(assessments: [Assessment], risk_limit: Money) -> Size? {
   claim is_right_choice(result, assessments, risk_limit)
+  claim wins_ties(result, assessments, risk_limit)
 
   var best: Size? = none
   for at, assessment in assessments {
     invariant is_right_choice(best, assessments[..at], risk_limit)
+    invariant wins_ties(best, assessments[..at], risk_limit)
 
     if not assessment.is_within(risk_limit) { continue }
     if best is some(leader) and not is_better(assessment.measures, assessments[leader].measures) {
@@ -91,6 +107,7 @@ fn assess(plan: Plan, quote: Quote) -> Assessment {
 
 pub fn Comparison.new(plan: Plan) -> Comparison {
   claim is_right_choice(result.recommended, result.assessments, plan.risk_limit)
+  claim wins_ties(result.recommended, result.assessments, plan.risk_limit)
   claim result.assessments.size == plan.quotes.size
   claim every at, assessment in result.assessments {
     assessment.quote == plan.quotes[at] and is_exact(assessment.measures, plan, plan.quotes[at])
