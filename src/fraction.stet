@@ -14,26 +14,83 @@ pub fn Fraction.is_less_than(self, other: Fraction) -> Bool {
   @numerator.mul(other.denominator).compare(other.numerator.mul(@denominator)) < 0
 }
 
+// The fraction times `scale`, plus a half, and then rounded down.
+spec fn nearest(fraction: Fraction, scale: Int) -> Int {
+  spec denominator = fraction.denominator.value()
+  (2 * scale * fraction.numerator.value() + denominator) / (2 * denominator)
+}
+
+spec fn written_hundredths(hundredths: Int) -> [u8] {
+  decimal_with_commas(hundredths / 100) + ".".bytes + zero_padded(hundredths % 100, 2)
+}
+
+pub spec fn written_amount(amount: Fraction) -> [u8] { written_hundredths(nearest(amount, 100)) }
+
+pub spec fn written_chance(chance: Fraction) -> [u8] {
+  if chance.numerator.value() == 0 { return "0%".bytes }
+  if chance.numerator.value() == chance.denominator.value() { return "100%".bytes }
+  spec hundredths = nearest(chance, 10_000)
+  if hundredths == 0 { return "<0.01%".bytes }
+  if hundredths == 10_000 { return ">99.99%".bytes }
+  written_hundredths(hundredths) + "%".bytes
+}
+
+proof fn only_a_hundred_reads_as_one(hundredths: Int) {
+  require hundredths >= 0
+  claim if written_hundredths(hundredths) + "%".bytes == "100.00%".bytes { hundredths == 10_000 }
+
+  spec whole = hundredths / 100
+  spec places = hundredths % 100
+  number_reads_back(places, 2)
+  prove zero_padded(places, 2).size == 2
+  if written_hundredths(hundredths) + "%".bytes == "100.00%".bytes {
+    prove decimal_with_commas(whole) == "100".bytes
+    prove zero_padded(places, 2) == "00".bytes
+    decimal_without_commas(whole)
+    distinct_ints_print_differently(whole, 100)
+    prove whole == 100
+    prove places == 0
+  }
+}
+
 // Returns the nearest whole number to this fraction times `scale`. A half rounds up.
-fn Fraction.rounded(self, scale: u64) -> big.Integer {
+fn Fraction.rounded(self, scale: u64) -> Nat {
+  claim result.value() == nearest(self, scale)
+
   scaled = @numerator.mul(Nat.from_u64(scale)).to_integer()
-  scaled.div_rounded(@denominator.to_integer(), :half_up) else panic("a denominator isn't zero")
+  quotient = scaled.div_rounded(@denominator.to_integer(), :half_up) else never
+  quotient.magnitude
 }
 
-fn with_two_places(hundredths: big.Integer) -> Text {
-  digits = hundredths.decimal().pad_start(3, '0')
-  "{digits[..digits.size - 2]}.{digits[digits.size - 2..]}".with_commas()
+fn with_two_places(hundredths: Nat) -> Text {
+  claim result == written_hundredths(hundredths.value())
+
+  division = hundredths.div_rem(Nat.from_u64(100)) else never
+  places = division.remainder.to_u64() else never
+  "{division.quotient.decimal().with_commas()}.{Int(places).zero_pad(2)}"
 }
 
-pub fn Fraction.amount_text(self) -> Text { with_two_places(@rounded(100)) }
+pub fn Fraction.amount_text(self) -> Text {
+  claim result == written_amount(self)
 
-// Only an impossible event prints as 0%, and only a certain one as 100%.
+  with_two_places(@rounded(100))
+}
+
 pub fn Fraction.percent_text(self) -> Text {
+  claim result == written_chance(self)
+
+  // The harm that must never happen: rounding makes an event look impossible or certain.
+  claim (result == "0%") == (@numerator.value() == 0)
+  claim (result == "100%") == (@numerator.value() == @denominator.value())
+  claim result != "0.00%" and result != "100.00%"
+
   if @numerator.is_zero() { return "0%" }
-  if @numerator == @denominator { return "100%" }
-  match with_two_places(@rounded(10_000)) {
-    "0.00" => "<0.01%"
-    "100.00" => ">99.99%"
-    percent => "{percent}%"
+  if @numerator.compare(@denominator) == 0 { return "100%" }
+  hundredths = @rounded(10_000)
+  proof only_a_hundred_reads_as_one(hundredths.value())
+  match hundredths.to_u64() {
+    some(0) => "<0.01%"
+    some(10_000) => ">99.99%"
+    else => "{with_two_places(hundredths)}%"
   }
 }

@@ -25,3 +25,15 @@ test "rounding never makes an event look impossible or certain" {
   expect ratio(999_999, 1_000_000).percent_text() == ">99.99%"
   expect ratio(9, 9).percent_text() == "100%"
 }
+
+test "a percentage's half rounds up, at both ends too" {
+  expect ratio(1, 20_001).percent_text() == "<0.01%"
+  expect ratio(1, 20_000).percent_text() == "0.01%"
+  expect ratio(1, 32).percent_text() == "3.13%"
+  expect ratio(19_998, 19_999).percent_text() == "99.99%"
+  expect ratio(19_999, 20_000).percent_text() == ">99.99%"
+}
+
+test "rounding up carries into the thousands" {
+  expect ratio(999_995, 1000).amount_text() == "1,000.00"
+}
