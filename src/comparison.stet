@@ -1,7 +1,7 @@
 // Measures every quote in a plan, and chooses the one to recommend.
 
 import parallel
-import ./definition { under_quote }
+import ./definition { amounts_fit, largest_loss, stated_risk, under_quote }
 import ./distribution { Distribution }
 import ./fraction { is_at_most }
 import ./measures { Measures }
@@ -11,7 +11,8 @@ import ./policy { Money }
 pub data Assessment { quote: Quote, measures: Measures }
 
 // The assessments are in the plan's order, and `recommended` is a position among them.
-pub data Comparison { assessments: List<Assessment>, recommended: Size? }
+pub type Comparison { pub readonly assessments: List<Assessment>, pub readonly recommended: Size? }
+  claim if @recommended is some(at) { at < @assessments.size }
 
 pub fn Assessment.is_within(self, risk_limit: Money) -> Bool {
   @measures.bad_year_cost <= risk_limit
@@ -99,6 +100,7 @@ pub spec fn is_exact(measures: Measures, plan: Plan, quote: Quote) -> Bool {
 }
 
 fn assess(plan: Plan, quote: Quote) -> Assessment {
+  proved require quote.premium + largest_loss(stated_risk(plan)) <= Int.max_value()
   claim result.quote == quote and is_exact(result.measures, plan, quote)
 
   losses = Distribution(plan.risk(), quote.policy())
@@ -106,6 +108,7 @@ fn assess(plan: Plan, quote: Quote) -> Assessment {
 }
 
 pub fn Comparison.new(plan: Plan) -> Comparison {
+  proved require amounts_fit(plan)
   claim is_right_choice(result.recommended, result.assessments, plan.risk_limit)
   claim wins_ties(result.recommended, result.assessments, plan.risk_limit)
   claim result.assessments.size == plan.quotes.size

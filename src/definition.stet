@@ -65,6 +65,18 @@ pub spec fn longest_year(counts: [CountOdds]) -> Int {
   max(longest_year(counts[..counts.size - 1]), last.claims)
 }
 
+pub spec fn largest_size(sizes: [SizeOdds]) -> Int {
+  claim result >= 0 and every row in sizes { row.size <= result }
+  claim sizes.is_empty() or any row in sizes { row.size == result }
+
+  last = sizes.last() else return 0
+  max(largest_size(sizes[..sizes.size - 1]), last.size)
+}
+
+pub spec fn largest_loss(risk: Risk) -> Int {
+  longest_year(risk.claim_counts) * largest_size(risk.claim_sizes)
+}
+
 // `over_sequences` for all the years that have one row's number of claims. A sequence of n claims
 // has its chance over the nth power of the size odds' sum, so the power here puts years of every
 // length over the same denominator.
@@ -94,4 +106,11 @@ pub spec fn stated_terms(quote: Quote) -> Policy {
 // `over_years` for the plan's odds and the quote's terms.
 pub spec fn under_quote(question: Question, plan: Plan, quote: Quote) -> Int {
   over_years(question, stated_risk(plan), stated_terms(quote))
+}
+
+// True if each quote's premium and the largest loss together fit in 64 bits.
+pub spec fn amounts_fit(plan: Plan) -> Bool {
+  every quote in plan.quotes {
+    quote.premium + largest_loss(stated_risk(plan)) <= Int.max_value()
+  }
 }

@@ -6,7 +6,10 @@
 part proofs/distribution
 
 import big { Nat }
-import ./definition { Question, answer, over_count, over_sequences, over_years, per_claim_payment }
+import ./definition {
+  Question, answer, largest_loss, largest_size, longest_year, over_count, over_sequences,
+  over_years, per_claim_payment,
+}
 import ./policy { Money, Policy }
 import ./risk { ClaimCount, Odds, Risk, SizeOdds }
 
@@ -25,6 +28,12 @@ pub type Distribution { pub readonly outcomes: List<Outcome>, pub readonly total
     every j in i + 1..@outcomes.size { comes_before(@outcomes[i], @outcomes[j]) }
   }
   claim every outcome in @outcomes { outcome.weight.value() > 0 }
+  claim @total.value() > 0
+
+// True if every outcome's cost, with this premium, fits in 64 bits.
+pub spec fn costs_fit(losses: Distribution, premium: Int) -> Bool {
+  every outcome in losses.outcomes { premium + outcome.kept <= Int.max_value() }
+}
 
 // All that matters about the claims so far. Years with equal progress are counted together.
 type Progress { kept: Money, cover_left: Money }
@@ -44,12 +53,18 @@ fn add_weight(edit years: Years, progress: Progress, weight: Nat) {
     if are_tidy(old years, claims) and is_tidy(progress, weight, claims) { are_tidy(years, claims) }
   }
 
+  claim every most: Int {
+    if keep_at_most(old years, most) and progress.kept <= most { keep_at_most(years, most) }
+  }
+
   edit sum = years.get_or_insert(progress, Nat.zero())
   sum = sum.add(weight)
 }
 
 // The most cover that the claims still to come could use.
 fn cover_in_reach(risk: Risk, policy: Policy, claims_left: ClaimCount) -> Money {
+  proved require can_count_down(risk, claims_left)
+
   claims_left * policy.owed(risk.largest_claim())
 }
 
@@ -62,6 +77,7 @@ fn cover_that_matters(cover_left: Money, reach: Money) -> Money {
 
 // The progress of a year that will have this many claims, before the first of them.
 fn starting_progress(risk: Risk, policy: Policy, claims: ClaimCount) -> Progress {
+  proved require can_count_down(risk, claims)
   claim every question: Question {
     spec view = View { question, risk, policy }
     view.ahead(claims, result.kept, result.cover_left) == view.ahead(claims, 0, policy.annual_limit)
@@ -83,7 +99,11 @@ fn add_claim(
   claims_left: ClaimCount,
 ) {
   proved require are_tidy(years, claims_left + 1), are_tidy(next, claims_left)
-  claim are_tidy(next, claims_left)
+  proved require can_count_down(risk, claims_left + 1)
+  proved require row.size <= largest_size(risk.claim_sizes)
+  proved require keep_at_most(years, loss_so_far(risk, claims_left + 1))
+  proved require keep_at_most(next, loss_so_far(risk, claims_left))
+  claim are_tidy(next, claims_left), keep_at_most(next, loss_so_far(risk, claims_left))
   claim have_joined(next, old next, years.entry_list(), row, risk, policy, claims_left)
 
   odds = to_weight(row.odds)
@@ -103,7 +123,9 @@ fn add_claim(
 // Returns the years after each has had one more claim, of every possible size.
 fn with_next_claim(years: Years, risk: Risk, policy: Policy, claims_left: ClaimCount) -> Years {
   proved require are_tidy(years, claims_left + 1)
-  claim are_tidy(result, claims_left)
+  proved require can_count_down(risk, claims_left + 1)
+  proved require keep_at_most(years, loss_so_far(risk, claims_left + 1))
+  claim are_tidy(result, claims_left), keep_at_most(result, loss_so_far(risk, claims_left))
   claim every question: Question {
     outlook(question, risk, policy, result, claims_left)
       == outlook(question, risk, policy, years, claims_left + 1)
@@ -145,7 +167,8 @@ fn sum_of_odds(sizes: [SizeOdds]) -> Nat {
 // that years of every length share their remaining steps. `scale` makes up for the steps that it
 // missed, each of which multiplied the other years' weights by the sum of the size odds.
 fn finished_years(risk: Risk, policy: Policy) -> Years {
-  claim are_tidy(result, 0)
+  proved require largest_loss(risk) <= Int.max_value()
+  claim are_tidy(result, 0), keep_at_most(result, largest_loss(risk))
   claim every question: Question {
     outlook(question, risk, policy, result, 0) == over_years(question, risk, policy)
   }
@@ -155,6 +178,7 @@ fn finished_years(risk: Risk, policy: Policy) -> Years {
   loop {
     invariant 0 <= claims_left <= risk.most_claims()
     invariant are_tidy(years, claims_left) and scale.value() > 0
+    invariant keep_at_most(years, loss_so_far(risk, claims_left))
     invariant scale.value() == big.power(size_odds.value(), risk.most_claims() - claims_left)
     invariant every question: Question {
       outlook(question, risk, policy, years, claims_left)
@@ -182,6 +206,8 @@ pub spec fn over_outcomes(question: Question, outcomes: [Outcome]) -> Int {
 }
 
 pub fn Distribution.new(risk: Risk, policy: Policy) -> Distribution {
+  proved require largest_loss(risk) <= Int.max_value()
+  claim every outcome in result.outcomes { outcome.kept <= largest_loss(risk) }
   claim every question: Question {
     over_outcomes(question, result.outcomes) == over_years(question, risk, policy)
   }
@@ -203,6 +229,7 @@ pub fn Distribution.new(risk: Risk, policy: Policy) -> Distribution {
     }
 
     invariant every outcome in outcomes { outcome.weight.value() > 0 }
+    invariant every outcome in outcomes { outcome.kept <= largest_loss(risk) }
     invariant every question: Question {
       over_outcomes(question, outcomes)
         == View { question, risk, policy }.sum_ahead(years.entry_list()[..at], 0)
@@ -219,5 +246,6 @@ pub fn Distribution.new(risk: Risk, policy: Policy) -> Distribution {
   outcomes.sort_by(outcome => (outcome.kept, outcome.is_exhausted))
   proof permutation_distinct(outcomes, unsorted, outcome => (outcome.kept, outcome.is_exhausted))
   proof each_has_its_whole_weight(outcomes)
+  proof some_year_happens(risk, policy)
   Distribution { outcomes, total }
 }

@@ -1,7 +1,7 @@
 // Writes a whole distribution as CSV. No cell holds outside text, so none needs quoting.
 
 import big { Nat }
-import ./distribution { Distribution }
+import ./distribution { Distribution, costs_fit }
 import ./policy { Money }
 
 // The chance to about 16 digits, and then exactly, as a weight out of a total.
@@ -21,6 +21,8 @@ pub fn write_losses<E>(losses: Distribution, add: fn([u8]) fails E) {
 
 // Writes what the company pays under one quote.
 pub fn write_costs<E>(losses: Distribution, premium: Money, add: fn([u8]) fails E) {
+  proved require costs_fit(losses, premium)
+
   add("kept,cost,cover_runs_out,chance,weight,out_of\n")
   for outcome in losses.outcomes {
     chance = chance_cells(outcome.weight, losses.total)

@@ -1,8 +1,11 @@
 // The command line. This is the only module that reads or writes anything.
 
+must only panic explicitly
+
 import cli
 import io
 import ./comparison { Comparison }
+import ./definition { amounts_fit }
 import ./distribution { Distribution }
 import ./export
 import ./plan { Plan }
@@ -37,6 +40,8 @@ fn report_lost_output(cause: io.Error) -> u8 {
 }
 
 fn compare(plan: Plan) -> u8 {
+  proved require amounts_fit(plan)
+
   comparison = Comparison(plan)
   text = report.comparison_text(plan, comparison)
   io.with_stdout(add => add(text)) catch e { return report_lost_output(e) }
@@ -45,6 +50,8 @@ fn compare(plan: Plan) -> u8 {
 }
 
 fn print_losses(plan: Plan) -> u8 {
+  proved require amounts_fit(plan)
+
   losses = Distribution(plan.risk(), uninsured)
   io.with_stdout(add => export.write_losses(losses, add)) catch e { return report_lost_output(e) }
 
@@ -52,6 +59,8 @@ fn print_losses(plan: Plan) -> u8 {
 }
 
 fn print_costs(plan: Plan, name: Str) -> u8 {
+  proved require amounts_fit(plan)
+
   quote = plan.find_quote(name) else return io.report(bad_input, "losses: no quote is named {name}")
   losses = Distribution(plan.risk(), quote.policy())
   io.with_stdout(add => export.write_costs(losses, quote.premium, add)) catch e {

@@ -1,7 +1,7 @@
 // What a quote costs the company: its premium, plus the losses that the company keeps.
 
 import big { Nat }
-import ./distribution { Distribution, Outcome, over_outcomes }
+import ./distribution { Distribution, Outcome, costs_fit, over_outcomes }
 import ./fraction { Fraction }
 import ./policy { Money }
 
@@ -16,6 +16,7 @@ pub data Measures {
 }
 
 fn expected_cost(losses: Distribution, premium: Money) -> Fraction {
+  proved require costs_fit(losses, premium)
   claim result.denominator == losses.total
   claim result.numerator.value()
     == premium * losses.total.value() + over_outcomes(:amount_kept, losses.outcomes)
@@ -71,6 +72,8 @@ fn kept_in_bad_year(losses: Distribution, one_in: ReturnPeriod) -> Money {
     is_rare == (amount >= result)
   }
 
+  claim any outcome in losses.outcomes { outcome.kept == result }
+
   period = Nat.from_u64(u64(one_in))
   var tail = Nat.zero()
   for at, outcome in reverse losses.outcomes {
@@ -84,7 +87,7 @@ fn kept_in_bad_year(losses: Distribution, one_in: ReturnPeriod) -> Money {
     }
   }
 
-  panic("all the outcomes together are more likely than a bad year")
+  never  // All the outcomes together are more likely than a bad year.
 }
 
 // Returns the lowest amount that's never exceeded.
@@ -93,12 +96,14 @@ fn kept_in_worst_year(losses: Distribution) -> Money {
     (over_outcomes(:keeps_more_than(amount), losses.outcomes) == 0) == (amount >= result)
   }
 
-  worst = losses.outcomes.last() else panic("a year has some outcome")
+  worst = losses.outcomes.last() else never
   proof tail_at(losses.outcomes, losses.outcomes.size - 1)
   worst.kept
 }
 
 pub fn Measures.new(losses: Distribution, premium: Money, one_in: ReturnPeriod) -> Measures {
+  proved require costs_fit(losses, premium)
+
   Measures {
     expected_cost: expected_cost(losses, premium),
     bad_year_cost: premium + kept_in_bad_year(losses, one_in),

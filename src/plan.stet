@@ -3,7 +3,7 @@
 import json { Json }
 import system
 import unicode
-import ./definition { stated_risk, stated_terms }
+import ./definition { amounts_fit, stated_risk, stated_terms }
 import ./measures { ReturnPeriod }
 import ./policy { Money, Policy }
 import ./risk { CountTable, Risk, SizeTable }
@@ -66,6 +66,8 @@ fn check_names(quotes: [Quote]) {
 
 // No amount that's worked out later is more than the largest premium plus the largest loss.
 fn check_amounts_fit(plan: Plan) {
+  claim succeeds == amounts_fit(plan)
+
   risk = plan.risk()
   largest_loss = i128(risk.most_claims()) * risk.largest_claim()
   if plan.quotes.any(quote => largest_loss + quote.premium > Int.max_value()) {
@@ -75,6 +77,8 @@ fn check_amounts_fit(plan: Plan) {
 }
 
 pub fn Plan.parse(source: [u8]) -> Plan {
+  claim if succeeds { amounts_fit(result) }
+
   plan = json.decode_strict<Plan>(source) catch e { fail InvalidPlan { message: "{e}" } }
   check_names(plan.quotes)
   check_amounts_fit(plan)

@@ -58,3 +58,11 @@ test "the worst year's cost has to fit in 64 bits" {
   expect complaint(": 40", ": {Int.max_value() - 999}")
     == "the worst year's losses and a premium add up to more than 9,223,372,036,854,775,807"
 }
+
+test "every quote's premium has to fit, and so does the loss itself" {
+  too_large = "the worst year's losses and a premium add up to more than 9,223,372,036,854,775,807"
+  expect complaint(`"premium": 0`, "\"premium\": {Int.max_value() - 1000}") == "accepted"
+  expect complaint(`"premium": 0`, "\"premium\": {Int.max_value() - 999}") == too_large
+  expect complaint("500", "{Int.max_value()}") == too_large
+  expect complaint(": 2,", ": {Int.max_value()},") == too_large
+}

@@ -1,7 +1,7 @@
 // The odds for the number and size of a year's claims.
 
 import json { Json }
-import ./definition { longest_year }
+import ./definition { largest_size, longest_year }
 import ./policy { Money }
 
 // Odds are relative to the others in their table, so 3 and 1 mean 75% and 25%.
@@ -21,12 +21,11 @@ pub data Risk { claim_counts: CountTable, claim_sizes: SizeTable }
 pub fn Risk.most_claims(self) -> ClaimCount {
   claim result == longest_year(@claim_counts)
 
-  @claim_counts.map(row => row.claims).max() else panic("a table has at least one row")
+  @claim_counts.map(row => row.claims).max() else never
 }
 
 pub fn Risk.largest_claim(self) -> Money {
-  claim every row in @claim_sizes { row.size <= result }
-  claim any row in @claim_sizes { row.size == result }
+  claim result == largest_size(@claim_sizes)
 
-  @claim_sizes.map(row => row.size).max() else panic("a table has at least one row")
+  @claim_sizes.map(row => row.size).max() else never
 }

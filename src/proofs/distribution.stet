@@ -250,3 +250,43 @@ proof fn each_has_its_whole_weight(outcomes: [Outcome]) {
     )
   }
 }
+
+// True if a year can have this many claims still to come, and its losses fit in 64 bits.
+spec fn can_count_down(risk: Risk, claims_left: Int) -> Bool {
+  claims_left <= longest_year(risk.claim_counts) and largest_loss(risk) <= Int.max_value()
+}
+
+// The most that a year can have lost while this many claims are still to come.
+spec fn loss_so_far(risk: Risk, claims_left: Int) -> Int {
+  (longest_year(risk.claim_counts) - claims_left) * largest_size(risk.claim_sizes)
+}
+
+spec fn keep_at_most(years: Years, most: Int) -> Bool {
+  every progress, _ in years { progress.kept <= most }
+}
+
+proof fn some_sequence_happens(risk: Risk, policy: Policy, claims: Int, loss: Int, owed: Int) {
+  decreases claims
+  claim over_sequences(:any_year, risk.claim_sizes, policy, claims, loss, owed) > 0
+
+  if claims > 0 {
+    prove every row in risk.claim_sizes {
+      spec next_owed = owed + per_claim_payment(policy, row.size)
+      over_sequences(:any_year, risk.claim_sizes, policy, claims - 1, loss + row.size, next_owed)
+        > 0
+    } by {
+      spec next_owed = owed + per_claim_payment(policy, row.size)
+      some_sequence_happens(risk, policy, claims - 1, loss + row.size, next_owed)
+    }
+  }
+}
+
+// The total that chances are out of is never 0, so a claim about them can't hold for that reason.
+proof fn some_year_happens(risk: Risk, policy: Policy) {
+  claim over_years(:any_year, risk, policy) > 0
+
+  prove risk.claim_sizes.sum(size => size.odds) > 0
+  prove every row in risk.claim_counts { over_count(:any_year, risk, policy, row) > 0 } by {
+    some_sequence_happens(risk, policy, row.claims, 0, 0)
+  }
+}
