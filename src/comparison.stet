@@ -99,6 +99,16 @@ pub spec fn is_exact(measures: Measures, plan: Plan, quote: Quote) -> Bool {
     }
 }
 
+// True if each of the plan's quotes has its exact figures, and the right one is recommended.
+pub spec fn is_right_comparison(comparison: Comparison, plan: Plan) -> Bool {
+  is_right_choice(comparison.recommended, comparison.assessments, plan.risk_limit)
+    and wins_ties(comparison.recommended, comparison.assessments, plan.risk_limit)
+    and comparison.assessments.size == plan.quotes.size
+    and every at, assessment in comparison.assessments {
+      assessment.quote == plan.quotes[at] and is_exact(assessment.measures, plan, plan.quotes[at])
+    }
+}
+
 fn assess(plan: Plan, quote: Quote) -> Assessment {
   proved require quote.premium + largest_loss(stated_risk(plan)) <= Int.max_value()
   claim result.quote == quote and is_exact(result.measures, plan, quote)
@@ -109,12 +119,7 @@ fn assess(plan: Plan, quote: Quote) -> Assessment {
 
 pub fn Comparison.new(plan: Plan) -> Comparison {
   proved require amounts_fit(plan)
-  claim is_right_choice(result.recommended, result.assessments, plan.risk_limit)
-  claim wins_ties(result.recommended, result.assessments, plan.risk_limit)
-  claim result.assessments.size == plan.quotes.size
-  claim every at, assessment in result.assessments {
-    assessment.quote == plan.quotes[at] and is_exact(assessment.measures, plan, plan.quotes[at])
-  }
+  claim is_right_comparison(result, plan)
 
   // The harm that must never happen: the company is advised to run more risk than it allows.
   claim if result.recommended is some(at) {

@@ -41,6 +41,18 @@ test "if no quote is within the limit, it says so and exits with 1" with scenari
   })
 }
 
+test "a bad year that costs exactly the limit is marked as within it" with scenarios {
+  with_tool(() => {
+    at_limit = run_command("compare -", input: warehouse.replace("125000", "83000"))
+    expect at_limit.stdout.contains("0.17%  within\n")
+    expect at_limit.stdout.contains("\nRecommended: Birch,")
+
+    just_over = run_command("compare -", input: warehouse.replace("125000", "82999"))
+    expect just_over.stdout.contains("0.17%  over by 1\n")
+    expect just_over.stdout.contains("\nRecommended: Cedar,")
+  })
+}
+
 test "bad input exits with 2 and prints no report" with scenarios {
   with_tool(() => {
     expect run_command("compare nope")

@@ -1,7 +1,8 @@
 // Words a comparison for people to read.
 
 import unicode
-import ./comparison { Assessment, Comparison }
+import ./comparison { Assessment, Comparison, is_rarely_exceeded, is_right_comparison }
+import ./fraction { written_amount, written_chance }
 import ./plan { Plan }
 import ./policy { Money }
 
@@ -15,7 +16,34 @@ const headings: List<Text> = [
   "Risk limit",
 ]
 
+const alignments: List<unicode.Align> = [:left, :right, :right, :right, :right, :right, :left]
+
+// True if each cell shows what its heading says.
+spec fn is_row_for(cells: [Text], assessment: Assessment, risk_limit: Int) -> Bool {
+  spec measures = assessment.measures
+  spec excess = measures.bad_year_cost - risk_limit
+  spec standing = if excess > 0 {
+    "over by ".bytes + decimal_with_commas(excess)
+  } else {
+    "within".bytes
+  }
+
+  cells.size == 7
+    and cells[0] == assessment.quote.name
+    and cells[1] == decimal_with_commas(assessment.quote.premium)
+    and cells[2] == written_amount(measures.expected_cost)
+    and cells[3] == decimal_with_commas(measures.bad_year_cost)
+    and cells[4] == decimal_with_commas(measures.worst_year_cost)
+    and cells[5] == written_chance(measures.exhaustion_chance)
+    and cells[6] == standing
+}
+
+spec fn says_within(cells: [Text]) -> Bool { cells.size == 7 and cells[6] == "within" }
+
 fn row(assessment: Assessment, risk_limit: Money) -> List<Text> {
+  claim is_row_for(result, assessment, risk_limit)
+  claim says_within(result) == (assessment.measures.bad_year_cost <= risk_limit)
+
   measures = assessment.measures
   standing = if assessment.is_within(risk_limit) {
     "within"
@@ -34,17 +62,60 @@ fn row(assessment: Assessment, risk_limit: Money) -> List<Text> {
   ]
 }
 
+// Returns the headings, and then a row for each quote.
+fn table_rows(plan: Plan, comparison: Comparison) -> List<List<Text>> {
+  claim result.size == comparison.assessments.size + 1 and result[0] == headings
+  claim every at, assessment in comparison.assessments {
+    is_row_for(result[at + 1], assessment, plan.risk_limit)
+  }
+
+  // The harm that must never happen: a quote that's too risky is marked as safe, or the reverse.
+  claim if is_right_comparison(comparison, plan) {
+    every at, quote in plan.quotes {
+      says_within(result[at + 1]) == is_rarely_exceeded(plan.risk_limit, plan, quote)
+    }
+  }
+
+  // Nor may the table contradict the verdict below it.
+  claim if is_right_comparison(comparison, plan) {
+    match comparison.recommended {
+      some(at) => says_within(result[at + 1]) and result[at + 1][0] == plan.quotes[at].name
+      none => every cells in result[1..] { not says_within(cells) }
+    }
+  }
+
+  var rows: List<List<Text>> = [headings]
+  for assessment in comparison.assessments { rows.push(row(assessment, plan.risk_limit)) }
+  rows
+}
+
 fn verdict(comparison: Comparison) -> Text {
+  claim match comparison.recommended {
+    some(at) => result.starts_with("Recommended: {comparison.assessments[at].quote.name}, the ")
+    none => result.starts_with("No quote ")
+  }
+
   at = comparison.recommended
     else return "No quote is within the risk limit, so none is recommended."
   name = comparison.assessments[at].quote.name
   "Recommended: {name}, the cheapest on average within the risk limit."
 }
 
+spec fn stated_limit(plan: Plan) -> [u8] {
+  "Each cost is the premium plus the losses that the company keeps.\nRisk limit: a 1-in-".bytes
+    + decimal_with_commas(plan.bad_year_one_in)
+    + " bad year may cost at most ".bytes
+    + decimal_with_commas(plan.risk_limit)
+    + ".\n".bytes
+}
+
 pub fn comparison_text(plan: Plan, comparison: Comparison) -> Text {
-  var rows: List<List<Text>> = [headings]
-  for assessment in comparison.assessments { rows.push(row(assessment, plan.risk_limit)) }
-  quotes = unicode.format_table(rows, [:left, :right, :right, :right, :right, :right, :left])
+  proved require is_right_comparison(comparison, plan)
+  claim result
+    == stated_limit(plan)
+      + "\n{unicode.format_table(table_rows(plan, comparison), alignments)}\n{verdict(comparison)}\n".bytes
+
+  quotes = unicode.format_table(table_rows(plan, comparison), alignments)
   one_in = plan.bad_year_one_in.with_commas()
 
   """
