@@ -103,6 +103,9 @@ pub spec fn stated_terms(quote: Quote) -> Policy {
   }
 }
 
+// Under these terms, the company keeps the whole of every loss.
+pub spec fn no_cover() -> Policy { Policy { deductible: 0, claim_limit: 0, annual_limit: 0 } }
+
 // `over_years` for the plan's odds and the quote's terms.
 pub spec fn under_quote(question: Question, plan: Plan, quote: Quote) -> Int {
   over_years(question, stated_risk(plan), stated_terms(quote))

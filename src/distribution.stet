@@ -205,12 +205,17 @@ pub spec fn over_outcomes(question: Question, outcomes: [Outcome]) -> Int {
   )
 }
 
+// True if the outcomes answer every question as a list of every possible year does.
+pub spec fn is_distribution_of(losses: Distribution, risk: Risk, policy: Policy) -> Bool {
+  every question: Question {
+    over_outcomes(question, losses.outcomes) == over_years(question, risk, policy)
+  }
+}
+
 pub fn Distribution.new(risk: Risk, policy: Policy) -> Distribution {
   proved require largest_loss(risk) <= Int.max_value()
   claim every outcome in result.outcomes { outcome.kept <= largest_loss(risk) }
-  claim every question: Question {
-    over_outcomes(question, result.outcomes) == over_years(question, risk, policy)
-  }
+  claim is_distribution_of(result, risk, policy)
 
   // The harm that must never happen: someone looks up an outcome, and sees only part of its chance.
   claim every outcome in result.outcomes {

@@ -4,12 +4,12 @@ must only panic explicitly
 
 import cli
 import io
-import ./comparison { Comparison }
-import ./definition { amounts_fit }
-import ./distribution { Distribution }
+import ./comparison { Comparison, is_right_comparison }
+import ./definition { amounts_fit, no_cover, stated_risk, stated_terms }
+import ./distribution { Distribution, costs_fit, is_distribution_of }
 import ./export
 import ./plan { Plan }
-import ./policy { uninsured }
+import ./policy { Money, uninsured }
 import ./report
 
 const no_quote_qualifies: u8 = 1
@@ -39,33 +39,69 @@ fn report_lost_output(cause: io.Error) -> u8 {
   io.report(output_lost, "losses: the output is incomplete: {cause}")
 }
 
+fn print_report(plan: Plan, comparison: Comparison) {
+  proved require is_right_comparison(comparison, plan)
+  claim if succeeds {
+    io.printed() == report.comparison_text(plan, comparison).bytes
+  }
+
+  text = report.comparison_text(plan, comparison)
+  io.with_stdout(add => add(text))
+}
+
+fn print_losses_csv(losses: Distribution) {
+  claim if succeeds { io.printed() == export.losses_csv(losses) }
+
+  io.with_stdout(add => export.write_losses(losses, add))
+}
+
+fn print_costs_csv(losses: Distribution, premium: Money) {
+  proved require costs_fit(losses, premium)
+  claim if succeeds { io.printed() == export.costs_csv(losses, premium) }
+
+  io.with_stdout(add => export.write_costs(losses, premium, add))
+}
+
 fn compare(plan: Plan) -> u8 {
   proved require amounts_fit(plan)
+  claim if result != 3 {
+    any print_report(reported, _) returned _ { reported == plan }
+  }
 
   comparison = Comparison(plan)
-  text = report.comparison_text(plan, comparison)
-  io.with_stdout(add => add(text)) catch e { return report_lost_output(e) }
+  print_report(plan, comparison) catch e { return report_lost_output(e) }
 
   if comparison.recommended is none { no_quote_qualifies } else { 0 }
 }
 
 fn print_losses(plan: Plan) -> u8 {
   proved require amounts_fit(plan)
+  claim if result == 0 {
+    any Distribution.new(_, _) returned losses {
+      is_distribution_of(losses, stated_risk(plan), no_cover())
+        and io.printed() == export.losses_csv(losses)
+    }
+  }
 
   losses = Distribution(plan.risk(), uninsured)
-  io.with_stdout(add => export.write_losses(losses, add)) catch e { return report_lost_output(e) }
+  print_losses_csv(losses) catch e { return report_lost_output(e) }
 
   0
 }
 
 fn print_costs(plan: Plan, name: Str) -> u8 {
   proved require amounts_fit(plan)
+  claim if result == 0 {
+    plan.find_quote(name) is some(quote)
+      and any Distribution.new(_, _) returned losses {
+        is_distribution_of(losses, stated_risk(plan), stated_terms(quote))
+          and io.printed() == export.costs_csv(losses, quote.premium)
+      }
+  }
 
   quote = plan.find_quote(name) else return io.report(bad_input, "losses: no quote is named {name}")
   losses = Distribution(plan.risk(), quote.policy())
-  io.with_stdout(add => export.write_costs(losses, quote.premium, add)) catch e {
-    return report_lost_output(e)
-  }
+  print_costs_csv(losses, quote.premium) catch e { return report_lost_output(e) }
 
   0
 }
