@@ -64,8 +64,11 @@ fn print_costs_csv(losses: Distribution, premium: Money) {
 
 fn compare(plan: Plan) -> u8 {
   proved require amounts_fit(plan)
+  claim (result == 3) == (print_report failed _)
   claim if result != 3 {
-    any print_report(reported, _) returned _ { reported == plan }
+    any print_report(reported, comparison) returned _ {
+      reported == plan and result == if comparison.recommended is none { 1 } else { 0 }
+    }
   }
 
   comparison = Comparison(plan)
@@ -76,6 +79,7 @@ fn compare(plan: Plan) -> u8 {
 
 fn print_losses(plan: Plan) -> u8 {
   proved require amounts_fit(plan)
+  claim result == if print_losses_csv failed _ { 3 } else { 0 }
   claim if result == 0 {
     any Distribution.new(_, _) returned losses {
       is_distribution_of(losses, stated_risk(plan), no_cover())
@@ -91,6 +95,8 @@ fn print_losses(plan: Plan) -> u8 {
 
 fn print_costs(plan: Plan, name: Str) -> u8 {
   proved require amounts_fit(plan)
+  claim result
+    == if plan.find_quote(name) is none { 2 } else if print_costs_csv failed _ { 3 } else { 0 }
   claim if result == 0 {
     plan.find_quote(name) is some(quote)
       and any Distribution.new(_, _) returned losses {
@@ -115,6 +121,10 @@ fn run(command: Command) -> u8 {
 }
 
 fn main() -> u8 {
+  // The harm that must never happen: a script takes half a report or table for the whole one.
+  claim if io.with_stdout failed _ { result == 3 }
+  claim never uses Stdout except [io.with_stdout, cli.read, cli.report]
+
   options = cli.read<Options>("losses") catch e { return cli.report(e) }
   run(options.command) catch e { io.report(bad_input, "losses: {e}") }
 }

@@ -33,4 +33,11 @@ expect_exit 1 compare - < strict.json > out
 grep -q '^No quote is within the risk limit' out
 
 expect_exit 2 compare missing.json
-[ ! -c /dev/full ] || expect_exit 3 compare plan.json > /dev/full
+
+# Lost output has its own code, whatever the command would have exited with.
+if [ -c /dev/full ]; then
+  expect_exit 3 compare plan.json > /dev/full
+  expect_exit 3 compare strict.json > /dev/full
+  expect_exit 3 distribution plan.json > /dev/full
+  expect_exit 3 distribution plan.json --quote Full > /dev/full
+fi
