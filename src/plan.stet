@@ -46,6 +46,11 @@ pub fn Plan.risk(self) -> Risk {
 }
 
 pub fn Plan.find_quote(self, name: Str) -> read Quote? {
+  claim match result {
+    some(found) => @quotes.has(found) and unicode.name_key(found.name) == unicode.name_key(name)
+    none => every quote in @quotes { unicode.name_key(quote.name) != unicode.name_key(name) }
+  }
+
   @quotes.first_where(quote => unicode.name_key(quote.name) == unicode.name_key(name))
 }
 
@@ -55,9 +60,25 @@ pub InvalidPlan is Shown {
   fn text(self) -> LogLine { system.unquoted_line(@message) }
 }
 
+spec fn have_own_names(quotes: [Quote]) -> Bool {
+  every later in 0..quotes.size {
+    every earlier in 0..later {
+      unicode.name_key(quotes[earlier].name) != unicode.name_key(quotes[later].name)
+    }
+  }
+}
+
 fn check_names(quotes: [Quote]) {
+  claim succeeds == have_own_names(quotes)
+
   var seen = Set<Text>()
-  for quote in quotes {
+  for at, quote in quotes {
+    invariant have_own_names(quotes[..at])
+    invariant every i in 0..at { seen.has(unicode.name_key(quotes[i].name)) }
+    invariant every key in seen {
+      any i in 0..at { unicode.name_key(quotes[i].name) == key }
+    }
+
     if not seen.add(unicode.name_key(quote.name)) {
       fail InvalidPlan { message: "two quotes are named \"{quote.name}\"" }
     }
@@ -77,7 +98,19 @@ fn check_amounts_fit(plan: Plan) {
 }
 
 pub fn Plan.parse(source: [u8]) -> Plan {
-  claim if succeeds { amounts_fit(result) }
+  claim if succeeds { amounts_fit(result) and have_own_names(result.quotes) }
+  claim if succeeds { json.means_strictly(json.unmarked(source), result) }
+
+  // A plan that's written correctly is never refused.
+  claim every plan: Plan {
+    spec text = json.unmarked(source)
+    if is_utf8(text)
+        and json.means_strictly(text, plan)
+        and have_own_names(plan.quotes)
+        and amounts_fit(plan) {
+      succeeds and result == plan
+    }
+  }
 
   plan = json.decode_strict<Plan>(source) catch e { fail InvalidPlan { message: "{e}" } }
   check_names(plan.quotes)
