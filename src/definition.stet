@@ -2,9 +2,11 @@
 // from the code that it judges: it reads the plan's fields, and calls none of the program's
 // functions. It goes through every sequence of claims, and applies the annual limit at year's end.
 
+part proofs/definition
+
 import big
 import ./plan { Plan, Quote }
-import ./policy { Policy }
+import ./policy { Money, Policy }
 import ./risk { CountOdds, Risk, SizeOdds }
 
 // Something to add up over all the years. Each one but `amount_kept` picks out some of them.
@@ -115,5 +117,25 @@ pub spec fn under_quote(question: Question, plan: Plan, quote: Quote) -> Int {
 pub spec fn amounts_fit(plan: Plan) -> Bool {
   every quote in plan.quotes {
     quote.premium + largest_loss(stated_risk(plan)) <= Int.max_value()
+  }
+}
+
+// The harm that must never happen: the odds count on more from the insurer than its annual limit,
+// or have the company keep more than it lost.
+pub proof fn cover_helps_by_at_most_its_limit(risk: Risk, policy: Policy, amount: Money) {
+  require amount + policy.annual_limit <= Int.max_value()
+
+  spec over_amount = Question.keeps_more_than(amount)
+  spec over_cover = Question.keeps_more_than(amount + policy.annual_limit)
+  claim over_years(over_cover, risk, no_cover())
+    <= over_years(over_amount, risk, policy)
+    <= over_years(over_amount, risk, no_cover())
+
+  prove every row in risk.claim_counts {
+    over_count(over_cover, risk, no_cover(), row)
+      <= over_count(over_amount, risk, policy, row)
+      <= over_count(over_amount, risk, no_cover(), row)
+  } by {
+    sequences_are_bounded(risk.claim_sizes, policy, amount, row.claims, 0, 0)
   }
 }
