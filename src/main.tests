@@ -1,8 +1,9 @@
 // These tests run the real main on a simulated machine.
 import json
 import server/scenarios { CommandResult, run_command }
-import ./model { risk_of }
+import ./model { Amount, Tables, Terms, Year, all_years, risk_of }
 import ./plan { Quote }
+import ./policy { Policy }
 
 const warehouse: Str = embed "../examples/warehouse.json"
 
@@ -203,4 +204,145 @@ test "a cost has one row where the cover lasts, and then one where it runs out" 
 
     """
   expect_output("distribution - --quote Tight", input, costs)
+}
+
+test "--quote ignores case and outer spaces, and no other difference" with scenarios {
+  input = small_plan.replace("Ash", " Ash Ltd ")
+  with_tool(() => {
+    found = run_command("distribution - --quote '{each("Ash Ltd", "ASH LTD  ")}'", input: input)
+    expect found.exit_code == 0 and found.stdout.ends_with("\n130,135,true,0.015625,1,64\n")
+
+    missed = run_command("distribution - --quote '{each("Ash", "AshLtd", "")}'", input: input)
+    expect missed.exit_code == 2 and missed.stdout == ""
+  })
+}
+
+test "a chance that's too small for its column still has its exact weight" with scenarios {
+  ash = Quote { name: "Ash", premium: 0, deductible: 0, claim_limit: 0, annual_limit: 0 }
+  input = plan_text([(100, 1)], [(0, 9999), (7, 1)], [ash])
+  with_tool(() => {
+    expect run_command("distribution -", input: input).stdout
+      .ends_with("\n700,0,1,1{"0".repeat(400)}\n")
+  })
+}
+
+type Offers = List<(Amount, Terms)> where 1 <= it.size <= 3
+type ShortPeriod = Int where 2 <= it <= 40
+type LowLimit = Int where 0 <= it <= 40
+
+// A plan whose quotes are named Q0, Q1 and so on.
+data Sample { tables: Tables, offers: Offers, one_in: ShortPeriod, risk_limit: LowLimit }
+
+// Spells out the JSON, so that the program's own names for the fields play no part.
+fn Sample.text(self) -> Text {
+  counts = @tables.counts.map(((claims, odds)) => "\{\"claims\": {claims}, \"odds\": {odds}}")
+  sizes = @tables.sizes.map(((size, odds)) => "\{\"size\": {size}, \"odds\": {odds}}")
+  var quotes = List<Text>()
+  for at, (premium, terms) in @offers {
+    quotes.push("""
+      \{"name": "Q{at}", "premium": {premium}, "deductible": {terms.deductible},
+        "claim_limit": {terms.claim_limit}, "annual_limit": {terms.annual_limit}}
+      """)
+  }
+
+  """
+    \{"claim_counts": [{counts.join(", ")}], "claim_sizes": [{sizes.join(", ")}],
+      "bad_year_one_in": {@one_in}, "risk_limit": {@risk_limit}, "quotes": [{quotes.join(", ")}]}
+    """
+}
+
+fn Year.runs_out(self, policy: Policy) -> Bool { @paid_by_insurer(policy) == policy.annual_limit }
+
+// Expects a row for each key, in order, with its share of the weights. A key's `label` is the
+// cells before the chance.
+fn expect_rows<K: Key + Ordered + Copy>(
+  run: CommandResult,
+  weights: Map<K, Int>,
+  label: fn(K) -> Text,
+) {
+  expect run.exit_code == 0 and run.stderr == ""
+  rows = run.stdout.lines()[1..]
+  keys = weights.keys().sorted()
+  total = weights.values().sum()
+  expect rows.size == keys.size
+  for at, key in keys {
+    cells = rows[at].strip_prefix("{label(key)},") else panic("{rows[at]} isn't for {label(key)}")
+    [chance, weight, out_of] = cells.split(',').list() else panic("{cells} isn't three cells")
+    expect chance.to_float() == F64(weights[key]) / F64(total)
+    expect weight.to_int() is some(part)
+      and out_of.to_int() is some(whole)
+      and whole > 0
+      and part * total == weights[key] * whole
+  }
+}
+
+test "the CSV agrees with a list of every possible year" (sample: Sample) with scenarios {
+  years = all_years(sample.tables.risk())
+  with_tool(() => {
+    var losses = Map<Int, Int>()
+    for year in years { losses.get_or_insert(year.claims.sum(), 0) += year.weight }
+    expect_rows(run_command("distribution -", input: sample.text()), losses, loss => "{loss}")
+
+    for at, (premium, terms) in sample.offers {
+      policy = terms.policy()
+      var endings = Map<(Int, Bool), Int>()
+      for year in years {
+        endings.get_or_insert((year.kept(policy), year.runs_out(policy)), 0) += year.weight
+      }
+
+      run = run_command("distribution - --quote Q{at}", input: sample.text())
+      expect_rows(run, endings, ((kept, runs_out)) => "{kept},{premium + kept},{runs_out}")
+    }
+  })
+}
+
+fn two_places(numerator: Int, denominator: Int) -> Text {
+  hundredths = (200 * numerator + denominator) / (2 * denominator)
+  "{hundredths / 100}.{(hundredths % 100).zero_pad(2)}"
+}
+
+fn percentage(weight: Int, total: Int) -> Text {
+  if weight == 0 { return "0%" }
+  if weight == total { return "100%" }
+  match two_places(100 * weight, total) {
+    "0.00" => "<0.01%"
+    "100.00" => ">99.99%"
+    percent => "{percent}%"
+  }
+}
+
+test "the report agrees with a list of every possible year" (sample: Sample) with scenarios {
+  years = all_years(sample.tables.risk())
+  total = years.sum(year => year.weight)
+  var rows = List<Text>(), ranks = List<(Int, Int, Int)>()
+  for at, (premium, terms) in sample.offers {
+    policy = terms.policy()
+    costs = years.map(year => (premium + year.kept(policy), year.weight))
+    weighted = costs.sum(((cost, weight)) => cost * weight)
+    worst = costs.map(((cost, _)) => cost).max() else panic("there's some year")
+    var bad = 0
+    while costs.sum(((cost, weight)) => if cost > bad { weight } else { 0 }) * sample.one_in
+        > total {
+      bad += 1
+    }
+
+    is_within = bad <= sample.risk_limit
+    if is_within { ranks.push((weighted, bad, at)) }
+    standing = if is_within { "within" } else { "over by {bad - sample.risk_limit}" }
+    exhausted = years.filter(year => year.runs_out(policy)).sum(year => year.weight)
+    average = two_places(weighted, total)
+    rows.push("Q{at} {premium} {average} {bad} {worst} {percentage(exhausted, total)} {standing}")
+  }
+
+  verdict = match ranks.min() {
+    some((_, _, at)) => "Recommended: Q{at}, the cheapest on average within the risk limit."
+    none => "No quote is within the risk limit, so none is recommended."
+  }
+
+  with_tool(() => {
+    run = run_command("compare -", input: sample.text())
+    expect run.exit_code == if ranks.is_empty() { 1 } else { 0 }
+    lines = run.stdout.lines().map(line => line.words().list().join(" "))
+    expect lines[4..] == rows + ["", verdict]
+  })
 }

@@ -51,6 +51,7 @@ test "each quote needs a printable name of its own" {
   expect complaint("Elm", each("", " ", `E\nlm`))
     == `"quotes[1].name": can't be blank or hold control characters`
   expect complaint("Elm", "ASH") == `two quotes are named "ASH"`
+  expect complaint("Elm", " Ash ") == `two quotes are named " Ash "`
 }
 
 test "the worst year's cost has to fit in 64 bits" {
@@ -65,4 +66,11 @@ test "every quote's premium has to fit, and so does the loss itself" {
   expect complaint(`"premium": 0`, "\"premium\": {Int.max_value() - 999}") == too_large
   expect complaint("500", "{Int.max_value()}") == too_large
   expect complaint(": 2,", ": {Int.max_value()},") == too_large
+}
+
+test "a plan needs a count and a quote" {
+  expect complaint(`{"claims": 0, "odds": 3}, {"claims": 2, "odds": 1}`, "")
+    == `"claim_counts": needs at least one row`
+  expect complaint(sample.cut_text(`"quotes":`).1 else "", "[]}")
+    == `"quotes": needs at least one quote`
 }
