@@ -41,14 +41,8 @@ proof fn only_a_hundred_reads_as_one(hundredths: Int) {
 
   spec whole = hundredths / 100
   spec places = hundredths % 100
-  number_reads_back(places, 2)
-  prove zero_padded(places, 2).size == 2
   if written_hundredths(hundredths) + "%".bytes == "100.00%".bytes {
-    prove decimal_with_commas(whole) == "100".bytes
-    prove zero_padded(places, 2) == "00".bytes
-    decimal_without_commas(whole)
     distinct_ints_print_differently(whole, 100)
-    prove whole == 100
     prove places == 0
   }
 }

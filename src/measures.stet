@@ -97,7 +97,6 @@ fn kept_in_worst_year(losses: Distribution) -> Money {
   }
 
   worst = losses.outcomes.last() else never
-  proof tail_at(losses.outcomes, losses.outcomes.size - 1)
   worst.kept
 }
 

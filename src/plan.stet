@@ -73,6 +73,7 @@ fn check_names(quotes: [Quote]) {
 
   var seen = Set<Text>()
   for at, quote in quotes {
+    // The names so far are all different, and `seen` holds just their keys.
     invariant have_own_names(quotes[..at])
     invariant every i in 0..at { seen.has(unicode.name_key(quotes[i].name)) }
     invariant every key in seen {

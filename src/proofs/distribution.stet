@@ -285,7 +285,6 @@ proof fn some_sequence_happens(risk: Risk, policy: Policy, claims: Int, loss: In
 proof fn some_year_happens(risk: Risk, policy: Policy) {
   claim over_years(:any_year, risk, policy) > 0
 
-  prove risk.claim_sizes.sum(size => size.odds) > 0
   prove every row in risk.claim_counts { over_count(:any_year, risk, policy, row) > 0 } by {
     some_sequence_happens(risk, policy, row.claims, 0, 0)
   }
