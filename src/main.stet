@@ -64,6 +64,8 @@ fn print_costs_csv(losses: Distribution, premium: Money) {
 
 fn compare(plan: Plan) -> u8 {
   proved require amounts_fit(plan)
+  claim print_report.calls.size == 1
+  claim never uses Stdout except [print_report]
   claim (result == 3) == (print_report failed _)
   claim if result != 3 {
     any print_report(reported, comparison) returned _ {
