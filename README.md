@@ -21,7 +21,7 @@ Builds the exact distribution of a year's losses, compares insurance quotes by w
     0,27000,false,0.2,20000000000000,100000000000000
     2000,29000,false,0.165,16500000000000,100000000000000
 
-The exit code is 0 on success, 1 if `compare` finds no quote within the limit, 2 for a bad plan or command line, and 3 if the output couldn't be written.
+The exit code is 0 on success, 1 if `compare` finds no quote within the limit, 2 for a bad plan or command line, and 3 if the output couldn't be written. If its reader stops early, as `head` does, it ends quietly with 141.
 
 ## The plan
 A plan is a JSON file like [examples/warehouse.json](examples/warehouse.json), or `-` for standard input. Every field is required, and every number is whole.

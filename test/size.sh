@@ -38,6 +38,10 @@ grep -q '^C  *400,000  *445,750.00  *[0-9,]*  *550,000  *0%  within$' out
 sums=$(awk -F, 'NR > 1 { chance += $2; loss += $1 * $2 } END { printf "%.9f %.2f", chance, loss }' out)
 [ "$sums" = "1.000000000 241500.00" ]
 
+# A reader that stops early ends the program quietly, and not with 0.
+{ "$PROGRAM" distribution busy.json 2> errors || echo $? > code; } | head -1 > out
+[ "$(cat code errors)" = 141 ]
+
 most=9223372036854775807
 cat > huge.json <<END
 {
