@@ -12,6 +12,9 @@ None.
 6. If any quote is within the limit, we're recommended the one of those with the lowest expected cost.
 7. Each way that a year can end (what we keep, and whether the cover ran out) has exactly one row, which gives its whole chance.
 8. No row is printed for something that can't happen, and the rows' weights add up to `out_of`.
+9. The report agrees with itself: the recommended quote is marked as within the limit, and if none is recommended, none is marked so.
+10. A plan that's accepted never overflows. It's refused if any quote's premium plus the largest possible loss, before insurance, wouldn't fit in 64 bits.
+11. A command whose output is incomplete never exits with 0 or 1.
 
 ## Other rules
 - The per-claim limit caps the payment, after the deductible. So with a deductible of 10 and a limit of 100, a claim of 500 is paid 100 and not 90.

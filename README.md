@@ -34,16 +34,30 @@ A plan is a JSON file like [examples/warehouse.json](examples/warehouse.json), o
 | `risk_limit` | The most that a bad year may cost, premium included. |
 | `quotes` | Each has a `name`, a `premium`, a `deductible` for each claim, a `claim_limit` on what's paid after that deductible, and an `annual_limit` on the year's payments. For no limit, give a very large one. To compare going uninsured, give all zeros. |
 
-Time and memory grow with the number of different totals that claims can reach, so use round sizes. With three quotes and ten round sizes, up to 10 claims a year is instant, 30 takes about 5 seconds, and 70 about a minute. With ten sizes such as 10,987, just 20 claims takes two minutes and 2.5 GB.
+Time and memory grow with the number of different totals that claims can reach, so use round sizes. With three quotes and ten round sizes, up to 10 claims a year is instant, 30 takes about 5 seconds, and 70 about a minute. With ten sizes such as 10,987, just 20 claims takes two minutes and 2.5 GB. The number of claims has no limit of its own, and each takes a step, so a plan with a trillion is accepted but won't finish.
 
 ## What's proved and what's tested
+The figures are judged against src/definition.stet, which lists every sequence of claims, applies the per-claim terms to each claim, and then the annual limit to their total. It calls none of the program's code.
+
 Proved, for every run that finishes:
-- For each claim, the company's and the insurer's shares add up to the loss, and the insurer's is within both the per-claim limit and the cover that's left.
-- The distribution is exactly what you'd get by listing every sequence of claims, applying the per-claim terms to each claim, and then the annual limit to their total (src/definition.stet).
-- Each way that a year can end (what the company keeps, and whether the cover ran out) is in the distribution exactly once, with its whole chance. Nothing that can't happen is in it, and the weights add up to the total. They're in rising order of cost, with the cover lasting before it running out.
-- That list of every sequence also gives each quote's expected cost, bad-year cost and chance that the cover runs out, before they're rounded for printing.
-- The recommended quote's chance of costing more than the risk limit is at most 1 in N. No quote within the limit has a lower expected cost, and one is recommended whenever any is within it.
+- **Reading.** An accepted plan holds just what its JSON says. JSON that fits the plan's fields is refused only if two quotes share a name, or if a premium plus the largest possible loss wouldn't fit in 64 bits. `--quote` finds the quote of that name whenever there is one.
+- **Shares.** For each claim, the company's and the insurer's shares add up to the loss, and the insurer's is within both the per-claim limit and the cover that's left. Over a year, cover never raises the odds of keeping more than any amount, and never lowers them by more than taking the annual limit off every year would.
+- **The distribution** is exactly the definition's. Each way that a year can end (what the company keeps, and whether the cover ran out) is in it exactly once, with its whole chance. Nothing that can't happen is in it, and the weights add up to the total. They're in rising order of cost, with the cover lasting before it running out.
+- **Each quote's figures** are the definition's too: its expected cost, bad-year cost, worst year and chance that the cover runs out.
+- **The recommendation.** The recommended quote's chance of costing more than the risk limit is at most 1 in N. No quote within the limit has a lower expected cost, and one is recommended whenever any is within it. A tie goes to the lower bad-year cost, and then to the one listed first.
+- **Rounding.** Expected costs and percentages are rounded once, to two places, with a half going up. Only an impossible event prints as 0%, and only a certain one as 100%.
+- **The report** has a row for each quote, in the plan's order, with that quote's own figures. A row says "within" exactly when the quote's true odds keep to the risk limit, and otherwise by how much it's over. The last line names the recommended quote, whose row says "within". If it recommends none, no row says that.
+- **The CSV** has one line for each way that a year can end, with its exact amounts, `weight` and `out_of`, and nothing else but its header.
+- **Exit codes.** If writing a report or a CSV fails, the code is 3. Otherwise, once the plan is read, `compare` gives 1 if it recommends nothing, `--quote` gives 2 for an unknown name, and all else gives 0.
+- **No overflow.** For a plan that's accepted, none of the program's own arithmetic overflows, and no index is out of range.
 
-Only tested: reading the plan and passing on its tables and terms, the worst-year column, how ties are broken, rounding, the printed report and CSV, and the exit codes. The tests also compare the figures with a slow model that lists every year.
+The proofs stop at these, which are only tested:
+- Reading the command line and the file, passing them to the right command, and exiting with 2 if either is bad.
+- Which values a field allows, such as odds of at least 1 or a name that isn't blank, and which names count as the same.
+- The report's column headings, how its table is laid out, and the wording of its last line and of error messages.
+- The digits of the CSV's `chance` column.
+- That a full disk is noticed as a failed write, and that a closed pipe gives 141.
 
-Checked at run time: a plan whose worst year wouldn't fit in 64 bits is refused, and arithmetic stops the program rather than overflow.
+The tests also run the whole command on small generated plans, and compare the report, both CSVs and the exit code with a slow model that lists every year.
+
+Checked at run time: that a chance can be turned into a float for the `chance` column. Nothing proves that a run finishes, that memory lasts, or that Stet's libraries never panic.
