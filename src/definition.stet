@@ -120,22 +120,27 @@ pub spec fn amounts_fit(plan: Plan) -> Bool {
   }
 }
 
-// The harm that must never happen: the odds count on more from the insurer than its annual limit,
-// or have the company keep more than it lost.
-pub proof fn cover_helps_by_at_most_its_limit(risk: Risk, policy: Policy, amount: Money) {
-  require amount + policy.annual_limit <= Int.max_value()
-
-  spec over_amount = Question.keeps_more_than(amount)
-  spec over_cover = Question.keeps_more_than(amount + policy.annual_limit)
-  claim over_years(over_cover, risk, no_cover())
-    <= over_years(over_amount, risk, policy)
-    <= over_years(over_amount, risk, no_cover())
+// The harm that must never happen: the odds have the company keep more than it lost.
+pub proof fn cover_never_hurts(risk: Risk, policy: Policy, amount: Money) {
+  spec question = Question.keeps_more_than(amount)
+  claim over_years(question, risk, policy) <= over_years(question, risk, no_cover())
 
   prove every row in risk.claim_counts {
-    over_count(over_cover, risk, no_cover(), row)
-      <= over_count(over_amount, risk, policy, row)
-      <= over_count(over_amount, risk, no_cover(), row)
+    over_count(question, risk, policy, row) <= over_count(question, risk, no_cover(), row)
   } by {
-    sequences_are_bounded(risk.claim_sizes, policy, amount, row.claims, 0, 0)
+    sequences_keep_less(risk.claim_sizes, policy, amount, row.claims, 0, 0)
+  }
+}
+
+// Nor may they count on more from the insurer than its annual limit.
+pub proof fn cover_helps_by_at_most_its_limit(risk: Risk, policy: Policy, loss: Money) {
+  spec loses_more = Question.keeps_more_than(loss)
+  spec keeps_the_rest = Question.keeps_more_than(loss - policy.annual_limit)
+  claim over_years(loses_more, risk, no_cover()) <= over_years(keeps_the_rest, risk, policy)
+
+  prove every row in risk.claim_counts {
+    over_count(loses_more, risk, no_cover(), row) <= over_count(keeps_the_rest, risk, policy, row)
+  } by {
+    sequences_keep_the_rest(risk.claim_sizes, policy, loss, row.claims, 0, 0)
   }
 }
