@@ -38,13 +38,6 @@ pub spec fn written_chance(chance: Fraction) -> [u8] {
 proof fn only_a_hundred_reads_as_one(hundredths: Int) {
   require hundredths >= 0
   claim if written_hundredths(hundredths) + "%".bytes == "100.00%".bytes { hundredths == 10_000 }
-
-  spec whole = hundredths / 100
-  spec places = hundredths % 100
-  if written_hundredths(hundredths) + "%".bytes == "100.00%".bytes {
-    distinct_ints_print_differently(whole, 100)
-    prove places == 0
-  }
 }
 
 // Returns the nearest whole number to this fraction times `scale`. A half rounds up.
