@@ -1,17 +1,50 @@
 #!/bin/sh
-# A long table of sizes takes about a second. If each row meant a pass over the others, it would
-# take many minutes.
+# Makes each of a plan's three lists long in turn, and runs every command on it. Each run takes a
+# second or two. If each row meant a pass over the others, it would take many minutes.
 set -e
 
 rows=500000
 
-# Every size from 1 up is as likely, and a year has one claim.
-awk -v rows=$rows 'BEGIN {
-  printf "{\"claim_counts\": [{\"claims\": 1, \"odds\": 1}], \"claim_sizes\": ["
-  for (n = 1; n <= rows; n++) printf "%s{\"size\": %d, \"odds\": 1}", (n > 1 ? "," : ""), n
-  printf "], \"bad_year_one_in\": 10, \"risk_limit\": 1000000, \"quotes\": [{\"name\": \"Q1\", "
-  print "\"premium\": 1, \"deductible\": 0, \"claim_limit\": 0, \"annual_limit\": 1}]}"
-}' > sizes.json
+# Prints a plan with each number of claims, each size and each premium from 1 to the three
+# arguments. All the odds are equal, and no quote pays anything.
+plan() {
+  awk -v counts="$1" -v sizes="$2" -v quotes="$3" '
+    function list(name, size, row) {
+      printf "\"%s\": [", name
+      for (n = 1; n <= size; n++) printf (n > 1 ? "," : "") row, n, n
+      printf "], "
+    }
 
-timeout 30 "$PROGRAM" compare sizes.json > out
-grep -q '^Q1  *1  *250,001.50  *450,001  *500,001  *0%  within$' out
+    BEGIN {
+      terms = "\"deductible\": 0, \"claim_limit\": 0, \"annual_limit\": 1"
+      printf "{"
+      list("claim_counts", counts, "{\"claims\": %d, \"odds\": 1}")
+      list("claim_sizes", sizes, "{\"size\": %d, \"odds\": 1}")
+      list("quotes", quotes, "{\"name\": \"Q%d\", \"premium\": %d, " terms "}")
+      print "\"bad_year_one_in\": 10, \"risk_limit\": 1000000}"
+    }'
+}
+
+# Runs the program with the arguments after the first, which is a line that it has to print.
+expect_line() {
+  line=$1
+  shift
+  timeout 30 "$PROGRAM" "$@" > out || { echo "$*: exited with $?" >&2; exit 1; }
+  grep -q "^$line\$" out || { echo "$*: didn't print $line" >&2; exit 1; }
+}
+
+plan 1 1 $rows > quotes.json
+expect_line 'Q500000  *500,000  *500,001.00  *500,001  *500,001  *0%  within' compare quotes.json
+expect_line '1,1,1,1' distribution quotes.json
+expect_line '1,500001,false,1,1,1' distribution quotes.json --quote Q500000
+
+plan 1 $rows 1 > sizes.json
+expect_line 'Q1  *1  *250,001.50  *450,001  *500,001  *0%  within' compare sizes.json
+expect_line '500000,0.000002,1,500000' distribution sizes.json
+expect_line '500000,500001,false,0.000002,1,500000' distribution sizes.json --quote Q1
+
+# Claims cost nothing here, or each would have to be added to every total so far.
+plan $rows 1 1 | sed 's/"size": 1/"size": 0/' > counts.json
+expect_line 'Q1  *1  *1.00  *1  *1  *0%  within' compare counts.json
+expect_line '0,1,500000,500000' distribution counts.json
+expect_line '0,1,false,1,500000,500000' distribution counts.json --quote Q1
