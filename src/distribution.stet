@@ -11,7 +11,7 @@ import ./definition {
   over_years, per_claim_payment,
 }
 import ./policy { Money, Policy }
-import ./risk { ClaimCount, Odds, Risk, SizeOdds }
+import ./risk { ClaimCount, CountOdds, Odds, Risk, SizeOdds }
 
 // A way for the year to end, and its weight.
 pub data Outcome { kept: Money, is_exhausted: Bool, weight: Nat }
@@ -89,7 +89,8 @@ fn starting_progress(risk: Risk, policy: Policy, claims: ClaimCount) -> Progress
   Progress { kept: 0, cover_left: cover_that_matters(policy.annual_limit, reach) }
 }
 
-// Adds each of `years` to `next`, after a claim of one size. `claims_left` more are still to come.
+// Adds each of `years` to `next`, after a claim of one size. `claims_left` more are still to come,
+// and can use at most `reach` of the cover.
 fn add_claim(
   edit next: Years,
   years: Years,
@@ -97,9 +98,11 @@ fn add_claim(
   risk: Risk,
   policy: Policy,
   claims_left: ClaimCount,
+  reach: Money,
 ) {
   proved require are_tidy(years, claims_left + 1), are_tidy(next, claims_left)
   proved require can_count_down(risk, claims_left + 1)
+  proved require reach == cover_in_reach(risk, policy, claims_left)
   proved require row.size <= largest_size(risk.claim_sizes)
   proved require keep_at_most(years, loss_so_far(risk, claims_left + 1))
   proved require keep_at_most(next, loss_so_far(risk, claims_left))
@@ -107,7 +110,6 @@ fn add_claim(
   claim have_joined(next, old next, years.entry_list(), row, risk, policy, claims_left)
 
   odds = to_weight(row.odds)
-  reach = cover_in_reach(risk, policy, claims_left)
   for at in 0..years.size {
     invariant have_joined(next, old next, years.entry_list()[..at], row, risk, policy, claims_left)
 
@@ -133,26 +135,30 @@ fn with_next_claim(years: Years, risk: Risk, policy: Policy, claims_left: ClaimC
     sizes_can_go_first(View { question, risk, policy }, years.entry_list(), claims_left)
   }
 
+  reach = cover_in_reach(risk, policy, claims_left)
   var next = Years()
   for at, row in risk.claim_sizes {
     invariant holds_sizes(next, years, risk.claim_sizes[..at], risk, policy, claims_left)
 
-    add_claim(edit next, years, row, risk, policy, claims_left)
+    add_claim(edit next, years, row, risk, policy, claims_left, reach)
   }
 
   next
 }
 
-fn odds_of_count(risk: Risk, claims: ClaimCount) -> Nat {
-  claim result.value()
-    == risk.claim_counts.sum(row => if row.claims == claims { row.odds } else { 0 })
+// Adds up the odds of each number of claims that a year can have.
+fn odds_by_count(counts: [CountOdds]) -> Map<ClaimCount, Nat> {
+  claim holds_counts(result, counts)
 
-  var sum = Nat.zero()
-  for row in risk.claim_counts {
-    if row.claims == claims { sum = sum.add(to_weight(row.odds)) }
+  var sums = Map<ClaimCount, Nat>()
+  for at, row in counts {
+    invariant holds_counts(sums, counts[..at])
+
+    edit sum = sums.get_or_insert(row.claims, Nat.zero())
+    sum = sum.add(to_weight(row.odds))
   }
 
-  sum
+  sums
 }
 
 fn sum_of_odds(sizes: [SizeOdds]) -> Nat {
@@ -173,6 +179,7 @@ fn finished_years(risk: Risk, policy: Policy) -> Years {
     outlook(question, risk, policy, result, 0) == over_years(question, risk, policy)
   }
 
+  count_odds = odds_by_count(risk.claim_counts)
   size_odds = sum_of_odds(risk.claim_sizes)
   var years = Years(), scale = Nat.from_u64(1), claims_left = risk.most_claims()
   loop {
@@ -185,8 +192,7 @@ fn finished_years(risk: Risk, policy: Policy) -> Years {
         == over_longer_years(question, risk, policy, claims_left)
     }
 
-    odds = odds_of_count(risk, claims_left)
-    if not odds.is_zero() {
+    if count_odds.get(claims_left) is some(odds) {
       add_weight(edit years, starting_progress(risk, policy, claims_left), odds.mul(scale))
     }
 

@@ -67,6 +67,14 @@ spec fn holds_sizes(
   }
 }
 
+// True if `sums` has the whole odds of each number of claims in these rows, and of no other.
+spec fn holds_counts(sums: Map<ClaimCount, Nat>, counts: [CountOdds]) -> Bool {
+  every claims: ClaimCount {
+    spec odds = counts.sum(row => if row.claims == claims { row.odds } else { 0 })
+    if sums.get(claims) is some(sum) { sum.value() == odds and odds > 0 } else { odds == 0 }
+  }
+}
+
 // The part of `over_years` that comes from years with more than this many claims.
 spec fn over_longer_years(question: Question, risk: Risk, policy: Policy, claims: Int) -> Int {
   risk.claim_counts.sum(row => if row.claims > claims {
