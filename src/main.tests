@@ -217,6 +217,14 @@ test "--quote ignores case and outer spaces, and no other difference" with scena
   })
 }
 
+test "--quote finds a name that was pasted with characters that can't be seen" with scenarios {
+  input = small_plan.replace("Ash", each(`Ash Ltd\u200b`, `Ash\u00a0Ltd`))
+  with_tool(() => {
+    found = run_command("distribution - --quote 'Ash Ltd'", input: input)
+    expect found.exit_code == 0 and found.stdout.ends_with("\n130,135,true,0.015625,1,64\n")
+  })
+}
+
 test "a chance that's too small for its column still has its exact weight" with scenarios {
   ash = Quote { name: "Ash", premium: 0, deductible: 0, claim_limit: 0, annual_limit: 0 }
   input = plan_text([(100, 1)], [(0, 9999), (7, 1)], [ash])

@@ -74,3 +74,12 @@ test "a plan needs a count and a quote" {
   expect complaint(sample.cut_text(`"quotes":`).1 else "", "[]}")
     == `"quotes": needs at least one quote`
 }
+
+test "a name that shows as nothing is blank" {
+  expect complaint("Elm", each(`\u200b`, `\u3164`, ` \ufeff `))
+    == `"quotes[1].name": can't be blank or hold control characters`
+}
+
+test "a character that can't be seen doesn't give a quote a name of its own" {
+  expect complaint("Elm", `Ash\u200b`) == "two quotes are named \"Ash\u{200b}\""
+}
