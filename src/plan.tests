@@ -83,3 +83,40 @@ test "a name that shows as nothing is blank" {
 test "a character that can't be seen doesn't give a quote a name of its own" {
   expect complaint("Elm", `Ash\u200b`) == "two quotes are named \"Ash\u{200b}\""
 }
+
+// Parts of a name, as JSON writes them and as a reader sees them, in lower case.
+table Piece        | written: Str   | seen: Str {
+  small            | "a"            | "a"
+  capital          | "A"            | "a"
+  accented         | `\u00e1`       | "á"
+  accented_in_two  | `A\u0301`      | "á"
+  space            | " "            | " "
+  no_break_space   | `\u00a0`       | " "
+  narrow_space     | `\u202f`       | " "
+  zero_width_space | `\u200b`       | ""
+  non_joiner       | `\u200c`       | ""
+  soft_hyphen      | `\u00ad`       | ""
+  byte_order_mark  | `\ufeff`       | ""
+  filler           | `\u3164`       | ""
+  tag              | `\udb40\udc41` | ""
+}
+
+type Spelling = List<Piece> where it.size <= 4
+
+fn written(name: [Piece]) -> Text { name.map(piece => piece.written).join("") }
+
+fn seen(name: [Piece]) -> Text { name.map(piece => piece.seen).join("").trim() }
+
+test "names are accepted and found by what a reader sees" (first: Spelling, second: Spelling) {
+  source = sample.replace("Elm", written(second)).replace("Ash", written(first))
+  if seen(first) == "" or seen(second) == "" or seen(first) == seen(second) {
+    expect Plan.parse(source) fails InvalidPlan { .. }
+    return
+  }
+
+  plan = Plan.parse(source)
+  for at, name in [seen(first), seen(second)] {
+    expect plan.find_quote(name) == plan.quotes[at]
+    expect plan.find_quote(plan.quotes[at].name) == plan.quotes[at]
+  }
+}
