@@ -25,6 +25,7 @@ None.
 - Quotes are ranked by exact expected cost, so two that print the same may not tie. A true tie goes to the lower bad-year cost, and then to the one listed first.
 - Cover has run out when the insurer has paid the whole annual limit, even if nothing went unpaid because of it. So an annual limit of 0 always runs out, and hitting the per-claim limit doesn't count.
 - Table rows may come in any order, and the odds of rows with the same value add up. Odds of 0 are refused, since they may be a rare loss that was rounded away.
-- Unknown and repeated fields are refused. So are two quotes whose names differ only in case or outer spaces, and `--quote` matches names in the same way.
+- Unknown and repeated fields are refused.
+- Two names are the same if they differ only in case, outer spaces, the kind of space, invisible characters or how an accent is encoded. Two such quotes are refused, and `--quote` matches names in the same way. A name with only spaces and invisible characters is refused as blank.
 - Expected costs and percentages print with two places, and a half rounds up. Only an impossible event prints as 0%, and only a certain one as 100%.
 - In the CSV, rows are in rising order of cost. A cost that can arise both with and without the cover running out has a row for each, `false` first. `out_of` isn't reduced. The `chance` column is rounded to about 16 digits, and is 0 below about 1e-324.

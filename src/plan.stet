@@ -10,8 +10,19 @@ import ./risk { CountTable, Risk, SizeTable }
 
 pub type Name = Text where is_name(it), "can't be blank or hold control characters"
 
+// Names are compared by what a reader sees, since the report tells quotes apart by nothing else.
+fn name_key(name: Str) -> Text {
+  var visible = ""
+  for char in name.chars {
+    if unicode.is_default_ignorable(char) { continue }
+    visible.push_char(if char.is_space() { ' ' } else { char })
+  }
+
+  unicode.name_key(visible)
+}
+
 fn is_name(text: Str) -> Bool {
-  not unicode.trim(text).is_empty() and not text.char_list().any(char => char.is_unsafe_to_print())
+  not name_key(text).is_empty() and not text.char_list().any(char => char.is_unsafe_to_print())
 }
 
 // Every term is required, since a quote would look better than it is if one were forgotten.
@@ -47,11 +58,11 @@ pub fn Plan.risk(self) -> Risk {
 
 pub fn Plan.find_quote(self, name: Str) -> read Quote? {
   claim match result {
-    some(found) => @quotes.has(found) and unicode.name_key(found.name) == unicode.name_key(name)
-    none => every quote in @quotes { unicode.name_key(quote.name) != unicode.name_key(name) }
+    some(found) => @quotes.has(found) and name_key(found.name) == name_key(name)
+    none => every quote in @quotes { name_key(quote.name) != name_key(name) }
   }
 
-  @quotes.first_where(quote => unicode.name_key(quote.name) == unicode.name_key(name))
+  @quotes.first_where(quote => name_key(quote.name) == name_key(name))
 }
 
 pub data InvalidPlan { message: Text }
@@ -63,7 +74,7 @@ pub InvalidPlan is Shown {
 spec fn have_own_names(quotes: [Quote]) -> Bool {
   every later in 0..quotes.size {
     every earlier in 0..later {
-      unicode.name_key(quotes[earlier].name) != unicode.name_key(quotes[later].name)
+      name_key(quotes[earlier].name) != name_key(quotes[later].name)
     }
   }
 }
@@ -75,12 +86,12 @@ fn check_names(quotes: [Quote]) {
   for at, quote in quotes {
     // The names so far are all different, and `seen` holds just their keys.
     invariant have_own_names(quotes[..at])
-    invariant every i in 0..at { seen.has(unicode.name_key(quotes[i].name)) }
+    invariant every i in 0..at { seen.has(name_key(quotes[i].name)) }
     invariant every key in seen {
-      any i in 0..at { unicode.name_key(quotes[i].name) == key }
+      any i in 0..at { name_key(quotes[i].name) == key }
     }
 
-    if not seen.add(unicode.name_key(quote.name)) {
+    if not seen.add(name_key(quote.name)) {
       fail InvalidPlan { message: "two quotes are named \"{quote.name}\"" }
     }
   }
