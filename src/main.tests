@@ -64,6 +64,20 @@ test "bad input exits with 2 and prints no report" with scenarios {
   })
 }
 
+test "--help prints the usage of the program or of a command" with scenarios {
+  expected = """
+    usage: losses compare PLAN
+    show each quote's costs, and recommend one
+      -h, --help
+
+    """
+  with_tool(() => {
+    expect run_command("compare --help") == CommandResult { stdout: expected }
+    run = run_command("--help")
+    expect run.exit_code == 0 and run.stdout.starts_with("usage: losses COMMAND\n")
+  })
+}
+
 const small_plan = """
   \{
     "claim_counts": [\{"claims": 0, "odds": 1}, \{"claims": 1, "odds": 2}, \{"claims": 2, "odds": 1}],
