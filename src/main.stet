@@ -125,7 +125,10 @@ fn run(command: Command) -> u8 {
 fn main() -> u8 {
   // The harm that must never happen: a script takes half a report or table for the whole one.
   claim if io.with_stdout failed _ { result == 3 }
-  claim never uses Stdout except [io.with_stdout, cli.read, cli.report]
+
+  // Nothing is printed in any other way, since cli.read only prints if it's told to.
+  claim never uses Stdout except [io.with_stdout, cli.read]
+  claim before cli.read(prints_help: prints) { not prints }
 
   options = cli.read<Options>("losses") catch e { return cli.report(e) }
   run(options.command) catch e { io.report(bad_input, "losses: {e}") }
