@@ -114,7 +114,19 @@ fn print_costs(plan: Plan, name: Str) -> u8 {
   0
 }
 
+fn print_help(lines: [LogLine]) -> u8 {
+  claim result == if io.with_stdout failed _ { 3 } else { 0 }
+
+  io.with_stdout(add => for line in lines { add("{line.unquoted()}\n") }) catch e {
+    return report_lost_output(e)
+  }
+
+  0
+}
+
 fn run(command: Command) -> u8 {
+  claim if io.with_stdout failed _ { succeeds and result == 3 }
+
   match command {
     :compare(file) => compare(read_plan(file))
     :distribution(file, Selection { quote: none }) => print_losses(read_plan(file))
@@ -130,6 +142,10 @@ fn main() -> u8 {
   claim never uses Stdout except [io.with_stdout, cli.read]
   claim before cli.read(prints_help: prints) { not prints }
 
-  options = cli.read<Options>("losses") catch e { return cli.report(e) }
+  options = cli.read<Options>("losses", prints_help: false) catch e {
+    if e.reason is :help { return print_help(e.help) }
+    return io.report(bad_input, "losses: {e} (see --help)")
+  }
+
   run(options.command) catch e { io.report(bad_input, "losses: {e}") }
 }

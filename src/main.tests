@@ -61,6 +61,8 @@ test "bad input exits with 2 and prints no report" with scenarios {
     expect run_command("compare -", input: `{}`)
       == CommandResult { exit_code: 2, stderr: "losses: \"claim_counts\": is needed\n" }
     expect run_command(each("", "compare", "guess plan.json")).exit_code == 2
+    expect run_command("guess")
+      == CommandResult { exit_code: 2, stderr: "losses: unknown command guess (see --help)\n" }
   })
 }
 
