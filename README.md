@@ -48,13 +48,13 @@ Proved, for every run that finishes:
 - **Rounding.** Expected costs and percentages are rounded once, to two places, with a half going up. Only an impossible event prints as 0%, and only a certain one as 100%.
 - **The report** has a row for each quote, in the plan's order, with that quote's own figures. A row says "within" exactly when the quote's true odds keep to the risk limit, and otherwise by how much it's over. The last line names the recommended quote, whose row says "within". If it recommends none, no row says that.
 - **The CSV** has one line for each way that a year can end, with its exact amounts, `weight` and `out_of`, and nothing else but its header.
-- **Exit codes.** If writing a report or a CSV fails, the code is 3. Otherwise, once the plan is read, `compare` gives 1 if it recommends nothing, `--quote` gives 2 for an unknown name, and all else gives 0.
+- **Commands and exit codes.** The command that was asked for is run once, on the plan that was read, and nothing else prints. If writing a report, a CSV or the help fails, the code is 3. A command line or a plan that's refused or can't be read gives 2, and so does an unknown name after `--quote`. Otherwise `compare` gives 1 if it recommends nothing, and each command gives 0.
 - **No overflow.** For a plan that's accepted, none of the program's own arithmetic overflows, and no index is out of range.
 
 The proofs stop at these, which are only tested:
-- Reading the command line and the file, passing them to the right command, and exiting with 2 if either is bad.
+- Parsing the command line, and getting the plan's bytes from the file that it names.
 - Which values a field allows, such as odds of at least 1 or a name that isn't blank, and which names count as the same.
-- The report's column headings, how its table is laid out, and the wording of its last line and of error messages.
+- The report's column headings, how its table is laid out, and the wording of its last line, the help and error messages.
 - The digits of the CSV's `chance` column.
 - That a full disk is noticed as a failed write, and that a closed pipe gives 141.
 

@@ -32,6 +32,8 @@ Options is cli.Cli { command as "COMMAND" }
 Selection is cli.Cli { quote as "--quote NAME" }
 
 fn read_plan(file: cli.FileOrDash) -> Plan {
+  claim if succeeds { amounts_fit(result) and Plan.parse returned result }
+
   Plan.parse(io.reader_or_stdin(file.path()).read_all())
 }
 
@@ -126,6 +128,21 @@ fn print_help(lines: [LogLine]) -> u8 {
 
 fn run(command: Command) -> u8 {
   claim if io.with_stdout failed _ { succeeds and result == 3 }
+  claim fails == (read_plan failed _)
+
+  // The command that was asked for gives the exit code, and nothing else prints.
+  claim never uses Stdout except [compare, print_losses, print_costs]
+  claim compare.calls.size + print_losses.calls.size + print_costs.calls.size
+    == if succeeds { 1 } else { 0 }
+  claim if succeeds {
+    any read_plan(_) returned plan {
+      match command {
+        :compare(_) => compare(plan) returned result
+        :distribution(_, Selection { quote: none }) => print_losses(plan) returned result
+        :distribution(_, Selection { quote: some(name) }) => print_costs(plan, name) returned result
+      }
+    }
+  }
 
   match command {
     :compare(file) => compare(read_plan(file))
@@ -141,6 +158,20 @@ fn main() -> u8 {
   // Nothing is printed in any other way, since cli.read only prints if it's told to.
   claim never uses Stdout except [io.with_stdout, cli.read]
   claim before cli.read(prints_help: prints) { not prints }
+
+  // Nor may a script take bad input, or a plan with no safe quote, for a success.
+  claim every cli.read<Options>(_, _, _, _, _) failed e { e.reason is :help or result == 2 }
+  claim if run failed _ { result == 2 }
+  claim every run(_) returned code { result == code }
+
+  // A good command line is run once, and that's all that is printed.
+  claim run.calls.size == if cli.read returned _ { 1 } else { 0 }
+  claim before print_help(_) { cli.read failed _ }
+  claim before run(command) {
+    any cli.read<Options>(_, _, _, _, _) returned options { options.command == command }
+  }
+
+  claim never uses Stdout except [run, print_help, cli.read]
 
   options = cli.read<Options>("losses", prints_help: false) catch e {
     if e.reason is :help { return print_help(e.help) }
