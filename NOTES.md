@@ -1,7 +1,8 @@
 # Notes
 
 ## Open questions about the spec
-None.
+- Should a plan that's too large to finish be refused? The spec says that the odds are "bounded", and gives no bound. Today any number of claims is accepted, so a slip such as a size typed as `claims` runs on with no message. A limit would catch that, but would also refuse large plans that do finish, such as 4,000 claims of two sizes, which takes under 10 seconds.
+- Should names that merely look alike be refused? Today a Latin A and a Cyrillic А make two different names, so two rows of the report can look the same. The alternative is to give each quote's position in the recommendation too.
 
 ## Rules that must always hold
 1. What we pay and what the insurer pays add up exactly to the loss, and neither is ever negative.
@@ -28,4 +29,4 @@ None.
 - Unknown and repeated fields are refused.
 - Two names are the same if they differ only in case, outer spaces, the kind of space, invisible characters or how an accent is encoded. Two such quotes are refused, and `--quote` matches names in the same way. A name with only spaces and invisible characters is refused as blank.
 - Expected costs and percentages print with two places, and a half rounds up. Only an impossible event prints as 0%, and only a certain one as 100%.
-- In the CSV, rows are in rising order of cost. A cost that can arise both with and without the cover running out has a row for each, `false` first. `out_of` isn't reduced. The `chance` column is rounded to about 16 digits, and is 0 below about 1e-324.
+- In the CSV, rows are in rising order of cost. A cost that can arise both with and without the cover running out has a row for each, `false` first. `out_of` isn't reduced. The `chance` column is rounded to about 16 digits, and a small one is written as in `4e-8`. It has fewer digits below about 1e-308, and is 0 below about 1e-324.

@@ -34,7 +34,7 @@ A plan is a JSON file like [examples/warehouse.json](examples/warehouse.json), o
 | `risk_limit` | The most that a bad year may cost, premium included. |
 | `quotes` | Each has a `name`, a `premium`, a `deductible` for each claim, a `claim_limit` on what's paid after that deductible, and an `annual_limit` on the year's payments. For no limit, give a very large one. To compare going uninsured, give all zeros. |
 
-Time and memory grow with the number of different totals that claims can reach, so use round sizes. With three quotes and ten round sizes, up to 10 claims a year is instant, 30 takes about 5 seconds, and 70 about a minute. With ten sizes such as 10,987, just 20 claims takes two minutes and 2.5 GB. The number of claims has no limit of its own, and each takes a step, so a plan with a trillion is accepted but won't finish.
+Time and memory grow with the number of different totals that claims can reach, so use round sizes. With three quotes and ten round sizes, up to 10 claims a year is instant, 30 takes 5 to 15 seconds, and 70 a minute or more. With ten sizes such as 10,987, just 20 claims takes two minutes and 2.5 GB. The number of claims has no limit of its own, and each takes a step, so a plan with a trillion is accepted but won't finish.
 
 ## What's proved and what's tested
 The figures are judged against src/definition.stet, which lists every sequence of claims, applies the per-claim terms to each claim, and then the annual limit to their total. It calls none of the program's code.
@@ -58,6 +58,6 @@ The proofs stop at these, which are only tested:
 - The digits of the CSV's `chance` column.
 - That a full disk is noticed as a failed write, and that a closed pipe gives 141.
 
-The tests also run the whole command on small generated plans, and compare the report, both CSVs and the exit code with a slow model that lists every year.
+The tests also run the whole command on small generated plans, and compare the report, both CSVs and the exit code with a slow model that lists every year. A script runs each command on half a million quotes, sizes and numbers of claims, within a time limit.
 
 Checked at run time: that a chance can be turned into a float for the `chance` column. Nothing proves that a run finishes, that memory lasts, or that Stet's libraries never panic.
