@@ -113,7 +113,7 @@ fn assess(plan: Plan, quote: Quote) -> Assessment {
   proved require quote.premium + largest_loss(stated_risk(plan)) <= Int.max_value()
   claim result.quote == quote and is_exact(result.measures, plan, quote)
 
-  losses = Distribution(plan.risk(), quote.policy())
+  losses = Distribution(plan.under(quote.policy()))
   Assessment { quote, measures: Measures(losses, quote.premium, plan.bad_year_one_in) }
 }
 

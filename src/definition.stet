@@ -1,10 +1,9 @@
 // What the program's figures mean, in the spec's words. This is only for claims, and is kept apart
 // from the code that it judges: it reads the plan's fields, and calls none of the program's
-// functions. It goes through every sequence of claims, and applies the annual limit at year's end.
-
-part proofs/definition
+// functions. It lists every sequence of claims, and applies the annual limits at year's end.
 
 import big
+import ./insurance { Insurance, InsuredKind }
 import ./plan { Plan, Quote }
 import ./policy { Money, Policy }
 import ./risk { CountOdds, Risk, SizeOdds }
@@ -35,29 +34,6 @@ pub spec fn per_claim_payment(policy: Policy, size: Int) -> Int {
   min(max(size - policy.deductible, 0), policy.claim_limit)
 }
 
-// Adds up the answers for every way that `claims` more claims can go, each times the product of its
-// sizes' odds. The claims so far came to `loss`, of which the per-claim terms allow `owed`.
-pub spec fn over_sequences(
-  question: Question,
-  sizes: [SizeOdds],
-  policy: Policy,
-  claims: Int,
-  loss: Int,
-  owed: Int,
-) -> Int {
-  decreases claims
-
-  if claims <= 0 {
-    paid = min(owed, policy.annual_limit)
-    return answer(question, loss - paid, paid == policy.annual_limit)
-  }
-
-  sizes.sum(row => {
-    next_owed = owed + per_claim_payment(policy, row.size)
-    row.odds * over_sequences(question, sizes, policy, claims - 1, loss + row.size, next_owed)
-  })
-}
-
 // The highest number of claims that any row gives.
 pub spec fn longest_year(counts: [CountOdds]) -> Int {
   claim every row in counts { row.claims <= result }
@@ -79,25 +55,90 @@ pub spec fn largest_loss(risk: Risk) -> Int {
   longest_year(risk.claim_counts) * largest_size(risk.claim_sizes)
 }
 
-// `over_sequences` for all the years that have one row's number of claims. A sequence of n claims
-// has its chance over the nth power of the size odds' sum, so the power here puts years of every
-// length over the same denominator.
-pub spec fn over_count(question: Question, risk: Risk, policy: Policy, row: CountOdds) -> Int {
-  missing_claims = longest_year(risk.claim_counts) - row.claims
-  scale = big.power(risk.claim_sizes.sum(size => size.odds), missing_claims)
-  row.odds * scale * over_sequences(question, risk.claim_sizes, policy, row.claims, 0, 0)
+pub spec fn largest_total(kinds: [InsuredKind]) -> Int {
+  kinds.sum(kind => largest_loss(kind.risk))
 }
 
+// One kind's claims in a year, in the order in which they happen.
+pub spec data Year { claims: List<Int>, weight: Int }
+
+pub spec fn Year.loss(self) -> Int { @claims.sum() }
+
+pub spec fn Year.owed(self, policy: Policy) -> Int {
+  @claims.sum(size => per_claim_payment(policy, size))
+}
+
+// What the insurer pays under the kind's own three terms.
+pub spec fn Year.payment(self, policy: Policy) -> Int { min(@owed(policy), policy.annual_limit) }
+
+// Every way for `start` to have this many more claims. Each multiplies the weight by its odds.
+pub spec fn sequences(start: Year, sizes: [SizeOdds], claims: Int) -> [Year] {
+  decreases claims
+
+  if claims <= 0 { return [start] }
+  sizes.flat_map(row => {
+    next = Year { claims: start.claims + [row.size], weight: start.weight * row.odds }
+    sequences(next, sizes, claims - 1)
+  })
+}
+
+// The years that have one row's number of claims. A sequence of n claims has its chance over the
+// nth power of the size odds' sum, so the power here puts years of every length over the same
+// denominator.
+pub spec fn years_with_count(risk: Risk, row: CountOdds) -> [Year] {
+  missing_claims = longest_year(risk.claim_counts) - row.claims
+  scale = big.power(risk.claim_sizes.sum(size => size.odds), missing_claims)
+  sequences(Year { claims: [], weight: row.odds * scale }, risk.claim_sizes, row.claims)
+}
+
+pub spec fn possible_years(risk: Risk) -> [Year] {
+  risk.claim_counts.flat_map(row => years_with_count(risk, row))
+}
+
+// What the kinds so far have lost, and what their own terms pay.
+pub spec data Totals { loss: Int, owed: Int, has_spent_a_limit: Bool }
+
+pub spec fn Totals.plus(self, year: Year, policy: Policy) -> Totals {
+  is_spent = policy.annual_limit > 0 and year.payment(policy) == policy.annual_limit
+  Totals {
+    loss: @loss + year.loss(),
+    owed: @owed + year.payment(policy),
+    has_spent_a_limit: @has_spent_a_limit or is_spent,
+  }
+}
+
+// Adds up the answers for every way to choose a year of each kind, each times the product of those
+// years' weights. `limit` is the quote's annual limit.
+pub spec fn over_kinds(
+  question: Question,
+  kinds: [InsuredKind],
+  limit: Int,
+  so_far: Totals,
+) -> Int {
+  decreases kinds.size
+
+  if kinds.is_empty() {
+    paid = min(so_far.owed, limit)
+    return answer(question, so_far.loss - paid, paid == limit or so_far.has_spent_a_limit)
+  }
+
+  possible_years(kinds[0].risk).sum(year => {
+    year.weight * over_kinds(question, kinds[1..], limit, so_far.plus(year, kinds[0].policy))
+  })
+}
+
+pub spec fn nothing_yet() -> Totals { Totals { loss: 0, owed: 0, has_spent_a_limit: false } }
+
 // Divided by its value for `any_year`, this is the question's chance or average.
-pub spec fn over_years(question: Question, risk: Risk, policy: Policy) -> Int {
-  risk.claim_counts.sum(row => over_count(question, risk, policy, row))
+pub spec fn over_years(question: Question, insurance: Insurance) -> Int {
+  over_kinds(question, insurance.kinds, insurance.annual_limit, nothing_yet())
 }
 
 pub spec fn stated_risk(plan: Plan) -> Risk {
   Risk { claim_counts: plan.claim_counts, claim_sizes: plan.claim_sizes }
 }
 
-pub spec fn stated_terms(quote: Quote) -> Policy {
+pub spec fn stated_policy(quote: Quote) -> Policy {
   Policy {
     deductible: quote.deductible,
     claim_limit: quote.claim_limit,
@@ -110,7 +151,10 @@ pub spec fn no_cover() -> Policy { Policy { deductible: 0, claim_limit: 0, annua
 
 // `over_years` for the plan's odds and the quote's terms.
 pub spec fn under_quote(question: Question, plan: Plan, quote: Quote) -> Int {
-  over_years(question, stated_risk(plan), stated_terms(quote))
+  over_years(
+    question,
+    InsuredKind { risk: stated_risk(plan), policy: stated_policy(quote) }.alone(),
+  )
 }
 
 // True if each quote's premium and the largest loss together fit in 64 bits.
@@ -120,27 +164,24 @@ pub spec fn amounts_fit(plan: Plan) -> Bool {
   }
 }
 
-// The harm that must never happen: the odds have the company keep more than it lost.
-pub proof fn cover_never_hurts(risk: Risk, policy: Policy, amount: Money) {
-  spec question = Question.keeps_more_than(amount)
-  claim over_years(question, risk, policy) <= over_years(question, risk, no_cover())
-
-  prove every row in risk.claim_counts {
-    over_count(question, risk, policy, row) <= over_count(question, risk, no_cover(), row)
-  } by {
-    sequences_keep_less(risk.claim_sizes, policy, amount, row.claims, 0, 0)
-  }
+// True if `bare` has the same kinds of loss, and pays nothing for any of them.
+pub spec fn is_uninsured(bare: [InsuredKind], kinds: [InsuredKind]) -> Bool {
+  bare.size == kinds.size
+    and every at, kind in kinds { bare[at].risk == kind.risk and bare[at].policy == no_cover() }
 }
 
-// Nor may they count on more from the insurer than its annual limit.
-pub proof fn cover_helps_by_at_most_its_limit(risk: Risk, policy: Policy, loss: Money) {
-  spec loses_more = Question.keeps_more_than(loss)
-  spec keeps_the_rest = Question.keeps_more_than(loss - policy.annual_limit)
-  claim over_years(loses_more, risk, no_cover()) <= over_years(keeps_the_rest, risk, policy)
+// The harm that must never happen: the odds have the company keep more than it lost.
+pub proof fn cover_never_hurts(insurance: Insurance, bare: Insurance, amount: Money) {
+  require is_uninsured(bare.kinds, insurance.kinds)
 
-  prove every row in risk.claim_counts {
-    over_count(loses_more, risk, no_cover(), row) <= over_count(keeps_the_rest, risk, policy, row)
-  } by {
-    sequences_keep_the_rest(risk.claim_sizes, policy, loss, row.claims, 0, 0)
-  }
+  spec question = Question.keeps_more_than(amount)
+  claim over_years(question, insurance) <= over_years(question, bare)
+}
+
+// Nor may they count on more from the insurer than the quote's annual limit.
+pub proof fn cover_helps_by_at_most_its_limit(insurance: Insurance, bare: Insurance, loss: Money) {
+  require is_uninsured(bare.kinds, insurance.kinds)
+
+  spec keeps_the_rest = Question.keeps_more_than(loss - insurance.annual_limit)
+  claim over_years(:keeps_more_than(loss), bare) <= over_years(keeps_the_rest, insurance)
 }

@@ -1,16 +1,15 @@
 // Builds the exact distribution of the losses that the company keeps in a year.
 //
-// A chance is a whole-number weight out of a total, so nothing is rounded.
+// A chance is a whole-number weight out of a total, so nothing is rounded. Each kind of loss is
+// worked out by itself, and the kinds then take turns at the quote's annual limit.
 
 part proofs/distribution
 
 import big { Nat }
-import ./countdown { View, finished_years }
-import ./definition {
-  Question, answer, largest_loss, over_count, over_sequences, over_years, per_claim_payment,
-}
-import ./policy { Money, Policy }
-import ./risk { Risk }
+import ./countdown { Ending, Payments, most_owed }
+import ./definition { Question, answer, largest_total, over_years, possible_years }
+import ./insurance { Insurance, InsuredKind }
+import ./policy { Money }
 
 // A way for the year to end, and its weight.
 pub data Outcome { kept: Money, is_exhausted: Bool, weight: Nat }
@@ -34,6 +33,67 @@ pub spec fn costs_fit(losses: Distribution, premium: Int) -> Bool {
   every outcome in losses.outcomes { premium + outcome.kept <= Int.max_value() }
 }
 
+// All that matters about the kinds so far. Years with equal standing are counted together.
+// `cover_left` is what remains of the quote's annual limit.
+type Standing { kept: Money, cover_left: Money, is_exhausted: Bool }
+
+type Years = Map<Standing, Nat>
+
+// With this much of the quote's limit left, some is sure to remain after the kind has been paid.
+// Added up over the kinds still to come, it's an amount that can stand for all greater ones. With
+// none to come that's 0, so years that end the same way have equal standing.
+fn ample_cover(kind: InsuredKind) -> i128 {
+  i128(min(most_owed(kind, kind.risk.most_claims()), kind.policy.annual_limit)) + 1
+}
+
+// What a kind pays short of its own limit only matters if it could help to reach the quote's. With
+// one kind under one limit it never can, and leaving it out saves most of the work.
+fn payments_needed(years: Years, kind: InsuredKind, ample_later: i128) -> Payments {
+  most_short_of_limit = min(most_owed(kind, kind.risk.most_claims()), kind.policy.annual_limit - 1)
+  could_matter =
+    years.any((standing, _) => standing.cover_left <= most_short_of_limit + ample_later)
+  if could_matter { :exact } else { :only_at_limit }
+}
+
+// Applies what's left of the quote's limit to a year of one more kind.
+fn Standing.after(self, ending: Ending, ample_later: i128) -> Standing {
+  paid = min(ending.paid, @cover_left)
+
+  // A kind's limit of 0 isn't cover, so it can't run out.
+  is_spent = ending.is_exhausted and ending.paid > 0
+  Standing {
+    kept: @kept + ending.kept + (ending.paid - paid),
+    cover_left: Money(min(i128(@cover_left - paid), ample_later)),
+    is_exhausted: @is_exhausted or is_spent or paid == @cover_left,
+  }
+}
+
+// Returns the years after each has met every possible year of one more kind.
+fn with_kind(years: Years, kind: InsuredKind, ample_later: i128) -> Years {
+  endings = countdown.endings(kind, payments_needed(years, kind, ample_later))
+  var next = Years()
+  for standing, weight in years {
+    for ending in endings {
+      edit sum = next.get_or_insert(standing.after(ending, ample_later), Nat.zero())
+      sum = sum.add(weight.mul(ending.weight))
+    }
+  }
+
+  next
+}
+
+fn finished_years(insurance: Insurance) -> Years {
+  limit = insurance.annual_limit
+  var years = Years(), ample_later = insurance.kinds.sum(kind => ample_cover(kind))
+  years[Standing { kept: 0, cover_left: limit, is_exhausted: limit == 0 }] = Nat.from_u64(1)
+  for kind in insurance.kinds {
+    ample_later -= ample_cover(kind)
+    years = with_kind(years, kind, ample_later)
+  }
+
+  years
+}
+
 pub spec fn over_outcomes(question: Question, outcomes: [Outcome]) -> Int {
   outcomes.sum(
     outcome => outcome.weight.value() * answer(question, outcome.kept, outcome.is_exhausted)
@@ -41,44 +101,42 @@ pub spec fn over_outcomes(question: Question, outcomes: [Outcome]) -> Int {
 }
 
 // True if the outcomes answer every question as a list of every possible year does.
-pub spec fn is_distribution_of(losses: Distribution, risk: Risk, policy: Policy) -> Bool {
+pub spec fn is_distribution_of(losses: Distribution, insurance: Insurance) -> Bool {
   every question: Question {
-    over_outcomes(question, losses.outcomes) == over_years(question, risk, policy)
+    over_outcomes(question, losses.outcomes) == over_years(question, insurance)
   }
 }
 
-pub fn Distribution.new(risk: Risk, policy: Policy) -> Distribution {
-  proved require largest_loss(risk) <= Int.max_value()
-  claim every outcome in result.outcomes { outcome.kept <= largest_loss(risk) }
-  claim is_distribution_of(result, risk, policy)
+pub fn Distribution.new(insurance: Insurance) -> Distribution {
+  proved require largest_total(insurance.kinds) <= Int.max_value()
+  claim every outcome in result.outcomes { outcome.kept <= largest_total(insurance.kinds) }
+  claim is_distribution_of(result, insurance)
 
   // The harm that must never happen: someone looks up an outcome, and sees only part of its chance.
   claim every outcome in result.outcomes {
-    outcome.weight.value()
-      == over_years(:ends_with(outcome.kept, outcome.is_exhausted), risk, policy)
+    outcome.weight.value() == over_years(:ends_with(outcome.kept, outcome.is_exhausted), insurance)
   }
 
-  years = finished_years(risk, policy)
+  years = finished_years(insurance)
   var outcomes = List<Outcome>(), total = Nat.zero()
   for at in 0..years.size {
     invariant total.value() == over_outcomes(:any_year, outcomes)
     invariant outcomes.size == at
     invariant every i in 0..at {
       outcomes[i].kept == years.key_at(i).kept
-        and outcomes[i].is_exhausted == (years.key_at(i).cover_left == 0)
+        and outcomes[i].is_exhausted == years.key_at(i).is_exhausted
     }
 
     invariant every outcome in outcomes { outcome.weight.value() > 0 }
-    invariant every outcome in outcomes { outcome.kept <= largest_loss(risk) }
+    invariant every outcome in outcomes { outcome.kept <= largest_total(insurance.kinds) }
     invariant every question: Question {
-      over_outcomes(question, outcomes)
-        == View { question, risk, policy }.sum_ahead(years.entry_list()[..at], 0)
+      over_outcomes(question, outcomes) == sum_ahead(question, [], years.entry_list()[..at])
     }
 
-    progress = years.key_at(at)
+    standing = years.key_at(at)
     weight = years.value_at(at)
     total = total.add(weight)
-    outcomes.push(Outcome { kept: progress.kept, is_exhausted: progress.cover_left == 0, weight })
+    outcomes.push(Outcome { kept: standing.kept, is_exhausted: standing.is_exhausted, weight })
   }
 
   spec unsorted = outcomes
@@ -86,6 +144,6 @@ pub fn Distribution.new(risk: Risk, policy: Policy) -> Distribution {
   outcomes.sort_by(outcome => (outcome.kept, outcome.is_exhausted))
   proof permutation_distinct(outcomes, unsorted, outcome => (outcome.kept, outcome.is_exhausted))
   proof each_has_its_whole_weight(outcomes)
-  proof some_year_happens(risk, policy)
+  proof some_year_happens(insurance)
   Distribution { outcomes, total }
 }

@@ -1,4 +1,7 @@
-import ./model { Tables, Terms, all_years, risk_of }
+import ./model {
+  SharedLimit, SmallKinds, Tables, Terms, all_years, insurance_of, one_kind, risk_of, whole_years,
+}
+import ./policy { Policy }
 
 fn small(weight: Nat) -> Int {
   Int(weight.to_u64() else panic("this test's weights are small"))
@@ -6,7 +9,8 @@ fn small(weight: Nat) -> Int {
 
 test "a year of up to two claims, worked by hand" {
   risk = risk_of([(0, 1), (1, 2), (2, 1)], [(10, 3), (100, 1)])
-  losses = Distribution(risk, Policy { deductible: 20, claim_limit: 50, annual_limit: 70 })
+  losses =
+    Distribution(one_kind(risk, Policy { deductible: 20, claim_limit: 50, annual_limit: 70 }))
   expect small(losses.total) == 64
   expect losses.outcomes.map(each => (each.kept, each.is_exhausted, small(each.weight))) == [
     (0, false, 16),
@@ -21,7 +25,7 @@ test "a year of up to two claims, worked by hand" {
 test "agrees with a list of every possible year" (tables: Tables, terms: Terms) {
   risk = tables.risk()
   policy = terms.policy()
-  losses = Distribution(risk, policy)
+  losses = Distribution(one_kind(risk, policy))
 
   var expected = Map<(Money, Bool), Int>()
   for year in all_years(risk) {
@@ -40,7 +44,51 @@ test "agrees with a list of every possible year" (tables: Tables, terms: Terms) 
 
 test "a chance of 1 in 10^400 isn't lost" {
   risk = risk_of([(100, 1)], [(0, 9999), (7, 1)])
-  losses = Distribution(risk, Policy { deductible: 0, claim_limit: 7, annual_limit: 699 })
+  losses = Distribution(one_kind(risk, Policy { deductible: 0, claim_limit: 7, annual_limit: 699 }))
   expect losses.total == Nat.from_u64(10).pow(400)
   expect losses.outcomes.last() == Outcome { kept: 1, is_exhausted: true, weight: Nat.from_u64(1) }
+}
+
+fn rows(insurance: Insurance) -> List<(Int, Bool, Int)> {
+  Distribution(insurance).outcomes
+    .map(each => (Int(each.kept), each.is_exhausted, small(each.weight)))
+}
+
+// In half of all years, there's one claim of 100.
+fn even_chance(annual_limit: Int) -> InsuredKind {
+  risk = risk_of([(0, 1), (1, 1)], [(100, 1)])
+  InsuredKind { risk, policy: Policy { deductible: 10, claim_limit: 500, annual_limit } }
+}
+
+test "the quote's limit caps the sum of what the kinds' own terms pay" {
+  kinds = [even_chance(500), even_chance(500)]
+  expect rows(Insurance { kinds, annual_limit: 181 })
+    == [(0, false, 1), (10, false, 2), (20, false, 1)]
+  expect rows(Insurance { kinds, annual_limit: 180 })
+    == [(0, false, 1), (10, false, 2), (20, true, 1)]
+  expect rows(Insurance { kinds, annual_limit: 90 })
+    == [(0, false, 1), (10, true, 2), (110, true, 1)]
+}
+
+test "a kind's limit can run out unless it's 0, and a quote's limit of 0 always does" {
+  kinds = [even_chance(0), even_chance(60)]
+  expect rows(Insurance { kinds, annual_limit: 500 })
+    == [(0, false, 1), (40, true, 1), (100, false, 1), (140, true, 1)]
+  expect rows(Insurance { kinds, annual_limit: 0 })
+    == [(0, true, 1), (100, true, 2), (200, true, 1)]
+}
+
+test "several kinds agree with a list of every possible year, in any order" (
+  kinds: SmallKinds,
+  limit: SharedLimit,
+) {
+  var weights = Map<(Int, Bool), Int>()
+  for year in whole_years(insurance_of(kinds, limit).kinds) {
+    weights.get_or_insert((year.kept(limit), year.runs_out(limit)), 0) += year.weight
+  }
+
+  expected = weights.map(((kept, runs_out), weight) => (kept, runs_out, weight)).sorted()
+  for order in [kinds, kinds.reversed(), kinds[1..] + kinds[..1]] {
+    expect rows(insurance_of(order, limit)) == expected
+  }
 }

@@ -5,7 +5,7 @@ must only panic explicitly
 import cli
 import io
 import ./comparison { Comparison, is_right_comparison }
-import ./definition { amounts_fit, no_cover, stated_risk, stated_terms }
+import ./definition { amounts_fit, no_cover, stated_policy }
 import ./distribution { Distribution, costs_fit, is_distribution_of }
 import ./export
 import ./plan { Plan }
@@ -85,13 +85,13 @@ fn print_losses(plan: Plan) -> u8 {
   proved require amounts_fit(plan)
   claim result == if print_losses_csv failed _ { 3 } else { 0 }
   claim if result == 0 {
-    any Distribution.new(_, _) returned losses {
-      is_distribution_of(losses, stated_risk(plan), no_cover())
+    any Distribution.new(_) returned losses {
+      is_distribution_of(losses, plan.under(no_cover()))
         and io.printed() == export.losses_csv(losses)
     }
   }
 
-  losses = Distribution(plan.risk(), uninsured)
+  losses = Distribution(plan.under(uninsured))
   print_losses_csv(losses) catch e { return report_lost_output(e) }
 
   0
@@ -103,14 +103,14 @@ fn print_costs(plan: Plan, name: Str) -> u8 {
     == if plan.find_quote(name) is none { 2 } else if print_costs_csv failed _ { 3 } else { 0 }
   claim if result == 0 {
     plan.find_quote(name) is some(quote)
-      and any Distribution.new(_, _) returned losses {
-        is_distribution_of(losses, stated_risk(plan), stated_terms(quote))
+      and any Distribution.new(_) returned losses {
+        is_distribution_of(losses, plan.under(stated_policy(quote)))
           and io.printed() == export.costs_csv(losses, quote.premium)
       }
   }
 
   quote = plan.find_quote(name) else return io.report(bad_input, "losses: no quote is named {name}")
-  losses = Distribution(plan.risk(), quote.policy())
+  losses = Distribution(plan.under(quote.policy()))
   print_costs_csv(losses, quote.premium) catch e { return report_lost_output(e) }
 
   0

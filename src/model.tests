@@ -1,6 +1,7 @@
 // A slow, plain model for tests. It lists every sequence of claims, and follows the spec's words
 // without calling the program's own code.
 
+import ./insurance { Insurance, InsuredKind }
 import ./policy { Policy }
 import ./risk { CountOdds, Risk, SizeOdds }
 
@@ -34,6 +35,10 @@ pub fn risk_of(counts: [(Int, Int)], sizes: [(Int, Int)]) -> Risk {
   }
 }
 
+pub fn one_kind(risk: Risk, policy: Policy) -> Insurance {
+  Insurance { kinds: [InsuredKind { risk, policy }], annual_limit: policy.annual_limit }
+}
+
 pub data Year { claims: List<Int>, weight: Int }
 
 pub fn Year.paid_by_insurer(self, policy: Policy) -> Int {
@@ -43,12 +48,13 @@ pub fn Year.paid_by_insurer(self, policy: Policy) -> Int {
 
 pub fn Year.kept(self, policy: Policy) -> Int { @claims.sum() - @paid_by_insurer(policy) }
 
-// Lists each year of up to four claims. Weights are in proportion to chances.
+// Lists each year. Weights are in proportion to chances.
 pub fn all_years(risk: Risk) -> List<Year> {
   size_odds = risk.claim_sizes.sum(row => row.odds)
+  most_claims = risk.claim_counts.map(row => row.claims).max() else never
   risk.claim_counts.flat_map(count => {
     var years: List<Year> = [
-      Year { claims: [], weight: count.odds * size_odds.pow(4 - count.claims) },
+      Year { claims: [], weight: count.odds * size_odds.pow(most_claims - count.claims) },
     ]
     for _ in 0..count.claims {
       years = years.flat_map(year => risk.claim_sizes.map(row => {
@@ -58,4 +64,56 @@ pub fn all_years(risk: Risk) -> List<Year> {
 
     years
   })
+}
+
+// These are smaller still, since every year of each kind meets every year of the others.
+pub type FewerClaims = Int where 0 <= it <= 2
+pub type ShortCounts = List<(FewerClaims, SmallOdds)> where 1 <= it.size <= 2
+pub type ShortSizes = List<(Amount, SmallOdds)> where 1 <= it.size <= 3
+pub type SharedLimit = Int where 0 <= it <= 40
+
+pub data SmallKind { counts: ShortCounts, sizes: ShortSizes, terms: Terms }
+pub type SmallKinds = List<SmallKind> where 1 <= it.size <= 3
+
+pub fn insurance_of(kinds: [SmallKind], annual_limit: Int) -> Insurance {
+  insured = kinds.map(kind => {
+    risk = Risk {
+      claim_counts: kind.counts.map(((claims, odds)) => CountOdds { claims, odds }),
+      claim_sizes: kind.sizes.map(((size, odds)) => SizeOdds { size, odds }),
+    }
+
+    InsuredKind { risk, policy: kind.terms.policy() }
+  })
+
+  Insurance { kinds: insured, annual_limit }
+}
+
+// A year of all the kinds together. `owed` is the sum of what their own terms pay.
+pub data WholeYear { loss: Int, owed: Int, has_spent_a_limit: Bool, weight: Int }
+
+pub fn WholeYear.kept(self, annual_limit: Int) -> Int { @loss - min(@owed, annual_limit) }
+
+pub fn WholeYear.runs_out(self, annual_limit: Int) -> Bool {
+  @owed >= annual_limit or @has_spent_a_limit
+}
+
+// Lists each way to choose a year of every kind.
+pub fn whole_years(kinds: [InsuredKind]) -> List<WholeYear> {
+  var wholes: List<WholeYear> = [
+    WholeYear { loss: 0, owed: 0, has_spent_a_limit: false, weight: 1 },
+  ]
+  for kind in kinds {
+    limit = kind.policy.annual_limit
+    wholes = all_years(kind.risk).flat_map(year => wholes.map(whole => {
+      paid = year.paid_by_insurer(kind.policy)
+      WholeYear {
+        loss: whole.loss + year.claims.sum(),
+        owed: whole.owed + paid,
+        has_spent_a_limit: whole.has_spent_a_limit or (limit > 0 and paid == limit),
+        weight: whole.weight * year.weight,
+      }
+    }))
+  }
+
+  wholes
 }

@@ -3,7 +3,8 @@
 import json { Json }
 import system
 import unicode
-import ./definition { amounts_fit, stated_risk, stated_terms }
+import ./definition { amounts_fit, stated_risk, stated_policy }
+import ./insurance { Insurance, InsuredKind }
 import ./measures { ReturnPeriod }
 import ./policy { Money, Policy }
 import ./risk { CountTable, Risk, SizeTable }
@@ -35,7 +36,7 @@ pub data Quote is Json {
 }
 
 pub fn Quote.policy(self) -> Policy {
-  claim result == stated_terms(self)
+  claim result == stated_policy(self)
 
   Policy { deductible: @deductible, claim_limit: @claim_limit, annual_limit: @annual_limit }
 }
@@ -54,6 +55,10 @@ pub fn Plan.risk(self) -> Risk {
   claim result == stated_risk(self)
 
   Risk { claim_counts: @claim_counts, claim_sizes: @claim_sizes }
+}
+
+pub fn Plan.under(self, policy: Policy) -> Insurance {
+  InsuredKind { risk: @risk(), policy }.alone()
 }
 
 pub fn Plan.find_quote(self, name: Str) -> read Quote? {

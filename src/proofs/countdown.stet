@@ -1,27 +1,31 @@
 // Why the years that are counted together give the same answers as a list of every sequence.
 part of countdown
 
-// One question about one policy.
-pub data View { question: Question, risk: Risk, policy: Policy }
+// One kind, and what the rest of the year will make of it.
+spec data View { sequel: Sequel, kind: InsuredKind, payments: Payments }
 
 // Adds up the answers for every way that a year can go on, with `claims` still to come.
 spec fn View.ahead(self, claims: Int, kept: Int, cover_left: Int) -> Int {
   decreases claims
 
-  if claims <= 0 { return answer(@question, kept, cover_left == 0) }
-  @risk.claim_sizes.sum(row => {
-    paid = min(per_claim_payment(@policy, row.size), cover_left)
+  if claims <= 0 {
+    paid = reported(@kind.policy.annual_limit - cover_left, @kind.policy, @payments)
+    return @sequel.after(kept, paid, cover_left == 0)
+  }
+
+  @kind.risk.claim_sizes.sum(row => {
+    paid = min(per_claim_payment(@kind.policy, row.size), cover_left)
     row.odds * @ahead(claims - 1, kept + row.size - paid, cover_left - paid)
   })
 }
 
 // The same, if a claim of this size comes before those.
 spec fn View.after(self, size: Int, claims: Int, kept: Int, cover_left: Int) -> Int {
-  paid = min(per_claim_payment(@policy, size), cover_left)
+  paid = min(per_claim_payment(@kind.policy, size), cover_left)
   @ahead(claims, kept + size - paid, cover_left - paid)
 }
 
-pub spec fn View.sum_ahead(self, years: [MapEntry<Progress, Nat>], claims: Int) -> Int {
+spec fn View.sum_ahead(self, years: [MapEntry<Progress, Nat>], claims: Int) -> Int {
   years.sum(year => year.value.value() * @ahead(claims, year.key.kept, year.key.cover_left))
 }
 
@@ -30,8 +34,14 @@ spec fn View.sum_after(self, years: [MapEntry<Progress, Nat>], size: Int, claims
 }
 
 // What these years will add to the answer, once each has had this many more claims.
-spec fn outlook(question: Question, risk: Risk, policy: Policy, years: Years, claims: Int) -> Int {
-  View { question, risk, policy }.sum_ahead(years.entry_list(), claims)
+spec fn outlook(
+  sequel: Sequel,
+  kind: InsuredKind,
+  payments: Payments,
+  years: Years,
+  claims: Int,
+) -> Int {
+  View { sequel, kind, payments }.sum_ahead(years.entry_list(), claims)
 }
 
 // True if `next` holds `before`, and also each of `years` after a claim of this row's size.
@@ -40,14 +50,14 @@ spec fn have_joined(
   before: Years,
   years: [MapEntry<Progress, Nat>],
   row: SizeOdds,
-  risk: Risk,
-  policy: Policy,
+  kind: InsuredKind,
+  payments: Payments,
   claims: Int,
 ) -> Bool {
-  every question: Question {
-    spec added = row.odds * View { question, risk, policy }.sum_after(years, row.size, claims)
-    outlook(question, risk, policy, next, claims)
-      == outlook(question, risk, policy, before, claims) + added
+  every sequel: Sequel {
+    spec added = row.odds * View { sequel, kind, payments }.sum_after(years, row.size, claims)
+    outlook(sequel, kind, payments, next, claims)
+      == outlook(sequel, kind, payments, before, claims) + added
   }
 }
 
@@ -56,13 +66,13 @@ spec fn holds_sizes(
   next: Years,
   years: Years,
   sizes: [SizeOdds],
-  risk: Risk,
-  policy: Policy,
+  kind: InsuredKind,
+  payments: Payments,
   claims: Int,
 ) -> Bool {
-  every question: Question {
-    spec view = View { question, risk, policy }
-    outlook(question, risk, policy, next, claims)
+  every sequel: Sequel {
+    spec view = View { sequel, kind, payments }
+    outlook(sequel, kind, payments, next, claims)
       == sizes.sum(row => row.odds * view.sum_after(years.entry_list(), row.size, claims))
   }
 }
@@ -75,39 +85,29 @@ spec fn holds_counts(sums: Map<ClaimCount, Nat>, counts: [CountOdds]) -> Bool {
   }
 }
 
-// The part of `over_years` that comes from years with more than this many claims.
-spec fn over_longer_years(question: Question, risk: Risk, policy: Policy, claims: Int) -> Int {
-  risk.claim_counts.sum(row => if row.claims > claims {
-    over_count(question, risk, policy, row)
+// The part of `over_listed` that comes from years with more than this many claims.
+spec fn over_longer_years(
+  sequel: Sequel,
+  kind: InsuredKind,
+  payments: Payments,
+  claims: Int,
+) -> Int {
+  kind.risk.claim_counts.sum(row => if row.claims > claims {
+    over_listed(sequel, kind, payments, years_with_count(kind.risk, row))
   } else {
     0
   })
 }
 
 // Using up the cover claim by claim is the same as applying the annual limit at year's end.
-proof fn limit_can_wait(view: View, claims: Int, loss: Int, owed: Int) {
+proof fn limit_can_wait(view: View, start: Year, claims: Int) {
   decreases claims
 
-  spec sizes = view.risk.claim_sizes
-  spec paid = min(owed, view.policy.annual_limit)
-  spec cover_left = view.policy.annual_limit - paid
-  claim over_sequences(view.question, sizes, view.policy, claims, loss, owed)
-    == view.ahead(claims, loss - paid, cover_left)
-
-  if claims > 0 {
-    prove every row in sizes {
-      spec next_owed = owed + per_claim_payment(view.policy, row.size)
-      over_sequences(view.question, sizes, view.policy, claims - 1, loss + row.size, next_owed)
-        == view.after(row.size, claims - 1, loss - paid, cover_left)
-    } by {
-      limit_can_wait(
-        view,
-        claims - 1,
-        loss + row.size,
-        owed + per_claim_payment(view.policy, row.size),
-      )
-    }
-  }
+  spec sizes = view.kind.risk.claim_sizes
+  spec paid = start.payment(view.kind.policy)
+  spec cover_left = view.kind.policy.annual_limit - paid
+  claim over_listed(view.sequel, view.kind, view.payments, sequences(start, sizes, claims))
+    == start.weight * view.ahead(claims, start.loss() - paid, cover_left)
 }
 
 // Any two amounts of cover that the remaining claims can't use up lead to the same answers.
@@ -115,28 +115,29 @@ proof fn spare_cover_is_irrelevant(
   view: View,
   claims: Int,
   kept: Int,
-  most_owed: Int,
+  most_each: Int,
   a: Int,
   b: Int,
 ) {
   decreases claims
-  require claims >= 0, most_owed >= 0, a > claims * most_owed, b > claims * most_owed
-  require every row in view.risk.claim_sizes {
-    per_claim_payment(view.policy, row.size) <= most_owed
+  require view.payments is :only_at_limit
+  require claims >= 0, most_each >= 0, a > claims * most_each, b > claims * most_each
+  require every row in view.kind.risk.claim_sizes {
+    per_claim_payment(view.kind.policy, row.size) <= most_each
   }
 
   claim view.ahead(claims, kept, a) == view.ahead(claims, kept, b)
 
   if claims > 0 {
-    prove every row in view.risk.claim_sizes {
+    prove every row in view.kind.risk.claim_sizes {
       view.after(row.size, claims - 1, kept, a) == view.after(row.size, claims - 1, kept, b)
     } by {
-      spec paid = per_claim_payment(view.policy, row.size)
+      spec paid = per_claim_payment(view.kind.policy, row.size)
       spare_cover_is_irrelevant(
         view,
         claims - 1,
         kept + row.size - paid,
-        most_owed,
+        most_each,
         a - paid,
         b - paid,
       )
@@ -145,21 +146,32 @@ proof fn spare_cover_is_irrelevant(
 }
 
 // So one amount of cover can stand for all those that are out of reach.
-proof fn merging_is_safe(risk: Risk, policy: Policy, claims: Int, kept: Int, cover_left: Int) {
-  require claims >= 0
+proof fn merging_is_safe(
+  kind: InsuredKind,
+  payments: Payments,
+  claims: Int,
+  kept: Int,
+  cover_left: Int,
+) {
+  require claims >= 0, cover_left <= kind.policy.annual_limit
 
-  spec most_owed = per_claim_payment(policy, risk.largest_claim())
-  spec merged = min(cover_left, claims * most_owed + 1)
-  claim every question: Question {
-    spec view = View { question, risk, policy }
+  spec most_each = per_claim_payment(kind.policy, kind.risk.largest_claim())
+  spec merged = if payments is :exact {
+    cover_left
+  } else {
+    min(cover_left, claims * most_each + 1)
+  }
+
+  claim every sequel: Sequel {
+    spec view = View { sequel, kind, payments }
     view.ahead(claims, kept, merged) == view.ahead(claims, kept, cover_left)
   } by {
     if merged < cover_left {
       spare_cover_is_irrelevant(
-        View { question, risk, policy },
+        View { sequel, kind, payments },
         claims,
         kept,
-        most_owed,
+        most_each,
         merged,
         cover_left,
       )
@@ -175,10 +187,10 @@ spec fn View.cell(self, row: SizeOdds, year: MapEntry<Progress, Nat>, claims: In
 // Taking each size across all the years is the same as taking each year across all the sizes.
 proof fn sizes_can_go_first(view: View, years: [MapEntry<Progress, Nat>], claims: Int) {
   require claims >= 0
-  claim view.risk.claim_sizes.sum(row => row.odds * view.sum_after(years, row.size, claims))
+  claim view.kind.risk.claim_sizes.sum(row => row.odds * view.sum_after(years, row.size, claims))
     == view.sum_ahead(years, claims + 1)
 
-  spec sizes = view.risk.claim_sizes
+  spec sizes = view.kind.risk.claim_sizes
   prove every row in sizes {
     row.odds * view.sum_after(years, row.size, claims)
       == years.sum(year => view.cell(row, year, claims))
@@ -213,34 +225,46 @@ proof fn sizes_can_go_first(view: View, years: [MapEntry<Progress, Nat>], claims
 }
 
 // What the years with exactly this many claims add.
-proof fn years_join(risk: Risk, policy: Policy, claims: Int) {
+proof fn years_join(kind: InsuredKind, payments: Payments, claims: Int) {
+  spec risk = kind.risk
+  spec limit = kind.policy.annual_limit
   spec scale = big.power(risk.claim_sizes.sum(size => size.odds), risk.most_claims() - claims)
   spec odds = risk.claim_counts.sum(row => if row.claims == claims { row.odds } else { 0 })
-  claim every question: Question {
-    spec added =
-      odds * scale * View { question, risk, policy }.ahead(claims, 0, policy.annual_limit)
-    over_longer_years(question, risk, policy, claims - 1)
-      == over_longer_years(question, risk, policy, claims) + added
+  claim every sequel: Sequel {
+    spec added = odds * scale * View { sequel, kind, payments }.ahead(claims, 0, limit)
+    over_longer_years(sequel, kind, payments, claims - 1)
+      == over_longer_years(sequel, kind, payments, claims) + added
   } by {
-    spec view = View { question, risk, policy }
-    limit_can_wait(view, claims, 0, 0)
+    spec view = View { sequel, kind, payments }
+    prove every row in risk.claim_counts {
+      if row.claims == claims {
+        over_listed(sequel, kind, payments, years_with_count(risk, row))
+          == scale * view.ahead(claims, 0, limit) * row.odds
+      }
+    } by {
+      limit_can_wait(view, Year { claims: [], weight: row.odds * scale }, claims)
+    }
+
     sum_scaled(
       risk.claim_counts,
-      scale * view.ahead(claims, 0, policy.annual_limit),
+      scale * view.ahead(claims, 0, limit),
       row => if row.claims == claims { row.odds } else { 0 },
-      row => if row.claims == claims { over_count(question, risk, policy, row) } else { 0 },
+      row => if row.claims == claims {
+        over_listed(sequel, kind, payments, years_with_count(risk, row))
+      } else {
+        0
+      },
     )
   }
 }
 
-// True if years with this progress can happen, and once no claims are left, their cover is just 0
-// or 1. That makes each entry of the finished years a different outcome.
-spec fn is_tidy(progress: Progress, weight: Nat, claims_left: Int) -> Bool {
-  weight.value() > 0 and (claims_left > 0 or progress.cover_left <= 1)
+// True if years with this progress can happen, under this annual limit.
+spec fn is_tidy(progress: Progress, weight: Nat, limit: Int) -> Bool {
+  weight.value() > 0 and progress.cover_left <= limit
 }
 
-spec fn are_tidy(years: Years, claims_left: Int) -> Bool {
-  every progress, weight in years { is_tidy(progress, weight, claims_left) }
+spec fn are_tidy(years: Years, limit: Int) -> Bool {
+  every progress, weight in years { is_tidy(progress, weight, limit) }
 }
 
 // True if a year can have this many claims still to come, and its losses fit in 64 bits.

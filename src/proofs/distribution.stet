@@ -1,5 +1,57 @@
-// Why the outcomes have all of the definition's weight.
+// Why the kinds can take turns at the quote's limit, with years counted together between turns.
 part of distribution
+
+// One question about a year that has this standing before one kind, and these kinds after it.
+pub spec data Sequel {
+  question: Question,
+  later: List<InsuredKind>,
+  kept: Int,
+  cover_left: Int,
+  is_exhausted: Bool,
+}
+
+// Adds up the answers for every way that the year can go on, once the one kind has ended this way.
+pub spec fn Sequel.after(self, kept: Int, owed: Int, is_at_limit: Bool) -> Int {
+  paid = min(owed, @cover_left)
+  is_exhausted = @is_exhausted or (is_at_limit and owed > 0) or paid == @cover_left
+  ahead(@question, @later, @kept + kept + owed - paid, @cover_left - paid, is_exhausted)
+}
+
+// Adds up the answers for every way that a year can go on, with these kinds still to come.
+spec fn ahead(
+  question: Question,
+  kinds: [InsuredKind],
+  kept: Int,
+  cover_left: Int,
+  is_exhausted: Bool,
+) -> Int {
+  decreases kinds.size
+
+  if kinds.is_empty() { return answer(question, kept, is_exhausted) }
+  possible_years(kinds[0].risk).sum(year => {
+    owed = year.payment(kinds[0].policy)
+    paid = min(owed, cover_left)
+    runs_out = (owed == kinds[0].policy.annual_limit and owed > 0) or paid == cover_left
+    year.weight * ahead(
+      question,
+      kinds[1..],
+      kept + year.loss() - paid,
+      cover_left - paid,
+      is_exhausted or runs_out,
+    )
+  })
+}
+
+spec fn sum_ahead(
+  question: Question,
+  kinds: [InsuredKind],
+  years: [MapEntry<Standing, Nat>],
+) -> Int {
+  years.sum(year => {
+    year.value.value()
+      * ahead(question, kinds, year.key.kept, year.key.cover_left, year.key.is_exhausted)
+  })
+}
 
 // If no two outcomes end the same way, only one counts towards each ending.
 proof fn each_has_its_whole_weight(outcomes: [Outcome]) {
@@ -17,27 +69,5 @@ proof fn each_has_its_whole_weight(outcomes: [Outcome]) {
   }
 }
 
-proof fn some_sequence_happens(risk: Risk, policy: Policy, claims: Int, loss: Int, owed: Int) {
-  decreases claims
-  claim over_sequences(:any_year, risk.claim_sizes, policy, claims, loss, owed) > 0
-
-  if claims > 0 {
-    prove every row in risk.claim_sizes {
-      spec next_owed = owed + per_claim_payment(policy, row.size)
-      over_sequences(:any_year, risk.claim_sizes, policy, claims - 1, loss + row.size, next_owed)
-        > 0
-    } by {
-      spec next_owed = owed + per_claim_payment(policy, row.size)
-      some_sequence_happens(risk, policy, claims - 1, loss + row.size, next_owed)
-    }
-  }
-}
-
 // The total that chances are out of is never 0, so a claim about them can't hold for that reason.
-proof fn some_year_happens(risk: Risk, policy: Policy) {
-  claim over_years(:any_year, risk, policy) > 0
-
-  prove every row in risk.claim_counts { over_count(:any_year, risk, policy, row) > 0 } by {
-    some_sequence_happens(risk, policy, row.claims, 0, 0)
-  }
-}
+proof fn some_year_happens(insurance: Insurance) { claim over_years(:any_year, insurance) > 0 }
