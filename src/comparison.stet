@@ -1,7 +1,7 @@
 // Measures every quote in a plan, and chooses the one to recommend.
 
 import parallel
-import ./definition { amounts_fit, largest_loss, stated_risk, under_quote }
+import ./definition { amounts_fit, largest_stated_loss, under_quote }
 import ./distribution { Distribution }
 import ./fraction { is_at_most }
 import ./measures { Measures }
@@ -110,10 +110,11 @@ pub spec fn is_right_comparison(comparison: Comparison, plan: Plan) -> Bool {
 }
 
 fn assess(plan: Plan, quote: Quote) -> Assessment {
-  proved require quote.premium + largest_loss(stated_risk(plan)) <= Int.max_value()
+  proved require quote.policies.size == plan.kinds.size
+  proved require quote.premium + largest_stated_loss(plan.kinds) <= Int.max_value()
   claim result.quote == quote and is_exact(result.measures, plan, quote)
 
-  losses = Distribution(plan.under(quote.policy()))
+  losses = Distribution(plan.insurance(quote))
   Assessment { quote, measures: Measures(losses, quote.premium, plan.bad_year_one_in) }
 }
 

@@ -1,16 +1,17 @@
 import ./model { Amount, Tables, Terms, all_years, risk_of }
+import ./plan { PlainPlan, PlainQuote }
 import ./risk { Risk }
 
 type Offers = List<(Amount, Terms)> where 1 <= it.size <= 4
 type ShortPeriod = Int where 2 <= it <= 40
 type LowLimit = Int where 0 <= it <= 40
 
-fn quote_of(premium: Int, deductible: Int, claim_limit: Int, annual_limit: Int) -> Quote {
-  Quote { name: "any", premium, deductible, claim_limit, annual_limit }
+fn quote_of(premium: Int, deductible: Int, claim_limit: Int, annual_limit: Int) -> PlainQuote {
+  PlainQuote { name: "any", premium, deductible, claim_limit, annual_limit }
 }
 
-fn choice(risk: Risk, one_in: Int, risk_limit: Int, quotes: [Quote]) -> Size? {
-  plan = Plan {
+fn choice(risk: Risk, one_in: Int, risk_limit: Int, quotes: [PlainQuote]) -> Size? {
+  written = PlainPlan {
     claim_counts: risk.claim_counts,
     claim_sizes: risk.claim_sizes,
     bad_year_one_in: one_in,
@@ -18,7 +19,7 @@ fn choice(risk: Risk, one_in: Int, risk_limit: Int, quotes: [Quote]) -> Size? {
     quotes,
   }
 
-  Comparison(plan).recommended
+  Comparison(written.plan()).recommended
 }
 
 // One year in ten has a loss of 1,000.

@@ -4,7 +4,7 @@
 
 import big
 import ./insurance { Insurance, InsuredKind }
-import ./plan { Plan, Quote }
+import ./plan { Kind, Plan, Quote }
 import ./policy { Money, Policy }
 import ./risk { CountOdds, Risk, SizeOdds }
 
@@ -134,33 +134,44 @@ pub spec fn over_years(question: Question, insurance: Insurance) -> Int {
   over_kinds(question, insurance.kinds, insurance.annual_limit, nothing_yet())
 }
 
-pub spec fn stated_risk(plan: Plan) -> Risk {
-  Risk { claim_counts: plan.claim_counts, claim_sizes: plan.claim_sizes }
-}
-
-pub spec fn stated_policy(quote: Quote) -> Policy {
-  Policy {
-    deductible: quote.deductible,
-    claim_limit: quote.claim_limit,
-    annual_limit: quote.annual_limit,
-  }
+pub spec fn stated_risk(kind: Kind) -> Risk {
+  Risk { claim_counts: kind.claim_counts, claim_sizes: kind.claim_sizes }
 }
 
 // Under these terms, the company keeps the whole of every loss.
 pub spec fn no_cover() -> Policy { Policy { deductible: 0, claim_limit: 0, annual_limit: 0 } }
 
+// Each of the plan's kinds, under the quote's terms for it.
+pub spec fn stated_terms(plan: Plan, quote: Quote) -> Insurance {
+  kinds = range_list(0, plan.kinds.size).map(at => {
+    InsuredKind {
+      risk: stated_risk(plan.kinds[at]),
+      policy: quote.policies.get(at) else no_cover(),
+    }
+  })
+
+  Insurance { kinds, annual_limit: quote.annual_limit }
+}
+
+// Each of the plan's kinds, with no cover.
+pub spec fn stated_losses(plan: Plan) -> Insurance {
+  kinds = plan.kinds.map(kind => InsuredKind { risk: stated_risk(kind), policy: no_cover() })
+  Insurance { kinds, annual_limit: 0 }
+}
+
 // `over_years` for the plan's odds and the quote's terms.
 pub spec fn under_quote(question: Question, plan: Plan, quote: Quote) -> Int {
-  over_years(
-    question,
-    InsuredKind { risk: stated_risk(plan), policy: stated_policy(quote) }.alone(),
-  )
+  over_years(question, stated_terms(plan, quote))
+}
+
+pub spec fn largest_stated_loss(kinds: [Kind]) -> Int {
+  kinds.sum(kind => largest_loss(stated_risk(kind)))
 }
 
 // True if each quote's premium and the largest loss together fit in 64 bits.
 pub spec fn amounts_fit(plan: Plan) -> Bool {
   every quote in plan.quotes {
-    quote.premium + largest_loss(stated_risk(plan)) <= Int.max_value()
+    quote.premium + largest_stated_loss(plan.kinds) <= Int.max_value()
   }
 }
 

@@ -5,11 +5,11 @@ must only panic explicitly
 import cli
 import io
 import ./comparison { Comparison, is_right_comparison }
-import ./definition { amounts_fit, no_cover, stated_policy }
+import ./definition { amounts_fit, stated_losses, stated_terms }
 import ./distribution { Distribution, costs_fit, is_distribution_of }
 import ./export
 import ./plan { Plan }
-import ./policy { Money, uninsured }
+import ./policy { Money }
 import ./report
 
 const no_quote_qualifies: u8 = 1
@@ -86,12 +86,11 @@ fn print_losses(plan: Plan) -> u8 {
   claim result == if print_losses_csv failed _ { 3 } else { 0 }
   claim if result == 0 {
     any Distribution.new(_) returned losses {
-      is_distribution_of(losses, plan.under(no_cover()))
-        and io.printed() == export.losses_csv(losses)
+      is_distribution_of(losses, stated_losses(plan)) and io.printed() == export.losses_csv(losses)
     }
   }
 
-  losses = Distribution(plan.under(uninsured))
+  losses = Distribution(plan.without_insurance())
   print_losses_csv(losses) catch e { return report_lost_output(e) }
 
   0
@@ -104,13 +103,13 @@ fn print_costs(plan: Plan, name: Str) -> u8 {
   claim if result == 0 {
     plan.find_quote(name) is some(quote)
       and any Distribution.new(_) returned losses {
-        is_distribution_of(losses, plan.under(stated_policy(quote)))
+        is_distribution_of(losses, stated_terms(plan, quote))
           and io.printed() == export.costs_csv(losses, quote.premium)
       }
   }
 
   quote = plan.find_quote(name) else return io.report(bad_input, "losses: no quote is named {name}")
-  losses = Distribution(plan.under(quote.policy()))
+  losses = Distribution(plan.insurance(quote))
   print_costs_csv(losses, quote.premium) catch e { return report_lost_output(e) }
 
   0

@@ -2,7 +2,7 @@
 import json
 import server/scenarios { CommandResult, run_command }
 import ./model { Amount, Tables, Terms, Year, all_years, risk_of }
-import ./plan { Quote }
+import ./plan { PlainPlan, PlainQuote }
 import ./policy { Policy }
 
 const warehouse: Str = embed "../examples/warehouse.json"
@@ -126,9 +126,9 @@ test "prints the distribution of a quote's cost" with scenarios {
 }
 
 // Takes each table as pairs of a value and its odds.
-fn plan_text(counts: [(Int, Int)], sizes: [(Int, Int)], quotes: [Quote]) -> Text {
+fn plan_text(counts: [(Int, Int)], sizes: [(Int, Int)], quotes: [PlainQuote]) -> Text {
   risk = risk_of(counts, sizes)
-  json.encode(Plan {
+  json.encode(PlainPlan {
     claim_counts: risk.claim_counts,
     claim_sizes: risk.claim_sizes,
     bad_year_one_in: 10,
@@ -144,7 +144,14 @@ fn expect_output(command: Str, input: Str, stdout: Str) {
 }
 
 test "years with no claim share a row with years whose claim is paid in full" with scenarios {
-  full = Quote { name: "Full", premium: 50, deductible: 0, claim_limit: 500, annual_limit: 2000 }
+  full = PlainQuote {
+    name: "Full",
+    premium: 50,
+    deductible: 0,
+    claim_limit: 500,
+    annual_limit: 2000,
+  }
+
   input = plan_text([(0, 1), (1, 3)], [(100, 4), (900, 1)], [full])
   costs = """
     kept,cost,cover_runs_out,chance,weight,out_of
@@ -156,7 +163,7 @@ test "years with no claim share a row with years whose claim is paid in full" wi
 }
 
 test "a cost that's certain has the only row" with scenarios {
-  whole = Quote {
+  whole = PlainQuote {
     name: "Whole",
     premium: 150,
     deductible: 0,
@@ -174,7 +181,14 @@ test "a cost that's certain has the only row" with scenarios {
 }
 
 test "years with no claim share a row with years whose claims have a size of 0" with scenarios {
-  ash = Quote { name: "Ash", premium: 30, deductible: 20, claim_limit: 500, annual_limit: 1000 }
+  ash = PlainQuote {
+    name: "Ash",
+    premium: 30,
+    deductible: 20,
+    claim_limit: 500,
+    annual_limit: 1000,
+  }
+
   input = plan_text([(0, 2), (1, 2), (2, 1)], [(0, 1), (100, 1)], [ash])
   losses = """
     loss,chance,weight,out_of
@@ -196,8 +210,15 @@ test "years with no claim share a row with years whose claims have a size of 0" 
 }
 
 test "a cost has one row where the cover lasts, and then one where it runs out" with scenarios {
-  tight = Quote { name: "Tight", premium: 120, deductible: 0, claim_limit: 200, annual_limit: 300 }
-  oak = Quote { name: "Oak", premium: 80, deductible: 50, claim_limit: 200, annual_limit: 300 }
+  tight = PlainQuote {
+    name: "Tight",
+    premium: 120,
+    deductible: 0,
+    claim_limit: 200,
+    annual_limit: 300,
+  }
+
+  oak = PlainQuote { name: "Oak", premium: 80, deductible: 50, claim_limit: 200, annual_limit: 300 }
   input = plan_text([(0, 1), (1, 2), (2, 1)], [(100, 3), (200, 1)], [tight, oak])
   comparison = """
     Each cost is the premium plus the losses that the company keeps.
@@ -242,7 +263,7 @@ test "--quote finds a name that was pasted with characters that can't be seen" w
 }
 
 test "a chance that's too small for its column still has its exact weight" with scenarios {
-  ash = Quote { name: "Ash", premium: 0, deductible: 0, claim_limit: 0, annual_limit: 0 }
+  ash = PlainQuote { name: "Ash", premium: 0, deductible: 0, claim_limit: 0, annual_limit: 0 }
   input = plan_text([(100, 1)], [(0, 9999), (7, 1)], [ash])
   with_tool(() => {
     expect run_command("distribution -", input: input).stdout

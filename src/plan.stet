@@ -1,17 +1,19 @@
 // Reads and checks what the finance department supplies: the odds, the risk limit and the quotes.
 
+part forms
+
 import json { Json }
 import system
 import unicode
-import ./definition { amounts_fit, stated_risk, stated_policy }
+import ./definition { amounts_fit, stated_losses, stated_risk, stated_terms }
 import ./insurance { Insurance, InsuredKind }
 import ./measures { ReturnPeriod }
-import ./policy { Money, Policy }
+import ./policy { Money, Policy, uninsured }
 import ./risk { CountTable, Risk, SizeTable }
 
 pub type Name = Text where is_name(it), "can't be blank or hold control characters"
 
-// Names are compared by what a reader sees, since the report tells quotes apart by nothing else.
+// Names are compared by what a reader sees, since the report tells rows apart by nothing else.
 fn name_key(name: Str) -> Text {
   var visible = ""
   for char in name.chars {
@@ -26,39 +28,47 @@ fn is_name(text: Str) -> Bool {
   not name_key(text).is_empty() and not text.char_list().any(char => char.is_unsafe_to_print())
 }
 
-// Every term is required, since a quote would look better than it is if one were forgotten.
-pub data Quote is Json {
-  name: Name,
-  premium: Money,
-  deductible: Money,
-  claim_limit: Money,
-  annual_limit: Money,
-}
+// A kind of loss, such as theft or fire.
+pub data Kind is Json { name: Name, claim_counts: CountTable, claim_sizes: SizeTable }
 
-pub fn Quote.policy(self) -> Policy {
-  claim result == stated_policy(self)
-
-  Policy { deductible: @deductible, claim_limit: @claim_limit, annual_limit: @annual_limit }
-}
-
-pub type Quotes = List<Quote> where it.size > 0, "needs at least one quote"
-
-pub data Plan is Json {
-  claim_counts: CountTable,
-  claim_sizes: SizeTable,
-  bad_year_one_in: ReturnPeriod,
-  risk_limit: Money,
-  quotes: Quotes,
-}
-
-pub fn Plan.risk(self) -> Risk {
+pub fn Kind.risk(self) -> Risk {
   claim result == stated_risk(self)
 
   Risk { claim_counts: @claim_counts, claim_sizes: @claim_sizes }
 }
 
-pub fn Plan.under(self, policy: Policy) -> Insurance {
-  InsuredKind { risk: @risk(), policy }.alone()
+// `policies` has the terms for each of the plan's kinds, in their order.
+pub data Quote { name: Name, premium: Money, annual_limit: Money, policies: List<Policy> }
+
+pub type Kinds = List<Kind> where it.size > 0, "needs at least one kind"
+pub type Quotes<T> = List<T> where it.size > 0, "needs at least one quote"
+
+pub data Plan {
+  kinds: Kinds,
+  bad_year_one_in: ReturnPeriod,
+  risk_limit: Money,
+  quotes: Quotes<Quote>,
+} where every quote in quotes { quote.policies.size == kinds.size }
+
+pub fn Plan.insurance(self, quote: Quote) -> Insurance {
+  proved require quote.policies.size == @kinds.size
+  claim result == stated_terms(self, quote)
+
+  kinds = List.filled_by(@kinds.size, at => InsuredKind {
+    risk: @kinds[at].risk(),
+    policy: quote.policies[at],
+  })
+
+  Insurance { kinds, annual_limit: quote.annual_limit }
+}
+
+pub fn Plan.without_insurance(self) -> Insurance {
+  claim result == stated_losses(self)
+
+  Insurance {
+    kinds: @kinds.map(kind => InsuredKind { risk: kind.risk(), policy: uninsured }),
+    annual_limit: 0,
+  }
 }
 
 pub fn Plan.find_quote(self, name: Str) -> read Quote? {
@@ -76,28 +86,26 @@ pub InvalidPlan is Shown {
   fn text(self) -> LogLine { system.unquoted_line(@message) }
 }
 
-spec fn have_own_names(quotes: [Quote]) -> Bool {
-  every later in 0..quotes.size {
-    every earlier in 0..later {
-      name_key(quotes[earlier].name) != name_key(quotes[later].name)
-    }
+spec fn are_different(names: [Name]) -> Bool {
+  every later in 0..names.size {
+    every earlier in 0..later { name_key(names[earlier]) != name_key(names[later]) }
   }
 }
 
-fn check_names(quotes: [Quote]) {
-  claim succeeds == have_own_names(quotes)
+fn check_names(names: [Name], noun: Str) {
+  claim succeeds == are_different(names)
 
   var seen = Set<Text>()
-  for at, quote in quotes {
+  for at, name in names {
     // The names so far are all different, and `seen` holds just their keys.
-    invariant have_own_names(quotes[..at])
-    invariant every i in 0..at { seen.has(name_key(quotes[i].name)) }
+    invariant are_different(names[..at])
+    invariant every i in 0..at { seen.has(name_key(names[i])) }
     invariant every key in seen {
-      any i in 0..at { name_key(quotes[i].name) == key }
+      any i in 0..at { name_key(names[i]) == key }
     }
 
-    if not seen.add(name_key(quote.name)) {
-      fail InvalidPlan { message: "two quotes are named \"{quote.name}\"" }
+    if not seen.add(name_key(name)) {
+      fail InvalidPlan { message: "two {noun} are named \"{name}\"" }
     }
   }
 }
@@ -106,31 +114,43 @@ fn check_names(quotes: [Quote]) {
 fn check_amounts_fit(plan: Plan) {
   claim succeeds == amounts_fit(plan)
 
-  risk = plan.risk()
-  largest_loss = i128(risk.most_claims()) * risk.largest_claim()
-  if plan.quotes.any(quote => largest_loss + quote.premium > Int.max_value()) {
-    most = Int.max_value().with_commas()
-    fail InvalidPlan { message: "the worst year's losses and a premium add up to more than {most}" }
+  var worst = i128(plan.quotes.map(quote => quote.premium).max() else never)
+  for kind in plan.kinds {
+    risk = kind.risk()
+    worst += i128(risk.most_claims()) * risk.largest_claim()
+    if worst > Int.max_value() {
+      most = Int.max_value().with_commas()
+      fail InvalidPlan {
+        message: "the worst year's losses and a premium add up to more than {most}",
+      }
+    }
   }
 }
 
+spec fn is_acceptable(plan: Plan) -> Bool {
+  are_different(plan.quotes.map(quote => quote.name)) and amounts_fit(plan)
+}
+
 pub fn Plan.parse(source: [u8]) -> Plan {
-  claim if succeeds { amounts_fit(result) and have_own_names(result.quotes) }
-  claim if succeeds { json.means_strictly(json.unmarked(source), result) }
+  spec text = json.unmarked(source)
+  claim if succeeds { is_acceptable(result) }
+  claim if succeeds {
+    any plain: PlainPlan { json.means_strictly(text, plain) and plain.says(result) }
+  }
 
   // A plan that's written correctly is never refused.
-  claim every plan: Plan {
-    spec text = json.unmarked(source)
+  claim every plain: PlainPlan, plan: Plan {
     if is_utf8(text)
-        and json.means_strictly(text, plan)
-        and have_own_names(plan.quotes)
-        and amounts_fit(plan) {
-      succeeds and result == plan
+        and json.means_strictly(text, plain)
+        and plain.says(plan)
+        and is_acceptable(plan) {
+      succeeds and plain.says(result)
     }
   }
 
-  plan = json.decode_strict<Plan>(source) catch e { fail InvalidPlan { message: "{e}" } }
-  check_names(plan.quotes)
+  written = json.decode_strict<PlainPlan>(source) catch e { fail InvalidPlan { message: "{e}" } }
+  plan = written.plan()
+  check_names(plan.quotes.map(quote => quote.name), "quotes")
   check_amounts_fit(plan)
   plan
 }

@@ -19,11 +19,13 @@ fn complaint(from: Str, to: Str) -> Text {
 
 test "reads the odds, the risk limit and the quotes" {
   plan = Plan.parse(sample)
-  expect plan.risk().claim_counts.map(row => (row.claims, row.odds)) == [(0, 3), (2, 1)]
-  expect plan.risk().claim_sizes.map(row => (row.size, row.odds)) == [(500, 7)]
+  expect plan.kinds.map(kind => kind.name) == ["All"]
+  expect plan.kinds[0].claim_counts.map(row => (row.claims, row.odds)) == [(0, 3), (2, 1)]
+  expect plan.kinds[0].claim_sizes.map(row => (row.size, row.odds)) == [(500, 7)]
   expect plan.bad_year_one_in == 100 and plan.risk_limit == 900
   expect plan.quotes.map(quote => quote.premium) == [40, 0]
-  expect plan.quotes[0].policy() == Policy { deductible: 10, claim_limit: 200, annual_limit: 300 }
+  expect plan.quotes[0].annual_limit == 300
+  expect plan.quotes[0].policies == [Policy { deductible: 10, claim_limit: 200, annual_limit: 300 }]
 }
 
 test "a number that makes no sense is refused, with its place" {
