@@ -29,7 +29,7 @@ None.
 - Cover has run out when the insurer has paid the quote's whole annual limit, or the whole of any kind's annual limit that's above 0, even if nothing went unpaid because of it. So a quote's annual limit of 0 always runs out, a kind's never does, and hitting the per-claim limit doesn't count.
 - In a breakdown, only an annual limit of 0 shows as `no cover`. A kind whose other terms pay nothing shows 0%.
 - Table rows may come in any order, and the odds of rows with the same value add up. Odds of 0 are refused, since they may be a rare loss that was rounded away.
-- Unknown and repeated fields are refused. A plan that has `kinds` is judged as that form, so in a mix of the two forms it's the other form's field that is named as unknown.
+- Unknown and repeated fields are refused. A plan that has `kinds` is judged as that form, so in a mix of the two forms it's the other form's field that's reported as unknown.
 - A refused `cover` is reported by its first unknown or repeated kind, or else by the first of the plan's kinds that it lacks.
 - Two names are the same if they differ only in case, outer spaces, the kind of space, invisible characters or how an accent is encoded. Look-alike letters from different alphabets make different names. Two quotes or two kinds with the same name are refused, and `--quote` and a cover's `kind` match names in the same way. A name with only spaces and invisible characters is refused as blank.
 - Expected costs and percentages print with two places, and a half rounds up. Only an impossible event prints as 0%, and only a certain one as 100%.

@@ -1,5 +1,5 @@
-// How a plan is written in JSON. Every term is required, since a quote would look better than it is
-// if one were forgotten.
+// The two ways to write a plan in JSON. Every term is required, since a quote would look better
+// than it is if one were forgotten.
 part of plan
 
 pub data PlainQuote is Json {
@@ -58,4 +58,123 @@ pub fn PlainPlan.plan(self) -> Plan {
   })
 
   Plan { kinds: [all], bad_year_one_in: @bad_year_one_in, risk_limit: @risk_limit, quotes }
+}
+
+// A quote's terms for the kind that's named.
+data Cover is Json { kind: Name, deductible: Money, claim_limit: Money, annual_limit: Money }
+
+data QuoteWithCover is Json { name: Name, premium: Money, annual_limit: Money, cover: List<Cover> }
+
+data PlanWithKinds is Json {
+  kinds: Kinds,
+  bad_year_one_in: ReturnPeriod,
+  risk_limit: Money,
+  quotes: Quotes<QuoteWithCover>,
+}
+
+spec fn Cover.says(self, kind: Kind, policy: Policy) -> Bool {
+  name_key(@kind) == name_key(kind.name)
+    and policy.deductible == @deductible
+    and policy.claim_limit == @claim_limit
+    and policy.annual_limit == @annual_limit
+}
+
+// True if the cover names each of the kinds once and nothing else, with these terms.
+spec fn QuoteWithCover.says(self, kinds: [Kind], quote: Quote) -> Bool {
+  quote.name == @name
+    and quote.premium == @premium
+    and quote.annual_limit == @annual_limit
+    and quote.policies.size == kinds.size
+    and are_different(@cover.map(cover => cover.kind))
+    and every cover in @cover {
+      any kind in kinds { name_key(kind.name) == name_key(cover.kind) }
+    }
+    and every at, kind in kinds {
+      any cover in @cover { cover.says(kind, quote.policies[at]) }
+    }
+}
+
+spec fn PlanWithKinds.says(self, plan: Plan) -> Bool {
+  plan.kinds == @kinds
+    and plan.bad_year_one_in == @bad_year_one_in
+    and plan.risk_limit == @risk_limit
+    and plan.quotes.size == @quotes.size
+    and every at, written in @quotes { written.says(@kinds, plan.quotes[at]) }
+}
+
+fn QuoteWithCover.refusal(self, problem: Str) -> InvalidPlan {
+  InvalidPlan { message: "quote \"{@name}\" {problem}" }
+}
+
+// Puts the cover in the order of `kinds`, whose names have these keys.
+fn QuoteWithCover.quote(self, kinds: [Kind], keys: Set<Text>) -> Quote {
+  claim if succeeds { @says(kinds, result) }
+
+  var by_kind = Map<Text, Policy>()
+  for cover in @cover {
+    key = name_key(cover.kind)
+    if not keys.has(key) {
+      fail @refusal("covers \"{cover.kind}\", which isn't one of the kinds")
+    }
+
+    if by_kind.has(key) { fail @refusal("covers \"{cover.kind}\" twice") }
+    by_kind[key] = Policy {
+      deductible: cover.deductible,
+      claim_limit: cover.claim_limit,
+      annual_limit: cover.annual_limit,
+    }
+  }
+
+  var policies = List<Policy>()
+  for kind in kinds {
+    policy = by_kind.get(name_key(kind.name)) else fail @refusal(
+      "doesn't list \"{kind.name}\" in its cover (give zeros if it isn't covered)"
+    )
+    policies.push(policy)
+  }
+
+  Quote { name: @name, premium: @premium, annual_limit: @annual_limit, policies }
+}
+
+fn PlanWithKinds.plan(self) -> Plan {
+  claim if succeeds { @says(result) }
+
+  keys = distinct_keys(@kinds.map(kind => kind.name), "kinds")
+  var quotes = List<Quote>()
+  for written in @quotes { quotes.push(written.quote(@kinds, keys)) }
+  Plan { kinds: @kinds, bad_year_one_in: @bad_year_one_in, risk_limit: @risk_limit, quotes }
+}
+
+spec fn is_plain(text: [u8]) -> Bool {
+  any plain: PlainPlan { json.means_strictly(text, plain) }
+}
+
+// True if this JSON says just what the plan holds, in one form or the other.
+spec fn is_written_in(text: [u8], plan: Plan) -> Bool {
+  if is_plain(text) {
+    any written: PlainPlan { json.means_strictly(text, written) and written.says(plan) }
+  } else {
+    any written: PlanWithKinds { json.means_strictly(text, written) and written.says(plan) }
+  }
+}
+
+fn mentions_kinds(source: [u8]) -> Bool {
+  document = json.parse_with(source, json.Options { allow_duplicates: true }) catch _ {
+    return false
+  }
+
+  document.root().get("kinds") is not none
+}
+
+// If neither form fits, the complaint is about the one that seems to be meant.
+fn read_either_form(source: [u8]) -> Plan {
+  plain = json.decode_strict<PlainPlan>(source) catch not_plain {
+    with_kinds = json.decode_strict<PlanWithKinds>(source) catch e {
+      fail InvalidPlan { message: if mentions_kinds(source) { "{e}" } else { "{not_plain}" } }
+    }
+
+    return with_kinds.plan()
+  }
+
+  plain.plan()
 }

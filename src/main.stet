@@ -17,7 +17,7 @@ const bad_input: u8 = 2
 const output_lost: u8 = 3
 
 // Compares insurance quotes by what the company still pays. PLAN is a JSON file, or - for standard
-// input, with claim_counts, claim_sizes, bad_year_one_in, risk_limit and quotes.
+// input, with kinds (or just claim_counts and claim_sizes), bad_year_one_in, risk_limit and quotes.
 data Options { command: Command }
 
 type Command =

@@ -92,7 +92,8 @@ spec fn are_different(names: [Name]) -> Bool {
   }
 }
 
-fn check_names(names: [Name], noun: Str) {
+// Returns the names' keys, or fails if two of these quotes or kinds have the same one.
+fn distinct_keys(names: [Name], noun: Str) -> Set<Text> {
   claim succeeds == are_different(names)
 
   var seen = Set<Text>()
@@ -108,6 +109,8 @@ fn check_names(names: [Name], noun: Str) {
       fail InvalidPlan { message: "two {noun} are named \"{name}\"" }
     }
   }
+
+  seen
 }
 
 // No amount that's worked out later is more than the largest premium plus the largest loss.
@@ -128,29 +131,25 @@ fn check_amounts_fit(plan: Plan) {
 }
 
 spec fn is_acceptable(plan: Plan) -> Bool {
-  are_different(plan.quotes.map(quote => quote.name)) and amounts_fit(plan)
+  are_different(plan.kinds.map(kind => kind.name))
+    and are_different(plan.quotes.map(quote => quote.name))
+    and amounts_fit(plan)
 }
 
 pub fn Plan.parse(source: [u8]) -> Plan {
   spec text = json.unmarked(source)
   claim if succeeds { is_acceptable(result) }
-  claim if succeeds {
-    any plain: PlainPlan { json.means_strictly(text, plain) and plain.says(result) }
-  }
+  claim if succeeds { is_written_in(text, result) }
 
   // A plan that's written correctly is never refused.
-  claim every plain: PlainPlan, plan: Plan {
-    if is_utf8(text)
-        and json.means_strictly(text, plain)
-        and plain.says(plan)
-        and is_acceptable(plan) {
-      succeeds and plain.says(result)
+  claim every plan: Plan {
+    if is_utf8(text) and is_written_in(text, plan) and is_acceptable(plan) {
+      succeeds and result == plan
     }
   }
 
-  written = json.decode_strict<PlainPlan>(source) catch e { fail InvalidPlan { message: "{e}" } }
-  plan = written.plan()
-  check_names(plan.quotes.map(quote => quote.name), "quotes")
+  plan = read_either_form(source)
+  _ = distinct_keys(plan.quotes.map(quote => quote.name), "quotes")
   check_amounts_fit(plan)
   plan
 }

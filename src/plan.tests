@@ -122,3 +122,92 @@ test "names are accepted and found by what a reader sees" (first: Spelling, seco
     expect plan.find_quote(plan.quotes[at].name) == plan.quotes[at]
   }
 }
+
+const with_kinds = """
+  \{
+    "kinds": [
+      \{"name": "Fire", "claim_counts": [\{"claims": 1, "odds": 2}], "claim_sizes": [\{"size": 500, "odds": 3}]},
+      \{"name": "Theft", "claim_counts": [\{"claims": 4, "odds": 5}], "claim_sizes": [\{"size": 25, "odds": 6}]}
+    ],
+    "bad_year_one_in": 100,
+    "risk_limit": 900,
+    "quotes": [\{"name": "Ash", "premium": 40, "annual_limit": 320, "cover": [
+      \{"kind": " THEFT", "deductible": 10, "claim_limit": 20, "annual_limit": 30},
+      \{"kind": "Fire", "deductible": 50, "claim_limit": 60, "annual_limit": 70}
+    ]}]
+  }
+  """
+
+// The same as `complaint`, for the plan with kinds.
+fn kinds_complaint(from: Str, to: Str) -> Text {
+  _ = Plan.parse(with_kinds.replace(from, to)) catch e { return e.message }
+  "accepted"
+}
+
+test "reads kinds, and puts each quote's cover in their order" {
+  plan = Plan.parse(with_kinds)
+  expect plan.kinds.map(kind => kind.name) == ["Fire", "Theft"]
+  expect plan.kinds[1].claim_counts.map(row => (row.claims, row.odds)) == [(4, 5)]
+  expect plan.kinds[1].claim_sizes.map(row => (row.size, row.odds)) == [(25, 6)]
+  expect plan.bad_year_one_in == 100 and plan.risk_limit == 900
+  expect plan.quotes[0].premium == 40 and plan.quotes[0].annual_limit == 320
+  expect plan.quotes[0].policies == [
+    Policy { deductible: 50, claim_limit: 60, annual_limit: 70 },
+    Policy { deductible: 10, claim_limit: 20, annual_limit: 30 },
+  ]
+}
+
+test "a cover with a missing, repeated or unknown kind is refused, by quote and kind" {
+  expect kinds_complaint(" THEFT", "Flood")
+    == `quote "Ash" covers "Flood", which isn't one of the kinds`
+  expect kinds_complaint(" THEFT", "fire") == `quote "Ash" covers "Fire" twice`
+  theft = `{"kind": " THEFT", "deductible": 10, "claim_limit": 20, "annual_limit": 30},`
+  expect kinds_complaint(theft, "")
+    == `quote "Ash" doesn't list "Theft" in its cover (give zeros if it isn't covered)`
+  expect kinds_complaint(with_kinds.cut_text(`"cover":`).1 else "", "[]}]}")
+    == `quote "Ash" doesn't list "Fire" in its cover (give zeros if it isn't covered)`
+}
+
+test "kinds' names are checked and matched as quotes' names are" {
+  expect kinds_complaint("Theft", "FIRE ") == `two kinds are named "FIRE "`
+  expect kinds_complaint("Theft", each("", `\u200b`, `The\nft`))
+    == `"kinds[1].name": can't be blank or hold control characters`
+  expect kinds_complaint(" THEFT", `Theft\n`)
+    == `"quotes[0].cover[0].kind": can't be blank or hold control characters`
+  expect kinds_complaint(" THEFT", `the\u00adft\u00a0`) == "accepted"
+}
+
+test "a mix of the two forms is refused" {
+  expect kinds_complaint(`"risk_limit"`, `"claim_sizes": [], "risk_limit"`)
+    == "line 7: the name at column 3 isn't allowed here"
+  expect kinds_complaint(`"premium"`, `"deductible": 0, "premium"`)
+    == `"quotes[0]": line 8: the name at column 30 isn't allowed here`
+  expect complaint(`"premium": 40`, `"cover": [], "premium": 40`)
+    == `"quotes[0]": line 7: the name at column 21 isn't allowed here`
+  expect complaint(`"risk_limit"`, `"kinds": [], "risk_limit"`)
+    == "line 2: the name at column 3 isn't allowed here"
+}
+
+test "a plan with kinds needs every field, and at least one kind" {
+  expect kinds_complaint(`"name": "Theft", `, "") == `"kinds[1].name": is needed`
+  expect kinds_complaint(`"annual_limit": 320, `, "") == `"quotes[0].annual_limit": is needed`
+  expect kinds_complaint(`, "annual_limit": 70`, "")
+    == `"quotes[0].cover[1].annual_limit": is needed`
+  expect kinds_complaint(with_kinds.cut_text("320").1 else "", "}]}")
+    == `"quotes[0].cover": is needed`
+  expect kinds_complaint(with_kinds.cut_text(`"bad_year`).0, `{"kinds": [], `)
+    == `"kinds": needs at least one kind`
+}
+
+test "broken JSON in a plan with kinds is reported as that" {
+  expect kinds_complaint("900,", "900")
+    == "must be JSON, but has a syntax error at line 8, column 3"
+  expect kinds_complaint(": 40", `: 40, "premium": 4`) == `"quotes[0].premium": appears twice`
+}
+
+test "the sum of the kinds' largest losses has to fit in 64 bits" {
+  too_large = "the worst year's losses and a premium add up to more than 9,223,372,036,854,775,807"
+  expect kinds_complaint(": 40", ": {Int.max_value() - 600}") == "accepted"
+  expect kinds_complaint(": 40", ": {Int.max_value() - 599}") == too_large
+  expect kinds_complaint(": 500", ": {Int.max_value() - 139}") == too_large
+}
