@@ -391,3 +391,109 @@ test "the report agrees with a list of every possible year" (sample: Sample) wit
     expect lines[4..] == rows + ["", verdict]
   })
 }
+
+const three_kinds: Str = embed "../examples/kinds.json"
+
+test "compares quotes over all the kinds together" with scenarios {
+  expected = """
+    Each cost is the premium plus the losses that the company keeps.
+    Risk limit: a 1-in-100 bad year may cost at most 100,000.
+
+    Quote  Premium  Expected cost  Bad-year cost  Worst year  Cover runs out  Risk limit
+    Alder   14,000      27,656.66        211,000   2,234,000           0.55%  over by 111,000
+    Birch   22,000      30,361.25        116,000   2,142,000           1.84%  over by 16,000
+    Cedar   33,000      36,093.72         46,000   1,753,000           0.05%  within
+
+    Recommended: Cedar, the cheapest on average within the risk limit.
+
+    """
+  expect_output("compare -", three_kinds, expected)
+}
+
+fn fire_and_theft(quotes: [Text]) -> Text {
+  """
+    \{"kinds": [
+      \{"name": "Fire",
+        "claim_counts": [\{"claims": 0, "odds": 1}, \{"claims": 1, "odds": 1}],
+        "claim_sizes": [\{"size": 100, "odds": 3}, \{"size": 500, "odds": 1}]},
+      \{"name": "Theft",
+        "claim_counts": [\{"claims": 0, "odds": 1}, \{"claims": 2, "odds": 1}],
+        "claim_sizes": [\{"size": 40, "odds": 1}]}
+    ], "bad_year_one_in": 10, "risk_limit": 250, "quotes": [{quotes.join(", ")}]}
+    """
+}
+
+fn cover(kind: Str, deductible: Int, claim_limit: Int, annual_limit: Int) -> Text {
+  """
+    \{"kind": "{kind}", "deductible": {deductible},
+      "claim_limit": {claim_limit}, "annual_limit": {annual_limit}}
+    """
+}
+
+fn quote_with(name: Str, premium: Int, annual_limit: Int, covers: [Text]) -> Text {
+  """
+    \{"name": "{name}", "premium": {premium}, "annual_limit": {annual_limit},
+      "cover": [{covers.join(", ")}]}
+    """
+}
+
+fn ash_plan() -> Text {
+  fire_and_theft([
+    quote_with("Ash", 50, 320, [cover("theft", 10, 100, 50), cover("Fire", 50, 300, 1000)]),
+  ])
+}
+
+test "prints the distributions of all the kinds together" with scenarios {
+  losses = """
+    loss,chance,weight,out_of
+    0,0.25,4,16
+    80,0.25,4,16
+    100,0.1875,3,16
+    180,0.1875,3,16
+    500,0.0625,1,16
+    580,0.0625,1,16
+
+    """
+  expect_output("distribution -", ash_plan(), losses)
+
+  costs = """
+    kept,cost,cover_runs_out,chance,weight,out_of
+    0,50,false,0.25,4,16
+    30,80,true,0.25,4,16
+    50,100,false,0.1875,3,16
+    80,130,true,0.1875,3,16
+    200,250,false,0.0625,1,16
+    260,310,true,0.0625,1,16
+
+    """
+  expect_output("distribution - --quote Ash", ash_plan(), costs)
+}
+
+test "a shared limit can run out, and a kind that isn't covered can't" with scenarios {
+  input = fire_and_theft([
+    quote_with("Shared", 50, 320, [cover("Fire", 50, 300, 1000), cover("Theft", 10, 100, 1000)]),
+    quote_with("Fire only", 20, 1000, [cover("Fire", 0, 300, 1000), cover("Theft", 0, 0, 0)]),
+  ])
+
+  expected = """
+    Each cost is the premium plus the losses that the company keeps.
+    Risk limit: a 1-in-10 bad year may cost at most 250.
+
+    Quote      Premium  Expected cost  Bad-year cost  Worst year  Cover runs out  Risk limit
+    Shared          50         106.25            250         310           6.25%  within
+    Fire only       20          85.00            220         300              0%  within
+
+    Recommended: Fire only, the cheapest on average within the risk limit.
+
+    """
+  expect_output("compare -", input, expected)
+}
+
+test "a cover that leaves out a kind exits with 2" with scenarios {
+  input = fire_and_theft([quote_with("Ash", 50, 320, [cover("Fire", 50, 300, 1000)])])
+  message = `quote "Ash" doesn't list "Theft" in its cover (give zeros if it isn't covered)`
+  with_tool(() => {
+    expect run_command("compare -", input: input)
+      == CommandResult { exit_code: 2, stderr: "losses: {message}\n" }
+  })
+}
