@@ -134,6 +134,32 @@ pub spec fn over_years(question: Question, insurance: Insurance) -> Int {
   over_kinds(question, insurance.kinds, insurance.annual_limit, nothing_yet())
 }
 
+// Something to add up over one kind's years, under its own three terms alone.
+pub type OwnQuestion = any_year | amount_lost | amount_kept | reaches_limit
+
+pub spec fn own_answer(question: OwnQuestion, year: Year, policy: Policy) -> Int {
+  match question {
+    :any_year => 1
+    :amount_lost => year.loss()
+    :amount_kept => year.loss() - year.payment(policy)
+    :reaches_limit => if year.owed(policy) >= policy.annual_limit { 1 } else { 0 }
+  }
+}
+
+pub spec fn over_own_years(question: OwnQuestion, kind: InsuredKind) -> Int {
+  possible_years(kind.risk).sum(year => year.weight * own_answer(question, year, kind.policy))
+}
+
+// Adds up, as `over_kinds` does, how far the kinds' payments go beyond the quote's annual limit.
+pub spec fn weighted_beyond(kinds: [InsuredKind], limit: Int, owed: Int) -> Int {
+  decreases kinds.size
+
+  if kinds.is_empty() { return max(owed - limit, 0) }
+  possible_years(kinds[0].risk).sum(year => {
+    year.weight * weighted_beyond(kinds[1..], limit, owed + year.payment(kinds[0].policy))
+  })
+}
+
 pub spec fn stated_risk(kind: Kind) -> Risk {
   Risk { claim_counts: kind.claim_counts, claim_sizes: kind.claim_sizes }
 }

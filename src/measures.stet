@@ -15,7 +15,7 @@ pub data Measures {
   exhaustion_chance: Fraction,
 }
 
-fn expected_cost(losses: Distribution, premium: Money) -> Fraction {
+pub fn average_cost(losses: Distribution, premium: Money) -> Fraction {
   proved require costs_fit(losses, premium)
   claim result.denominator == losses.total
   claim result.numerator.value()
@@ -33,7 +33,7 @@ fn expected_cost(losses: Distribution, premium: Money) -> Fraction {
   Fraction { numerator, denominator: losses.total }
 }
 
-fn exhaustion_chance(losses: Distribution) -> Fraction {
+pub fn chance_of_exhaustion(losses: Distribution) -> Fraction {
   claim result.denominator == losses.total
   claim result.numerator.value() == over_outcomes(:exhausts_cover, losses.outcomes)
 
@@ -104,9 +104,9 @@ pub fn Measures.new(losses: Distribution, premium: Money, one_in: ReturnPeriod) 
   proved require costs_fit(losses, premium)
 
   Measures {
-    expected_cost: expected_cost(losses, premium),
+    expected_cost: average_cost(losses, premium),
     bad_year_cost: premium + kept_in_bad_year(losses, one_in),
     worst_year_cost: premium + kept_in_worst_year(losses),
-    exhaustion_chance: exhaustion_chance(losses),
+    exhaustion_chance: chance_of_exhaustion(losses),
   }
 }

@@ -1,12 +1,7 @@
-import ./model { Amount, Tables, Terms, all_years, one_kind, risk_of }
+import ./model { Amount, Tables, Terms, all_years, equals, one_kind, risk_of }
 import ./policy { Policy }
 
 type ShortPeriod = Int where 2 <= it <= 40
-
-fn equals(fraction: Fraction, numerator: Int, denominator: Int) -> Bool {
-  fraction.numerator.mul(Nat.from_u64(u64(denominator)))
-    == fraction.denominator.mul(Nat.from_u64(u64(numerator)))
-}
 
 test "a year of up to two claims, worked by hand" {
   risk = risk_of([(0, 1), (1, 2), (2, 1)], [(10, 3), (100, 1)])

@@ -1,6 +1,8 @@
 // A slow, plain model for tests. It lists every sequence of claims, and follows the spec's words
 // without calling the program's own code.
 
+import big { Nat }
+import ./fraction { Fraction }
 import ./insurance { Insurance, InsuredKind }
 import ./policy { Policy }
 import ./risk { CountOdds, Risk, SizeOdds }
@@ -37,6 +39,11 @@ pub fn risk_of(counts: [(Int, Int)], sizes: [(Int, Int)]) -> Risk {
 
 pub fn one_kind(risk: Risk, policy: Policy) -> Insurance {
   Insurance { kinds: [InsuredKind { risk, policy }], annual_limit: policy.annual_limit }
+}
+
+pub fn equals(fraction: Fraction, numerator: Int, denominator: Int) -> Bool {
+  fraction.numerator.mul(Nat.from_u64(u64(denominator)))
+    == fraction.denominator.mul(Nat.from_u64(u64(numerator)))
 }
 
 pub data Year { claims: List<Int>, weight: Int }

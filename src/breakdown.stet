@@ -1,0 +1,141 @@
+// Works out where a quote's expected cost comes from.
+
+import big { Nat }
+import parallel
+import ./definition { largest_loss, largest_total, over_own_years, over_years, weighted_beyond }
+import ./distribution { Distribution }
+import ./fraction { Fraction }
+import ./insurance { Insurance, InsuredKind }
+import ./measures { average_cost, chance_of_exhaustion }
+import ./policy { Money }
+import ./risk { Risk }
+
+// One kind, under its own three terms alone. If its annual limit is 0, there's none to run out.
+pub data KindFigures {
+  expected_loss: Fraction,
+  expected_kept: Fraction,
+  exhaustion_chance: Fraction?,
+}
+
+// `beyond_limit` is the expected amount that's kept only because of the quote's annual limit.
+pub data Breakdown { kinds: List<KindFigures>, beyond_limit: Fraction, expected_cost: Fraction }
+
+// True if these are the figures that a list of the kind's years would give.
+pub spec fn is_exact_for(figures: KindFigures, kind: InsuredKind) -> Bool {
+  spec total = over_own_years(:any_year, kind)
+  figures.expected_loss.numerator.value() * total
+      == over_own_years(:amount_lost, kind) * figures.expected_loss.denominator.value()
+    and figures.expected_kept.numerator.value() == over_own_years(:amount_kept, kind)
+    and figures.expected_kept.denominator.value() == total
+    and match figures.exhaustion_chance {
+      some(chance) => kind.policy.annual_limit > 0
+        and chance.numerator.value() == over_own_years(:reaches_limit, kind)
+        and chance.denominator.value() == total
+      none => kind.policy.annual_limit == 0
+    }
+}
+
+pub spec fn is_right_breakdown(breakdown: Breakdown, insurance: Insurance, premium: Int) -> Bool {
+  spec total = over_years(:any_year, insurance)
+  breakdown.kinds.size == insurance.kinds.size
+    and every at, figures in breakdown.kinds { is_exact_for(figures, insurance.kinds[at]) }
+    and breakdown.beyond_limit.numerator.value()
+      == weighted_beyond(insurance.kinds, insurance.annual_limit, 0)
+    and breakdown.beyond_limit.denominator.value() == total
+    and breakdown.expected_cost.numerator.value()
+      == premium * total + over_years(:amount_kept, insurance)
+    and breakdown.expected_cost.denominator.value() == total
+}
+
+// The average of a table's values, each given with its odds.
+fn average(rows: [(Money, Money)]) -> Fraction {
+  proved require rows.sum(row => row.1) > 0
+  claim result.numerator.value() == rows.sum(row => row.0 * row.1)
+  claim result.denominator.value() == rows.sum(row => row.1)
+
+  var numerator = Nat.zero(), denominator = Nat.zero()
+  for (value, odds) in rows {
+    weight = Nat.from_u64(u64(odds))
+    numerator = numerator.add(weight.mul(Nat.from_u64(u64(value))))
+    denominator = denominator.add(weight)
+  }
+
+  Fraction { numerator, denominator }
+}
+
+// This needs no distribution, which without insurance can be far larger than the quote's.
+fn expected_loss(risk: Risk) -> Fraction {
+  claims = average(risk.claim_counts.map(row => (Money(row.claims), Money(row.odds))))
+  claims.times(average(risk.claim_sizes.map(row => (row.size, Money(row.odds)))))
+}
+
+fn KindFigures.new(kind: InsuredKind) -> KindFigures {
+  proved require largest_loss(kind.risk) <= Int.max_value()
+  claim is_exact_for(result, kind)
+
+  losses = Distribution(kind.alone())
+  KindFigures {
+    expected_loss: expected_loss(kind.risk),
+    expected_kept: average_cost(losses, 0),
+    exhaustion_chance: if kind.policy.annual_limit == 0 {
+      none
+    } else {
+      chance_of_exhaustion(losses)
+    },
+  }
+}
+
+spec data Ratio { numerator: Int, denominator: Int }
+
+// The sum of the kinds' expected kept, over the product of their denominators.
+spec fn sum_of_kept(kinds: [KindFigures]) -> Ratio {
+  first = kinds.first() else return Ratio { numerator: 0, denominator: 1 }
+  kept = first.expected_kept
+  rest = sum_of_kept(kinds[1..])
+  Ratio {
+    numerator: kept.numerator.value() * rest.denominator
+      + rest.numerator * kept.denominator.value(),
+    denominator: kept.denominator.value() * rest.denominator,
+  }
+}
+
+fn kept_by_kinds(kinds: [KindFigures]) -> Fraction {
+  claim result.numerator.value() == sum_of_kept(kinds).numerator
+  claim result.denominator.value() == sum_of_kept(kinds).denominator
+
+  var sum = Fraction { numerator: Nat.zero(), denominator: Nat.from_u64(1) }
+  for at, kind in reverse kinds {
+    invariant sum.numerator.value() == sum_of_kept(kinds[at..]).numerator
+    invariant sum.denominator.value() == sum_of_kept(kinds[at..]).denominator
+
+    sum = kind.expected_kept.plus(sum)
+  }
+
+  sum
+}
+
+pub fn Breakdown.new(insurance: Insurance, premium: Money) -> Breakdown {
+  proved require premium + largest_total(insurance.kinds) <= Int.max_value()
+  claim is_right_breakdown(result, insurance, premium)
+
+  // The harm that must never happen: part of the cost is left unexplained, or is counted twice.
+  claim {
+    spec kept = sum_of_kept(result.kinds)
+    result.beyond_limit.denominator.value() == kept.denominator
+      and result.expected_cost.denominator.value() == kept.denominator
+      and kept.numerator + result.beyond_limit.numerator.value() + premium * kept.denominator
+        == result.expected_cost.numerator.value()
+  }
+
+  kinds = parallel.map(insurance.kinds, kind => KindFigures(kind))
+  losses = Distribution(insurance)
+
+  // Both are out of the product of the kinds' totals, and the quote's limit only adds to what's
+  // kept.
+  beyond = average_cost(losses, 0).numerator.checked_sub(kept_by_kinds(kinds).numerator) else never
+  Breakdown {
+    kinds,
+    beyond_limit: Fraction { numerator: beyond, denominator: losses.total },
+    expected_cost: average_cost(losses, premium),
+  }
+}
