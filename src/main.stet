@@ -4,11 +4,12 @@ must only panic explicitly
 
 import cli
 import io
+import ./breakdown { Breakdown, is_right_breakdown }
 import ./comparison { Comparison, is_right_comparison }
 import ./definition { amounts_fit, stated_losses, stated_terms }
 import ./distribution { Distribution, costs_fit, is_distribution_of }
 import ./export
-import ./plan { Plan }
+import ./plan { Plan, Quote }
 import ./policy { Money }
 import ./report
 
@@ -23,13 +24,19 @@ data Options { command: Command }
 type Command =
   | compare(plan: cli.FileOrDash)                  // show each quote's costs, and recommend one
   | distribution(plan: cli.FileOrDash, Selection)  // print the odds of each year's loss, as CSV
+  | breakdown(plan: cli.FileOrDash, Subject)       // show where a quote's cost comes from
 
 data Selection {
   quote: Text?,  // print what the company pays under this quote instead
 }
 
+data Subject {
+  quote: Text,  // the quote to break down
+}
+
 Options is cli.Cli { command as "COMMAND" }
 Selection is cli.Cli { quote as "--quote NAME" }
+Subject is cli.Cli { quote as "--quote NAME" }
 
 fn read_plan(file: cli.FileOrDash) -> Plan {
   claim if succeeds { amounts_fit(result) and Plan.parse returned result }
@@ -39,6 +46,10 @@ fn read_plan(file: cli.FileOrDash) -> Plan {
 
 fn report_lost_output(cause: io.Error) -> u8 {
   io.report(output_lost, "losses: the output is incomplete: {cause}")
+}
+
+fn report_unknown_quote(name: Str) -> u8 {
+  io.report(bad_input, "losses: no quote is named {name}")
 }
 
 fn print_report(plan: Plan, comparison: Comparison) {
@@ -62,6 +73,16 @@ fn print_costs_csv(losses: Distribution, premium: Money) {
   claim if succeeds { io.printed() == export.costs_csv(losses, premium) }
 
   io.with_stdout(add => export.write_costs(losses, premium, add))
+}
+
+fn print_breakdown(plan: Plan, quote: Quote, breakdown: Breakdown) {
+  proved require is_right_breakdown(breakdown, stated_terms(plan, quote), quote.premium)
+  claim if succeeds {
+    io.printed() == report.breakdown_text(plan, quote, breakdown).bytes
+  }
+
+  text = report.breakdown_text(plan, quote, breakdown)
+  io.with_stdout(add => add(text))
 }
 
 fn compare(plan: Plan) -> u8 {
@@ -108,9 +129,24 @@ fn print_costs(plan: Plan, name: Str) -> u8 {
       }
   }
 
-  quote = plan.find_quote(name) else return io.report(bad_input, "losses: no quote is named {name}")
+  quote = plan.find_quote(name) else return report_unknown_quote(name)
   losses = Distribution(plan.insurance(quote))
   print_costs_csv(losses, quote.premium) catch e { return report_lost_output(e) }
+
+  0
+}
+
+fn break_down(plan: Plan, name: Str) -> u8 {
+  proved require amounts_fit(plan)
+  claim never uses Stdout except [print_breakdown]
+  claim print_breakdown.calls.size == if plan.find_quote(name) is none { 0 } else { 1 }
+  claim before print_breakdown(shown, quote, _) { shown == plan and plan.find_quote(name) == quote }
+  claim result
+    == if plan.find_quote(name) is none { 2 } else if print_breakdown failed _ { 3 } else { 0 }
+
+  quote = plan.find_quote(name) else return report_unknown_quote(name)
+  breakdown = Breakdown(plan.insurance(quote), quote.premium)
+  print_breakdown(plan, quote, breakdown) catch e { return report_lost_output(e) }
 
   0
 }
@@ -130,8 +166,11 @@ fn run(command: Command) -> u8 {
   claim fails == (read_plan failed _)
 
   // The command that was asked for gives the exit code, and nothing else prints.
-  claim never uses Stdout except [compare, print_losses, print_costs]
-  claim compare.calls.size + print_losses.calls.size + print_costs.calls.size
+  claim never uses Stdout except [compare, print_losses, print_costs, break_down]
+  claim compare.calls.size
+      + print_losses.calls.size
+      + print_costs.calls.size
+      + break_down.calls.size
     == if succeeds { 1 } else { 0 }
   claim if succeeds {
     any read_plan(_) returned plan {
@@ -139,6 +178,7 @@ fn run(command: Command) -> u8 {
         :compare(_) => compare(plan) returned result
         :distribution(_, Selection { quote: none }) => print_losses(plan) returned result
         :distribution(_, Selection { quote: some(name) }) => print_costs(plan, name) returned result
+        :breakdown(_, subject) => break_down(plan, subject.quote) returned result
       }
     }
   }
@@ -147,6 +187,7 @@ fn run(command: Command) -> u8 {
     :compare(file) => compare(read_plan(file))
     :distribution(file, Selection { quote: none }) => print_losses(read_plan(file))
     :distribution(file, Selection { quote: some(name) }) => print_costs(read_plan(file), name)
+    :breakdown(file, subject) => break_down(read_plan(file), subject.quote)
   }
 }
 

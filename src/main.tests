@@ -497,3 +497,73 @@ test "a cover that leaves out a kind exits with 2" with scenarios {
       == CommandResult { exit_code: 2, stderr: "losses: {message}\n" }
   })
 }
+
+test "breaks a quote's cost down by kind, in the plan's order and spelling" with scenarios {
+  expected = """
+    Kind   Expected loss  Expected kept  Limit runs out
+    Fire          100.00          43.75              0%
+    Theft          40.00          15.00          50.00%
+
+    Kept beyond the quote's annual limit: 1.88
+    Premium: 50
+    Expected cost: 110.63
+
+    """
+  expect_output("breakdown - --quote {each("Ash", "ASH")}", ash_plan(), expected)
+}
+
+test "a breakdown marks a kind with no cover, and exits with 0 over the risk limit" with scenarios {
+  expected = """
+    Kind   Expected loss  Expected kept  Limit runs out
+    Theft       7,920.00       5,287.67           0.55%
+    Fire        9,030.00       3,315.90          <0.01%
+    Flood       5,053.00       5,053.00        no cover
+
+    Kept beyond the quote's annual limit: 0.09
+    Premium: 14,000
+    Expected cost: 27,656.66
+
+    """
+  expect_output("breakdown - --quote Alder", three_kinds, expected)
+}
+
+test "a plan without kinds is broken down as one kind" with scenarios {
+  elm = PlainQuote {
+    name: "Elm",
+    premium: 120,
+    deductible: 50,
+    claim_limit: 600,
+    annual_limit: 650,
+  }
+
+  input = plan_text([(0, 1), (1, 2), (2, 1)], [(100, 3), (900, 1)], [elm])
+  expected = """
+    Kind  Expected loss  Expected kept  Limit runs out
+    All          300.00         121.09          10.94%
+
+    Kept beyond the quote's annual limit: 0.00
+    Premium: 120
+    Expected cost: 241.09
+
+    """
+  expect_output("breakdown - --quote Elm", input, expected)
+}
+
+test "an annual limit of 0 is no cover, and one that's never reached is 0%" with scenarios {
+  with_tool(() => {
+    no_limit = run_command("breakdown - --quote Ash", input: small_plan.replace(": 70", ": 0"))
+    expect no_limit.stdout.contains("\nAll           32.50          32.50        no cover\n")
+
+    no_payment = run_command("breakdown - --quote Ash", input: small_plan.replace(": 50", ": 0"))
+    expect no_payment.stdout.contains("\nAll           32.50          32.50              0%\n")
+  })
+}
+
+test "a breakdown needs the name of a quote" with scenarios {
+  with_tool(() => {
+    expect run_command("breakdown plan.json --quote Oak")
+      == CommandResult { exit_code: 2, stderr: "losses: no quote is named Oak\n" }
+    expect run_command("breakdown plan.json")
+      == CommandResult { exit_code: 2, stderr: "losses: --quote is needed (see --help)\n" }
+  })
+}

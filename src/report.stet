@@ -1,9 +1,10 @@
-// Words a comparison for people to read.
+// Words a comparison or a breakdown for people to read.
 
 import unicode
+import ./breakdown { Breakdown, KindFigures }
 import ./comparison { Assessment, Comparison, is_rarely_exceeded, is_right_comparison }
 import ./fraction { written_amount, written_chance }
-import ./plan { Plan }
+import ./plan { Plan, Quote }
 import ./policy { Money }
 
 const headings: List<Text> = [
@@ -124,6 +125,73 @@ pub fn comparison_text(plan: Plan, comparison: Comparison) -> Text {
 
     {quotes}
     {verdict(comparison)}
+
+    """
+}
+
+const kind_headings: List<Text> = ["Kind", "Expected loss", "Expected kept", "Limit runs out"]
+const kind_alignments: List<unicode.Align> = [:left, :right, :right, :right]
+
+// True if each cell shows what its heading says.
+spec fn is_kind_row_for(cells: [Text], name: Str, figures: KindFigures) -> Bool {
+  spec runs_out = match figures.exhaustion_chance {
+    some(chance) => written_chance(chance)
+    none => "no cover".bytes
+  }
+
+  cells.size == 4
+    and cells[0] == name
+    and cells[1] == written_amount(figures.expected_loss)
+    and cells[2] == written_amount(figures.expected_kept)
+    and cells[3] == runs_out
+}
+
+fn kind_row(name: Str, figures: KindFigures) -> List<Text> {
+  claim is_kind_row_for(result, name, figures)
+
+  runs_out = if figures.exhaustion_chance is some(chance) {
+    chance.percent_text()
+  } else {
+    "no cover"
+  }
+
+  [name, figures.expected_loss.amount_text(), figures.expected_kept.amount_text(), runs_out]
+}
+
+// Returns the headings, and then a row for each kind.
+fn kind_rows(plan: Plan, breakdown: Breakdown) -> List<List<Text>> {
+  proved require breakdown.kinds.size == plan.kinds.size
+  claim result.size == plan.kinds.size + 1 and result[0] == kind_headings
+  claim every at, kind in plan.kinds {
+    is_kind_row_for(result[at + 1], kind.name, breakdown.kinds[at])
+  }
+
+  var rows: List<List<Text>> = [kind_headings]
+  for at, kind in plan.kinds { rows.push(kind_row(kind.name, breakdown.kinds[at])) }
+  rows
+}
+
+spec fn stated_totals(quote: Quote, breakdown: Breakdown) -> [u8] {
+  "\nKept beyond the quote's annual limit: ".bytes
+    + written_amount(breakdown.beyond_limit)
+    + "\nPremium: ".bytes
+    + decimal_with_commas(quote.premium)
+    + "\nExpected cost: ".bytes
+    + written_amount(breakdown.expected_cost)
+    + "\n".bytes
+}
+
+pub fn breakdown_text(plan: Plan, quote: Quote, breakdown: Breakdown) -> Text {
+  proved require breakdown.kinds.size == plan.kinds.size
+  claim result
+    == unicode.format_table(kind_rows(plan, breakdown), kind_alignments).bytes
+      + stated_totals(quote, breakdown)
+
+  """
+    {unicode.format_table(kind_rows(plan, breakdown), kind_alignments)}
+    Kept beyond the quote's annual limit: {breakdown.beyond_limit.amount_text()}
+    Premium: {quote.premium.with_commas()}
+    Expected cost: {breakdown.expected_cost.amount_text()}
 
     """
 }

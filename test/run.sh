@@ -40,6 +40,7 @@ if [ -c /dev/full ]; then
   expect_exit 3 compare strict.json > /dev/full
   expect_exit 3 distribution plan.json > /dev/full
   expect_exit 3 distribution plan.json --quote Full > /dev/full
+  expect_exit 3 breakdown plan.json --quote Full > /dev/full
   expect_exit 3 --help > /dev/full
   expect_exit 3 distribution --help > /dev/full
 fi
