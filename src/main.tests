@@ -1,7 +1,10 @@
 // These tests run the real main on a simulated machine.
 import json
 import server/scenarios { CommandResult, run_command }
-import ./model { Amount, Tables, Terms, Year, all_years, risk_of }
+import ./model {
+  Amount, SharedLimit, SmallKind, SmallKinds, Tables, Terms, Year, all_years, insurance_of, risk_of,
+  whole_years,
+}
 import ./plan { PlainPlan, PlainQuote }
 import ./policy { Policy }
 
@@ -565,5 +568,55 @@ test "a breakdown needs the name of a quote" with scenarios {
       == CommandResult { exit_code: 2, stderr: "losses: no quote is named Oak\n" }
     expect run_command("breakdown plan.json")
       == CommandResult { exit_code: 2, stderr: "losses: --quote is needed (see --help)\n" }
+  })
+}
+
+fn SmallKind.text(self, name: Str) -> Text {
+  counts = @counts.map(((claims, odds)) => "\{\"claims\": {claims}, \"odds\": {odds}}")
+  sizes = @sizes.map(((size, odds)) => "\{\"size\": {size}, \"odds\": {odds}}")
+  """
+    \{"name": "{name}", "claim_counts": [{counts.join(", ")}], "claim_sizes": [{sizes.join(", ")}]}
+    """
+}
+
+test "a plan with kinds agrees with a list of every possible year, however it's ordered" (
+  kinds: SmallKinds,
+  limit: SharedLimit,
+  are_kinds_reversed: Bool,
+  is_cover_reversed: Bool,
+) with scenarios {
+  var listed = List<Text>(), covers = List<Text>()
+  for at, kind in kinds {
+    listed.push(kind.text("K{at}"))
+    covers.push(
+      cover("k{at}", kind.terms.deductible, kind.terms.claim_limit, kind.terms.annual_limit)
+    )
+  }
+
+  if are_kinds_reversed { listed.reverse() }
+  if is_cover_reversed { covers.reverse() }
+  input = """
+    \{"kinds": [{listed.join(", ")}], "bad_year_one_in": 10, "risk_limit": 100,
+      "quotes": [{quote_with("Q", 5, limit, covers)}]}
+    """
+
+  years = whole_years(insurance_of(kinds, limit).kinds)
+  var losses = Map<Int, Int>(), endings = Map<(Int, Bool), Int>()
+  for year in years {
+    losses.get_or_insert(year.loss, 0) += year.weight
+    endings.get_or_insert((year.kept(limit), year.runs_out(limit)), 0) += year.weight
+  }
+
+  total = years.sum(year => year.weight)
+  beyond = two_places(years.sum(year => year.weight * max(year.owed - limit, 0)), total)
+  cost = two_places(years.sum(year => year.weight * (5 + year.kept(limit))), total)
+  with_tool(() => {
+    expect_rows(run_command("distribution -", input: input), losses, loss => "{loss}")
+    run = run_command("distribution - --quote Q", input: input)
+    expect_rows(run, endings, ((kept, runs_out)) => "{kept},{5 + kept},{runs_out}")
+
+    expect run_command("compare -", input: input).stdout.lines()[4].words().get(2) == cost
+    expect run_command("breakdown - --quote Q", input: input).stdout
+      .ends_with("annual limit: {beyond}\nPremium: 5\nExpected cost: {cost}\n")
   })
 }

@@ -52,3 +52,7 @@ echo "three kinds under three quotes took $(( $(date +%s) - start )) s"
 grep -q '^A  *50,000  *61,781.90  *255,500  *3,950,000  *<0.01%  within$' out
 grep -q '^B  *50,000  *76,120.25  *290,000  *4,450,000  *<0.01%  within$' out
 grep -q '^C  *50,000  *69,290.95  *261,494  *4,150,000  *<0.01%  within$' out
+
+timeout 40 "$PROGRAM" breakdown plan.json --quote C > out
+grep -q '^Fire  *28,215.00  *4,608.13  *0%$' out
+grep -q '^Expected cost: 69,290.95$' out

@@ -59,3 +59,6 @@ END
 "$PROGRAM" compare huge.json > out
 grep -q '^None  *0  *4,611,686,018,427,387,903.50  ' out
 grep -q '^All  *0  *0.00  *0  *0  *50.00%  within$' out
+
+"$PROGRAM" breakdown huge.json --quote All > out
+grep -q '^All  *4,611,686,018,427,387,903.50  *0.00  *50.00%$' out
