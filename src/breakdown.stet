@@ -1,14 +1,20 @@
 // Works out where a quote's expected cost comes from.
 
+part proofs/breakdown
+
 import big { Nat }
 import parallel
-import ./definition { largest_loss, largest_total, over_own_years, over_years, weighted_beyond }
+import ./definition {
+  Totals, Year, before_any_claim, longest_year, nothing_yet, over_kinds, own_answer, possible_years,
+  sequences, sum_of_pieces, years_are_within_bounds, years_with_count, largest_loss, largest_total,
+  over_own_years, over_years, weighted_beyond,
+}
 import ./distribution { Distribution }
 import ./fraction { Fraction }
 import ./insurance { Insurance, InsuredKind }
 import ./measures { average_cost, chance_of_exhaustion }
 import ./policy { Money }
-import ./risk { Risk }
+import ./risk { Risk, SizeOdds }
 
 // One kind, under its own three terms alone. If its annual limit is 0, there's none to run out.
 pub data KindFigures {
@@ -20,13 +26,17 @@ pub data KindFigures {
 // `beyond_limit` is the expected amount that's kept only because of the quote's annual limit.
 pub data Breakdown { kinds: List<KindFigures>, beyond_limit: Fraction, expected_cost: Fraction }
 
+spec fn has_exact_kept(figures: KindFigures, kind: InsuredKind) -> Bool {
+  figures.expected_kept.numerator.value() == over_own_years(:amount_kept, kind)
+    and figures.expected_kept.denominator.value() == over_own_years(:any_year, kind)
+}
+
 // True if these are the figures that a list of the kind's years would give.
 pub spec fn is_exact_for(figures: KindFigures, kind: InsuredKind) -> Bool {
   spec total = over_own_years(:any_year, kind)
   figures.expected_loss.numerator.value() * total
       == over_own_years(:amount_lost, kind) * figures.expected_loss.denominator.value()
-    and figures.expected_kept.numerator.value() == over_own_years(:amount_kept, kind)
-    and figures.expected_kept.denominator.value() == total
+    and has_exact_kept(figures, kind)
     and match figures.exhaustion_chance {
       some(chance) => kind.policy.annual_limit > 0
         and chance.numerator.value() == over_own_years(:reaches_limit, kind)
@@ -65,6 +75,10 @@ fn average(rows: [(Money, Money)]) -> Fraction {
 
 // This needs no distribution, which without insurance can be far larger than the quote's.
 fn expected_loss(risk: Risk) -> Fraction {
+  claim result.numerator.value() * weight_of(possible_years(risk))
+    == loss_of(possible_years(risk)) * result.denominator.value()
+
+  proof averages_multiply(risk)
   claims = average(risk.claim_counts.map(row => (Money(row.claims), Money(row.odds))))
   claims.times(average(risk.claim_sizes.map(row => (row.size, Money(row.odds)))))
 }
@@ -73,6 +87,7 @@ fn KindFigures.new(kind: InsuredKind) -> KindFigures {
   proved require largest_loss(kind.risk) <= Int.max_value()
   claim is_exact_for(result, kind)
 
+  proof alone_has_its_own_years(kind)
   losses = Distribution(kind.alone())
   KindFigures {
     expected_loss: expected_loss(kind.risk),
@@ -127,8 +142,10 @@ pub fn Breakdown.new(insurance: Insurance, premium: Money) -> Breakdown {
         == result.expected_cost.numerator.value()
   }
 
+  prove every kind in insurance.kinds { largest_loss(kind.risk) <= largest_total(insurance.kinds) }
   kinds = parallel.map(insurance.kinds, kind => KindFigures(kind))
   losses = Distribution(insurance)
+  proof parts_add_up(kinds, insurance.kinds, insurance.annual_limit, nothing_yet())
 
   // Both are out of the product of the kinds' totals, and the quote's limit only adds to what's
   // kept.

@@ -7,8 +7,8 @@ part proofs/countdown
 
 import big { Nat }
 import ./definition {
-  Year, largest_loss, largest_size, longest_year, per_claim_payment, possible_years, sequences,
-  years_with_count,
+  Question, Year, sum_of_pieces, before_any_claim, years_are_within_bounds, largest_loss,
+  largest_size, longest_year, per_claim_payment, possible_years, sequences, years_with_count,
 }
 import ./distribution { Sequel }
 import ./insurance { InsuredKind }
@@ -192,6 +192,8 @@ fn finished_years(kind: InsuredKind, payments: Payments) -> Years {
   claim every sequel: Sequel {
     outlook(sequel, kind, payments, result, 0)
       == over_listed(sequel, kind, payments, possible_years(kind.risk))
+  } by {
+    every_year_is_listed(sequel, kind, payments)
   }
 
   risk = kind.risk
@@ -226,6 +228,13 @@ pub spec fn reported(paid: Int, policy: Policy, payments: Payments) -> Int {
   if payments is :exact or paid == policy.annual_limit { paid } else { 0 }
 }
 
+spec fn weighted_answer(sequel: Sequel, kind: InsuredKind, payments: Payments, year: Year) -> Int {
+  paid = year.payment(kind.policy)
+  is_exhausted = paid == kind.policy.annual_limit
+  year.weight
+    * sequel.after(year.loss() - paid, reported(paid, kind.policy, payments), is_exhausted)
+}
+
 // Adds up what the rest of the year makes of each of these years of the kind.
 pub spec fn over_listed(
   sequel: Sequel,
@@ -233,12 +242,7 @@ pub spec fn over_listed(
   payments: Payments,
   years: [Year],
 ) -> Int {
-  years.sum(year => {
-    paid = year.payment(kind.policy)
-    is_exhausted = paid == kind.policy.annual_limit
-    year.weight
-      * sequel.after(year.loss() - paid, reported(paid, kind.policy, payments), is_exhausted)
-  })
+  years.sum(year => weighted_answer(sequel, kind, payments, year))
 }
 
 pub spec fn over_endings(sequel: Sequel, endings: [Ending]) -> Int {
@@ -247,20 +251,26 @@ pub spec fn over_endings(sequel: Sequel, endings: [Ending]) -> Int {
   )
 }
 
+// True if, whatever the other kinds do, these endings give the same answers as the kind's years.
+pub spec fn stand_for_every_year(endings: [Ending], kind: InsuredKind, payments: Payments) -> Bool {
+  every sequel: Sequel {
+    over_endings(sequel, endings) == over_listed(sequel, kind, payments, possible_years(kind.risk))
+  }
+}
+
 pub fn endings(kind: InsuredKind, payments: Payments) -> List<Ending> {
   proved require largest_loss(kind.risk) <= Int.max_value()
   claim every ending in result { ending.weight.value() > 0 }
   claim every ending in result { ending.kept + ending.paid <= largest_loss(kind.risk) }
+  claim stand_for_every_year(result, kind, payments)
 
-  // Whatever the other kinds go on to do, these endings stand for all of this kind's years.
-  claim every sequel: Sequel {
-    over_endings(sequel, result) == over_listed(sequel, kind, payments, possible_years(kind.risk))
-  }
-
-  finished_years(kind, payments).map((progress, weight) => {
+  listed = finished_years(kind, payments).map((progress, weight) => {
     is_exhausted = progress.cover_left == 0
     is_known = is_exhausted or payments is :exact
     paid = if is_known { kind.policy.annual_limit - progress.cover_left } else { 0 }
     Ending { kept: progress.kept, paid, is_exhausted, weight }
   })
+
+  proof endings_are_within_bounds(kind, payments, listed)
+  listed
 }

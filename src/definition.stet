@@ -2,6 +2,8 @@
 // from the code that it judges: it reads the plan's fields, and calls none of the program's
 // functions. It lists every sequence of claims, and applies the annual limits at year's end.
 
+part proofs/definition
+
 import big
 import ./insurance { Insurance, InsuredKind }
 import ./plan { Kind, Plan, Quote }
@@ -71,24 +73,29 @@ pub spec fn Year.owed(self, policy: Policy) -> Int {
 // What the insurer pays under the kind's own three terms.
 pub spec fn Year.payment(self, policy: Policy) -> Int { min(@owed(policy), policy.annual_limit) }
 
-// Every way for `start` to have this many more claims. Each multiplies the weight by its odds.
+pub spec fn Year.with_claim(self, row: SizeOdds) -> Year {
+  Year { claims: @claims + [row.size], weight: @weight * row.odds }
+}
+
+// Every way for `start` to have this many more claims.
 pub spec fn sequences(start: Year, sizes: [SizeOdds], claims: Int) -> [Year] {
   decreases claims
 
   if claims <= 0 { return [start] }
-  sizes.flat_map(row => {
-    next = Year { claims: start.claims + [row.size], weight: start.weight * row.odds }
-    sequences(next, sizes, claims - 1)
-  })
+  sizes.flat_map(row => sequences(start.with_claim(row), sizes, claims - 1))
 }
 
-// The years that have one row's number of claims. A sequence of n claims has its chance over the
-// nth power of the size odds' sum, so the power here puts years of every length over the same
-// denominator.
-pub spec fn years_with_count(risk: Risk, row: CountOdds) -> [Year] {
+// A sequence of n claims has its chance over the nth power of the size odds' sum, so the power here
+// puts years of every length over the same denominator.
+pub spec fn before_any_claim(risk: Risk, row: CountOdds) -> Year {
   missing_claims = longest_year(risk.claim_counts) - row.claims
   scale = big.power(risk.claim_sizes.sum(size => size.odds), missing_claims)
-  sequences(Year { claims: [], weight: row.odds * scale }, risk.claim_sizes, row.claims)
+  Year { claims: [], weight: row.odds * scale }
+}
+
+// The years that have one row's number of claims.
+pub spec fn years_with_count(risk: Risk, row: CountOdds) -> [Year] {
+  sequences(before_any_claim(risk, row), risk.claim_sizes, row.claims)
 }
 
 pub spec fn possible_years(risk: Risk) -> [Year] {
@@ -213,6 +220,16 @@ pub proof fn cover_never_hurts(insurance: Insurance, bare: Insurance, amount: Mo
 
   spec question = Question.keeps_more_than(amount)
   claim over_years(question, insurance) <= over_years(question, bare)
+
+  kinds_keep_less(
+    insurance.kinds,
+    insurance.annual_limit,
+    nothing_yet(),
+    bare.kinds,
+    bare.annual_limit,
+    nothing_yet(),
+    amount,
+  )
 }
 
 // Nor may they count on more from the insurer than the quote's annual limit.
@@ -221,4 +238,14 @@ pub proof fn cover_helps_by_at_most_its_limit(insurance: Insurance, bare: Insura
 
   spec keeps_the_rest = Question.keeps_more_than(loss - insurance.annual_limit)
   claim over_years(:keeps_more_than(loss), bare) <= over_years(keeps_the_rest, insurance)
+
+  kinds_keep_less(
+    insurance.kinds,
+    insurance.annual_limit,
+    nothing_yet(),
+    bare.kinds,
+    bare.annual_limit,
+    nothing_yet(),
+    loss,
+  )
 }

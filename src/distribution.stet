@@ -6,10 +6,13 @@
 part proofs/distribution
 
 import big { Nat }
-import ./countdown { Ending, Payments, most_owed }
-import ./definition { Question, answer, largest_total, over_years, possible_years }
+import ./countdown { Ending, Payments, most_owed, over_endings, over_listed, reported }
+import ./definition {
+  Question, Totals, Year, answer, largest_loss, largest_owed, largest_total, nothing_yet,
+  over_kinds, over_years, possible_years, some_year_happens, years_are_within_bounds,
+}
 import ./insurance { Insurance, InsuredKind }
-import ./policy { Money }
+import ./policy { Money, Policy }
 
 // A way for the year to end, and its weight.
 pub data Outcome { kept: Money, is_exhausted: Bool, weight: Nat }
@@ -39,16 +42,34 @@ type Standing { kept: Money, cover_left: Money, is_exhausted: Bool }
 
 type Years = Map<Standing, Nat>
 
+fn add_weight(edit years: Years, standing: Standing, weight: Nat, later: ProofOnly<[InsuredKind]>) {
+  claim every question: Question {
+    sum_ahead(question, later, years.entry_list())
+      == sum_ahead(question, later, (old years).entry_list())
+        + weight.value() * standing.ahead(question, later)
+  }
+
+  edit sum = years.get_or_insert(standing, Nat.zero())
+  sum = sum.add(weight)
+}
+
 // With this much of the quote's limit left, some is sure to remain after the kind has been paid.
 // Added up over the kinds still to come, it's an amount that can stand for all greater ones. With
 // none to come that's 0, so years that end the same way have equal standing.
 fn ample_cover(kind: InsuredKind) -> i128 {
+  proved require largest_loss(kind.risk) <= Int.max_value()
+  claim result == ample_for(kind)
+
   i128(min(most_owed(kind, kind.risk.most_claims()), kind.policy.annual_limit)) + 1
 }
 
 // What a kind pays short of its own limit only matters if it could help to reach the quote's. With
 // one kind under one limit it never can, and leaving it out saves most of the work.
 fn payments_needed(years: Years, kind: InsuredKind, ample_later: i128) -> Payments {
+  proved require largest_loss(kind.risk) <= Int.max_value(), 0 <= ample_later < 1 << 64
+  claim result is :exact
+    or every standing, _ in years { can_ignore_payments(standing, kind, ample_later) }
+
   most_short_of_limit = min(most_owed(kind, kind.risk.most_claims()), kind.policy.annual_limit - 1)
   could_matter =
     years.any((standing, _) => standing.cover_left <= most_short_of_limit + ample_later)
@@ -57,6 +78,8 @@ fn payments_needed(years: Years, kind: InsuredKind, ample_later: i128) -> Paymen
 
 // Applies what's left of the quote's limit to a year of one more kind.
 fn Standing.after(self, ending: Ending, ample_later: i128) -> Standing {
+  proved require @kept + ending.kept + ending.paid <= Int.max_value(), ample_later >= 0
+
   paid = min(ending.paid, @cover_left)
 
   // A kind's limit of 0 isn't cover, so it can't run out.
@@ -68,27 +91,119 @@ fn Standing.after(self, ending: Ending, ample_later: i128) -> Standing {
   }
 }
 
-// Returns the years after each has met every possible year of one more kind.
-fn with_kind(years: Years, kind: InsuredKind, ample_later: i128) -> Years {
-  endings = countdown.endings(kind, payments_needed(years, kind, ample_later))
+// Adds the years with one standing to `next`, after each of the endings of one more kind.
+fn add_endings(
+  edit next: Years,
+  standing: Standing,
+  weight: Nat,
+  endings: [Ending],
+  ample_later: i128,
+  later: ProofOnly<[InsuredKind]>,
+  most_kept: ProofOnly<Int>,
+) {
+  proved require ample_later == ample_for_all(later), weight.value() > 0
+  proved require are_tidy(next, most_kept, ample_later)
+  proved require every ending in endings {
+    ending.weight.value() > 0 and standing.kept + ending.kept + ending.paid <= most_kept
+  }
+
+  claim are_tidy(next, most_kept, ample_later)
+  claim have_joined(next, old next, standing, weight, endings, later)
+
+  for at, ending in endings {
+    invariant are_tidy(next, most_kept, ample_later)
+    invariant have_joined(next, old next, standing, weight, endings[..at], later)
+
+    proof merging_is_safe(standing, ending, ample_later, later)
+    add_weight(edit next, standing.after(ending, ample_later), weight.mul(ending.weight), later)
+  }
+}
+
+// Returns the years after each has met every possible year of the kind at this position.
+fn with_kind(years: Years, kinds: [InsuredKind], at: Size, ample_later: i128) -> Years {
+  proved require at < kinds.size, largest_total(kinds) <= Int.max_value()
+  proved require ample_later == ample_for_all(kinds[at + 1..]), ample_later < 1 << 64
+  proved require are_tidy(years, largest_total(kinds[..at]), Int.max_value())
+  claim are_tidy(result, largest_total(kinds[..at + 1]), ample_later)
+  claim every question: Question {
+    sum_ahead(question, kinds[at + 1..], result.entry_list())
+      == sum_ahead(question, kinds[at..], years.entry_list())
+  }
+
+  spec later = kinds[at + 1..]
+  spec most_kept = largest_total(kinds[..at + 1])
+  prove most_kept == largest_total(kinds[..at]) + largest_loss(kinds[at].risk)
+  prove most_kept <= largest_total(kinds)
+  payments = payments_needed(years, kinds[at], ample_later)
+  endings = countdown.endings(kinds[at], payments)
   var next = Years()
-  for standing, weight in years {
-    for ending in endings {
-      edit sum = next.get_or_insert(standing.after(ending, ample_later), Nat.zero())
-      sum = sum.add(weight.mul(ending.weight))
+  for done in 0..years.size {
+    invariant are_tidy(next, most_kept, ample_later)
+    invariant every question: Question {
+      sum_ahead(question, later, next.entry_list())
+        == sum_ahead(question, kinds[at..], years.entry_list()[..done])
     }
+
+    standing = years.key_at(done)
+    proof payments_are_enough(standing, kinds[at..], payments)
+    prove every question: Question {
+      over_endings(standing.before(question, later), endings)
+        == standing.ahead(question, kinds[at..])
+    }
+
+    add_endings(
+      edit next,
+      standing,
+      years.value_at(done),
+      endings,
+      ample_later,
+      proof_only(later),
+      proof_only(most_kept),
+    )
   }
 
   next
 }
 
 fn finished_years(insurance: Insurance) -> Years {
+  proved require largest_total(insurance.kinds) <= Int.max_value()
+  claim are_tidy(result, largest_total(insurance.kinds), 0)
+  claim every question: Question {
+    sum_ahead(question, [], result.entry_list()) == over_years(question, insurance)
+  }
+
+  kinds = insurance.kinds
   limit = insurance.annual_limit
-  var years = Years(), ample_later = insurance.kinds.sum(kind => ample_cover(kind))
-  years[Standing { kept: 0, cover_left: limit, is_exhausted: limit == 0 }] = Nat.from_u64(1)
-  for kind in insurance.kinds {
-    ample_later -= ample_cover(kind)
-    years = with_kind(years, kind, ample_later)
+  proof amounts_are_bounded(kinds)
+  var ample: i128 = 0
+  for at, kind in kinds {
+    invariant ample == ample_for_all(kinds[..at])
+
+    ample += ample_cover(kind)
+  }
+
+  var years = Years()
+  years[
+    Standing { kept: 0, cover_left: Money(min(i128(limit), ample)), is_exhausted: limit == 0 }
+  ] = Nat.from_u64(1)
+  prove every question: Question {
+    sum_ahead(question, kinds, years.entry_list()) == over_years(question, insurance)
+  } by {
+    limit_can_wait(question, kinds, limit, nothing_yet())
+    if limit > ample {
+      spare_cover_is_irrelevant(question, kinds, 0, limit, ample, limit == 0)
+    }
+  }
+
+  for at, kind in kinds {
+    invariant ample == ample_for_all(kinds[at..])
+    invariant are_tidy(years, largest_total(kinds[..at]), ample)
+    invariant every question: Question {
+      sum_ahead(question, kinds[at..], years.entry_list()) == over_years(question, insurance)
+    }
+
+    ample -= ample_cover(kind)
+    years = with_kind(years, kinds, at, ample)
   }
 
   years
@@ -144,6 +259,6 @@ pub fn Distribution.new(insurance: Insurance) -> Distribution {
   outcomes.sort_by(outcome => (outcome.kept, outcome.is_exhausted))
   proof permutation_distinct(outcomes, unsorted, outcome => (outcome.kept, outcome.is_exhausted))
   proof each_has_its_whole_weight(outcomes)
-  proof some_year_happens(insurance)
+  proof some_year_happens(insurance.kinds, insurance.annual_limit, nothing_yet())
   Distribution { outcomes, total }
 }

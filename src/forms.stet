@@ -40,6 +40,9 @@ spec fn PlainPlan.says(self, plan: Plan) -> Bool {
 
 pub fn PlainPlan.plan(self) -> Plan {
   claim @says(result)
+  claim every plan: Plan {
+    if @says(plan) { result == plan }
+  }
 
   all = Kind { name: "All", claim_counts: @claim_counts, claim_sizes: @claim_sizes }
   quotes = @quotes.map(quote => {
@@ -72,26 +75,45 @@ data PlanWithKinds is Json {
   quotes: Quotes<QuoteWithCover>,
 }
 
-spec fn Cover.says(self, kind: Kind, policy: Policy) -> Bool {
-  name_key(@kind) == name_key(kind.name)
-    and policy.deductible == @deductible
-    and policy.claim_limit == @claim_limit
-    and policy.annual_limit == @annual_limit
+spec fn Cover.stated_policy(self) -> Policy {
+  Policy { deductible: @deductible, claim_limit: @claim_limit, annual_limit: @annual_limit }
 }
 
-// True if the cover names each of the kinds once and nothing else, with these terms.
+spec fn Cover.is_for(self, kind: Kind) -> Bool { name_key(@kind) == name_key(kind.name) }
+
+spec fn has_no_repeat(covers: [Cover]) -> Bool {
+  every later in 0..covers.size {
+    every earlier in 0..later {
+      name_key(covers[earlier].kind) != name_key(covers[later].kind)
+    }
+  }
+}
+
+// True if the cover names each of the kinds once, in any order, and nothing else.
+spec fn lists_each_once(covers: [Cover], kinds: [Kind]) -> Bool {
+  has_no_repeat(covers)
+    and every cover in covers {
+      any kind in kinds { cover.is_for(kind) }
+    }
+    and every kind in kinds {
+      any cover in covers { cover.is_for(kind) }
+    }
+}
+
+spec fn are_policies_of(policies: [Policy], covers: [Cover], kinds: [Kind]) -> Bool {
+  policies.size == kinds.size and every at, kind in kinds {
+    every cover in covers {
+      if cover.is_for(kind) { policies[at] == cover.stated_policy() }
+    }
+  }
+}
+
 spec fn QuoteWithCover.says(self, kinds: [Kind], quote: Quote) -> Bool {
   quote.name == @name
     and quote.premium == @premium
     and quote.annual_limit == @annual_limit
-    and quote.policies.size == kinds.size
-    and are_different(@cover.map(cover => cover.kind))
-    and every cover in @cover {
-      any kind in kinds { name_key(kind.name) == name_key(cover.kind) }
-    }
-    and every at, kind in kinds {
-      any cover in @cover { cover.says(kind, quote.policies[at]) }
-    }
+    and lists_each_once(@cover, kinds)
+    and are_policies_of(quote.policies, @cover, kinds)
 }
 
 spec fn PlanWithKinds.says(self, plan: Plan) -> Bool {
@@ -108,10 +130,22 @@ fn QuoteWithCover.refusal(self, problem: Str) -> InvalidPlan {
 
 // Puts the cover in the order of `kinds`, whose names have these keys.
 fn QuoteWithCover.quote(self, kinds: [Kind], keys: Set<Text>) -> Quote {
+  proved require are_keys_of(keys, kinds.map(kind => kind.name))
+  claim succeeds == lists_each_once(@cover, kinds)
   claim if succeeds { @says(kinds, result) }
 
   var by_kind = Map<Text, Policy>()
-  for cover in @cover {
+  for at, cover in @cover {
+    invariant has_no_repeat(@cover[..at])
+    invariant every i in 0..at { keys.has(name_key(@cover[i].kind)) }
+    invariant every i in 0..at {
+      by_kind.get(name_key(@cover[i].kind)) == @cover[i].stated_policy()
+    }
+
+    invariant every key, _ in by_kind {
+      any i in 0..at { name_key(@cover[i].kind) == key }
+    }
+
     key = name_key(cover.kind)
     if not keys.has(key) {
       fail @refusal("covers \"{cover.kind}\", which isn't one of the kinds")
@@ -126,7 +160,13 @@ fn QuoteWithCover.quote(self, kinds: [Kind], keys: Set<Text>) -> Quote {
   }
 
   var policies = List<Policy>()
-  for kind in kinds {
+  for at, kind in kinds {
+    invariant every i in 0..at {
+      any cover in @cover { cover.is_for(kinds[i]) }
+    }
+
+    invariant are_policies_of(policies, @cover, kinds[..at])
+
     policy = by_kind.get(name_key(kind.name)) else fail @refusal(
       "doesn't list \"{kind.name}\" in its cover (give zeros if it isn't covered)"
     )
@@ -137,11 +177,20 @@ fn QuoteWithCover.quote(self, kinds: [Kind], keys: Set<Text>) -> Quote {
 }
 
 fn PlanWithKinds.plan(self) -> Plan {
+  claim succeeds
+    == (are_different(@kinds.map(kind => kind.name))
+      and every quote in @quotes { lists_each_once(quote.cover, @kinds) })
   claim if succeeds { @says(result) }
 
   keys = distinct_keys(@kinds.map(kind => kind.name), "kinds")
   var quotes = List<Quote>()
-  for written in @quotes { quotes.push(written.quote(@kinds, keys)) }
+  for at, written in @quotes {
+    invariant quotes.size == at
+    invariant every i in 0..at { @quotes[i].says(@kinds, quotes[i]) }
+
+    quotes.push(written.quote(@kinds, keys))
+  }
+
   Plan { kinds: @kinds, bad_year_one_in: @bad_year_one_in, risk_limit: @risk_limit, quotes }
 }
 
@@ -166,14 +215,44 @@ fn mentions_kinds(source: [u8]) -> Bool {
   document.root().get("kinds") is not none
 }
 
+// A cover leaves no doubt about any kind's terms.
+proof fn says_one_plan(written: PlanWithKinds, a: Plan, b: Plan) {
+  require written.says(a), written.says(b)
+  claim a == b
+
+  prove every at in 0..a.quotes.size { a.quotes[at] == b.quotes[at] } by {
+    prove every i, kind in written.kinds { a.quotes[at].policies[i] == b.quotes[at].policies[i] }
+  }
+}
+
 // If neither form fits, the complaint is about the one that seems to be meant.
 fn read_either_form(source: [u8]) -> Plan {
+  spec text = json.unmarked(source)
+  claim if succeeds {
+    is_written_in(text, result) and are_different(result.kinds.map(kind => kind.name))
+  }
+
+  claim every plan: Plan {
+    if is_utf8(text)
+        and is_written_in(text, plan)
+        and are_different(plan.kinds.map(kind => kind.name)) {
+      succeeds and result == plan
+    }
+  }
+
   plain = json.decode_strict<PlainPlan>(source) catch not_plain {
     with_kinds = json.decode_strict<PlanWithKinds>(source) catch e {
       fail InvalidPlan { message: if mentions_kinds(source) { "{e}" } else { "{not_plain}" } }
     }
 
-    return with_kinds.plan()
+    found = with_kinds.plan()
+    prove every plan: Plan {
+      if with_kinds.says(plan) { plan == found }
+    } by {
+      says_one_plan(with_kinds, plan, found)
+    }
+
+    return found
   }
 
   plain.plan()

@@ -5,7 +5,9 @@ part forms
 import json { Json }
 import system
 import unicode
-import ./definition { amounts_fit, stated_losses, stated_risk, stated_terms }
+import ./definition {
+  amounts_fit, largest_stated_loss, largest_total, stated_losses, stated_risk, stated_terms,
+}
 import ./insurance { Insurance, InsuredKind }
 import ./measures { ReturnPeriod }
 import ./policy { Money, Policy, uninsured }
@@ -53,6 +55,7 @@ pub data Plan {
 pub fn Plan.insurance(self, quote: Quote) -> Insurance {
   proved require quote.policies.size == @kinds.size
   claim result == stated_terms(self, quote)
+  claim largest_total(result.kinds) == largest_stated_loss(@kinds)
 
   kinds = List.filled_by(@kinds.size, at => InsuredKind {
     risk: @kinds[at].risk(),
@@ -64,6 +67,7 @@ pub fn Plan.insurance(self, quote: Quote) -> Insurance {
 
 pub fn Plan.without_insurance(self) -> Insurance {
   claim result == stated_losses(self)
+  claim largest_total(result.kinds) == largest_stated_loss(@kinds)
 
   Insurance {
     kinds: @kinds.map(kind => InsuredKind { risk: kind.risk(), policy: uninsured }),
@@ -92,9 +96,16 @@ spec fn are_different(names: [Name]) -> Bool {
   }
 }
 
+spec fn are_keys_of(keys: Set<Text>, names: [Name]) -> Bool {
+  every name in names { keys.has(name_key(name)) } and every key in keys {
+    any name in names { name_key(name) == key }
+  }
+}
+
 // Returns the names' keys, or fails if two of these quotes or kinds have the same one.
 fn distinct_keys(names: [Name], noun: Str) -> Set<Text> {
   claim succeeds == are_different(names)
+  claim if succeeds { are_keys_of(result, names) }
 
   var seen = Set<Text>()
   for at, name in names {
@@ -118,10 +129,14 @@ fn check_amounts_fit(plan: Plan) {
   claim succeeds == amounts_fit(plan)
 
   var worst = i128(plan.quotes.map(quote => quote.premium).max() else never)
-  for kind in plan.kinds {
+  spec premium = worst
+  for at, kind in plan.kinds {
+    invariant worst == premium + largest_stated_loss(plan.kinds[..at]) and worst <= Int.max_value()
+
     risk = kind.risk()
     worst += i128(risk.most_claims()) * risk.largest_claim()
     if worst > Int.max_value() {
+      prove largest_stated_loss(plan.kinds[..at + 1]) <= largest_stated_loss(plan.kinds)
       most = Int.max_value().with_commas()
       fail InvalidPlan {
         message: "the worst year's losses and a premium add up to more than {most}",

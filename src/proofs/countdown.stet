@@ -99,6 +99,20 @@ spec fn over_longer_years(
   })
 }
 
+proof fn every_year_is_listed(sequel: Sequel, kind: InsuredKind, payments: Payments) {
+  spec counts = kind.risk.claim_counts
+  claim over_longer_years(sequel, kind, payments, -1)
+    == over_listed(sequel, kind, payments, possible_years(kind.risk))
+
+  sum_of_pieces(
+    counts,
+    row => years_with_count(kind.risk, row),
+    year => weighted_answer(sequel, kind, payments, year),
+  )
+  prove over_longer_years(sequel, kind, payments, -1)
+    == counts.sum(row => over_listed(sequel, kind, payments, years_with_count(kind.risk, row)))
+}
+
 // Using up the cover claim by claim is the same as applying the annual limit at year's end.
 proof fn limit_can_wait(view: View, start: Year, claims: Int) {
   decreases claims
@@ -108,6 +122,38 @@ proof fn limit_can_wait(view: View, start: Year, claims: Int) {
   spec cover_left = view.kind.policy.annual_limit - paid
   claim over_listed(view.sequel, view.kind, view.payments, sequences(start, sizes, claims))
     == start.weight * view.ahead(claims, start.loss() - paid, cover_left)
+
+  if claims > 0 {
+    prove every row in sizes {
+      over_listed(
+        view.sequel,
+        view.kind,
+        view.payments,
+        sequences(start.with_claim(row), sizes, claims - 1),
+      )
+        == start.weight
+          * (row.odds * view.after(row.size, claims - 1, start.loss() - paid, cover_left))
+    } by {
+      limit_can_wait(view, start.with_claim(row), claims - 1)
+    }
+
+    sum_of_pieces(
+      sizes,
+      row => sequences(start.with_claim(row), sizes, claims - 1),
+      year => weighted_answer(view.sequel, view.kind, view.payments, year),
+    )
+    sum_scaled(
+      sizes,
+      start.weight,
+      row => row.odds * view.after(row.size, claims - 1, start.loss() - paid, cover_left),
+      row => over_listed(
+        view.sequel,
+        view.kind,
+        view.payments,
+        sequences(start.with_claim(row), sizes, claims - 1),
+      ),
+    )
+  }
 }
 
 // Any two amounts of cover that the remaining claims can't use up lead to the same answers.
@@ -242,7 +288,7 @@ proof fn years_join(kind: InsuredKind, payments: Payments, claims: Int) {
           == scale * view.ahead(claims, 0, limit) * row.odds
       }
     } by {
-      limit_can_wait(view, Year { claims: [], weight: row.odds * scale }, claims)
+      limit_can_wait(view, before_any_claim(risk, row), claims)
     }
 
     sum_scaled(
@@ -279,4 +325,18 @@ spec fn loss_so_far(risk: Risk, claims_left: Int) -> Int {
 
 spec fn keep_at_most(years: Years, most: Int) -> Bool {
   every progress, _ in years { progress.kept <= most }
+}
+
+// An ending that lost more than any year can would count towards the odds of doing so, which are 0.
+proof fn endings_are_within_bounds(kind: InsuredKind, payments: Payments, endings: [Ending]) {
+  require largest_loss(kind.risk) <= Int.max_value()
+  require every ending in endings { ending.weight.value() > 0 }
+  require stand_for_every_year(endings, kind, payments)
+  claim every ending in endings { ending.kept + ending.paid <= largest_loss(kind.risk) }
+
+  spec question = Question.keeps_more_than(largest_loss(kind.risk))
+  spec sequel = Sequel { question, later: [], kept: 0, cover_left: 0, is_exhausted: true }
+  years_are_within_bounds(kind)
+  prove over_listed(sequel, kind, payments, possible_years(kind.risk)) == 0
+  prove over_endings(sequel, endings) == 0
 }

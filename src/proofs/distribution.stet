@@ -47,10 +47,198 @@ spec fn sum_ahead(
   kinds: [InsuredKind],
   years: [MapEntry<Standing, Nat>],
 ) -> Int {
-  years.sum(year => {
-    year.value.value()
-      * ahead(question, kinds, year.key.kept, year.key.cover_left, year.key.is_exhausted)
-  })
+  years.sum(year => year.value.value() * year.key.ahead(question, kinds))
+}
+
+// Using up the quote's limit kind by kind is the same as applying it at year's end.
+proof fn limit_can_wait(question: Question, kinds: [InsuredKind], limit: Int, so_far: Totals) {
+  decreases kinds.size
+
+  spec paid = min(so_far.owed, limit)
+  claim over_kinds(question, kinds, limit, so_far) == ahead(
+    question,
+    kinds,
+    so_far.loss - paid,
+    limit - paid,
+    paid == limit or so_far.has_spent_a_limit,
+  )
+
+  if not kinds.is_empty() {
+    years_are_within_bounds(kinds[0])
+    spec sequel = Sequel {
+      question,
+      later: kinds[1..],
+      kept: so_far.loss - paid,
+      cover_left: limit - paid,
+      is_exhausted: paid == limit or so_far.has_spent_a_limit,
+    }
+
+    prove every year in possible_years(kinds[0].risk) {
+      over_kinds(question, kinds[1..], limit, so_far.plus(year, kinds[0].policy))
+        == sequel.after_year(year, kinds[0].policy)
+    } by {
+      limit_can_wait(question, kinds[1..], limit, so_far.plus(year, kinds[0].policy))
+    }
+  }
+}
+
+spec fn Sequel.after_year(self, year: Year, policy: Policy) -> Int {
+  paid = year.payment(policy)
+  @after(year.loss() - paid, paid, paid == policy.annual_limit)
+}
+
+spec fn ample_for(kind: InsuredKind) -> Int {
+  claim result >= 1
+
+  min(largest_owed(kind), kind.policy.annual_limit) + 1
+}
+
+spec fn ample_for_all(kinds: [InsuredKind]) -> Int {
+  claim result >= kinds.size
+
+  kinds.sum(kind => ample_for(kind))
+}
+
+// Any two amounts of cover that the remaining kinds can't use up lead to the same answers.
+proof fn spare_cover_is_irrelevant(
+  question: Question,
+  kinds: [InsuredKind],
+  kept: Int,
+  a: Int,
+  b: Int,
+  is_exhausted: Bool,
+) {
+  decreases kinds.size
+  require a >= ample_for_all(kinds), b >= ample_for_all(kinds)
+  claim ahead(question, kinds, kept, a, is_exhausted)
+    == ahead(question, kinds, kept, b, is_exhausted)
+
+  if not kinds.is_empty() {
+    spec policy = kinds[0].policy
+    spec with_a = Sequel { question, later: kinds[1..], kept, cover_left: a, is_exhausted }
+    spec with_b = Sequel { ..with_a, cover_left: b }
+    years_are_within_bounds(kinds[0])
+    prove ample_for_all(kinds) == ample_for(kinds[0]) + ample_for_all(kinds[1..])
+    prove every year in possible_years(kinds[0].risk) {
+      with_a.after_year(year, policy) == with_b.after_year(year, policy)
+    } by {
+      spec paid = year.payment(policy)
+      spec is_spent = paid == policy.annual_limit and paid > 0
+      spare_cover_is_irrelevant(
+        question,
+        kinds[1..],
+        kept + year.loss() - paid,
+        a - paid,
+        b - paid,
+        is_exhausted or is_spent,
+      )
+    }
+  }
+}
+
+spec fn Standing.before(self, question: Question, later: [InsuredKind]) -> Sequel {
+  Sequel { question, later, kept: @kept, cover_left: @cover_left, is_exhausted: @is_exhausted }
+}
+
+spec fn Standing.ahead(self, question: Question, kinds: [InsuredKind]) -> Int {
+  ahead(question, kinds, @kept, @cover_left, @is_exhausted)
+}
+
+// True if a year with this standing ends the same way whatever the next kind pays short of its
+// limit.
+spec fn can_ignore_payments(standing: Standing, kind: InsuredKind, ample_later: Int) -> Bool {
+  standing.cover_left > min(largest_owed(kind), kind.policy.annual_limit - 1) + ample_later
+}
+
+// So the kind's endings can stand for its years, even if they leave those payments out.
+proof fn payments_are_enough(standing: Standing, kinds: [InsuredKind], payments: Payments) {
+  require kinds.size > 0
+
+  spec kind = kinds[0]
+
+  require payments is :exact or can_ignore_payments(standing, kind, ample_for_all(kinds[1..]))
+
+  claim every question: Question {
+    over_listed(standing.before(question, kinds[1..]), kind, payments, possible_years(kind.risk))
+      == standing.ahead(question, kinds)
+  } by {
+    spec sequel = standing.before(question, kinds[1..])
+    years_are_within_bounds(kind)
+    prove every year in possible_years(kind.risk) {
+      spec paid = year.payment(kind.policy)
+      sequel.after(
+        year.loss() - paid,
+        reported(paid, kind.policy, payments),
+        paid == kind.policy.annual_limit,
+      ) == sequel.after_year(year, kind.policy)
+    } by {
+      spec paid = year.payment(kind.policy)
+      if reported(paid, kind.policy, payments) != paid {
+        spare_cover_is_irrelevant(
+          question,
+          kinds[1..],
+          standing.kept + year.loss() - paid,
+          standing.cover_left,
+          standing.cover_left - paid,
+          standing.is_exhausted,
+        )
+      }
+    }
+  }
+}
+
+// One amount of cover can stand for all those that are ample.
+proof fn merging_is_safe(
+  standing: Standing,
+  ending: Ending,
+  ample_later: i128,
+  later: [InsuredKind],
+) {
+  require ample_later == ample_for_all(later)
+  require standing.kept + ending.kept + ending.paid <= Int.max_value()
+
+  spec merged = standing.after(ending, ample_later)
+  claim every question: Question {
+    merged.ahead(question, later)
+      == standing.before(question, later).after(ending.kept, ending.paid, ending.is_exhausted)
+  } by {
+    spec cover_left = standing.cover_left - min(ending.paid, standing.cover_left)
+    if cover_left > ample_later {
+      spare_cover_is_irrelevant(
+        question, later, merged.kept, cover_left, ample_later, merged.is_exhausted,
+      )
+    }
+  }
+}
+
+// True if `next` holds `before`, and also the years with one standing after each of these endings.
+spec fn have_joined(
+  next: Years,
+  before: Years,
+  standing: Standing,
+  weight: Nat,
+  endings: [Ending],
+  later: [InsuredKind],
+) -> Bool {
+  every question: Question {
+    spec added = weight.value() * over_endings(standing.before(question, later), endings)
+    sum_ahead(question, later, next.entry_list())
+      == sum_ahead(question, later, before.entry_list()) + added
+  }
+}
+
+proof fn amounts_are_bounded(kinds: [InsuredKind]) {
+  claim every kind in kinds { 0 <= largest_loss(kind.risk) <= largest_total(kinds) }
+  claim ample_for_all(kinds) <= largest_total(kinds) + kinds.size
+
+  prove every kind in kinds { ample_for(kind) <= largest_loss(kind.risk) + 1 }
+}
+
+// True if each of these years can happen, and is within these amounts.
+spec fn are_tidy(years: Years, most_kept: Int, most_cover: Int) -> Bool {
+  every standing, weight in years {
+    weight.value() > 0 and standing.kept <= most_kept and standing.cover_left <= most_cover
+  }
 }
 
 // If no two outcomes end the same way, only one counts towards each ending.
@@ -68,6 +256,3 @@ proof fn each_has_its_whole_weight(outcomes: [Outcome]) {
     )
   }
 }
-
-// The total that chances are out of is never 0, so a claim about them can't hold for that reason.
-proof fn some_year_happens(insurance: Insurance) { claim over_years(:any_year, insurance) > 0 }
