@@ -249,3 +249,17 @@ pub proof fn cover_helps_by_at_most_its_limit(insurance: Insurance, bare: Insura
     loss,
   )
 }
+
+// A year counts the same whichever order its claims come in.
+pub proof fn order_of_claims_is_irrelevant(a: Year, b: Year, policy: Policy) {
+  require is_permutation(a.claims, b.claims)
+  claim a.loss() == b.loss() and a.owed(policy) == b.owed(policy)
+}
+
+// No figure depends on the order of the kinds, though they take turns at the quote's limit.
+pub proof fn order_of_kinds_is_irrelevant(question: Question, a: Insurance, b: Insurance) {
+  require is_permutation(a.kinds, b.kinds), a.annual_limit == b.annual_limit
+  claim over_years(question, a) == over_years(question, b)
+
+  any_order_will_do(question, a.kinds, b.kinds, a.annual_limit, nothing_yet())
+}

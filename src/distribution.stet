@@ -80,6 +80,13 @@ fn payments_needed(years: Years, kind: InsuredKind, ample_later: i128) -> Paymen
 fn Standing.after(self, ending: Ending, ample_later: i128) -> Standing {
   proved require @kept + ending.kept + ending.paid <= Int.max_value(), ample_later >= 0
 
+  // Whatever part of the kind's loss isn't kept is within both the kind's terms and the quote's
+  // limit.
+  claim {
+    spec insurer = ending.kept + ending.paid - (result.kept - @kept)
+    0 <= insurer <= min(ending.paid, @cover_left) and result.cover_left <= @cover_left - insurer
+  }
+
   paid = min(ending.paid, @cover_left)
 
   // A kind's limit of 0 isn't cover, so it can't run out.

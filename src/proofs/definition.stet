@@ -131,3 +131,141 @@ proof fn kinds_keep_less(
     }
   }
 }
+
+// `over_kinds` when the first two kinds have these years.
+spec fn over_pair(
+  question: Question,
+  a: InsuredKind,
+  of_a: Year,
+  b: InsuredKind,
+  of_b: Year,
+  rest: [InsuredKind],
+  limit: Int,
+  so_far: Totals,
+) -> Int {
+  of_a.weight * of_b.weight
+    * over_kinds(question, rest, limit, so_far.plus(of_a, a.policy).plus(of_b, b.policy))
+}
+
+proof fn take_a_pair(
+  question: Question,
+  a: InsuredKind,
+  of_a: Year,
+  b: InsuredKind,
+  rest: [InsuredKind],
+  limit: Int,
+  so_far: Totals,
+) {
+  spec next = so_far.plus(of_a, a.policy)
+  claim of_a.weight * over_kinds(question, [b] + rest, limit, next) == possible_years(b.risk)
+    .sum(of_b => over_pair(question, a, of_a, b, of_b, rest, limit, so_far))
+
+  prove ([b] + rest)[1..] == rest
+  sum_scaled(
+    possible_years(b.risk),
+    of_a.weight,
+    of_b => of_b.weight * over_kinds(question, rest, limit, next.plus(of_b, b.policy)),
+    of_b => over_pair(question, a, of_a, b, of_b, rest, limit, so_far),
+  )
+}
+
+proof fn first_two_can_swap(
+  question: Question,
+  a: InsuredKind,
+  b: InsuredKind,
+  rest: [InsuredKind],
+  limit: Int,
+  so_far: Totals,
+) {
+  claim over_kinds(question, [a] + ([b] + rest), limit, so_far)
+    == over_kinds(question, [b] + ([a] + rest), limit, so_far)
+
+  prove every of_a in possible_years(a.risk) {
+    of_a.weight * over_kinds(question, [b] + rest, limit, so_far.plus(of_a, a.policy))
+      == possible_years(b.risk)
+        .sum(of_b => over_pair(question, a, of_a, b, of_b, rest, limit, so_far))
+  } by {
+    take_a_pair(question, a, of_a, b, rest, limit, so_far)
+  }
+
+  prove every of_b in possible_years(b.risk) {
+    of_b.weight * over_kinds(question, [a] + rest, limit, so_far.plus(of_b, b.policy))
+      == possible_years(a.risk)
+        .sum(of_a => over_pair(question, a, of_a, b, of_b, rest, limit, so_far))
+  } by {
+    take_a_pair(question, b, of_b, a, rest, limit, so_far)
+    prove every of_a in possible_years(a.risk) {
+      over_pair(question, a, of_a, b, of_b, rest, limit, so_far)
+        == over_pair(question, b, of_b, a, of_a, rest, limit, so_far)
+    }
+  }
+
+  sum_by_rows_or_columns(
+    possible_years(a.risk),
+    possible_years(b.risk),
+    (of_a, of_b) => over_pair(question, a, of_a, b, of_b, rest, limit, so_far),
+    of_a => of_a.weight * over_kinds(question, [b] + rest, limit, so_far.plus(of_a, a.policy)),
+    of_b => of_b.weight * over_kinds(question, [a] + rest, limit, so_far.plus(of_b, b.policy)),
+  )
+  prove ([a] + ([b] + rest))[1..] == [b] + rest and ([b] + ([a] + rest))[1..] == [a] + rest
+}
+
+proof fn any_kind_can_go_first(
+  question: Question,
+  kinds: [InsuredKind],
+  at: Int,
+  limit: Int,
+  so_far: Totals,
+) {
+  decreases at
+  require 0 <= at < kinds.size
+  claim over_kinds(question, kinds, limit, so_far)
+    == over_kinds(question, [kinds[at]] + kinds.without(at), limit, so_far)
+
+  if at == 0 {
+    prove [kinds[0]] + kinds.without(0) == kinds
+  } else {
+    spec rest = kinds[1..].without(at - 1)
+    prove every year in possible_years(kinds[0].risk) {
+      spec next = so_far.plus(year, kinds[0].policy)
+      over_kinds(question, kinds[1..], limit, next)
+        == over_kinds(question, [kinds[at]] + rest, limit, next)
+    } by {
+      any_kind_can_go_first(question, kinds[1..], at - 1, limit, so_far.plus(year, kinds[0].policy))
+    }
+
+    prove ([kinds[0]] + ([kinds[at]] + rest))[1..] == [kinds[at]] + rest
+    prove over_kinds(question, kinds, limit, so_far)
+      == over_kinds(question, [kinds[0]] + ([kinds[at]] + rest), limit, so_far)
+    first_two_can_swap(question, kinds[0], kinds[at], rest, limit, so_far)
+    prove kinds.without(at) == [kinds[0]] + rest
+  }
+}
+
+proof fn any_order_will_do(
+  question: Question,
+  a: [InsuredKind],
+  b: [InsuredKind],
+  limit: Int,
+  so_far: Totals,
+) {
+  decreases a.size
+  require is_permutation(a, b)
+  claim over_kinds(question, a, limit, so_far) == over_kinds(question, b, limit, so_far)
+
+  if not a.is_empty() {
+    prove b.has(a[0])
+    if b.find(a[0]) is some(at) {
+      any_kind_can_go_first(question, b, at, limit, so_far)
+      prove is_permutation(a[1..], b.without(at))
+      prove ([b[at]] + b.without(at))[1..] == b.without(at)
+      prove every year in possible_years(a[0].risk) {
+        spec next = so_far.plus(year, a[0].policy)
+        over_kinds(question, a[1..], limit, next)
+          == over_kinds(question, b.without(at), limit, next)
+      } by {
+        any_order_will_do(question, a[1..], b.without(at), limit, so_far.plus(year, a[0].policy))
+      }
+    }
+  }
+}
