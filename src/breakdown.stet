@@ -120,6 +120,7 @@ fn kept_by_kinds(kinds: [KindFigures]) -> Fraction {
 
   var sum = Fraction { numerator: Nat.zero(), denominator: Nat.from_u64(1) }
   for at, kind in reverse kinds {
+    // `sum` is the sum for the kinds from here on.
     invariant sum.numerator.value() == sum_of_kept(kinds[at..]).numerator
     invariant sum.denominator.value() == sum_of_kept(kinds[at..]).denominator
 

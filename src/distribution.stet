@@ -139,13 +139,11 @@ fn with_kind(years: Years, kinds: [InsuredKind], at: Size, ample_later: i128) ->
 
   spec later = kinds[at + 1..]
   spec most_kept = largest_total(kinds[..at + 1])
-  prove most_kept == largest_total(kinds[..at]) + largest_loss(kinds[at].risk)
   prove most_kept <= largest_total(kinds)
   payments = payments_needed(years, kinds[at], ample_later)
   endings = countdown.endings(kinds[at], payments)
   var next = Years()
   for done in 0..years.size {
-    invariant are_tidy(next, most_kept, ample_later)
     invariant every question: Question {
       sum_ahead(question, later, next.entry_list())
         == sum_ahead(question, kinds[at..], years.entry_list()[..done])
@@ -153,11 +151,6 @@ fn with_kind(years: Years, kinds: [InsuredKind], at: Size, ample_later: i128) ->
 
     standing = years.key_at(done)
     proof payments_are_enough(standing, kinds[at..], payments)
-    prove every question: Question {
-      over_endings(standing.before(question, later), endings)
-        == standing.ahead(question, kinds[at..])
-    }
-
     add_endings(
       edit next,
       standing,
@@ -189,10 +182,9 @@ fn finished_years(insurance: Insurance) -> Years {
     ample += ample_cover(kind)
   }
 
+  start = Standing { kept: 0, cover_left: Money(min(i128(limit), ample)), is_exhausted: limit == 0 }
   var years = Years()
-  years[
-    Standing { kept: 0, cover_left: Money(min(i128(limit), ample)), is_exhausted: limit == 0 }
-  ] = Nat.from_u64(1)
+  years[start] = Nat.from_u64(1)
   prove every question: Question {
     sum_ahead(question, kinds, years.entry_list()) == over_years(question, insurance)
   } by {

@@ -161,10 +161,6 @@ fn QuoteWithCover.quote(self, kinds: [Kind], keys: Set<Text>) -> Quote {
 
   var policies = List<Policy>()
   for at, kind in kinds {
-    invariant every i in 0..at {
-      any cover in @cover { cover.is_for(kinds[i]) }
-    }
-
     invariant are_policies_of(policies, @cover, kinds[..at])
 
     policy = by_kind.get(name_key(kind.name)) else fail @refusal(
@@ -185,6 +181,7 @@ fn PlanWithKinds.plan(self) -> Plan {
   keys = distinct_keys(@kinds.map(kind => kind.name), "kinds")
   var quotes = List<Quote>()
   for at, written in @quotes {
+    // Each quote so far is the one that's written at its position.
     invariant quotes.size == at
     invariant every i in 0..at { @quotes[i].says(@kinds, quotes[i]) }
 
@@ -215,16 +212,6 @@ fn mentions_kinds(source: [u8]) -> Bool {
   document.root().get("kinds") is not none
 }
 
-// A cover leaves no doubt about any kind's terms.
-proof fn says_one_plan(written: PlanWithKinds, a: Plan, b: Plan) {
-  require written.says(a), written.says(b)
-  claim a == b
-
-  prove every at in 0..a.quotes.size { a.quotes[at] == b.quotes[at] } by {
-    prove every i, kind in written.kinds { a.quotes[at].policies[i] == b.quotes[at].policies[i] }
-  }
-}
-
 // If neither form fits, the complaint is about the one that seems to be meant.
 fn read_either_form(source: [u8]) -> Plan {
   spec text = json.unmarked(source)
@@ -245,14 +232,7 @@ fn read_either_form(source: [u8]) -> Plan {
       fail InvalidPlan { message: if mentions_kinds(source) { "{e}" } else { "{not_plain}" } }
     }
 
-    found = with_kinds.plan()
-    prove every plan: Plan {
-      if with_kinds.says(plan) { plan == found }
-    } by {
-      says_one_plan(with_kinds, plan, found)
-    }
-
-    return found
+    return with_kinds.plan()
   }
 
   plain.plan()

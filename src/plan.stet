@@ -136,7 +136,6 @@ fn check_amounts_fit(plan: Plan) {
     risk = kind.risk()
     worst += i128(risk.most_claims()) * risk.largest_claim()
     if worst > Int.max_value() {
-      prove largest_stated_loss(plan.kinds[..at + 1]) <= largest_stated_loss(plan.kinds)
       most = Int.max_value().with_commas()
       fail InvalidPlan {
         message: "the worst year's losses and a premium add up to more than {most}",

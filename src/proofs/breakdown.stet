@@ -135,8 +135,6 @@ proof fn alone_has_its_own_years(kind: InsuredKind) {
       and over_kinds(:exhausts_cover, [], limit, totals)
         == own_answer(:reaches_limit, year, kind.policy)
   }
-
-  prove kind.alone().kinds[1..] == []
 }
 
 // What the company keeps is what each kind's own terms leave, and what's beyond the quote's limit.

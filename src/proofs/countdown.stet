@@ -109,8 +109,6 @@ proof fn every_year_is_listed(sequel: Sequel, kind: InsuredKind, payments: Payme
     row => years_with_count(kind.risk, row),
     year => weighted_answer(sequel, kind, payments, year),
   )
-  prove over_longer_years(sequel, kind, payments, -1)
-    == counts.sum(row => over_listed(sequel, kind, payments, years_with_count(kind.risk, row)))
 }
 
 // Using up the cover claim by claim is the same as applying the annual limit at year's end.

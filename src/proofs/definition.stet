@@ -46,15 +46,6 @@ proof fn sequence_is_within_bounds(year: Year, kind: InsuredKind) {
   require is_sequence_of(year, kind.risk.claim_sizes, year.claims.size)
   require year.claims.size <= longest_year(kind.risk.claim_counts)
   claim is_within_bounds(year, kind)
-
-  spec largest = largest_size(kind.risk.claim_sizes)
-  sum_bounds(year.claims, size => size, 0, largest)
-  sum_bounds(
-    year.claims,
-    size => per_claim_payment(kind.policy, size),
-    0,
-    per_claim_payment(kind.policy, largest),
-  )
 }
 
 pub proof fn years_are_within_bounds(kind: InsuredKind) {
@@ -109,7 +100,6 @@ proof fn kinds_keep_less(
 
   if not kinds.is_empty() {
     years_are_within_bounds(kinds[0])
-    years_are_within_bounds(bare[0])
     prove every year in possible_years(kinds[0].risk) {
       spec next = so_far.plus(year, kinds[0].policy)
       spec loses_more =
@@ -160,7 +150,6 @@ proof fn take_a_pair(
   claim of_a.weight * over_kinds(question, [b] + rest, limit, next) == possible_years(b.risk)
     .sum(of_b => over_pair(question, a, of_a, b, of_b, rest, limit, so_far))
 
-  prove ([b] + rest)[1..] == rest
   sum_scaled(
     possible_years(b.risk),
     of_a.weight,
@@ -207,7 +196,6 @@ proof fn first_two_can_swap(
     of_a => of_a.weight * over_kinds(question, [b] + rest, limit, so_far.plus(of_a, a.policy)),
     of_b => of_b.weight * over_kinds(question, [a] + rest, limit, so_far.plus(of_b, b.policy)),
   )
-  prove ([a] + ([b] + rest))[1..] == [b] + rest and ([b] + ([a] + rest))[1..] == [a] + rest
 }
 
 proof fn any_kind_can_go_first(
@@ -235,10 +223,7 @@ proof fn any_kind_can_go_first(
     }
 
     prove ([kinds[0]] + ([kinds[at]] + rest))[1..] == [kinds[at]] + rest
-    prove over_kinds(question, kinds, limit, so_far)
-      == over_kinds(question, [kinds[0]] + ([kinds[at]] + rest), limit, so_far)
     first_two_can_swap(question, kinds[0], kinds[at], rest, limit, so_far)
-    prove kinds.without(at) == [kinds[0]] + rest
   }
 }
 
@@ -254,7 +239,6 @@ proof fn any_order_will_do(
   claim over_kinds(question, a, limit, so_far) == over_kinds(question, b, limit, so_far)
 
   if not a.is_empty() {
-    prove b.has(a[0])
     if b.find(a[0]) is some(at) {
       any_kind_can_go_first(question, b, at, limit, so_far)
       prove is_permutation(a[1..], b.without(at))

@@ -64,7 +64,6 @@ proof fn limit_can_wait(question: Question, kinds: [InsuredKind], limit: Int, so
   )
 
   if not kinds.is_empty() {
-    years_are_within_bounds(kinds[0])
     spec sequel = Sequel {
       question,
       later: kinds[1..],
@@ -118,7 +117,6 @@ proof fn spare_cover_is_irrelevant(
     spec with_a = Sequel { question, later: kinds[1..], kept, cover_left: a, is_exhausted }
     spec with_b = Sequel { ..with_a, cover_left: b }
     years_are_within_bounds(kinds[0])
-    prove ample_for_all(kinds) == ample_for(kinds[0]) + ample_for_all(kinds[1..])
     prove every year in possible_years(kinds[0].risk) {
       with_a.after_year(year, policy) == with_b.after_year(year, policy)
     } by {
@@ -230,8 +228,6 @@ spec fn have_joined(
 proof fn amounts_are_bounded(kinds: [InsuredKind]) {
   claim every kind in kinds { 0 <= largest_loss(kind.risk) <= largest_total(kinds) }
   claim ample_for_all(kinds) <= largest_total(kinds) + kinds.size
-
-  prove every kind in kinds { ample_for(kind) <= largest_loss(kind.risk) + 1 }
 }
 
 // True if each of these years can happen, and is within these amounts.
