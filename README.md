@@ -21,6 +21,20 @@ Builds the exact distribution of a year's losses, compares insurance quotes by w
     0,27000,false,0.2,20000000000000,100000000000000
     2000,29000,false,0.165,16500000000000,100000000000000
 
+`breakdown` shows where one quote's expected cost comes from, so that you know which term to negotiate. This plan has three kinds of loss.
+
+    $ tmp/losses breakdown examples/kinds.json --quote Alder
+    Kind   Expected loss  Expected kept  Limit runs out
+    Theft       7,920.00       5,287.67           0.55%
+    Fire        9,030.00       3,315.90          <0.01%
+    Flood       5,053.00       5,053.00        no cover
+
+    Kept beyond the quote's annual limit: 0.09
+    Premium: 14,000
+    Expected cost: 27,656.66
+
+A row has the kind's loss before insurance, what's kept under its own three terms alone, and the chance that those payments reach its own annual limit. Each figure is rounded by itself, so the printed parts may not quite add up. A plan without kinds has one row, named `All`.
+
 The exit code is 0 on success, 1 if `compare` finds no quote within the limit, 2 for a bad plan or command line, and 3 if the output couldn't be written. If its reader stops early, as `head` does, it ends quietly with 141.
 
 ## The plan
@@ -34,30 +48,64 @@ A plan is a JSON file like [examples/warehouse.json](examples/warehouse.json), o
 | `risk_limit` | The most that a bad year may cost, premium included. |
 | `quotes` | Each has a `name`, a `premium`, a `deductible` for each claim, a `claim_limit` on what's paid after that deductible, and an `annual_limit` on the year's payments. For no limit, give a very large one. To compare going uninsured, give all zeros. |
 
+### Kinds of loss
+If quotes give theft, fire and flood their own terms, list `kinds` in place of `claim_counts` and `claim_sizes`, and give each quote a `cover` in place of its `deductible` and `claim_limit`. [examples/kinds.json](examples/kinds.json) is a fuller example.
+
+    {
+      "kinds": [
+        {
+          "name": "Fire",
+          "claim_counts": [{"claims": 0, "odds": 1}, {"claims": 1, "odds": 1}],
+          "claim_sizes": [{"size": 100, "odds": 3}, {"size": 500, "odds": 1}]
+        },
+        {
+          "name": "Theft",
+          "claim_counts": [{"claims": 0, "odds": 1}, {"claims": 2, "odds": 1}],
+          "claim_sizes": [{"size": 40, "odds": 1}]
+        }
+      ],
+      "bad_year_one_in": 10,
+      "risk_limit": 250,
+      "quotes": [
+        {"name": "Ash", "premium": 50, "annual_limit": 320, "cover": [
+          {"kind": "Fire", "deductible": 50, "claim_limit": 300, "annual_limit": 1000},
+          {"kind": "Theft", "deductible": 10, "claim_limit": 100, "annual_limit": 50}
+        ]}
+      ]
+    }
+
+Kinds are independent of each other. A `cover` lists every kind exactly once, in any order, with zeros for one that isn't covered. Each claim gets its kind's deductible and per-claim limit, the kind's `annual_limit` caps the sum of those payments, and the quote's then caps the sum over all kinds. Cover has run out when the insurer has paid the quote's whole limit, or the whole of a kind's that's above 0. `compare` and `distribution` describe the whole year, all kinds together.
+
+### Size
 Time and memory grow with the number of different totals that claims can reach, so use round sizes. With three quotes and ten round sizes, up to 10 claims a year is instant, 30 takes 5 to 15 seconds, and 70 a minute or more. With ten sizes such as 10,987, just 20 claims takes two minutes and 2.5 GB. The number of claims has no limit of its own, and each takes a step, so a plan with a trillion is accepted but won't finish.
 
+Each further kind multiplies the work. Three kinds with the warehouse's odds take a second or two under three quotes.
+
 ## What's proved and what's tested
-The figures are judged against src/definition.stet, which lists every sequence of claims, applies the per-claim terms to each claim, and then the annual limit to their total. It calls none of the program's code.
+The figures are judged against src/definition.stet, which lists every sequence of claims of each kind. It applies the per-claim terms to each claim, the kind's annual limit to their total, and then the quote's to the sum over all kinds. It calls none of the program's code.
 
 Proved, for every run that finishes:
-- **Reading.** An accepted plan holds just what its JSON says. JSON that fits the plan's fields is refused only if two quotes share a name, or if a premium plus the largest possible loss wouldn't fit in 64 bits. `--quote` finds the quote of that name whenever there is one.
-- **Shares.** For each claim, the company's and the insurer's shares add up to the loss, and the insurer's is within both the per-claim limit and the cover that's left. Over a year, cover never raises the odds of keeping more than any amount, and never lowers them by more than taking the annual limit off every year would.
+- **Reading.** An accepted plan holds just what its JSON says, and each kind gets the terms that a cover gives under its name. JSON that fits the fields of either form is refused exactly when two quotes or two kinds share a name, a cover doesn't list just the plan's kinds once each, or a premium plus the largest possible loss wouldn't fit in 64 bits. `--quote` finds the quote of that name whenever there is one.
+- **Shares.** For each claim, the company's and the insurer's shares add up to the loss, and the insurer's is within both the per-claim limit and what's left of the kind's annual limit. What's paid for a kind is within what's left of the quote's. Over a year, cover never raises the odds of keeping more than any amount, and never lowers them by more than taking the quote's annual limit off every year would.
 - **The distribution** is exactly the definition's. Each way that a year can end (what the company keeps, and whether the cover ran out) is in it exactly once, with its whole chance. Nothing that can't happen is in it, and the weights add up to the total. They're in rising order of cost, with the cover lasting before it running out.
 - **Each quote's figures** are the definition's too: its expected cost, bad-year cost, worst year and chance that the cover runs out.
+- **Order.** Those odds are the same in any order of the kinds, and a year's loss and payments are the same in any order of its claims.
+- **The breakdown** has a row for each kind, in the plan's order, and every figure in it is the definition's. Before rounding, the kinds' expected kept, the amount beyond the quote's limit and the premium add up exactly to the expected cost, which is the one that `compare` gives.
 - **The recommendation.** The recommended quote's chance of costing more than the risk limit is at most 1 in N. No quote within the limit has a lower expected cost, and one is recommended whenever any is within it. A tie goes to the lower bad-year cost, and then to the one listed first.
 - **Rounding.** Expected costs and percentages are rounded once, to two places, with a half going up. Only an impossible event prints as 0%, and only a certain one as 100%.
 - **The report** has a row for each quote, in the plan's order, with that quote's own figures. A row says "within" exactly when the quote's true odds keep to the risk limit, and otherwise by how much it's over. The last line names the recommended quote, whose row says "within". If it recommends none, no row says that.
 - **The CSV** has one line for each way that a year can end, with its exact amounts, `weight` and `out_of`, and nothing else but its header.
-- **Commands and exit codes.** The command that was asked for is run once, on the plan that was read, and nothing else prints. If writing a report, a CSV or the help fails, the code is 3. A command line or a plan that's refused or can't be read gives 2, and so does an unknown name after `--quote`. Otherwise `compare` gives 1 if it recommends nothing, and each command gives 0.
+- **Commands and exit codes.** The command that was asked for is run once, on the plan that was read, and nothing else prints. If writing a report, a breakdown, a CSV or the help fails, the code is 3. A command line or a plan that's refused or can't be read gives 2, and so does an unknown name after `--quote`. Otherwise `compare` gives 1 if it recommends nothing, and each command gives 0.
 - **No overflow.** For a plan that's accepted, none of the program's own arithmetic overflows, and no index is out of range.
 
 The proofs stop at these, which are only tested:
 - Parsing the command line, and getting the plan's bytes from the file that it names.
 - Which values a field allows, such as odds of at least 1 or a name that isn't blank, and which names count as the same.
-- The report's column headings, how its table is laid out, and the wording of its last line, the help and error messages.
+- That a mix of the two forms fits neither, and that no plan fits both.
+- The column headings of the report and the breakdown, how their tables are laid out, and the wording of the report's last line, the help and error messages.
 - The digits of the CSV's `chance` column.
 - That a full disk is noticed as a failed write, and that a closed pipe gives 141.
 
-The tests also run the whole command on small generated plans, and compare the report, both CSVs and the exit code with a slow model that lists every year. A script runs each command on half a million quotes, sizes and numbers of claims, within a time limit.
+The tests also run the whole command on small generated plans, and compare the report, both CSVs and the exit code with a slow model that lists every year. For generated plans with kinds, in more than one order, they compare both CSVs, the expected cost and the breakdown's figures. Scripts run each command on half a million quotes, kinds, sizes and numbers of claims, and compare three kinds with the warehouse's odds, within time limits.
 
 Checked at run time: that a chance can be turned into a float for the `chance` column. Nothing proves that a run finishes, that memory lasts, or that Stet's libraries never panic.
