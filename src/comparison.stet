@@ -1,18 +1,30 @@
 // Measures every quote in a plan, and chooses the one to recommend.
 
+import big { Nat }
 import parallel
 import ./definition { amounts_fit, largest_stated_loss, under_quote }
 import ./distribution { Distribution }
-import ./fraction { is_at_most }
+import ./fraction { Fraction, is_at_most }
 import ./measures { Measures }
 import ./plan { Plan, Quote }
 import ./policy { Money }
 
 pub data Assessment { quote: Quote, measures: Measures }
 
-// The assessments are in the plan's order, and `recommended` is a position among them.
-pub type Comparison { pub readonly assessments: List<Assessment>, pub readonly recommended: Size? }
-  claim if @recommended is some(at) { at < @assessments.size }
+// The position of the current insurer's quote, and the saving that a change has to beat.
+pub data Renewal { current: Size, margin: Money }
+
+// The assessments are in the plan's order, and `cheapest` is the position of the best one within
+// the risk limit. If there's a `staying`, its current quote is recommended instead.
+pub type Comparison {
+  pub readonly assessments: List<Assessment>,
+  pub readonly cheapest: Size?,
+  pub readonly staying: Renewal?,
+}
+  claim if @cheapest is some(at) { at < @assessments.size }
+  claim if @staying is some(renewal) { renewal.current < @assessments.size }
+
+pub fn Comparison.recommended(self) -> Size? { @staying?.current else @cheapest }
 
 pub fn Assessment.is_within(self, risk_limit: Money) -> Bool {
   @measures.bad_year_cost <= risk_limit
@@ -51,7 +63,7 @@ pub spec fn wins_ties(choice: Size?, assessments: [Assessment], risk_limit: Int)
 }
 
 // Returns the position of the best quote within the risk limit, or of the first if several tie.
-fn recommend(assessments: [Assessment], risk_limit: Money) -> Size? {
+fn find_cheapest(assessments: [Assessment], risk_limit: Money) -> Size? {
   claim is_right_choice(result, assessments, risk_limit)
   claim wins_ties(result, assessments, risk_limit)
 
@@ -69,6 +81,23 @@ fn recommend(assessments: [Assessment], risk_limit: Money) -> Size? {
   }
 
   best
+}
+
+// True if the current quote should be recommended in place of the one at `cheapest`.
+fn should_stay(
+  assessments: [Assessment],
+  cheapest: Size,
+  renewal: Renewal,
+  risk_limit: Money,
+) -> Bool {
+  proved require cheapest < assessments.size and renewal.current < assessments.size
+
+  current = assessments[renewal.current]
+  if renewal.current == cheapest or not current.is_within(risk_limit) { return false }
+
+  margin = Fraction { numerator: Nat.from_u64(u64(renewal.margin)), denominator: Nat.from_u64(1) }
+  cost_of_changing = assessments[cheapest].measures.expected_cost.plus(margin)
+  not cost_of_changing.is_less_than(current.measures.expected_cost)
 }
 
 // True if the chance that this quote costs more than `cost` is at most 1 in the plan's N.
@@ -101,8 +130,8 @@ pub spec fn is_exact(measures: Measures, plan: Plan, quote: Quote) -> Bool {
 
 // True if each of the plan's quotes has its exact figures, and the right one is recommended.
 pub spec fn is_right_comparison(comparison: Comparison, plan: Plan) -> Bool {
-  is_right_choice(comparison.recommended, comparison.assessments, plan.risk_limit)
-    and wins_ties(comparison.recommended, comparison.assessments, plan.risk_limit)
+  is_right_choice(comparison.cheapest, comparison.assessments, plan.risk_limit)
+    and wins_ties(comparison.cheapest, comparison.assessments, plan.risk_limit)
     and comparison.assessments.size == plan.quotes.size
     and every at, assessment in comparison.assessments {
       assessment.quote == plan.quotes[at] and is_exact(assessment.measures, plan, plan.quotes[at])
@@ -118,15 +147,20 @@ fn assess(plan: Plan, quote: Quote) -> Assessment {
   Assessment { quote, measures: Measures(losses, quote.premium, plan.bad_year_one_in) }
 }
 
-pub fn Comparison.new(plan: Plan) -> Comparison {
+pub fn Comparison.new(plan: Plan, renewal: Renewal?) -> Comparison {
   proved require amounts_fit(plan)
+  proved require if renewal is some(given) { given.current < plan.quotes.size }
   claim is_right_comparison(result, plan)
 
   // The harm that must never happen: the company is advised to run more risk than it allows.
-  claim if result.recommended is some(at) {
+  claim if result.recommended() is some(at) {
     is_rarely_exceeded(plan.risk_limit, plan, plan.quotes[at])
   }
 
   assessments = parallel.map(plan.quotes, quote => assess(plan, quote))
-  Comparison { recommended: recommend(assessments, plan.risk_limit), assessments }
+  cheapest = find_cheapest(assessments, plan.risk_limit)
+  stays = cheapest is some(at)
+    and renewal is some(given)
+    and should_stay(assessments, at, given, plan.risk_limit)
+  Comparison { assessments, cheapest, staying: if stays { renewal } else { none } }
 }

@@ -92,14 +92,14 @@ fn compare(plan: Plan) -> u8 {
   claim (result == 3) == (print_report failed _)
   claim if result != 3 {
     any print_report(reported, comparison) returned _ {
-      reported == plan and result == if comparison.recommended is none { 1 } else { 0 }
+      reported == plan and result == if comparison.recommended() is none { 1 } else { 0 }
     }
   }
 
-  comparison = Comparison(plan)
+  comparison = Comparison(plan, none)
   print_report(plan, comparison) catch e { return report_lost_output(e) }
 
-  if comparison.recommended is none { no_quote_qualifies } else { 0 }
+  if comparison.recommended() is none { no_quote_qualifies } else { 0 }
 }
 
 fn print_losses(plan: Plan) -> u8 {

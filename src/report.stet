@@ -79,7 +79,7 @@ fn table_rows(plan: Plan, comparison: Comparison) -> List<List<Text>> {
 
   // Nor may the table contradict the verdict below it.
   claim if is_right_comparison(comparison, plan) {
-    match comparison.recommended {
+    match comparison.recommended() {
       some(at) => says_within(result[at + 1]) and result[at + 1][0] == plan.quotes[at].name
       none => every cells in result[1..] { not says_within(cells) }
     }
@@ -91,15 +91,18 @@ fn table_rows(plan: Plan, comparison: Comparison) -> List<List<Text>> {
 }
 
 fn verdict(comparison: Comparison) -> Text {
-  claim match comparison.recommended {
+  claim match comparison.recommended() {
     some(at) => result.starts_with("Recommended: {comparison.assessments[at].quote.name}, the ")
     none => result.starts_with("No quote ")
   }
 
-  at = comparison.recommended
-    else return "No quote is within the risk limit, so none is recommended."
-  name = comparison.assessments[at].quote.name
-  "Recommended: {name}, the cheapest on average within the risk limit."
+  at = comparison.cheapest else return "No quote is within the risk limit, so none is recommended."
+  cheapest = comparison.assessments[at].quote.name
+  renewal = comparison.staying
+    else return "Recommended: {cheapest}, the cheapest on average within the risk limit."
+  current = comparison.assessments[renewal.current].quote.name
+  margin = renewal.margin.with_commas()
+  "Recommended: {current}, the current quote, since changing to {cheapest} saves no more than {margin}."
 }
 
 spec fn stated_limit(plan: Plan) -> [u8] {
