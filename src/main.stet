@@ -5,7 +5,7 @@ must only panic explicitly
 import cli
 import io
 import ./breakdown { Breakdown, is_right_breakdown }
-import ./comparison { Comparison, is_right_comparison }
+import ./comparison { Comparison, Renewal, is_right_comparison }
 import ./definition { amounts_fit, stated_losses, stated_terms }
 import ./distribution { Distribution, costs_fit, is_distribution_of }
 import ./export
@@ -19,12 +19,18 @@ const output_lost: u8 = 3
 
 // Compares insurance quotes by what the company still pays. PLAN is a JSON file, or - for standard
 // input, with kinds (or just claim_counts and claim_sizes), bad_year_one_in, risk_limit and quotes.
+// At renewal, give compare --current NAME [--margin AMOUNT] to stay unless a change is worth it.
 data Options { command: Command }
 
 type Command =
-  | compare(plan: cli.FileOrDash)                  // show each quote's costs, and recommend one
+  | compare(plan: cli.FileOrDash, Loyalty)         // show each quote's costs, and recommend one
   | distribution(plan: cli.FileOrDash, Selection)  // print the odds of each year's loss, as CSV
   | breakdown(plan: cli.FileOrDash, Subject)       // show where a quote's cost comes from
+
+data Loyalty {
+  current: Text?,  // the current insurer's quote, to stay with if it's within the risk limit
+  margin: Money?,  // the average saving that a change has to beat, by default 0
+} where margin is none or current is not none, "--margin needs --current"
 
 data Selection {
   quote: Text?,  // print what the company pays under this quote instead
@@ -35,6 +41,7 @@ data Subject {
 }
 
 Options is cli.Cli { command as "COMMAND" }
+Loyalty is cli.Cli { current as "--current NAME", margin as "--margin AMOUNT" }
 Selection is cli.Cli { quote as "--quote NAME" }
 Subject is cli.Cli { quote as "--quote NAME" }
 
@@ -85,18 +92,28 @@ fn print_breakdown(plan: Plan, quote: Quote, breakdown: Breakdown) {
   io.with_stdout(add => add(text))
 }
 
-fn compare(plan: Plan) -> u8 {
+fn compare(plan: Plan, loyalty: Loyalty) -> u8 {
   proved require amounts_fit(plan)
-  claim print_report.calls.size == 1
+
+  spec is_unknown = loyalty.current is some(name) and plan.quote_position(name) is none
+
+  claim print_report.calls.size == if is_unknown { 0 } else { 1 }
+  claim (result == 2) == is_unknown
   claim never uses Stdout except [print_report]
   claim (result == 3) == (print_report failed _)
-  claim if result != 3 {
+  claim if result != 2 and result != 3 {
     any print_report(reported, comparison) returned _ {
       reported == plan and result == if comparison.recommended() is none { 1 } else { 0 }
     }
   }
 
-  comparison = Comparison(plan, none)
+  var renewal: Renewal? = none
+  if loyalty.current is some(name) {
+    current = plan.quote_position(name) else return report_unknown_quote(name)
+    renewal = Renewal { current, margin: loyalty.margin else 0 }
+  }
+
+  comparison = Comparison(plan, renewal)
   print_report(plan, comparison) catch e { return report_lost_output(e) }
 
   if comparison.recommended() is none { no_quote_qualifies } else { 0 }
@@ -175,7 +192,7 @@ fn run(command: Command) -> u8 {
   claim if succeeds {
     any read_plan(_) returned plan {
       match command {
-        :compare(_) => compare(plan) returned result
+        :compare(_, loyalty) => compare(plan, loyalty) returned result
         :distribution(_, Selection { quote: none }) => print_losses(plan) returned result
         :distribution(_, Selection { quote: some(name) }) => print_costs(plan, name) returned result
         :breakdown(_, subject) => break_down(plan, subject.quote) returned result
@@ -184,7 +201,7 @@ fn run(command: Command) -> u8 {
   }
 
   match command {
-    :compare(file) => compare(read_plan(file))
+    :compare(file, loyalty) => compare(read_plan(file), loyalty)
     :distribution(file, Selection { quote: none }) => print_losses(read_plan(file))
     :distribution(file, Selection { quote: some(name) }) => print_costs(read_plan(file), name)
     :breakdown(file, subject) => break_down(read_plan(file), subject.quote)

@@ -71,8 +71,10 @@ test "bad input exits with 2 and prints no report" with scenarios {
 
 test "--help prints the usage of the program or of a command" with scenarios {
   expected = """
-    usage: losses compare PLAN
+    usage: losses compare [options] PLAN
     show each quote's costs, and recommend one
+      --current NAME   the current insurer's quote, to stay with if it's within the risk limit
+      --margin AMOUNT  the average saving that a change has to beat, by default 0 (at least 0)
       -h, --help
 
     """
@@ -129,13 +131,18 @@ test "prints the distribution of a quote's cost" with scenarios {
 }
 
 // Takes each table as pairs of a value and its odds.
-fn plan_text(counts: [(Int, Int)], sizes: [(Int, Int)], quotes: [PlainQuote]) -> Text {
+fn plan_text(
+  counts: [(Int, Int)],
+  sizes: [(Int, Int)],
+  quotes: [PlainQuote],
+  risk_limit: Int = 200,
+) -> Text {
   risk = risk_of(counts, sizes)
   json.encode(PlainPlan {
     claim_counts: risk.claim_counts,
     claim_sizes: risk.claim_sizes,
     bad_year_one_in: 10,
-    risk_limit: 200,
+    risk_limit,
     quotes,
   })
 }
@@ -618,5 +625,142 @@ test "a plan with kinds agrees with a list of every possible year, however it's 
     expect run_command("compare -", input: input).stdout.lines()[4].words().get(2) == cost
     expect run_command("breakdown - --quote Q", input: input).stdout
       .ends_with("annual limit: {beyond}\nPremium: 5\nExpected cost: {cost}\n")
+  })
+}
+
+test "stays with the current quote if a change saves no more than the margin" with scenarios {
+  expected = warehouse_report.replace(
+    "Birch, the cheapest on average within the risk limit.",
+    "Cedar, the current quote, since changing to Birch saves no more than 7,000.",
+  )
+
+  name = each("cedar", "' CEDAR '")
+  expect_output("compare plan.json --current {name} --margin 7000", "", expected)
+}
+
+test "the report is as usual if a change is worth it, or there's none to make" with scenarios {
+  options =
+    each("--current Cedar --margin 6000", "--current Cedar", "--current Birch --margin 7000")
+  expect_output("compare plan.json {options}", "", warehouse_report)
+}
+
+test "a current quote that breaks the risk limit changes nothing" with scenarios {
+  // Alder is over the limit and the cheapest. At 47,999 every quote is over it.
+  options = "--current Alder --margin {each(0, 7000, Int.max_value())}"
+  expect_output("compare plan.json {options}", "", warehouse_report)
+
+  input = warehouse.replace("125000", "47999")
+  with_tool(() => {
+    run = run_command("compare - {options}", input: input)
+    expect run.exit_code == 1 and run == run_command("compare -", input: input)
+  })
+}
+
+// Takes each quote as its name, premium and deductible. Half of all years have a loss of 200.
+fn even_odds_plan(quotes: [(Str, Int, Int)]) -> Text {
+  written = quotes.map(((name, premium, deductible)) => {
+    PlainQuote { name, premium, deductible, claim_limit: 1000, annual_limit: 1000 }
+  })
+
+  plan_text([(0, 1), (1, 1)], [(200, 1)], written, risk_limit: 500)
+}
+
+test "a saving of exactly the margin isn't enough" with scenarios {
+  input = even_odds_plan([("Ash", 100, 40), ("Elm", 140, 10), ("Oak", 130, 20)])
+  expected = """
+    Each cost is the premium plus the losses that the company keeps.
+    Risk limit: a 1-in-10 bad year may cost at most 500.
+
+    Quote  Premium  Expected cost  Bad-year cost  Worst year  Cover runs out  Risk limit
+    Ash        100         120.00            140         140              0%  within
+    Elm        140         145.00            150         150              0%  within
+    Oak        130         140.00            150         150              0%  within
+
+    Recommended: Elm, the current quote, since changing to Ash saves no more than 25.
+
+    """
+  expect_output("compare - --current Elm --margin 25", input, expected)
+}
+
+test "with no margin, we stay on a tie" with scenarios {
+  input = even_odds_plan([("Ash", 110, 20), ("Elm", 100, 40)])
+  expected = """
+    Each cost is the premium plus the losses that the company keeps.
+    Risk limit: a 1-in-10 bad year may cost at most 500.
+
+    Quote  Premium  Expected cost  Bad-year cost  Worst year  Cover runs out  Risk limit
+    Ash        110         120.00            130         130              0%  within
+    Elm        100         120.00            140         140              0%  within
+
+    Recommended: Elm, the current quote, since changing to Ash saves no more than 0.
+
+    """
+  expect_output("compare - --current Elm", input, expected)
+}
+
+test "the saving is judged on exact costs, in a plan with kinds too" with scenarios {
+  ash = quote_with("Ash", 50, 2000, [cover("Fire", 0, 1000, 1000), cover("Theft", 10, 1000, 1000)])
+  elm = quote_with("Elm", 75, 2000, [cover("Fire", 1, 1000, 1000), cover("Theft", 10, 1000, 1000)])
+  input = """
+    \{"kinds": [
+      \{"name": "Fire",
+        "claim_counts": [\{"claims": 0, "odds": 999}, \{"claims": 1, "odds": 1}],
+        "claim_sizes": [\{"size": 500, "odds": 1}]},
+      \{"name": "Theft",
+        "claim_counts": [\{"claims": 0, "odds": 1}, \{"claims": 1, "odds": 1}],
+        "claim_sizes": [\{"size": 40, "odds": 1}]}
+    ], "bad_year_one_in": 10, "risk_limit": 500, "quotes": [{ash}, {elm}]}
+    """
+
+  // Changing saves 25.001.
+  above = """
+    Each cost is the premium plus the losses that the company keeps.
+    Risk limit: a 1-in-10 bad year may cost at most 500.
+
+    Quote  Premium  Expected cost  Bad-year cost  Worst year  Cover runs out  Risk limit
+    Ash         50          55.00             60          60              0%  within
+    Elm         75          80.00             85          86              0%  within
+
+    """
+  change = "Recommended: Ash, the cheapest on average within the risk limit."
+  expect_output("compare - --current Elm --margin 25", input, "{above}\n{change}\n")
+
+  stay = "Recommended: Elm, the current quote, since changing to Ash saves no more than 26."
+  expect_output("compare - --current Elm --margin 26", input, "{above}\n{stay}\n")
+}
+
+test "the margin may be the largest amount that a plan may give" with scenarios {
+  with_tool(() => {
+    run = run_command("compare plan.json --current Cedar --margin 9223372036854775807")
+    expect run.exit_code == 0
+    expect run.stdout.ends_with("Birch saves no more than 9,223,372,036,854,775,807.\n")
+  })
+}
+
+test "a bad --current or --margin exits with 2 and prints no report" with scenarios {
+  (options, message) = each(
+    ("--current Yew --margin 5", "no quote is named Yew"),
+    ("--margin 5", "--margin needs --current (see --help)"),
+    ("--margin 0", "--margin needs --current (see --help)"),
+    ("--current", "--current needs a value after it: NAME (see --help)"),
+    ("--current Elm --margin -1", "--margin must be at least 0 (see --help)"),
+    ("--current Elm --margin 1.5", "--margin has to be an integer (see --help)"),
+    ("--current Elm --margin 7,000", "--margin has to be an integer (see --help)"),
+    ("--current Elm --margin 9223372036854775808", "--margin is out of range (see --help)"),
+  )
+
+  input = even_odds_plan([("Ash", 110, 20), ("Elm", 100, 40)])
+  with_tool(() => {
+    expect run_command("compare - {options}", input: input)
+      == CommandResult { exit_code: 2, stderr: "losses: {message}\n" }
+  })
+}
+
+test "only compare takes --current and --margin" with scenarios {
+  command = each("distribution", "breakdown")
+  (option, value) = each(("--current", "Cedar"), ("--margin", "5"))
+  with_tool(() => {
+    expect run_command("{command} plan.json --quote Cedar {option} {value}")
+      == CommandResult { exit_code: 2, stderr: "losses: unknown option {option} (see --help)\n" }
   })
 }

@@ -75,13 +75,22 @@ pub fn Plan.without_insurance(self) -> Insurance {
   }
 }
 
+pub fn Plan.quote_position(self, name: Str) -> Size? {
+  claim match result {
+    some(at) => at < @quotes.size and name_key(@quotes[at].name) == name_key(name)
+    none => every quote in @quotes { name_key(quote.name) != name_key(name) }
+  }
+
+  @quotes.find_where(quote => name_key(quote.name) == name_key(name))
+}
+
 pub fn Plan.find_quote(self, name: Str) -> read Quote? {
   claim match result {
     some(found) => @quotes.has(found) and name_key(found.name) == name_key(name)
     none => every quote in @quotes { name_key(quote.name) != name_key(name) }
   }
 
-  @quotes.first_where(quote => name_key(quote.name) == name_key(name))
+  @quotes[try @quote_position(name)]
 }
 
 pub data InvalidPlan { message: Text }
