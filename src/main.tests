@@ -366,7 +366,16 @@ fn percentage(weight: Int, total: Int) -> Text {
   }
 }
 
-test "the report agrees with a list of every possible year" (sample: Sample) with scenarios {
+// Takes the weighted cost, the bad-year cost and the position of each quote within the limit.
+fn staying_verdict(ranks: [(Int, Int, Int)], total: Int, current: Int, margin: Int) -> Text? {
+  (lowest, _, usual) = try ranks.min()
+  (weighted, _, _) = try ranks.first_where(((_, _, at)) => at == current)
+  if usual == current or weighted - lowest > margin * total { return none }
+  "Recommended: Q{current}, the current quote, since changing to Q{usual} saves no more than {margin}."
+}
+
+test "the report agrees with a list of every possible year" (sample: Sample, margin: Amount)
+    with scenarios {
   years = all_years(sample.tables.risk())
   total = years.sum(year => year.weight)
   var rows = List<Text>(), ranks = List<(Int, Int, Int)>()
@@ -399,6 +408,13 @@ test "the report agrees with a list of every possible year" (sample: Sample) wit
     expect run.exit_code == if ranks.is_empty() { 1 } else { 0 }
     lines = run.stdout.lines().map(line => line.words().list().join(" "))
     expect lines[4..] == rows + ["", verdict]
+
+    // Whichever quote is the current one, only the last line may differ.
+    for current in 0..sample.offers.size {
+      last_line = staying_verdict(ranks, total, current, margin) else verdict
+      expect run_command("compare - --current Q{current} --margin {margin}", input: sample.text())
+        == CommandResult { ..run, stdout: run.stdout.replace(verdict, last_line) }
+    }
   })
 }
 

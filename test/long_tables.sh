@@ -35,6 +35,8 @@ expect_line() {
 
 plan 1 1 $rows > quotes.json
 expect_line 'Q500000  *500,000  *500,001.00  *500,001  *500,001  *0%  within' compare quotes.json
+expect_line 'Recommended: Q500000, the current quote, since changing to Q1 saves no more than 499,999.' \
+  compare quotes.json --current Q500000 --margin 499999
 expect_line '1,1,1,1' distribution quotes.json
 expect_line '1,500001,false,1,1,1' distribution quotes.json --quote Q500000
 expect_line 'Expected cost: 500,001.00' breakdown quotes.json --quote Q500000
