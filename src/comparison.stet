@@ -83,6 +83,33 @@ fn find_cheapest(assessments: [Assessment], risk_limit: Money) -> Size? {
   best
 }
 
+// True if `cost` is above `other` by no more than the margin.
+spec fn is_within_margin(cost: Fraction, other: Fraction, margin: Int) -> Bool {
+  cost.numerator.value() * other.denominator.value()
+    <= (other.numerator.value() + margin * other.denominator.value()) * cost.denominator.value()
+}
+
+// True if the current quote is within the limit, and the cheapest is another that saves no more
+// than the margin.
+pub spec fn calls_for_staying(renewal: Renewal, comparison: Comparison, risk_limit: Int) -> Bool {
+  at = comparison.cheapest else return false
+  if renewal.current >= comparison.assessments.size { return false }
+  spec current = comparison.assessments[renewal.current].measures
+  spec cheapest = comparison.assessments[at].measures
+  renewal.current != at
+    and current.bad_year_cost <= risk_limit
+    and is_within_margin(current.expected_cost, cheapest.expected_cost, renewal.margin)
+}
+
+// True if the comparison stays on just these terms when they call for it, and otherwise doesn't.
+pub spec fn follows_renewal(comparison: Comparison, renewal: Renewal?, risk_limit: Int) -> Bool {
+  if renewal is some(given) and calls_for_staying(given, comparison, risk_limit) {
+    comparison.staying == renewal and comparison.recommended() == given.current
+  } else {
+    comparison.staying is none and comparison.recommended() == comparison.cheapest
+  }
+}
+
 // True if the current quote should be recommended in place of the one at `cheapest`.
 fn should_stay(
   assessments: [Assessment],
@@ -112,6 +139,14 @@ pub spec fn is_never_exceeded(cost: Money, plan: Plan, quote: Quote) -> Bool {
   cost >= quote.premium and under_quote(:keeps_more_than(cost - quote.premium), plan, quote) == 0
 }
 
+// True if, over every possible year, `quote` costs on average at most `margin` more than `other`.
+spec fn costs_at_most_more(margin: Int, plan: Plan, quote: Quote, other: Quote) -> Bool {
+  spec total = under_quote(:any_year, plan, quote)
+  spec other_total = under_quote(:any_year, plan, other)
+  (quote.premium * total + under_quote(:amount_kept, plan, quote)) * other_total
+    <= ((other.premium + margin) * other_total + under_quote(:amount_kept, plan, other)) * total
+}
+
 // True if these are the figures that a list of every possible year would give.
 pub spec fn is_exact(measures: Measures, plan: Plan, quote: Quote) -> Bool {
   spec total = under_quote(:any_year, plan, quote)
@@ -128,10 +163,12 @@ pub spec fn is_exact(measures: Measures, plan: Plan, quote: Quote) -> Bool {
     }
 }
 
-// True if each of the plan's quotes has its exact figures, and the right one is recommended.
+// True if each of the plan's quotes has its exact figures, the right one is found the cheapest,
+// and it's only passed over for a current quote that calls for staying.
 pub spec fn is_right_comparison(comparison: Comparison, plan: Plan) -> Bool {
   is_right_choice(comparison.cheapest, comparison.assessments, plan.risk_limit)
     and wins_ties(comparison.cheapest, comparison.assessments, plan.risk_limit)
+    and follows_renewal(comparison, comparison.staying, plan.risk_limit)
     and comparison.assessments.size == plan.quotes.size
     and every at, assessment in comparison.assessments {
       assessment.quote == plan.quotes[at] and is_exact(assessment.measures, plan, plan.quotes[at])
@@ -151,10 +188,20 @@ pub fn Comparison.new(plan: Plan, renewal: Renewal?) -> Comparison {
   proved require amounts_fit(plan)
   proved require if renewal is some(given) { given.current < plan.quotes.size }
   claim is_right_comparison(result, plan)
+  claim follows_renewal(result, renewal, plan.risk_limit)
 
   // The harm that must never happen: the company is advised to run more risk than it allows.
   claim if result.recommended() is some(at) {
     is_rarely_exceeded(plan.risk_limit, plan, plan.quotes[at])
+  }
+
+  // Nor may staying cost it more than the margin, against any quote that it could safely take.
+  claim if result.recommended() is some(at) {
+    every other in plan.quotes {
+      if is_rarely_exceeded(plan.risk_limit, plan, other) {
+        costs_at_most_more(renewal?.margin else 0, plan, plan.quotes[at], other)
+      }
+    }
   }
 
   assessments = parallel.map(plan.quotes, quote => assess(plan, quote))

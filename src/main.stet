@@ -5,7 +5,7 @@ must only panic explicitly
 import cli
 import io
 import ./breakdown { Breakdown, is_right_breakdown }
-import ./comparison { Comparison, Renewal, is_right_comparison }
+import ./comparison { Comparison, Renewal, follows_renewal, is_right_comparison }
 import ./definition { amounts_fit, stated_losses, stated_terms }
 import ./distribution { Distribution, costs_fit, is_distribution_of }
 import ./export
@@ -104,6 +104,20 @@ fn compare(plan: Plan, loyalty: Loyalty) -> u8 {
   claim if result != 2 and result != 3 {
     any print_report(reported, comparison) returned _ {
       reported == plan and result == if comparison.recommended() is none { 1 } else { 0 }
+    }
+  }
+
+  // The report is for the quote and the margin that were asked for.
+  claim before print_report(_, comparison) {
+    if loyalty.current is some(name) {
+      plan.quote_position(name) is some(current)
+        and follows_renewal(
+          comparison,
+          Renewal { current, margin: loyalty.margin else 0 },
+          plan.risk_limit,
+        )
+    } else {
+      follows_renewal(comparison, none, plan.risk_limit)
     }
   }
 

@@ -2,7 +2,8 @@
 
 import unicode
 import ./breakdown { Breakdown, KindFigures }
-import ./comparison { Assessment, Comparison, is_rarely_exceeded, is_right_comparison }
+import ./comparison { Assessment, Comparison, Renewal, is_rarely_exceeded, is_right_comparison }
+import ./definition { amounts_fit }
 import ./fraction { written_amount, written_chance }
 import ./plan { Plan, Quote }
 import ./policy { Money }
@@ -90,10 +91,29 @@ fn table_rows(plan: Plan, comparison: Comparison) -> List<List<Text>> {
   rows
 }
 
+spec fn stated_staying(current: Str, cheapest: Str, margin: Int) -> [u8] {
+  "Recommended: {current}, the current quote, since changing to {cheapest} saves no more than ".bytes
+    + decimal_with_commas(margin)
+    + ".".bytes
+}
+
 fn verdict(comparison: Comparison) -> Text {
+  proved require comparison.staying is none or comparison.cheapest is not none
   claim match comparison.recommended() {
     some(at) => result.starts_with("Recommended: {comparison.assessments[at].quote.name}, the ")
     none => result.starts_with("No quote ")
+  }
+
+  claim if comparison.cheapest is some(at) {
+    spec cheapest = comparison.assessments[at].quote.name
+    match comparison.staying {
+      some(renewal) => result == stated_staying(
+        comparison.assessments[renewal.current].quote.name,
+        cheapest,
+        renewal.margin,
+      )
+      none => result == "Recommended: {cheapest}, the cheapest on average within the risk limit."
+    }
   }
 
   at = comparison.cheapest else return "No quote is within the risk limit, so none is recommended."
@@ -130,6 +150,13 @@ pub fn comparison_text(plan: Plan, comparison: Comparison) -> Text {
     {verdict(comparison)}
 
     """
+}
+
+// The rest of what's above the verdict, `stated_limit`, is made from the plan alone.
+pub proof fn renewal_leaves_the_table_alone(plan: Plan, renewal: Renewal) {
+  require amounts_fit(plan) and renewal.current < plan.quotes.size
+  claim table_rows(plan, Comparison(plan, renewal)) == table_rows(plan, Comparison(plan, none))
+  claim Comparison(plan, renewal).cheapest == Comparison(plan, none).cheapest
 }
 
 const kind_headings: List<Text> = ["Kind", "Expected loss", "Expected kept", "Limit runs out"]
