@@ -14,6 +14,13 @@ Builds the exact distribution of a year's losses, compares insurance quotes by w
 
     Recommended: Birch, the cheapest on average within the risk limit.
 
+At renewal, `--current NAME` names the quote of the insurer that you already have, and `--margin AMOUNT` is the average saving that a change has to beat. It's a whole number, and 0 if it's left out, so you stay on a tie.
+
+    $ tmp/losses compare examples/warehouse.json --current Cedar --margin 7000 | tail -1
+    Recommended: Cedar, the current quote, since changing to Birch saves no more than 7,000.
+
+Only that last line changes. The report is the usual one if the current quote is recommended anyway, if a change saves more than the margin, or if the current quote breaks the risk limit, which no margin excuses.
+
 `distribution` prints the odds of every loss as CSV, or with `--quote`, of every cost under that quote. A row's exact chance is `weight / out_of`.
 
     $ tmp/losses distribution examples/warehouse.json --quote Birch | head -3
@@ -85,27 +92,28 @@ Each further kind multiplies the work. Three kinds with the warehouse's odds tak
 The figures are judged against src/definition.stet, which lists every sequence of claims of each kind. It applies the per-claim terms to each claim, the kind's annual limit to their total, and then the quote's to the sum over all kinds. It calls none of the program's code.
 
 Proved, for every run that finishes:
-- **Reading.** An accepted plan holds just what its JSON says, and each kind gets the terms that a cover gives under its name. JSON that fits the fields of either form is refused exactly when two quotes or two kinds share a name, a cover doesn't list just the plan's kinds once each, or a premium plus the largest possible loss wouldn't fit in 64 bits. `--quote` finds the quote of that name whenever there is one.
+- **Reading.** An accepted plan holds just what its JSON says, and each kind gets the terms that a cover gives under its name. JSON that fits the fields of either form is refused exactly when two quotes or two kinds share a name, a cover doesn't list just the plan's kinds once each, or a premium plus the largest possible loss wouldn't fit in 64 bits. `--quote` and `--current` find the quote of that name whenever there is one.
 - **Shares.** For each claim, the company's and the insurer's shares add up to the loss, and the insurer's is within both the per-claim limit and what's left of the kind's annual limit. What's paid for a kind is within what's left of the quote's. Over a year, cover never raises the odds of keeping more than any amount, and never lowers them by more than taking the quote's annual limit off every year would.
 - **The distribution** is exactly the definition's. Each way that a year can end (what the company keeps, and whether the cover ran out) is in it exactly once, with its whole chance. Nothing that can't happen is in it, and the weights add up to the total. They're in rising order of cost, with the cover lasting before it running out.
 - **Each quote's figures** are the definition's too: its expected cost, bad-year cost, worst year and chance that the cover runs out.
 - **Order.** Those odds are the same in any order of the kinds, and a year's loss and payments are the same in any order of its claims.
 - **The breakdown** has a row for each kind, in the plan's order, and every figure in it is the definition's. Before rounding, the kinds' expected kept, the amount beyond the quote's limit and the premium add up exactly to the expected cost, which is the one that `compare` gives.
-- **The recommendation.** The recommended quote's chance of costing more than the risk limit is at most 1 in N. No quote within the limit has a lower expected cost, and one is recommended whenever any is within it. A tie goes to the lower bad-year cost, and then to the one listed first.
+- **The recommendation.** The recommended quote's chance of costing more than the risk limit is at most 1 in N, and one is recommended whenever any is within the limit. Unless you stay with the current quote, no quote within the limit has a lower expected cost, and a tie goes to the lower bad-year cost, and then to the one listed first.
+- **Staying.** You stay exactly when `--current` names a quote within the limit, and the usual choice is another whose exact saving is no more than the margin. On average, staying never costs more than the margin over any quote within the limit. The options change neither the usual choice nor anything above the report's last line.
 - **Rounding.** Expected costs and percentages are rounded once, to two places, with a half going up. Only an impossible event prints as 0%, and only a certain one as 100%.
-- **The report** has a row for each quote, in the plan's order, with that quote's own figures. A row says "within" exactly when the quote's true odds keep to the risk limit, and otherwise by how much it's over. The last line names the recommended quote, whose row says "within". If it recommends none, no row says that.
+- **The report** has a row for each quote, in the plan's order, with that quote's own figures. A row says "within" exactly when the quote's true odds keep to the risk limit, and otherwise by how much it's over. The last line names the recommended quote, whose row says "within", and if you stay, it gives the usual choice and the margin too. If it recommends none, no row says that.
 - **The CSV** has one line for each way that a year can end, with its exact amounts, `weight` and `out_of`, and nothing else but its header.
-- **Commands and exit codes.** The command that was asked for is run once, on the plan that was read, and nothing else prints. If writing a report, a breakdown, a CSV or the help fails, the code is 3. A command line or a plan that's refused or can't be read gives 2, and so does an unknown name after `--quote`. Otherwise `compare` gives 1 if it recommends nothing, and each command gives 0.
+- **Commands and exit codes.** The command that was asked for is run once, on the plan that was read, and nothing else prints. If writing a report, a breakdown, a CSV or the help fails, the code is 3. A command line or a plan that's refused or can't be read gives 2, and so does an unknown name after `--quote` or `--current`. Otherwise `compare` gives 1 if it recommends nothing, and each command gives 0.
 - **No overflow.** For a plan that's accepted, none of the program's own arithmetic overflows, and no index is out of range.
 
 The proofs stop at these, which are only tested:
-- Parsing the command line, and getting the plan's bytes from the file that it names.
+- Parsing the command line, which includes refusing a bad `--margin` or one without `--current`, and getting the plan's bytes from the file that it names.
 - Which values a field allows, such as odds of at least 1 or a name that isn't blank, and which names count as the same.
 - That a mix of the two forms fits neither, and that no plan fits both.
-- The column headings of the report and the breakdown, how their tables are laid out, and the wording of the report's last line, the help and error messages.
+- The column headings of the report and the breakdown, how their tables are laid out, and the wording of the help, of error messages and of the line that recommends no quote.
 - The digits of the CSV's `chance` column.
 - That a full disk is noticed as a failed write, and that a closed pipe gives 141.
 
-The tests also run the whole command on small generated plans, and compare the report, both CSVs and the exit code with a slow model that lists every year. For generated plans with kinds, in more than one order, they compare both CSVs, the expected cost and the breakdown's figures. Scripts run each command on half a million quotes, kinds, sizes and numbers of claims, and compare three kinds with the warehouse's odds, within time limits.
+The tests also run the whole command on small generated plans, and compare the report, both CSVs and the exit code with a slow model that lists every year. They check the report with each quote as the current one too. For generated plans with kinds, in more than one order, they compare both CSVs, the expected cost and the breakdown's figures. Scripts run each command on half a million quotes, kinds, sizes and numbers of claims, and compare three kinds with the warehouse's odds, within time limits.
 
 Checked at run time: that a chance can be turned into a float for the `chance` column. Nothing proves that a run finishes, that memory lasts, or that Stet's libraries never panic.
