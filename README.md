@@ -89,29 +89,33 @@ Time and memory grow with the number of different totals that claims can reach, 
 Each further kind multiplies the work. Three kinds with the warehouse's odds take a second or two under three quotes.
 
 ## What's proved and what's tested
-The figures are judged against src/definition.stet, which lists every sequence of claims of each kind. It applies the per-claim terms to each claim, the kind's annual limit to their total, and then the quote's to the sum over all kinds. It calls none of the program's code.
+A figure is *exact* if it's what you'd get by listing every possible year, claim by claim. src/definition.stet spells that out, and calls none of the program's code. It applies the per-claim terms to each claim, the kind's annual limit to their total, and then the quote's to the sum over all kinds.
 
 Proved, for every run that finishes:
-- **Reading.** An accepted plan holds just what its JSON says, and each kind gets the terms that a cover gives under its name. JSON that fits the fields of either form is refused exactly when two quotes or two kinds share a name, a cover doesn't list just the plan's kinds once each, or a premium plus the largest possible loss wouldn't fit in 64 bits. `--quote` and `--current` find the quote of that name whenever there is one.
-- **Shares.** For each claim, the company's and the insurer's shares add up to the loss, and the insurer's is within both the per-claim limit and what's left of the kind's annual limit. What's paid for a kind is within what's left of the quote's. Over a year, cover never raises the odds of keeping more than any amount, and never lowers them by more than taking the quote's annual limit off every year would.
-- **The distribution** is exactly the definition's. Each way that a year can end (what the company keeps, and whether the cover ran out) is in it exactly once, with its whole chance. Nothing that can't happen is in it, and the weights add up to the total. They're in rising order of cost, with the cover lasting before it running out.
-- **Each quote's figures** are the definition's too: its expected cost, bad-year cost, worst year and chance that the cover runs out.
-- **Order.** Those odds are the same in any order of the kinds, and a year's loss and payments are the same in any order of its claims.
-- **The breakdown** has a row for each kind, in the plan's order, and every figure in it is the definition's. Before rounding, the kinds' expected kept, the amount beyond the quote's limit and the premium add up exactly to the expected cost, which is the one that `compare` gives.
-- **The recommendation.** The recommended quote's chance of costing more than the risk limit is at most 1 in N, and one is recommended whenever any is within the limit. Unless you stay with the current quote, no quote within the limit has a lower expected cost, and a tie goes to the lower bad-year cost, and then to the one listed first.
-- **Staying.** You stay exactly when `--current` names a quote within the limit, and the usual choice is another whose exact saving is no more than the margin. On average, staying never costs more than the margin over any quote within the limit. The options change neither the usual choice nor anything above the report's last line.
-- **Rounding.** Expected costs and percentages are rounded once, to two places, with a half going up. Only an impossible event prints as 0%, and only a certain one as 100%.
-- **The report** has a row for each quote, in the plan's order, with that quote's own figures. A row says "within" exactly when the quote's true odds keep to the risk limit, and otherwise by how much it's over. The last line names the recommended quote, whose row says "within", and if you stay, it gives the usual choice and the margin too. If it recommends none, no row says that.
-- **The CSV** has one line for each way that a year can end, with its exact amounts, `weight` and `out_of`, and nothing else but its header.
-- **Commands and exit codes.** The command that was asked for is run once, on the plan that was read, and nothing else prints. If writing a report, a breakdown, a CSV or the help fails, the code is 3. A command line or a plan that's refused or can't be read gives 2, and so does an unknown name after `--quote` or `--current`. Otherwise `compare` gives 1 if it recommends nothing, and each command gives 0.
+- **Reading.** An accepted plan holds just what its JSON says, and each kind gets the terms listed under its name. `--quote` and `--current` find the quote of that name whenever there is one.
+- **Refusing.** A plan with valid fields is refused exactly when two quotes or two kinds share a name, a `cover` doesn't list just the plan's kinds once each, or a premium plus the largest possible loss wouldn't fit in 64 bits.
+- **Shares.** The company's and the insurer's shares of a claim add up to the loss. The insurer never pays more than the per-claim limit, the kind's annual limit or the quote's. The odds never have the company keep more than it lost, or recover more than the quote's annual limit.
+- **The distribution** lists each way that a year can end (what the company keeps, and whether the cover ran out) just once, with its exact chance. It lists nothing that can't happen, and the weights add up to `out_of`. The lowest cost comes first, and at the same cost, the year in which the cover lasts.
+- **Each quote's figures** are exact: its expected cost, bad-year cost, worst year and chance that the cover runs out.
+- **Order.** Neither the order of the kinds nor the order of a year's claims changes those figures.
+- **The breakdown** has a row for each kind, in the plan's order, and every figure in it is exact. Before rounding, the kinds' expected kept, the amount beyond the quote's limit and the premium add up to the expected cost that `compare` gives.
+- **The risk limit.** The recommended quote is always within it: its chance of costing more than `risk_limit` is at most 1 in `bad_year_one_in`. Those rarer years may cost far more. If any quote is within the limit, one is recommended.
+- **The usual choice** is the quote with the lowest expected cost of those within the limit. A tie goes to the lower bad-year cost, and then to the one listed first. It's recommended unless you stay.
+- **Staying.** You stay with the `--current` quote exactly when it's within the limit, and the usual choice is another quote that saves no more than the margin. On average, staying never costs more than the margin over any quote within the limit. The two options change neither the usual choice nor anything above the report's last line.
+- **Rounding.** In the report and the breakdown, averages and percentages are rounded once, to two places, with a half going up. Only an impossible event prints as 0%, and only a certain one as 100%. Others that would round to those print as <0.01% or >99.99%.
+- **The report** has a row for each quote, in the plan's order, with that quote's own figures. A row says "within" exactly when the quote is within the risk limit, and otherwise by how much it's over. The last line names the recommended quote, if there is one. If you stay, it gives the usual choice and the margin too.
+- **The CSV** is a header, and then one line for each entry of the distribution, with its exact amounts, `weight` and `out_of`.
+- **Commands.** The command that was asked for is run once, on the plan that was read, and nothing else writes to standard output.
+- **Exit codes.** Output that can't be written gives 3, except to a closed pipe. A refused command line, a plan that's refused or can't be read, and an unknown name after `--quote` or `--current` give 2. Otherwise the code is 0, or 1 if `compare` recommends nothing.
 - **No overflow.** For a plan that's accepted, none of the program's own arithmetic overflows, and no index is out of range.
 
 The proofs stop at these, which are only tested:
 - Parsing the command line, which includes refusing a bad `--margin` or one without `--current`, and getting the plan's bytes from the file that it names.
-- Which values a field allows, such as odds of at least 1 or a name that isn't blank, and which names count as the same.
-- That a mix of the two forms fits neither, and that no plan fits both.
-- The column headings of the report and the breakdown, how their tables are laid out, and the wording of the help, of error messages and of the line that recommends no quote.
-- The digits of the CSV's `chance` column.
+- Which values are valid in a field, such as odds of at least 1 or a name that isn't blank, and which names count as the same.
+- That a plan which mixes the forms with and without `kinds` is refused, and that no plan can be read as both.
+- Laying out the rows of the report and the breakdown as tables, under the right headings.
+- The wording of the help, of error messages and of the line that recommends no quote.
+- The digits of the CSV's `chance` column, which is rounded, so that a tiny chance can show as 0.
 - That a full disk is noticed as a failed write, and that a closed pipe gives 141.
 
 The tests also run the whole command on small generated plans, and compare the report, both CSVs and the exit code with a slow model that lists every year. They check the report with each quote as the current one too. For generated plans with kinds, in more than one order, they compare both CSVs, the expected cost and the breakdown's figures. Scripts run each command on half a million quotes, kinds, sizes and numbers of claims, and compare three kinds with the warehouse's odds, within time limits.
