@@ -780,3 +780,24 @@ test "only compare takes --current and --margin" with scenarios {
       == CommandResult { exit_code: 2, stderr: "losses: unknown option {option} (see --help)\n" }
   })
 }
+
+test "a Turkish name is found across case, and prints as the plan spells it" with scenarios {
+  input = warehouse.replace("Birch", "İpek").replace("Cedar", "Işık")
+  expected = """
+    Each cost is the premium plus the losses that the company keeps.
+    Risk limit: a 1-in-100 bad year may cost at most 125,000.
+
+    Quote  Premium  Expected cost  Bad-year cost  Worst year  Cover runs out  Risk limit
+    Alder   14,000      31,108.24        218,000   1,664,000           0.37%  over by 93,000
+    İpek    27,000      37,385.06         83,000   1,527,000           0.17%  within
+    Işık    42,000      43,713.99         48,000   1,242,000           0.01%  within
+
+    Recommended: Işık, the current quote, since changing to İpek saves no more than 7,000.
+
+    """
+  expect_output("compare - --current IŞIK --margin 7000", input, expected)
+  with_tool(() => {
+    run = run_command("breakdown - --quote ipek", input: input)
+    expect run.exit_code == 0 and run.stdout.ends_with("Expected cost: 37,385.06\n")
+  })
+}
