@@ -92,6 +92,15 @@ table Piece        | written: Str   | seen: Str {
   capital          | "A"            | "a"
   accented         | `\u00e1`       | "á"
   accented_in_two  | `A\u0301`      | "á"
+  small_i          | "i"            | "i"
+  capital_i        | "I"            | "i"
+  dotless_i        | "ı"            | "i"
+  dotted_capital_i | "İ"            | "i"
+  dotted_in_two    | `I\u0307`      | "i"
+  dotless_with_dot | `ı\u0307`      | "i"
+  dotted_a         | `a\u0307`      | "ȧ"
+  accented_i       | `ı\u0301`      | "í"
+  i_with_dot_below | `İ\u0323`      | "ị"
   space            | " "            | " "
   no_break_space   | `\u00a0`       | " "
   narrow_space     | `\u202f`       | " "
@@ -120,6 +129,15 @@ test "names are accepted and found by what a reader sees" (first: Spelling, seco
   for at, name in [seen(first), seen(second)] {
     expect plan.find_quote(name) == plan.quotes[at]
     expect plan.find_quote(plan.quotes[at].name) == plan.quotes[at]
+  }
+}
+
+test "every letter matches its capital and its small form" {
+  for code in 0..0x2_0000 {
+    letter = "{Char.of(u32(code)) else continue}"
+    for other in [unicode.upper(letter), unicode.lower(letter)] {
+      if other != letter { expect name_key(other) == name_key(letter) }
+    }
   }
 }
 
