@@ -15,6 +15,24 @@ import ./risk { CountTable, Risk, SizeTable }
 
 pub type Name = Text where is_name(it), "can't be blank or hold control characters"
 
+const dot_above = '\u{307}'
+
+// True for an accent that leaves room for a dot directly above its letter, such as one below it.
+// Unicode's normal form puts those before the dot.
+fn goes_before_dot(char: Char) -> Bool { unicode.nfd("{dot_above}{char}") == "{char}{dot_above}" }
+
+// Turkish pairs i with İ and ı with I, and a plan doesn't say its language, so all four become i.
+fn with_plain_i(lower_case: Str) -> Text {
+  var plain = "", is_on_i = false
+  for char in unicode.nfd(lower_case).chars {
+    if is_on_i and char == dot_above { continue }
+    is_on_i = char is 'i' | 'ı' or (is_on_i and goes_before_dot(char))
+    plain.push_char(if char == 'ı' { 'i' } else { char })
+  }
+
+  plain
+}
+
 // Names are compared by what a reader sees, since the report tells rows apart by nothing else.
 fn name_key(name: Str) -> Text {
   var visible = ""
@@ -23,7 +41,7 @@ fn name_key(name: Str) -> Text {
     visible.push_char(if char.is_space() { ' ' } else { char })
   }
 
-  unicode.name_key(visible)
+  with_plain_i(unicode.name_key(visible))
 }
 
 fn is_name(text: Str) -> Bool {

@@ -229,3 +229,18 @@ test "the sum of the kinds' largest losses has to fit in 64 bits" {
   expect kinds_complaint(": 40", ": {Int.max_value() - 599}") == too_large
   expect kinds_complaint(": 500", ": {Int.max_value() - 139}") == too_large
 }
+
+test "quotes or kinds whose names differ only in a Turkish i are repeats" {
+  expect Plan.parse(sample.replace("Ash", "Işık").replace("Elm", "IŞIK")) fails InvalidPlan {
+    message: `two quotes are named "IŞIK"`,
+  }
+
+  expect kinds_complaint("Theft", "FİRE") == `two kinds are named "FİRE"`
+  expect kinds_complaint(`"kind": "Fire"`, `"kind": "Fıre"`) == "accepted"
+}
+
+test "only the dot that's directly on an i is ignored" {
+  expect name_key("i\u{323}\u{307}") == name_key("ị")
+  expect name_key("í\u{307}") != name_key("í")
+  expect name_key("iż") != name_key("iz")
+}
