@@ -19,6 +19,7 @@
 13. Before rounding, the kinds' expected kept, the amount beyond the quote's annual limit and the premium add up exactly to the expected cost that `compare` gives.
 14. `--current` and `--margin` change nothing above the report's last line.
 15. Staying never costs us more than the margin, on average, over the quote that would have been recommended.
+16. A name never matches two quotes, or two kinds.
 
 ## Other rules
 - The per-claim limit caps the payment, after the deductible. So with a deductible of 10 and a limit of 100, a claim of 500 is paid 100 and not 90.
@@ -35,6 +36,6 @@
 - Table rows may come in any order, and the odds of rows with the same value add up. Odds of 0 are refused, since they may be a rare loss that was rounded away.
 - Unknown and repeated fields are refused. A plan that has `kinds` is judged as that form, so in a mix of the two forms it's the other form's field that's reported as unknown.
 - A refused `cover` is reported by its first unknown or repeated kind, or else by the first of the plan's kinds that it lacks.
-- Two names are the same if they differ only in case, outer spaces, the kind of space, invisible characters or how an accent is encoded. `I`, `i`, `İ` and `ı` are one letter, however the dot is encoded, but a dot on any other letter counts. Look-alike letters from different alphabets make different names. Two quotes or two kinds with the same name are refused, and `--quote`, `--current` and a cover's `kind` match names in the same way. A name with only spaces and invisible characters is refused as blank.
+- Two names are the same if they differ only in case, outer spaces, the kind of space, invisible characters or how an accent is encoded. `I`, `i`, `İ` and `ı` are one letter, however the dot is encoded, but a dot on any other letter counts. `'`, `‘` and `’` are one character. Look-alike letters from different alphabets make different names. Two quotes or two kinds with the same name are refused, and `--quote`, `--current` and a cover's `kind` match names in the same way. A name with only spaces and invisible characters is refused as blank.
 - Expected costs and percentages print with two places, and a half rounds up. Only an impossible event prints as 0%, and only a certain one as 100%.
 - In the CSV, rows are in rising order of cost. A cost that can arise both with and without the cover running out has a row for each, `false` first. `out_of` isn't reduced, and is the product of what it would be for each kind alone. The `chance` column is rounded to about 16 digits, and a small one is written as in `4e-8`. It has fewer digits below about 1e-308, and is 0 below about 1e-324.

@@ -801,3 +801,19 @@ test "a Turkish name is found across case, and prints as the plan spells it" wit
     expect run.exit_code == 0 and run.stdout.ends_with("Expected cost: 37,385.06\n")
   })
 }
+
+test "a straight apostrophe finds a curly one, which still prints" with scenarios {
+  expected = """
+    Each cost is the premium plus the losses that the company keeps.
+    Risk limit: a 1-in-100 bad year may cost at most 125,000.
+
+    Quote    Premium  Expected cost  Bad-year cost  Worst year  Cover runs out  Risk limit
+    Alder     14,000      31,108.24        218,000   1,664,000           0.37%  over by 93,000
+    Lloyd’s   27,000      37,385.06         83,000   1,527,000           0.17%  within
+    Cedar     42,000      43,713.99         48,000   1,242,000           0.01%  within
+
+    Recommended: Lloyd’s, the cheapest on average within the risk limit.
+
+    """
+  expect_output(`compare - --current "Lloyd's"`, warehouse.replace("Birch", "Lloyd’s"), expected)
+}

@@ -38,7 +38,7 @@ fn name_key(name: Str) -> Text {
   var visible = ""
   for char in name.chars {
     if unicode.is_default_ignorable(char) { continue }
-    visible.push_char(if char.is_space() { ' ' } else { char })
+    visible.push_char(if char.is_space() { ' ' } else if char is '‘' | '’' { '\'' } else { char })
   }
 
   with_plain_i(unicode.name_key(visible))
@@ -123,6 +123,17 @@ spec fn are_different(names: [Name]) -> Bool {
   }
 }
 
+// True if, whatever key a name has, it matches at most one of these.
+spec fn is_unambiguous(names: [Name]) -> Bool {
+  every key: Text {
+    every i in 0..names.size {
+      every j in 0..names.size {
+        if name_key(names[i]) == key and name_key(names[j]) == key { i == j }
+      }
+    }
+  }
+}
+
 spec fn are_keys_of(keys: Set<Text>, names: [Name]) -> Bool {
   every name in names { keys.has(name_key(name)) } and every key in keys {
     any name in names { name_key(name) == key }
@@ -181,6 +192,12 @@ pub fn Plan.parse(source: [u8]) -> Plan {
   spec text = json.unmarked(source)
   claim if succeeds { is_acceptable(result) }
   claim if succeeds { is_written_in(text, result) }
+
+  // The harm that must never happen: a name could mean either of two quotes, or of two kinds.
+  claim if succeeds {
+    is_unambiguous(result.quotes.map(quote => quote.name))
+      and is_unambiguous(result.kinds.map(kind => kind.name))
+  }
 
   // A plan that's written correctly is never refused.
   claim every plan: Plan {

@@ -101,6 +101,10 @@ table Piece        | written: Str   | seen: Str {
   dotted_a         | `a\u0307`      | "ȧ"
   accented_i       | `ı\u0301`      | "í"
   i_with_dot_below | `İ\u0323`      | "ị"
+  apostrophe       | "'"            | "'"
+  opening_quote    | "‘"            | "'"
+  closing_quote    | "’"            | "'"
+  backtick         | "`"            | "`"
   space            | " "            | " "
   no_break_space   | `\u00a0`       | " "
   narrow_space     | `\u202f`       | " "
@@ -243,4 +247,17 @@ test "only the dot that's directly on an i is ignored" {
   expect name_key("i\u{323}\u{307}") == name_key("ị")
   expect name_key("í\u{307}") != name_key("í")
   expect name_key("iż") != name_key("iz")
+}
+
+test "quotes or kinds whose names differ only in the shape of an apostrophe are repeats" {
+  expect Plan.parse(sample.replace("Ash", "Lloyd's").replace("Elm", "Lloyd’s")) fails InvalidPlan {
+    message: `two quotes are named "Lloyd’s"`,
+  }
+
+  curly = with_kinds.replace(`"name": "Fire"`, `"name": "‘Fire’"`)
+  expect Plan.parse(curly.replace("Theft", "'Fire'")) fails InvalidPlan {
+    message: `two kinds are named "'Fire'"`,
+  }
+
+  expect Plan.parse(curly.replace(`"Fire"`, `"'Fire'"`)).kinds[0].name == "‘Fire’"
 }
