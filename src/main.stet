@@ -4,6 +4,7 @@ must only panic explicitly
 
 import cli
 import io
+import system
 import ./breakdown { Breakdown, is_right_breakdown }
 import ./comparison { Comparison, Renewal, follows_renewal, is_right_comparison }
 import ./definition { amounts_fit, stated_losses, stated_terms }
@@ -55,8 +56,9 @@ fn report_lost_output(cause: io.Error) -> u8 {
   io.report(output_lost, "losses: the output is incomplete: {cause}")
 }
 
-fn report_unknown_quote(name: Str) -> u8 {
-  io.report(bad_input, "losses: no quote is named {name}")
+fn report_unknown_quote(plan: Plan, name: Str) -> u8 {
+  known = system.unquoted_line(report.quote_names(plan))
+  io.report(bad_input, "losses: no quote is named {name} (the plan has {known})")
 }
 
 fn print_report(plan: Plan, comparison: Comparison) {
@@ -123,7 +125,7 @@ fn compare(plan: Plan, loyalty: Loyalty) -> u8 {
 
   var renewal: Renewal? = none
   if loyalty.current is some(name) {
-    current = plan.quote_position(name) else return report_unknown_quote(name)
+    current = plan.quote_position(name) else return report_unknown_quote(plan, name)
     renewal = Renewal { current, margin: loyalty.margin else 0 }
   }
 
@@ -160,7 +162,7 @@ fn print_costs(plan: Plan, name: Str) -> u8 {
       }
   }
 
-  quote = plan.find_quote(name) else return report_unknown_quote(name)
+  quote = plan.find_quote(name) else return report_unknown_quote(plan, name)
   losses = Distribution(plan.insurance(quote))
   print_costs_csv(losses, quote.premium) catch e { return report_lost_output(e) }
 
@@ -175,7 +177,7 @@ fn break_down(plan: Plan, name: Str) -> u8 {
   claim result
     == if plan.find_quote(name) is none { 2 } else if print_breakdown failed _ { 3 } else { 0 }
 
-  quote = plan.find_quote(name) else return report_unknown_quote(name)
+  quote = plan.find_quote(name) else return report_unknown_quote(plan, name)
   breakdown = Breakdown(plan.insurance(quote), quote.premium)
   print_breakdown(plan, quote, breakdown) catch e { return report_lost_output(e) }
 

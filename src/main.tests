@@ -125,8 +125,10 @@ test "prints the distribution of a quote's cost" with scenarios {
   with_tool(() => {
     expect run_command("distribution - --quote ash", input: small_plan)
       == CommandResult { stdout: expected }
-    expect run_command("distribution - --quote Oak", input: small_plan)
-      == CommandResult { exit_code: 2, stderr: "losses: no quote is named Oak\n" }
+    expect run_command("distribution - --quote Oak", input: small_plan) == CommandResult {
+      exit_code: 2,
+      stderr: "losses: no quote is named Oak (the plan has \"Ash\")\n",
+    }
   })
 }
 
@@ -586,9 +588,14 @@ test "an annual limit of 0 is no cover, and one that's never reached is 0%" with
 }
 
 test "a breakdown needs the name of a quote" with scenarios {
+  name = each("Oak", "Ceder")
+  known = `"Alder", "Birch", "Cedar"`
   with_tool(() => {
-    expect run_command("breakdown plan.json --quote Oak")
-      == CommandResult { exit_code: 2, stderr: "losses: no quote is named Oak\n" }
+    expect run_command("breakdown plan.json --quote {name}") == CommandResult {
+      exit_code: 2,
+      stderr: "losses: no quote is named {name} (the plan has {known})\n",
+    }
+
     expect run_command("breakdown plan.json")
       == CommandResult { exit_code: 2, stderr: "losses: --quote is needed (see --help)\n" }
   })
@@ -755,7 +762,7 @@ test "the margin may be the largest amount that a plan may give" with scenarios 
 
 test "a bad --current or --margin exits with 2 and prints no report" with scenarios {
   (options, message) = each(
-    ("--current Yew --margin 5", "no quote is named Yew"),
+    ("--current Yew --margin 5", `no quote is named Yew (the plan has "Ash", "Elm")`),
     ("--margin 5", "--margin needs --current (see --help)"),
     ("--margin 0", "--margin needs --current (see --help)"),
     ("--current", "--current needs a value after it: NAME (see --help)"),
@@ -816,4 +823,19 @@ test "a straight apostrophe finds a curly one, which still prints" with scenario
 
     """
   expect_output(`compare - --current "Lloyd's"`, warehouse.replace("Birch", "Lloyd’s"), expected)
+}
+
+test "a name that isn't found gets the first ten quotes in order, and a count of the rest"
+    with scenarios {
+  names: List<Str> = ["Z", "Lloyd’s", "Işık", "a, b", "E", "F", "G", "H", "J", "K", "L", "M"]
+  first_ten = `"Z", "Lloyd’s", "Işık", "a, b", "E", "F", "G", "H", "J", "K"`
+  (count, rest) = each((10, ""), (11, " and 1 more"), (12, " and 2 more"))
+  command = each("compare - --current", "distribution - --quote", "breakdown - --quote")
+  input = even_odds_plan(names[..count].map(name => (name, 100, 40)))
+  with_tool(() => {
+    expect run_command("{command} Yew", input: input) == CommandResult {
+      exit_code: 2,
+      stderr: "losses: no quote is named Yew (the plan has {first_ten}{rest})\n",
+    }
+  })
 }
