@@ -86,7 +86,7 @@ Kinds are independent of each other. A `cover` lists every kind exactly once, in
 ### Names
 `--quote`, `--current` and a cover's `kind` match a name whatever its case, outer spaces and invisible characters. `I`, `i`, `İ` and `ı` count as one letter, however the dot is encoded, and `'`, `‘` and `’` count as one character. Two quotes or two kinds whose names match in this way are refused. Names print as the plan spells them.
 
-If `--quote` or `--current` finds nothing, the message lists the plan's first ten quotes, and says how many more there are.
+If `--quote` or `--current` finds nothing, the message lists the plan's first ten quotes, and says how many more there are. A name in a plan can't hold a control character or a direction mark. The message gives the first one's code, as in `U+200E`, since it may be invisible.
 
 ### Size
 Time and memory grow with the number of different totals that claims can reach, so use round sizes. With three quotes and ten round sizes, up to 10 claims a year is instant, 30 takes 5 to 15 seconds, and 70 a minute or more. With ten sizes such as 10,987, just 20 claims takes two minutes and 2.5 GB. The number of claims has no limit of its own, and each takes a step, so a plan with a trillion is accepted but won't finish.

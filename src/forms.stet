@@ -212,6 +212,33 @@ fn mentions_kinds(source: [u8]) -> Bool {
   document.root().get("kinds") is not none
 }
 
+// Returns the JSON string that starts at this offset, if one does.
+fn string_at(source: [u8], start: Size) -> Text? {
+  if source.get(start) != '"' { return none }
+  var is_escaped = false
+  for at in start + 1..source.size {
+    if source[at] == '"' and not is_escaped {
+      return json.unquote(try source[start..at + 1].utf8())
+    }
+
+    is_escaped = source[at] == '\\' and not is_escaped
+  }
+
+  none
+}
+
+// A name that's refused for a control character may look fine, so this adds the first one's code.
+fn explanation(cause: json.Error, source: [u8]) -> Text {
+  if cause.has_own_message()
+      and cause.offset is some(start)
+      and string_at(source, start) is some(name)
+      and name.char_list().first_where(char => char.is_unsafe_to_print()) is some(control) {
+    return "{cause}, but has U+{Int(control).hex(4).upper_ascii()}"
+  }
+
+  "{cause}"
+}
+
 // If neither form fits, the complaint is about the one that seems to be meant.
 fn read_either_form(source: [u8]) -> Plan {
   spec text = json.unmarked(source)
@@ -229,7 +256,9 @@ fn read_either_form(source: [u8]) -> Plan {
 
   plain = json.decode_strict<PlainPlan>(source) catch not_plain {
     with_kinds = json.decode_strict<PlanWithKinds>(source) catch e {
-      fail InvalidPlan { message: if mentions_kinds(source) { "{e}" } else { "{not_plain}" } }
+      fail InvalidPlan {
+        message: explanation(if mentions_kinds(source) { e } else { not_plain }, source),
+      }
     }
 
     return with_kinds.plan()

@@ -839,3 +839,11 @@ test "a name that isn't found gets the first ten quotes in order, and a count of
     }
   })
 }
+
+test "a name that ends in a direction mark exits with 2, and gives its code" with scenarios {
+  message = `"quotes[1].name": can't be blank or hold control characters, but has U+200E`
+  with_tool(() => {
+    expect run_command("compare -", input: warehouse.replace("Birch", `Birch\u200e`))
+      == CommandResult { exit_code: 2, stderr: "losses: {message}\n" }
+  })
+}

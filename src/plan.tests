@@ -50,8 +50,10 @@ test "an empty table and broken JSON are refused" {
 }
 
 test "each quote needs a printable name of its own" {
-  expect complaint("Elm", each("", " ", `E\nlm`))
+  expect complaint("Elm", each("", " "))
     == `"quotes[1].name": can't be blank or hold control characters`
+  expect complaint("Elm", `E\nlm`)
+    == `"quotes[1].name": can't be blank or hold control characters, but has U+000A`
   expect complaint("Elm", "ASH") == `two quotes are named "ASH"`
   expect complaint("Elm", " Ash ") == `two quotes are named " Ash "`
 }
@@ -192,10 +194,12 @@ test "a cover with a missing, repeated or unknown kind is refused, by quote and 
 
 test "kinds' names are checked and matched as quotes' names are" {
   expect kinds_complaint("Theft", "FIRE ") == `two kinds are named "FIRE "`
-  expect kinds_complaint("Theft", each("", `\u200b`, `The\nft`))
+  expect kinds_complaint("Theft", each("", `\u200b`))
     == `"kinds[1].name": can't be blank or hold control characters`
+  expect kinds_complaint("Theft", `The\nft`)
+    == `"kinds[1].name": can't be blank or hold control characters, but has U+000A`
   expect kinds_complaint(" THEFT", `Theft\n`)
-    == `"quotes[0].cover[0].kind": can't be blank or hold control characters`
+    == `"quotes[0].cover[0].kind": can't be blank or hold control characters, but has U+000A`
   expect kinds_complaint(" THEFT", `the\u00adft\u00a0`) == "accepted"
 }
 
@@ -260,4 +264,18 @@ test "quotes or kinds whose names differ only in the shape of an apostrophe are 
   }
 
   expect Plan.parse(curly.replace(`"Fire"`, `"'Fire'"`)).kinds[0].name == "‘Fire’"
+}
+
+test "a name that's refused for a character that can't be seen gets the first one's code" {
+  name = each(`Elm\u200e`, "Elm\u{200e}", `\u200e`, `E\u200b\"l\\\u200em\u200f\\`)
+  source = each("", "\u{feff}") + sample.replace("Elm", name)
+  expect Plan.parse(source) fails InvalidPlan {
+    message: `"quotes[1].name": can't be blank or hold control characters, but has U+200E`,
+  }
+}
+
+test "the code is that of the name that's refused, and isn't given for other faults" {
+  expect complaint(`"Ash", "premium": 40`, `" ", "premium": "\u200e"`)
+    == `"quotes[0].name": can't be blank or hold control characters`
+  expect complaint(": 40", `: "\u200e"`) == `"quotes[0].premium": must be a whole number`
 }
