@@ -41,3 +41,21 @@ expect_row 'B 300,000 424,125.00 1,444,500 28,800,000 <0.01% over by 444,500'
 
 compare 25 1163 232600 3489000
 expect_row 'B 300,000 351,954.58 1,093,615 21,811,000 <0.01% over by 93,615'
+
+# Any terms should do as well. These are drawn, the same ones in every run. The worst year has 30
+# claims of 1,000,000, for which the insurer pays all that it can.
+seed=1
+draw() {
+  seed=$(( seed * 48271 % 2147483647 ))
+  drawn=$(( $1 + seed % ($2 - $1) ))
+}
+
+for _ in 1 2 3 4 5 6; do
+  draw 500 5500; deductible=$drawn
+  draw 50000 300000; claim_limit=$drawn
+  draw 1000000 4000000; annual_limit=$drawn
+  compare 30 $deductible $claim_limit $annual_limit
+
+  paid=$(( 30 * claim_limit < annual_limit ? 30 * claim_limit : annual_limit ))
+  [ "$(awk '$1 == "B" { print $5 }' out | tr -d ,)" = $(( 30300000 - paid )) ]
+done
