@@ -28,6 +28,12 @@ type Progress { kept: Money, cover_left: Money }
 
 type Years = Map<Progress, Nat>
 
+// Years, by how many claims they still have to come.
+type Layers = Map<ClaimCount, Years>
+
+// Some claims of one size, which multiply a year's weight by `odds`.
+data Batch { size: Money, claims: ClaimCount, odds: Nat }
+
 fn to_weight(odds: Odds) -> Nat { Nat.from_u64(u64(odds)) }
 
 fn add_weight(edit years: Years, progress: Progress, weight: Nat) {
@@ -37,12 +43,10 @@ fn add_weight(edit years: Years, progress: Progress, weight: Nat) {
         + weight.value() * view.ahead(claims, progress.kept, progress.cover_left)
   }
 
-  claim every limit: Int {
-    if are_tidy(old years, limit) and is_tidy(progress, weight, limit) { are_tidy(years, limit) }
-  }
-
-  claim every most: Int {
-    if keep_at_most(old years, most) and progress.kept <= most { keep_at_most(years, most) }
+  claim every limit: Int, to_come: Int {
+    if are_tidy(old years, limit, to_come) and is_tidy(progress, weight, limit, to_come) {
+      are_tidy(years, limit, to_come)
+    }
   }
 
   edit sum = years.get_or_insert(progress, Nat.zero())
@@ -51,7 +55,7 @@ fn add_weight(edit years: Years, progress: Progress, weight: Nat) {
 
 // The most that the per-claim terms could allow for this many claims.
 pub fn most_owed(kind: InsuredKind, claims: ClaimCount) -> Money {
-  proved require can_count_down(kind.risk, claims)
+  proved require can_count_down(kind, claims)
 
   claims * kind.policy.owed(kind.risk.largest_claim())
 }
@@ -59,7 +63,7 @@ pub fn most_owed(kind: InsuredKind, claims: ClaimCount) -> Money {
 // Amounts of cover have to be told apart up to this one. Unless payments are exact, that's the most
 // that the claims still to come could use.
 fn cover_in_reach(kind: InsuredKind, payments: Payments, claims_left: ClaimCount) -> Money {
-  proved require can_count_down(kind.risk, claims_left)
+  proved require can_count_down(kind, claims_left)
 
   match payments {
     :exact => kind.policy.annual_limit
@@ -73,91 +77,75 @@ fn cover_that_matters(cover_left: Money, reach: Money) -> Money {
   if cover_left > reach { reach + 1 } else { cover_left }
 }
 
-// The progress of a year that will have this many claims, before the first of them.
-fn starting_progress(kind: InsuredKind, payments: Payments, claims: ClaimCount) -> Progress {
-  proved require can_count_down(kind.risk, claims)
-  claim every sequel: Sequel {
-    spec view = View { sequel, kind, payments }
-    view.ahead(claims, result.kept, result.cover_left)
-      == view.ahead(claims, 0, kind.policy.annual_limit)
-  } by {
-    merging_is_safe(kind, payments, claims, 0, kind.policy.annual_limit)
-  }
-
-  reach = cover_in_reach(kind, payments, claims)
-  Progress { kept: 0, cover_left: cover_that_matters(kind.policy.annual_limit, reach) }
-}
-
-// Adds each of `years` to `next`, after a claim of one size. `claims_left` more are still to come,
+// Adds each of `years` to `next`, after a batch of claims. `claims_left` more are still to come,
 // and amounts of cover above `reach` needn't be told apart.
-fn add_claim(
+fn add_batch(
   edit next: Years,
   years: Years,
-  row: SizeOdds,
+  batch: Batch,
   kind: InsuredKind,
   payments: Payments,
   claims_left: ClaimCount,
   reach: Money,
 ) {
-  proved require are_tidy(years, kind.policy.annual_limit), are_tidy(next, kind.policy.annual_limit)
-  proved require can_count_down(kind.risk, claims_left + 1)
-  proved require reach == cover_in_reach(kind, payments, claims_left)
-  proved require row.size <= largest_size(kind.risk.claim_sizes)
-  proved require keep_at_most(years, loss_so_far(kind.risk, claims_left + 1))
-  proved require keep_at_most(next, loss_so_far(kind.risk, claims_left))
-  claim are_tidy(next, kind.policy.annual_limit)
-  claim keep_at_most(next, loss_so_far(kind.risk, claims_left))
-  claim have_joined(next, old next, years.entry_list(), row, kind, payments, claims_left)
+  spec to_come = loss_to_come(kind, claims_left)
 
-  odds = to_weight(row.odds)
+  proved require batch.odds.value() > 0, can_go_on(next, kind, claims_left)
+  proved require are_tidy(years, kind.policy.annual_limit, batch.claims * batch.size + to_come)
+  proved require can_count_down(kind, claims_left)
+  proved require reach == cover_in_reach(kind, payments, claims_left)
+  claim can_go_on(next, kind, claims_left)
+  claim have_joined(next, old next, years.entry_list(), batch, kind, payments, claims_left)
+
   for at in 0..years.size {
+    invariant can_go_on(next, kind, claims_left)
     invariant have_joined(
       next,
       old next,
       years.entry_list()[..at],
-      row,
+      batch,
       kind,
       payments,
       claims_left,
     )
 
     progress = years.key_at(at)
-    shares = kind.policy.divide(row.size, progress.cover_left)
+    shares = kind.policy.divide(batch.size, progress.cover_left, batch.claims)
     kept = progress.kept + shares.company
     cover_left = cover_that_matters(progress.cover_left - shares.insurer, reach)
     proof merging_is_safe(kind, payments, claims_left, kept, progress.cover_left - shares.insurer)
-    add_weight(edit next, Progress { kept, cover_left }, years.value_at(at).mul(odds))
+    add_weight(edit next, Progress { kept, cover_left }, years.value_at(at).mul(batch.odds))
   }
 }
 
-// Returns the years after each has had one more claim, of every possible size.
-fn with_next_claim(
+// Adds each of `years` to `next`, after one more claim of every possible size.
+fn add_next_claim(
+  edit next: Years,
   years: Years,
   kind: InsuredKind,
   payments: Payments,
   claims_left: ClaimCount,
-) -> Years {
-  proved require are_tidy(years, kind.policy.annual_limit)
-  proved require can_count_down(kind.risk, claims_left + 1)
-  proved require keep_at_most(years, loss_so_far(kind.risk, claims_left + 1))
-  claim are_tidy(result, kind.policy.annual_limit)
-  claim keep_at_most(result, loss_so_far(kind.risk, claims_left))
+) {
+  proved require can_count_down(kind, claims_left)
+  proved require can_go_on(years, kind, claims_left + 1), can_go_on(next, kind, claims_left)
+  claim can_go_on(next, kind, claims_left)
   claim every sequel: Sequel {
-    outlook(sequel, kind, payments, result, claims_left)
-      == outlook(sequel, kind, payments, years, claims_left + 1)
+    spec view = View { sequel, kind, payments }
+    view.outlook(next, claims_left)
+      == view.outlook(old next, claims_left) + view.outlook(years, claims_left + 1)
   } by {
     sizes_can_go_first(View { sequel, kind, payments }, years.entry_list(), claims_left)
   }
 
   reach = cover_in_reach(kind, payments, claims_left)
-  var next = Years()
-  for at, row in kind.risk.claim_sizes {
-    invariant holds_sizes(next, years, kind.risk.claim_sizes[..at], kind, payments, claims_left)
+  sizes = kind.risk.claim_sizes
+  for at, row in sizes {
+    invariant can_go_on(next, kind, claims_left)
+    invariant holds_sizes(next, old next, years, sizes[..at], kind, payments, claims_left)
 
-    add_claim(edit next, years, row, kind, payments, claims_left, reach)
+    batch = Batch { size: row.size, claims: 1, odds: to_weight(row.odds) }
+    add_batch(edit next, years, batch, kind, payments, claims_left, reach)
   }
-
-  next
 }
 
 // Adds up the odds of each number of claims that a year can have.
@@ -183,44 +171,61 @@ fn sum_of_odds(sizes: [SizeOdds]) -> Nat {
   sum
 }
 
-// Counts down the claims that are still to come. A year with n claims joins when n are left, so
-// that years of every length share their remaining steps. `scale` makes up for the steps that it
-// missed, each of which multiplied the other years' weights by the sum of the size odds.
-fn finished_years(kind: InsuredKind, payments: Payments) -> Years {
-  proved require largest_loss(kind.risk) <= Int.max_value()
-  claim are_tidy(result, kind.policy.annual_limit)
+// Gives each of `starts` each number of claims that a year can have. Every claim will multiply a
+// year's weight by the sum of the size odds, so `scale` makes up for those that a shorter one
+// lacks.
+fn starting_layers(starts: Years, kind: InsuredKind, payments: Payments) -> Layers {
+  spec most = longest_year(kind.risk.claim_counts)
+
+  proved require can_count_down(kind, most), can_go_on(starts, kind, most)
+  claim can_all_go_on(result, kind, most)
   claim every sequel: Sequel {
-    outlook(sequel, kind, payments, result, 0)
-      == over_listed(sequel, kind, payments, possible_years(kind.risk))
-  } by {
-    every_year_is_listed(sequel, kind, payments)
+    spec view = View { sequel, kind, payments }
+    view.sum_of_layers(result.entry_list()) == view.over_starts(starts.entry_list())
   }
 
   risk = kind.risk
   count_odds = odds_by_count(risk.claim_counts)
   size_odds = sum_of_odds(risk.claim_sizes)
-  var years = Years(), scale = Nat.from_u64(1), claims_left = risk.most_claims()
+  var layers = Layers(), scale = Nat.from_u64(1), claims = risk.most_claims()
   loop {
-    invariant 0 <= claims_left <= risk.most_claims()
-    invariant are_tidy(years, kind.policy.annual_limit) and scale.value() > 0
-    invariant keep_at_most(years, loss_so_far(risk, claims_left))
-    invariant scale.value() == big.power(size_odds.value(), risk.most_claims() - claims_left)
-    invariant every sequel: Sequel {
-      outlook(sequel, kind, payments, years, claims_left)
-        == over_longer_years(sequel, kind, payments, claims_left)
+    if count_odds.get(claims) is some(odds) {
+      var layer = Years()
+      no_claims = Batch { size: 0, claims: 0, odds: odds.mul(scale) }
+      reach = cover_in_reach(kind, payments, claims)
+      add_batch(edit layer, starts, no_claims, kind, payments, claims, reach)
+      layers[claims] = layer
     }
 
-    if count_odds.get(claims_left) is some(odds) {
-      add_weight(edit years, starting_progress(kind, payments, claims_left), odds.mul(scale))
-    }
+    if claims == 0 { return layers }
 
-    proof years_join(kind, payments, claims_left)
-    if claims_left == 0 { return years }
-
-    claims_left -= 1
-    years = with_next_claim(years, kind, payments, claims_left)
+    claims -= 1
     scale = scale.mul(size_odds)
   }
+}
+
+// Counts down the claims that are still to come. A layer joins when its number are left, so that
+// years of every length share their remaining steps.
+fn count_down(take layers: Layers, kind: InsuredKind, payments: Payments) -> Years {
+  spec most = longest_year(kind.risk.claim_counts)
+
+  proved require can_count_down(kind, most), can_all_go_on(layers, kind, most)
+  claim can_go_on(result, kind, 0)
+  claim every sequel: Sequel {
+    spec view = View { sequel, kind, payments }
+    view.outlook(result, 0) == view.sum_of_layers((old layers).entry_list())
+  }
+
+  var claims_left = kind.risk.most_claims()
+  var years = layers.swap_remove(claims_left) else Years()
+  while claims_left > 0 {
+    claims_left -= 1
+    var next = layers.swap_remove(claims_left) else Years()
+    add_next_claim(edit next, years, kind, payments, claims_left)
+    years = next
+  }
+
+  years
 }
 
 // What an ending says was paid, when this much really was.
@@ -264,12 +269,15 @@ pub fn endings(kind: InsuredKind, payments: Payments) -> List<Ending> {
   claim every ending in result { ending.kept + ending.paid <= largest_loss(kind.risk) }
   claim stand_for_every_year(result, kind, payments)
 
-  listed = finished_years(kind, payments).map((progress, weight) => {
-    is_exhausted = progress.cover_left == 0
-    is_known = is_exhausted or payments is :exact
-    paid = if is_known { kind.policy.annual_limit - progress.cover_left } else { 0 }
-    Ending { kept: progress.kept, paid, is_exhausted, weight }
-  })
+  var starts = Years()
+  starts[Progress { kept: 0, cover_left: kind.policy.annual_limit }] = Nat.from_u64(1)
+  listed = count_down(starting_layers(starts, kind, payments), kind, payments)
+    .map((progress, weight) => {
+      is_exhausted = progress.cover_left == 0
+      is_known = is_exhausted or payments is :exact
+      paid = if is_known { kind.policy.annual_limit - progress.cover_left } else { 0 }
+      Ending { kept: progress.kept, paid, is_exhausted, weight }
+    })
 
   proof endings_are_within_bounds(kind, payments, listed)
   listed

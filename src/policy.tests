@@ -16,3 +16,9 @@ test "the cover that's left caps what the per-claim terms allow" {
   expect sample.divide(55, 50) == Shares { company: 10, insurer: 45 }
   expect sample.divide(500, 0) == Shares { company: 500, insurer: 0 }
 }
+
+test "each of several claims has its own deductible and limit, and they share the cover" {
+  expect sample.divide(500, 250, claims: 0) == Shares { company: 0, insurer: 0 }
+  expect sample.divide(500, 250, claims: 2) == Shares { company: 800, insurer: 200 }
+  expect sample.divide(500, 250, claims: 3) == Shares { company: 1250, insurer: 250 }
+}

@@ -19,51 +19,68 @@ spec fn View.ahead(self, claims: Int, kept: Int, cover_left: Int) -> Int {
   })
 }
 
-// The same, if a claim of this size comes before those.
-spec fn View.after(self, size: Int, claims: Int, kept: Int, cover_left: Int) -> Int {
-  paid = min(per_claim_payment(@kind.policy, size), cover_left)
-  @ahead(claims, kept + size - paid, cover_left - paid)
+// The same, if `count` claims of this size come before those.
+spec fn View.after(self, size: Int, count: Int, claims: Int, kept: Int, cover_left: Int) -> Int {
+  paid = min(count * per_claim_payment(@kind.policy, size), cover_left)
+  @ahead(claims, kept + count * size - paid, cover_left - paid)
 }
 
 spec fn View.sum_ahead(self, years: [MapEntry<Progress, Nat>], claims: Int) -> Int {
   years.sum(year => year.value.value() * @ahead(claims, year.key.kept, year.key.cover_left))
 }
 
-spec fn View.sum_after(self, years: [MapEntry<Progress, Nat>], size: Int, claims: Int) -> Int {
-  years.sum(year => year.value.value() * @after(size, claims, year.key.kept, year.key.cover_left))
+spec fn View.sum_after(
+  self,
+  years: [MapEntry<Progress, Nat>],
+  size: Int,
+  count: Int,
+  claims: Int,
+) -> Int {
+  years.sum(
+    year => year.value.value() * @after(size, count, claims, year.key.kept, year.key.cover_left)
+  )
 }
 
 // What these years will add to the answer, once each has had this many more claims.
-spec fn outlook(
-  sequel: Sequel,
-  kind: InsuredKind,
-  payments: Payments,
-  years: Years,
-  claims: Int,
-) -> Int {
-  View { sequel, kind, payments }.sum_ahead(years.entry_list(), claims)
+spec fn View.outlook(self, years: Years, claims: Int) -> Int {
+  @sum_ahead(years.entry_list(), claims)
 }
 
-// True if `next` holds `before`, and also each of `years` after a claim of this row's size.
+spec fn View.sum_of_layers(self, layers: [MapEntry<ClaimCount, Years>]) -> Int {
+  layers.sum(layer => @outlook(layer.value, layer.key))
+}
+
+// What these years will add to the answer, once each has had every possible year's claims.
+spec fn View.over_starts(self, starts: [MapEntry<Progress, Nat>]) -> Int {
+  starts.sum(
+    start => start.value.value() * @kind.risk.claim_counts.sum(row => {
+      before_any_claim(@kind.risk, row).weight
+        * @ahead(row.claims, start.key.kept, start.key.cover_left)
+    })
+  )
+}
+
+// True if `next` holds `before`, and also each of `years` after the batch.
 spec fn have_joined(
   next: Years,
   before: Years,
   years: [MapEntry<Progress, Nat>],
-  row: SizeOdds,
+  batch: Batch,
   kind: InsuredKind,
   payments: Payments,
   claims: Int,
 ) -> Bool {
   every sequel: Sequel {
-    spec added = row.odds * View { sequel, kind, payments }.sum_after(years, row.size, claims)
-    outlook(sequel, kind, payments, next, claims)
-      == outlook(sequel, kind, payments, before, claims) + added
+    spec view = View { sequel, kind, payments }
+    spec added = batch.odds.value() * view.sum_after(years, batch.size, batch.claims, claims)
+    view.outlook(next, claims) == view.outlook(before, claims) + added
   }
 }
 
-// True if `next` holds each of `years` after a claim of each of these sizes.
+// True if `next` holds `before`, and also each of `years` after a claim of each of these sizes.
 spec fn holds_sizes(
   next: Years,
+  before: Years,
   years: Years,
   sizes: [SizeOdds],
   kind: InsuredKind,
@@ -72,8 +89,9 @@ spec fn holds_sizes(
 ) -> Bool {
   every sequel: Sequel {
     spec view = View { sequel, kind, payments }
-    outlook(sequel, kind, payments, next, claims)
-      == sizes.sum(row => row.odds * view.sum_after(years.entry_list(), row.size, claims))
+    spec added =
+      sizes.sum(row => row.odds * view.sum_after(years.entry_list(), row.size, 1, claims))
+    view.outlook(next, claims) == view.outlook(before, claims) + added
   }
 }
 
@@ -83,32 +101,6 @@ spec fn holds_counts(sums: Map<ClaimCount, Nat>, counts: [CountOdds]) -> Bool {
     spec odds = counts.sum(row => if row.claims == claims { row.odds } else { 0 })
     if sums.get(claims) is some(sum) { sum.value() == odds and odds > 0 } else { odds == 0 }
   }
-}
-
-// The part of `over_listed` that comes from years with more than this many claims.
-spec fn over_longer_years(
-  sequel: Sequel,
-  kind: InsuredKind,
-  payments: Payments,
-  claims: Int,
-) -> Int {
-  kind.risk.claim_counts.sum(row => if row.claims > claims {
-    over_listed(sequel, kind, payments, years_with_count(kind.risk, row))
-  } else {
-    0
-  })
-}
-
-proof fn every_year_is_listed(sequel: Sequel, kind: InsuredKind, payments: Payments) {
-  spec counts = kind.risk.claim_counts
-  claim over_longer_years(sequel, kind, payments, -1)
-    == over_listed(sequel, kind, payments, possible_years(kind.risk))
-
-  sum_of_pieces(
-    counts,
-    row => years_with_count(kind.risk, row),
-    year => weighted_answer(sequel, kind, payments, year),
-  )
 }
 
 // Using up the cover claim by claim is the same as applying the annual limit at year's end.
@@ -130,7 +122,7 @@ proof fn limit_can_wait(view: View, start: Year, claims: Int) {
         sequences(start.with_claim(row), sizes, claims - 1),
       )
         == start.weight
-          * (row.odds * view.after(row.size, claims - 1, start.loss() - paid, cover_left))
+          * (row.odds * view.after(row.size, 1, claims - 1, start.loss() - paid, cover_left))
     } by {
       limit_can_wait(view, start.with_claim(row), claims - 1)
     }
@@ -143,7 +135,7 @@ proof fn limit_can_wait(view: View, start: Year, claims: Int) {
     sum_scaled(
       sizes,
       start.weight,
-      row => row.odds * view.after(row.size, claims - 1, start.loss() - paid, cover_left),
+      row => row.odds * view.after(row.size, 1, claims - 1, start.loss() - paid, cover_left),
       row => over_listed(
         view.sequel,
         view.kind,
@@ -174,7 +166,7 @@ proof fn spare_cover_is_irrelevant(
 
   if claims > 0 {
     prove every row in view.kind.risk.claim_sizes {
-      view.after(row.size, claims - 1, kept, a) == view.after(row.size, claims - 1, kept, b)
+      view.after(row.size, 1, claims - 1, kept, a) == view.after(row.size, 1, claims - 1, kept, b)
     } by {
       spec paid = per_claim_payment(view.kind.policy, row.size)
       spare_cover_is_irrelevant(
@@ -225,24 +217,25 @@ proof fn merging_is_safe(
 
 // What one year adds if its next claim has one row's size.
 spec fn View.cell(self, row: SizeOdds, year: MapEntry<Progress, Nat>, claims: Int) -> Int {
-  row.odds * year.value.value() * @after(row.size, claims, year.key.kept, year.key.cover_left)
+  row.odds * year.value.value() * @after(row.size, 1, claims, year.key.kept, year.key.cover_left)
 }
 
 // Taking each size across all the years is the same as taking each year across all the sizes.
 proof fn sizes_can_go_first(view: View, years: [MapEntry<Progress, Nat>], claims: Int) {
   require claims >= 0
-  claim view.kind.risk.claim_sizes.sum(row => row.odds * view.sum_after(years, row.size, claims))
+  claim view.kind.risk.claim_sizes.sum(row => row.odds * view.sum_after(years, row.size, 1, claims))
     == view.sum_ahead(years, claims + 1)
 
   spec sizes = view.kind.risk.claim_sizes
   prove every row in sizes {
-    row.odds * view.sum_after(years, row.size, claims)
+    row.odds * view.sum_after(years, row.size, 1, claims)
       == years.sum(year => view.cell(row, year, claims))
   } by {
     sum_scaled(
       years,
       row.odds,
-      year => year.value.value() * view.after(row.size, claims, year.key.kept, year.key.cover_left),
+      year => year.value.value()
+        * view.after(row.size, 1, claims, year.key.kept, year.key.cover_left),
       year => view.cell(row, year, claims),
     )
   }
@@ -254,7 +247,7 @@ proof fn sizes_can_go_first(view: View, years: [MapEntry<Progress, Nat>], claims
     sum_scaled(
       sizes,
       year.value.value(),
-      row => row.odds * view.after(row.size, claims, year.key.kept, year.key.cover_left),
+      row => row.odds * view.after(row.size, 1, claims, year.key.kept, year.key.cover_left),
       row => view.cell(row, year, claims),
     )
   }
@@ -263,66 +256,36 @@ proof fn sizes_can_go_first(view: View, years: [MapEntry<Progress, Nat>], claims
     sizes,
     years,
     (row, year) => view.cell(row, year, claims),
-    row => row.odds * view.sum_after(years, row.size, claims),
+    row => row.odds * view.sum_after(years, row.size, 1, claims),
     year => year.value.value() * view.ahead(claims + 1, year.key.kept, year.key.cover_left),
   )
 }
 
-// What the years with exactly this many claims add.
-proof fn years_join(kind: InsuredKind, payments: Payments, claims: Int) {
-  spec risk = kind.risk
-  spec limit = kind.policy.annual_limit
-  spec scale = big.power(risk.claim_sizes.sum(size => size.odds), risk.most_claims() - claims)
-  spec odds = risk.claim_counts.sum(row => if row.claims == claims { row.odds } else { 0 })
-  claim every sequel: Sequel {
-    spec added = odds * scale * View { sequel, kind, payments }.ahead(claims, 0, limit)
-    over_longer_years(sequel, kind, payments, claims - 1)
-      == over_longer_years(sequel, kind, payments, claims) + added
-  } by {
-    spec view = View { sequel, kind, payments }
-    prove every row in risk.claim_counts {
-      if row.claims == claims {
-        over_listed(sequel, kind, payments, years_with_count(risk, row))
-          == scale * view.ahead(claims, 0, limit) * row.odds
-      }
-    } by {
-      limit_can_wait(view, before_any_claim(risk, row), claims)
-    }
-
-    sum_scaled(
-      risk.claim_counts,
-      scale * view.ahead(claims, 0, limit),
-      row => if row.claims == claims { row.odds } else { 0 },
-      row => if row.claims == claims {
-        over_listed(sequel, kind, payments, years_with_count(risk, row))
-      } else {
-        0
-      },
-    )
-  }
+// True if years with this progress can happen under this annual limit, and have room in 64 bits for
+// the loss that's still to come.
+spec fn is_tidy(progress: Progress, weight: Nat, limit: Int, to_come: Int) -> Bool {
+  weight.value() > 0 and progress.cover_left <= limit and progress.kept + to_come <= Int.max_value()
 }
 
-// True if years with this progress can happen, under this annual limit.
-spec fn is_tidy(progress: Progress, weight: Nat, limit: Int) -> Bool {
-  weight.value() > 0 and progress.cover_left <= limit
+spec fn are_tidy(years: Years, limit: Int, to_come: Int) -> Bool {
+  every progress, weight in years { is_tidy(progress, weight, limit, to_come) }
 }
 
-spec fn are_tidy(years: Years, limit: Int) -> Bool {
-  every progress, weight in years { is_tidy(progress, weight, limit) }
+// The most that this many claims can lose.
+spec fn loss_to_come(kind: InsuredKind, claims: Int) -> Int {
+  claims * largest_size(kind.risk.claim_sizes)
 }
 
-// True if a year can have this many claims still to come, and its losses fit in 64 bits.
-spec fn can_count_down(risk: Risk, claims_left: Int) -> Bool {
-  claims_left <= longest_year(risk.claim_counts) and largest_loss(risk) <= Int.max_value()
+spec fn can_count_down(kind: InsuredKind, claims: Int) -> Bool {
+  loss_to_come(kind, claims) <= Int.max_value()
 }
 
-// The most that a year can have lost while this many claims are still to come.
-spec fn loss_so_far(risk: Risk, claims_left: Int) -> Int {
-  (longest_year(risk.claim_counts) - claims_left) * largest_size(risk.claim_sizes)
+spec fn can_go_on(years: Years, kind: InsuredKind, claims: Int) -> Bool {
+  are_tidy(years, kind.policy.annual_limit, loss_to_come(kind, claims))
 }
 
-spec fn keep_at_most(years: Years, most: Int) -> Bool {
-  every progress, _ in years { progress.kept <= most }
+spec fn can_all_go_on(layers: Layers, kind: InsuredKind, most_claims: Int) -> Bool {
+  every claims, years in layers { claims <= most_claims and can_go_on(years, kind, claims) }
 }
 
 // An ending that lost more than any year can would count towards the odds of doing so, which are 0.
