@@ -3,9 +3,10 @@
 // Weights are big integers, because each further claim multiplies their total by the sum of the
 // size odds.
 
-part proofs/countdown
+part largest_first, proofs/countdown, proofs/largest_first
 
 import big { Nat }
+import parallel
 import ./definition {
   Question, Year, sum_of_pieces, before_any_claim, years_are_within_bounds, largest_loss,
   largest_size, longest_year, per_claim_payment, possible_years, sequences, years_with_count,
@@ -271,13 +272,14 @@ pub fn endings(kind: InsuredKind, payments: Payments) -> List<Ending> {
 
   var starts = Years()
   starts[Progress { kept: 0, cover_left: kind.policy.annual_limit }] = Nat.from_u64(1)
-  listed = count_down(starting_layers(starts, kind, payments), kind, payments)
-    .map((progress, weight) => {
-      is_exhausted = progress.cover_left == 0
-      is_known = is_exhausted or payments is :exact
-      paid = if is_known { kind.policy.annual_limit - progress.cover_left } else { 0 }
-      Ending { kept: progress.kept, paid, is_exhausted, weight }
-    })
+  var layers = starting_layers(starts, kind, payments)
+  rest = take_largest_sizes(edit layers, kind, payments)
+  listed = count_down(layers, rest, payments).map((progress, weight) => {
+    is_exhausted = progress.cover_left == 0
+    is_known = is_exhausted or payments is :exact
+    paid = if is_known { kind.policy.annual_limit - progress.cover_left } else { 0 }
+    Ending { kept: progress.kept, paid, is_exhausted, weight }
+  })
 
   proof endings_are_within_bounds(kind, payments, listed)
   listed
