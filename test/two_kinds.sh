@@ -69,3 +69,18 @@ cmp out expected
 two_kinds "$ten" "$lower" "$ten" "$usual" > lower.json
 run compare lower.json > out
 expect_line 'B 300,000 1,104,387.81 3,338,000 17,300,000 1.25% within'
+
+# The kinds needn't be alike in their sizes, odds or terms, and either may come first.
+in_both_orders() {
+  two_kinds "$1" "$2" "$3" "$4" > first.json
+  two_kinds "$3" "$4" "$1" "$2" > second.json
+  shift 4
+  run "$@" first.json > out
+  run "$@" second.json > expected
+  cmp out expected
+}
+
+for sizes in '1 3 4 12 20 60 150 300 400 900' '2 6 8 15 30 40 75 200 350 800'; do
+  in_both_orders "$(risk 30 '1 + n * (most - n)' "$sizes")" "$usual" "$thirty" "$usual" distribution
+  in_both_orders "$(risk 8 '20 - n' "$sizes")" "$lower" "$ten" "$usual" compare
+done
