@@ -20,9 +20,9 @@ import ./risk { ClaimCount, CountOdds, Odds, Risk, SizeOdds }
 // the kind's annual limit has been paid, even if it's 0.
 pub data Ending { kept: Money, paid: Money, is_exhausted: Bool, weight: Nat }
 
-// Whether endings have to say what the insurer paid. With `only_at_limit`, `paid` is 0 unless the
-// limit ran out, which lets far more years be counted together.
-pub type Payments = exact | only_at_limit
+// An ending only says what the insurer paid if at most this much of the kind's limit is left.
+// Otherwise `paid` is 0, which lets far more years be counted together.
+pub type Horizon = Money
 
 // All that matters about the claims so far. Years with equal progress are counted together.
 type Progress { kept: Money, cover_left: Money }
@@ -61,15 +61,12 @@ pub fn most_owed(kind: InsuredKind, claims: ClaimCount) -> Money {
   claims * kind.policy.owed(kind.risk.largest_claim())
 }
 
-// Amounts of cover have to be told apart up to this one. Unless payments are exact, that's the most
-// that the claims still to come could use.
-fn cover_in_reach(kind: InsuredKind, payments: Payments, claims_left: ClaimCount) -> Money {
+// Amounts of cover have to be told apart up to this one, which is the most that the claims still to
+// come could bring within the horizon.
+fn cover_in_reach(kind: InsuredKind, horizon: Horizon, claims_left: ClaimCount) -> Money {
   proved require can_count_down(kind, claims_left)
 
-  match payments {
-    :exact => kind.policy.annual_limit
-    :only_at_limit => most_owed(kind, claims_left)
-  }
+  Money(min(i128(most_owed(kind, claims_left)) + horizon, i128(kind.policy.annual_limit)))
 }
 
 // Every amount of cover above `reach` ends the same way, so one stands for them all, which lets far
@@ -85,7 +82,7 @@ fn add_batch(
   years: Years,
   batch: Batch,
   kind: InsuredKind,
-  payments: Payments,
+  horizon: Horizon,
   claims_left: ClaimCount,
   reach: Money,
 ) {
@@ -94,9 +91,9 @@ fn add_batch(
   proved require batch.odds.value() > 0, can_go_on(next, kind, claims_left)
   proved require are_tidy(years, kind.policy.annual_limit, batch.claims * batch.size + to_come)
   proved require can_count_down(kind, claims_left)
-  proved require reach == cover_in_reach(kind, payments, claims_left)
+  proved require reach == cover_in_reach(kind, horizon, claims_left)
   claim can_go_on(next, kind, claims_left)
-  claim have_joined(next, old next, years.entry_list(), batch, kind, payments, claims_left)
+  claim have_joined(next, old next, years.entry_list(), batch, kind, horizon, claims_left)
 
   for at in 0..years.size {
     invariant can_go_on(next, kind, claims_left)
@@ -106,7 +103,7 @@ fn add_batch(
       years.entry_list()[..at],
       batch,
       kind,
-      payments,
+      horizon,
       claims_left,
     )
 
@@ -114,7 +111,7 @@ fn add_batch(
     shares = kind.policy.divide(batch.size, progress.cover_left, batch.claims)
     kept = progress.kept + shares.company
     cover_left = cover_that_matters(progress.cover_left - shares.insurer, reach)
-    proof merging_is_safe(kind, payments, claims_left, kept, progress.cover_left - shares.insurer)
+    proof merging_is_safe(kind, horizon, claims_left, kept, progress.cover_left - shares.insurer)
     add_weight(edit next, Progress { kept, cover_left }, years.value_at(at).mul(batch.odds))
   }
 }
@@ -124,28 +121,28 @@ fn add_next_claim(
   edit next: Years,
   years: Years,
   kind: InsuredKind,
-  payments: Payments,
+  horizon: Horizon,
   claims_left: ClaimCount,
 ) {
   proved require can_count_down(kind, claims_left)
   proved require can_go_on(years, kind, claims_left + 1), can_go_on(next, kind, claims_left)
   claim can_go_on(next, kind, claims_left)
   claim every sequel: Sequel {
-    spec view = View { sequel, kind, payments }
+    spec view = View { sequel, kind, horizon }
     view.outlook(next, claims_left)
       == view.outlook(old next, claims_left) + view.outlook(years, claims_left + 1)
   } by {
-    sizes_can_go_first(View { sequel, kind, payments }, years.entry_list(), claims_left)
+    sizes_can_go_first(View { sequel, kind, horizon }, years.entry_list(), claims_left)
   }
 
-  reach = cover_in_reach(kind, payments, claims_left)
+  reach = cover_in_reach(kind, horizon, claims_left)
   sizes = kind.risk.claim_sizes
   for at, row in sizes {
     invariant can_go_on(next, kind, claims_left)
-    invariant holds_sizes(next, old next, years, sizes[..at], kind, payments, claims_left)
+    invariant holds_sizes(next, old next, years, sizes[..at], kind, horizon, claims_left)
 
     batch = Batch { size: row.size, claims: 1, odds: to_weight(row.odds) }
-    add_batch(edit next, years, batch, kind, payments, claims_left, reach)
+    add_batch(edit next, years, batch, kind, horizon, claims_left, reach)
   }
 }
 
@@ -175,13 +172,13 @@ fn sum_of_odds(sizes: [SizeOdds]) -> Nat {
 // Gives each of `starts` each number of claims that a year can have. Every claim will multiply a
 // year's weight by the sum of the size odds, so `scale` makes up for those that a shorter one
 // lacks.
-fn starting_layers(starts: Years, kind: InsuredKind, payments: Payments) -> Layers {
+fn starting_layers(starts: Years, kind: InsuredKind, horizon: Horizon) -> Layers {
   spec most = longest_year(kind.risk.claim_counts)
 
   proved require can_count_down(kind, most), can_go_on(starts, kind, most)
   claim can_all_go_on(result, kind, most)
   claim every sequel: Sequel {
-    spec view = View { sequel, kind, payments }
+    spec view = View { sequel, kind, horizon }
     view.sum_of_layers(result.entry_list()) == view.over_starts(starts.entry_list())
   }
 
@@ -193,8 +190,8 @@ fn starting_layers(starts: Years, kind: InsuredKind, payments: Payments) -> Laye
     if count_odds.get(claims) is some(odds) {
       var layer = Years()
       no_claims = Batch { size: 0, claims: 0, odds: odds.mul(scale) }
-      reach = cover_in_reach(kind, payments, claims)
-      add_batch(edit layer, starts, no_claims, kind, payments, claims, reach)
+      reach = cover_in_reach(kind, horizon, claims)
+      add_batch(edit layer, starts, no_claims, kind, horizon, claims, reach)
       layers[claims] = layer
     }
 
@@ -207,13 +204,13 @@ fn starting_layers(starts: Years, kind: InsuredKind, payments: Payments) -> Laye
 
 // Counts down the claims that are still to come. A layer joins when its number are left, so that
 // years of every length share their remaining steps.
-fn count_down(take layers: Layers, kind: InsuredKind, payments: Payments) -> Years {
+fn count_down(take layers: Layers, kind: InsuredKind, horizon: Horizon) -> Years {
   spec most = longest_year(kind.risk.claim_counts)
 
   proved require can_count_down(kind, most), can_all_go_on(layers, kind, most)
   claim can_go_on(result, kind, 0)
   claim every sequel: Sequel {
-    spec view = View { sequel, kind, payments }
+    spec view = View { sequel, kind, horizon }
     view.outlook(result, 0) == view.sum_of_layers((old layers).entry_list())
   }
 
@@ -222,7 +219,7 @@ fn count_down(take layers: Layers, kind: InsuredKind, payments: Payments) -> Yea
   while claims_left > 0 {
     claims_left -= 1
     var next = layers.swap_remove(claims_left) else Years()
-    add_next_claim(edit next, years, kind, payments, claims_left)
+    add_next_claim(edit next, years, kind, horizon, claims_left)
     years = next
   }
 
@@ -230,25 +227,19 @@ fn count_down(take layers: Layers, kind: InsuredKind, payments: Payments) -> Yea
 }
 
 // What an ending says was paid, when this much really was.
-pub spec fn reported(paid: Int, policy: Policy, payments: Payments) -> Int {
-  if payments is :exact or paid == policy.annual_limit { paid } else { 0 }
+pub spec fn reported(paid: Int, policy: Policy, horizon: Horizon) -> Int {
+  if policy.annual_limit - paid <= horizon { paid } else { 0 }
 }
 
-spec fn weighted_answer(sequel: Sequel, kind: InsuredKind, payments: Payments, year: Year) -> Int {
+spec fn weighted_answer(sequel: Sequel, kind: InsuredKind, horizon: Horizon, year: Year) -> Int {
   paid = year.payment(kind.policy)
   is_exhausted = paid == kind.policy.annual_limit
-  year.weight
-    * sequel.after(year.loss() - paid, reported(paid, kind.policy, payments), is_exhausted)
+  year.weight * sequel.after(year.loss() - paid, reported(paid, kind.policy, horizon), is_exhausted)
 }
 
 // Adds up what the rest of the year makes of each of these years of the kind.
-pub spec fn over_listed(
-  sequel: Sequel,
-  kind: InsuredKind,
-  payments: Payments,
-  years: [Year],
-) -> Int {
-  years.sum(year => weighted_answer(sequel, kind, payments, year))
+pub spec fn over_listed(sequel: Sequel, kind: InsuredKind, horizon: Horizon, years: [Year]) -> Int {
+  years.sum(year => weighted_answer(sequel, kind, horizon, year))
 }
 
 pub spec fn over_endings(sequel: Sequel, endings: [Ending]) -> Int {
@@ -258,29 +249,29 @@ pub spec fn over_endings(sequel: Sequel, endings: [Ending]) -> Int {
 }
 
 // True if, whatever the other kinds do, these endings give the same answers as the kind's years.
-pub spec fn stand_for_every_year(endings: [Ending], kind: InsuredKind, payments: Payments) -> Bool {
+pub spec fn stand_for_every_year(endings: [Ending], kind: InsuredKind, horizon: Horizon) -> Bool {
   every sequel: Sequel {
-    over_endings(sequel, endings) == over_listed(sequel, kind, payments, possible_years(kind.risk))
+    over_endings(sequel, endings) == over_listed(sequel, kind, horizon, possible_years(kind.risk))
   }
 }
 
-pub fn endings(kind: InsuredKind, payments: Payments) -> List<Ending> {
+pub fn endings(kind: InsuredKind, horizon: Horizon) -> List<Ending> {
   proved require largest_loss(kind.risk) <= Int.max_value()
   claim every ending in result { ending.weight.value() > 0 }
   claim every ending in result { ending.kept + ending.paid <= largest_loss(kind.risk) }
-  claim stand_for_every_year(result, kind, payments)
+  claim stand_for_every_year(result, kind, horizon)
 
   var starts = Years()
   starts[Progress { kept: 0, cover_left: kind.policy.annual_limit }] = Nat.from_u64(1)
-  var layers = starting_layers(starts, kind, payments)
-  rest = take_largest_sizes(edit layers, kind, payments)
-  listed = count_down(layers, rest, payments).map((progress, weight) => {
+  var layers = starting_layers(starts, kind, horizon)
+  rest = take_largest_sizes(edit layers, kind, horizon)
+  listed = count_down(layers, rest, horizon).map((progress, weight) => {
     is_exhausted = progress.cover_left == 0
-    is_known = is_exhausted or payments is :exact
+    is_known = progress.cover_left <= horizon
     paid = if is_known { kind.policy.annual_limit - progress.cover_left } else { 0 }
     Ending { kept: progress.kept, paid, is_exhausted, weight }
   })
 
-  proof endings_are_within_bounds(kind, payments, listed)
+  proof endings_are_within_bounds(kind, horizon, listed)
   listed
 }

@@ -6,7 +6,7 @@
 part proofs/distribution
 
 import big { Nat }
-import ./countdown { Ending, Payments, most_owed, over_endings, over_listed, reported }
+import ./countdown { Ending, Horizon, most_owed, over_endings, over_listed, reported }
 import ./definition {
   Question, Totals, Year, answer, largest_loss, largest_owed, largest_total, nothing_yet,
   over_kinds, over_years, possible_years, some_year_happens, years_are_within_bounds,
@@ -63,17 +63,23 @@ fn ample_cover(kind: InsuredKind) -> i128 {
   i128(min(most_owed(kind, kind.risk.most_claims()), kind.policy.annual_limit)) + 1
 }
 
-// What a kind pays short of its own limit only matters if it could help to reach the quote's. With
-// one kind under one limit it never can, and leaving it out saves most of the work.
-fn payments_needed(years: Years, kind: InsuredKind, ample_later: i128) -> Payments {
-  proved require largest_loss(kind.risk) <= Int.max_value(), 0 <= ample_later < 1 << 64
-  claim result is :exact
-    or every standing, _ in years { can_ignore_payments(standing, kind, ample_later) }
+// What a kind pays short of its own limit only matters if it could help to reach the quote's, so
+// it doesn't while ample cover is left for the later kinds. With one kind it never does.
+fn Standing.horizon(self, kind: InsuredKind, ample_later: i128) -> Horizon {
+  proved require 0 <= ample_later < 1 << 64
+  claim is_far_enough(result, self, kind, ample_later)
 
-  most_short_of_limit = min(most_owed(kind, kind.risk.most_claims()), kind.policy.annual_limit - 1)
-  could_matter =
-    years.any((standing, _) => standing.cover_left <= most_short_of_limit + ample_later)
-  if could_matter { :exact } else { :only_at_limit }
+  limit = i128(kind.policy.annual_limit)
+  Horizon(min(max(limit + ample_later - @cover_left, 0), limit))
+}
+
+fn widest_horizon(years: Years, kind: InsuredKind, ample_later: i128) -> Horizon {
+  proved require 0 <= ample_later < 1 << 64
+  claim every standing, _ in years { is_far_enough(result, standing, kind, ample_later) }
+
+  var widest: Horizon = 0
+  for standing, _ in years { widest = max(widest, standing.horizon(kind, ample_later)) }
+  widest
 }
 
 // Applies what's left of the quote's limit to a year of one more kind.
@@ -140,8 +146,8 @@ fn with_kind(years: Years, kinds: [InsuredKind], at: Size, ample_later: i128) ->
   spec later = kinds[at + 1..]
   spec most_kept = largest_total(kinds[..at + 1])
   prove most_kept <= largest_total(kinds)
-  payments = payments_needed(years, kinds[at], ample_later)
-  endings = countdown.endings(kinds[at], payments)
+  horizon = widest_horizon(years, kinds[at], ample_later)
+  endings = countdown.endings(kinds[at], horizon)
   var next = Years()
   for done in 0..years.size {
     invariant every question: Question {
@@ -150,7 +156,7 @@ fn with_kind(years: Years, kinds: [InsuredKind], at: Size, ample_later: i128) ->
     }
 
     standing = years.key_at(done)
-    proof payments_are_enough(standing, kinds[at..], payments)
+    proof horizon_is_enough(standing, kinds[at..], horizon)
     add_endings(
       edit next,
       standing,
@@ -172,8 +178,9 @@ fn finished_years(insurance: Insurance) -> Years {
     sum_ahead(question, [], result.entry_list()) == over_years(question, insurance)
   }
 
-  kinds = insurance.kinds
   limit = insurance.annual_limit
+  kinds = insurance.kinds.map(kind => kind.within(limit))
+  proof higher_limits_are_idle(insurance.kinds, kinds, limit)
   proof amounts_are_bounded(kinds)
   var ample: i128 = 0
   for at, kind in kinds {

@@ -12,3 +12,10 @@ pub data Insurance { kinds: List<InsuredKind>, annual_limit: Money }
 pub fn InsuredKind.alone(take self) -> Insurance {
   Insurance { annual_limit: @policy.annual_limit, kinds: [self] }
 }
+
+// The same kind, with an annual limit that's no higher than the quote's. It's paid just the same,
+// but its years can be counted together as soon as they reach that limit.
+pub fn InsuredKind.within(self, quote_limit: Money) -> InsuredKind {
+  annual_limit = min(@policy.annual_limit, quote_limit)
+  InsuredKind { risk: @risk, policy: Policy { ..@policy, annual_limit } }
+}

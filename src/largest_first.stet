@@ -37,10 +37,10 @@ fn layer_after(
   row: SizeOdds,
   triangle: [List<Nat>],
   rest: InsuredKind,
-  payments: Payments,
+  horizon: Horizon,
   claims_left: ClaimCount,
 ) -> Years {
-  reach = cover_in_reach(rest, payments, claims_left)
+  reach = cover_in_reach(rest, horizon, claims_left)
   var next = Years()
   for at in 0..layers.size {
     claims = layers.key_at(at)
@@ -52,17 +52,17 @@ fn layer_after(
       odds: triangle[claims][claims_left],
     }
 
-    add_batch(edit next, layers.value_at(at), batch, rest, payments, claims_left, reach)
+    add_batch(edit next, layers.value_at(at), batch, rest, horizon, claims_left, reach)
   }
 
   next
 }
 
 // Returns the layers once each year has had all its claims of this row's size.
-fn with_size(layers: Layers, row: SizeOdds, rest: InsuredKind, payments: Payments) -> Layers {
+fn with_size(layers: Layers, row: SizeOdds, rest: InsuredKind, horizon: Horizon) -> Layers {
   triangle = ways_triangle(row.odds, rest.risk.most_claims())
   listed = parallel.filled_by(triangle.size, claims_left => {
-    layer_after(layers, row, triangle, rest, payments, claims_left)
+    layer_after(layers, row, triangle, rest, horizon, claims_left)
   })
 
   var next = Layers()
@@ -81,14 +81,14 @@ fn steps_for_size(layers: Layers, risk: Risk) -> F64 {
 // How many steps may go to the largest sizes, of the `size_count` that the kind began with. Beyond
 // an instant's worth, it's a few times the fewest that the countdown could have taken, so that a
 // plan which gains nothing loses little. These numbers were found by timing, and change no answer.
-fn steps_allowed(layers: Layers, rest: InsuredKind, payments: Payments, size_count: Size) -> F64 {
+fn steps_allowed(layers: Layers, rest: InsuredKind, horizon: Horizon, size_count: Size) -> F64 {
   proved require can_all_go_on(layers, rest, longest_year(rest.risk.claim_counts))
   proved require can_count_down(rest, longest_year(rest.risk.claim_counts))
 
   var unfinished = 0.0, in_reach = 0.0
   for claims, years in layers {
     if claims == 0 { continue }
-    reach = cover_in_reach(rest, payments, claims)
+    reach = cover_in_reach(rest, horizon, claims)
     unfinished += F64(years.size)
     in_reach += F64(years.count((progress, _) => 0 < progress.cover_left <= reach))
   }
@@ -99,15 +99,15 @@ fn steps_allowed(layers: Layers, rest: InsuredKind, payments: Payments, size_cou
 
 // Gives the years their claims of the largest sizes, for as long as that seems worth it, and
 // returns the kind with the sizes that are left.
-fn take_largest_sizes(edit layers: Layers, kind: InsuredKind, payments: Payments) -> InsuredKind {
+fn take_largest_sizes(edit layers: Layers, kind: InsuredKind, horizon: Horizon) -> InsuredKind {
   var rest = kind, steps = 0.0
   while rest.risk.claim_sizes.size > 1 {
     steps += steps_for_size(layers, rest.risk)
-    if steps > steps_allowed(layers, rest, payments, kind.risk.claim_sizes.size) { break }
+    if steps > steps_allowed(layers, rest, horizon, kind.risk.claim_sizes.size) { break }
 
     at = rest.risk.claim_sizes.find_max_by(row => row.size) else never
     row = rest.risk.claim_sizes.remove(at)
-    layers = with_size(layers, row, rest, payments)
+    layers = with_size(layers, row, rest, horizon)
   }
 
   rest

@@ -59,3 +59,12 @@ for _ in 1 2 3 4 5 6; do
   paid=$(( 30 * claim_limit < annual_limit ? 30 * claim_limit : annual_limit ))
   [ "$(awk '$1 == "B" { print $5 }' out | tr -d ,)" = $(( 30300000 - paid )) ]
 done
+
+# The first plan again, written with one kind that has no annual limit but the quote's.
+compare 30 1163 232600 3489000
+mv out expected
+sed -e 's/"claim_counts"/"kinds": [{"name": "Fire", &/' -e 's/^  ],$/]}],/' \
+  -e 's/"deductible".*"claim_limit": [0-9]*/"cover": [{"kind": "Fire", &, "annual_limit": 1000000000}]/' \
+  plan.json > kinds.json
+timeout 15 "$PROGRAM" compare kinds.json > out || [ $? = 1 ]
+cmp out expected

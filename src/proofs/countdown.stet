@@ -2,14 +2,14 @@
 part of countdown
 
 // One kind, and what the rest of the year will make of it.
-spec data View { sequel: Sequel, kind: InsuredKind, payments: Payments }
+spec data View { sequel: Sequel, kind: InsuredKind, horizon: Horizon }
 
 // Adds up the answers for every way that a year can go on, with `claims` still to come.
 spec fn View.ahead(self, claims: Int, kept: Int, cover_left: Int) -> Int {
   decreases claims
 
   if claims <= 0 {
-    paid = reported(@kind.policy.annual_limit - cover_left, @kind.policy, @payments)
+    paid = reported(@kind.policy.annual_limit - cover_left, @kind.policy, @horizon)
     return @sequel.after(kept, paid, cover_left == 0)
   }
 
@@ -67,11 +67,11 @@ spec fn have_joined(
   years: [MapEntry<Progress, Nat>],
   batch: Batch,
   kind: InsuredKind,
-  payments: Payments,
+  horizon: Horizon,
   claims: Int,
 ) -> Bool {
   every sequel: Sequel {
-    spec view = View { sequel, kind, payments }
+    spec view = View { sequel, kind, horizon }
     spec added = batch.odds.value() * view.sum_after(years, batch.size, batch.claims, claims)
     view.outlook(next, claims) == view.outlook(before, claims) + added
   }
@@ -84,11 +84,11 @@ spec fn holds_sizes(
   years: Years,
   sizes: [SizeOdds],
   kind: InsuredKind,
-  payments: Payments,
+  horizon: Horizon,
   claims: Int,
 ) -> Bool {
   every sequel: Sequel {
-    spec view = View { sequel, kind, payments }
+    spec view = View { sequel, kind, horizon }
     spec added =
       sizes.sum(row => row.odds * view.sum_after(years.entry_list(), row.size, 1, claims))
     view.outlook(next, claims) == view.outlook(before, claims) + added
@@ -110,7 +110,7 @@ proof fn limit_can_wait(view: View, start: Year, claims: Int) {
   spec sizes = view.kind.risk.claim_sizes
   spec paid = start.payment(view.kind.policy)
   spec cover_left = view.kind.policy.annual_limit - paid
-  claim over_listed(view.sequel, view.kind, view.payments, sequences(start, sizes, claims))
+  claim over_listed(view.sequel, view.kind, view.horizon, sequences(start, sizes, claims))
     == start.weight * view.ahead(claims, start.loss() - paid, cover_left)
 
   if claims > 0 {
@@ -118,7 +118,7 @@ proof fn limit_can_wait(view: View, start: Year, claims: Int) {
       over_listed(
         view.sequel,
         view.kind,
-        view.payments,
+        view.horizon,
         sequences(start.with_claim(row), sizes, claims - 1),
       )
         == start.weight
@@ -130,7 +130,7 @@ proof fn limit_can_wait(view: View, start: Year, claims: Int) {
     sum_of_pieces(
       sizes,
       row => sequences(start.with_claim(row), sizes, claims - 1),
-      year => weighted_answer(view.sequel, view.kind, view.payments, year),
+      year => weighted_answer(view.sequel, view.kind, view.horizon, year),
     )
     sum_scaled(
       sizes,
@@ -139,14 +139,15 @@ proof fn limit_can_wait(view: View, start: Year, claims: Int) {
       row => over_listed(
         view.sequel,
         view.kind,
-        view.payments,
+        view.horizon,
         sequences(start.with_claim(row), sizes, claims - 1),
       ),
     )
   }
 }
 
-// Any two amounts of cover that the remaining claims can't use up lead to the same answers.
+// Any two amounts of cover that the remaining claims can't bring within the horizon lead to the
+// same answers.
 proof fn spare_cover_is_irrelevant(
   view: View,
   claims: Int,
@@ -156,8 +157,7 @@ proof fn spare_cover_is_irrelevant(
   b: Int,
 ) {
   decreases claims
-  require view.payments is :only_at_limit
-  require claims >= 0, most_each >= 0, a > claims * most_each, b > claims * most_each
+  require claims >= 0, most_each >= 0, min(a, b) > claims * most_each + view.horizon
   require every row in view.kind.risk.claim_sizes {
     per_claim_payment(view.kind.policy, row.size) <= most_each
   }
@@ -184,7 +184,7 @@ proof fn spare_cover_is_irrelevant(
 // So one amount of cover can stand for all those that are out of reach.
 proof fn merging_is_safe(
   kind: InsuredKind,
-  payments: Payments,
+  horizon: Horizon,
   claims: Int,
   kept: Int,
   cover_left: Int,
@@ -192,19 +192,14 @@ proof fn merging_is_safe(
   require claims >= 0, cover_left <= kind.policy.annual_limit
 
   spec most_each = per_claim_payment(kind.policy, kind.risk.largest_claim())
-  spec merged = if payments is :exact {
-    cover_left
-  } else {
-    min(cover_left, claims * most_each + 1)
-  }
-
+  spec merged = min(cover_left, claims * most_each + horizon + 1)
   claim every sequel: Sequel {
-    spec view = View { sequel, kind, payments }
+    spec view = View { sequel, kind, horizon }
     view.ahead(claims, kept, merged) == view.ahead(claims, kept, cover_left)
   } by {
     if merged < cover_left {
       spare_cover_is_irrelevant(
-        View { sequel, kind, payments },
+        View { sequel, kind, horizon },
         claims,
         kept,
         most_each,
@@ -289,15 +284,15 @@ spec fn can_all_go_on(layers: Layers, kind: InsuredKind, most_claims: Int) -> Bo
 }
 
 // An ending that lost more than any year can would count towards the odds of doing so, which are 0.
-proof fn endings_are_within_bounds(kind: InsuredKind, payments: Payments, endings: [Ending]) {
+proof fn endings_are_within_bounds(kind: InsuredKind, horizon: Horizon, endings: [Ending]) {
   require largest_loss(kind.risk) <= Int.max_value()
   require every ending in endings { ending.weight.value() > 0 }
-  require stand_for_every_year(endings, kind, payments)
+  require stand_for_every_year(endings, kind, horizon)
   claim every ending in endings { ending.kept + ending.paid <= largest_loss(kind.risk) }
 
   spec question = Question.keeps_more_than(largest_loss(kind.risk))
   spec sequel = Sequel { question, later: [], kept: 0, cover_left: 0, is_exhausted: true }
   years_are_within_bounds(kind)
-  prove over_listed(sequel, kind, payments, possible_years(kind.risk)) == 0
+  prove over_listed(sequel, kind, horizon, possible_years(kind.risk)) == 0
   prove over_endings(sequel, endings) == 0
 }

@@ -142,22 +142,27 @@ spec fn Standing.ahead(self, question: Question, kinds: [InsuredKind]) -> Int {
   ahead(question, kinds, @kept, @cover_left, @is_exhausted)
 }
 
-// True if a year with this standing ends the same way whatever the next kind pays short of its
-// limit.
-spec fn can_ignore_payments(standing: Standing, kind: InsuredKind, ample_later: Int) -> Bool {
-  standing.cover_left > min(largest_owed(kind), kind.policy.annual_limit - 1) + ample_later
+// True if a year with this standing has ample cover after any payment that the horizon hides.
+spec fn is_far_enough(
+  horizon: Int,
+  standing: Standing,
+  kind: InsuredKind,
+  ample_later: Int,
+) -> Bool {
+  spec limit = kind.policy.annual_limit
+  horizon >= limit or standing.cover_left - (limit - horizon) >= ample_later
 }
 
 // So the kind's endings can stand for its years, even if they leave those payments out.
-proof fn payments_are_enough(standing: Standing, kinds: [InsuredKind], payments: Payments) {
+proof fn horizon_is_enough(standing: Standing, kinds: [InsuredKind], horizon: Horizon) {
   require kinds.size > 0
 
   spec kind = kinds[0]
 
-  require payments is :exact or can_ignore_payments(standing, kind, ample_for_all(kinds[1..]))
+  require is_far_enough(horizon, standing, kind, ample_for_all(kinds[1..]))
 
   claim every question: Question {
-    over_listed(standing.before(question, kinds[1..]), kind, payments, possible_years(kind.risk))
+    over_listed(standing.before(question, kinds[1..]), kind, horizon, possible_years(kind.risk))
       == standing.ahead(question, kinds)
   } by {
     spec sequel = standing.before(question, kinds[1..])
@@ -166,12 +171,12 @@ proof fn payments_are_enough(standing: Standing, kinds: [InsuredKind], payments:
       spec paid = year.payment(kind.policy)
       sequel.after(
         year.loss() - paid,
-        reported(paid, kind.policy, payments),
+        reported(paid, kind.policy, horizon),
         paid == kind.policy.annual_limit,
       ) == sequel.after_year(year, kind.policy)
     } by {
       spec paid = year.payment(kind.policy)
-      if reported(paid, kind.policy, payments) != paid {
+      if reported(paid, kind.policy, horizon) != paid {
         spare_cover_is_irrelevant(
           question,
           kinds[1..],
@@ -250,5 +255,19 @@ proof fn each_has_its_whole_weight(outcomes: [Outcome]) {
       outcome => outcome.weight.value() * answer(question, outcome.kept, outcome.is_exhausted),
       _ => 0,
     )
+  }
+}
+
+spec fn are_within(capped: [InsuredKind], kinds: [InsuredKind], limit: Money) -> Bool {
+  capped.size == kinds.size and every at, kind in kinds { capped[at] == kind.within(limit) }
+}
+
+// The part of a kind's limit that's above the quote's changes nothing.
+proof fn higher_limits_are_idle(kinds: [InsuredKind], capped: [InsuredKind], limit: Money) {
+  require are_within(capped, kinds, limit)
+  claim largest_total(capped) == largest_total(kinds)
+  claim every question: Question {
+    over_kinds(question, capped, limit, nothing_yet())
+      == over_kinds(question, kinds, limit, nothing_yet())
   }
 }
