@@ -1,8 +1,9 @@
 // Takes the largest sizes out of the countdown, by settling first how many claims have each of
-// them.
-//
-// A year's cover has to be told apart for as long as the claims to come could use it up, and that
-// multiplies the years to be counted. Once only small claims are to come, they seldom could.
+// them. That gives the same years in far fewer steps, for two reasons:
+// - A year's cover has to be told apart for as long as the claims to come could use it up. Once
+//   only small claims are to come, they seldom could.
+// - Large claims alone reach few totals, so the many that small ones add are only carried at the
+//   end.
 part of countdown
 
 // In the result, `[n][m]` is the weight of the ways for all but m of n claims to have a size with
@@ -81,29 +82,22 @@ fn steps_for_size(layers: Layers, risk: Risk) -> F64 {
 // How many steps may go to the largest sizes, of the `size_count` that the kind began with. Beyond
 // an instant's worth, it's a few times the fewest that the countdown could have taken, so that a
 // plan which gains nothing loses little. These numbers were found by timing, and change no answer.
-fn steps_allowed(layers: Layers, rest: InsuredKind, horizon: Horizon, size_count: Size) -> F64 {
-  proved require can_all_go_on(layers, rest, longest_year(rest.risk.claim_counts))
-  proved require can_count_down(rest, longest_year(rest.risk.claim_counts))
-
-  var unfinished = 0.0, in_reach = 0.0
+fn steps_allowed(layers: Layers, size_count: Size) -> F64 {
+  var unfinished = 0.0
   for claims, years in layers {
-    if claims == 0 { continue }
-    reach = cover_in_reach(rest, horizon, claims)
-    unfinished += F64(years.size)
-    in_reach += F64(years.count((progress, _) => 0 < progress.cover_left <= reach))
+    if claims > 0 { unfinished += F64(years.size) }
   }
 
-  has_little_to_gain = in_reach <= unfinished / 32.0 or most_owed(rest, 1) == 0
-  if has_little_to_gain { 0.0 } else { 1e6 + 8.0 * unfinished * F64(size_count) }
+  1e6 + 8.0 * unfinished * F64(size_count)
 }
 
-// Gives the years their claims of the largest sizes, for as long as that seems worth it, and
-// returns the kind with the sizes that are left.
+// Gives the years their claims of the largest sizes that the insurer pays for, for as long as that
+// seems worth it, and returns the kind with the sizes that are left.
 fn take_largest_sizes(edit layers: Layers, kind: InsuredKind, horizon: Horizon) -> InsuredKind {
   var rest = kind, steps = 0.0
-  while rest.risk.claim_sizes.size > 1 {
+  while rest.risk.claim_sizes.size > 1 and most_owed(rest, 1) > 0 {
     steps += steps_for_size(layers, rest.risk)
-    if steps > steps_allowed(layers, rest, horizon, kind.risk.claim_sizes.size) { break }
+    if steps > steps_allowed(layers, kind.risk.claim_sizes.size) { break }
 
     at = rest.risk.claim_sizes.find_max_by(row => row.size) else never
     row = rest.risk.claim_sizes.remove(at)
