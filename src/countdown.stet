@@ -24,6 +24,12 @@ pub data Ending { kept: Money, paid: Money, is_exhausted: Bool, weight: Nat }
 // Otherwise `paid` is 0, which lets far more years be counted together.
 pub type Horizon = Money
 
+// Years that have kept this much before the kind's first claim, and may be paid this much for it.
+pub data Start { kept: Money, cover_left: Money, weight: Nat }
+
+// A rough amount of work. It only chooses between ways of getting the same answer.
+pub type Steps = F64
+
 // All that matters about the claims so far. Years with equal progress are counted together.
 type Progress { kept: Money, cover_left: Money }
 
@@ -203,20 +209,29 @@ fn starting_layers(starts: Years, kind: InsuredKind, horizon: Horizon) -> Layers
 }
 
 // Counts down the claims that are still to come. A layer joins when its number are left, so that
-// years of every length share their remaining steps.
-fn count_down(take layers: Layers, kind: InsuredKind, horizon: Horizon) -> Years {
+// years of every length share their remaining steps. Gives up once it's set to go over the budget.
+fn count_down(take layers: Layers, kind: InsuredKind, horizon: Horizon, budget: Steps?) -> Years? {
   spec most = longest_year(kind.risk.claim_counts)
 
   proved require can_count_down(kind, most), can_all_go_on(layers, kind, most)
-  claim can_go_on(result, kind, 0)
-  claim every sequel: Sequel {
-    spec view = View { sequel, kind, horizon }
-    view.outlook(result, 0) == view.sum_of_layers((old layers).entry_list())
+  claim result is not none or budget is not none
+  claim if result is some(years) { can_go_on(years, kind, 0) }
+  claim if result is some(years) {
+    every sequel: Sequel {
+      spec view = View { sequel, kind, horizon }
+      view.outlook(years, 0) == view.sum_of_layers((old layers).entry_list())
+    }
   }
 
-  var claims_left = kind.risk.most_claims()
+  var claims_left = kind.risk.most_claims(), steps = 0.0
   var years = layers.swap_remove(claims_left) else Years()
   while claims_left > 0 {
+    steps_each = F64(years.size) * F64(kind.risk.claim_sizes.size)
+    if budget is some(most_steps) and steps + steps_each * F64(claims_left) > most_steps {
+      return none
+    }
+
+    steps += steps_each
     claims_left -= 1
     var next = layers.swap_remove(claims_left) else Years()
     add_next_claim(edit next, years, kind, horizon, claims_left)
@@ -255,23 +270,41 @@ pub spec fn stand_for_every_year(endings: [Ending], kind: InsuredKind, horizon: 
   }
 }
 
+// Returns how the starts end after a year of the kind, or none if that would go over the budget. A
+// start with less cover than the kind's limit counts as having been paid the difference.
+pub fn endings_after(
+  starts: [Start],
+  kind: InsuredKind,
+  horizon: Horizon,
+  budget: Steps?,
+) -> List<Ending>? {
+  var years = Years()
+  for start in starts {
+    add_weight(
+      edit years,
+      Progress { kept: start.kept, cover_left: start.cover_left },
+      start.weight,
+    )
+  }
+
+  var layers = starting_layers(years, kind, horizon)
+  rest = take_largest_sizes(edit layers, kind, horizon, budget)
+  finished = try count_down(layers, rest, horizon, budget)
+  finished.map((progress, weight) => {
+    is_known = progress.cover_left <= horizon
+    paid = if is_known { kind.policy.annual_limit - progress.cover_left } else { 0 }
+    Ending { kept: progress.kept, paid, is_exhausted: progress.cover_left == 0, weight }
+  })
+}
+
 pub fn endings(kind: InsuredKind, horizon: Horizon) -> List<Ending> {
   proved require largest_loss(kind.risk) <= Int.max_value()
   claim every ending in result { ending.weight.value() > 0 }
   claim every ending in result { ending.kept + ending.paid <= largest_loss(kind.risk) }
   claim stand_for_every_year(result, kind, horizon)
 
-  var starts = Years()
-  starts[Progress { kept: 0, cover_left: kind.policy.annual_limit }] = Nat.from_u64(1)
-  var layers = starting_layers(starts, kind, horizon)
-  rest = take_largest_sizes(edit layers, kind, horizon)
-  listed = count_down(layers, rest, horizon).map((progress, weight) => {
-    is_exhausted = progress.cover_left == 0
-    is_known = progress.cover_left <= horizon
-    paid = if is_known { kind.policy.annual_limit - progress.cover_left } else { 0 }
-    Ending { kept: progress.kept, paid, is_exhausted, weight }
-  })
-
+  fresh = Start { kept: 0, cover_left: kind.policy.annual_limit, weight: Nat.from_u64(1) }
+  listed = endings_after([fresh], kind, horizon, none) else never
   proof endings_are_within_bounds(kind, horizon, listed)
   listed
 }

@@ -1,4 +1,4 @@
-import ./model { Amount, Tables, Terms }
+import ./model { Amount, Tables, Terms, risk_of }
 
 fn one_start(kind: InsuredKind) -> Years {
   Map.of_pairs([(Progress { kept: 0, cover_left: kind.policy.annual_limit }, Nat.from_u64(1))])
@@ -16,7 +16,19 @@ test "the years end the same way, whichever size is taken first" (
   for at, row in kind.risk.claim_sizes {
     var rest = copy kind
     rest.risk.claim_sizes.remove(at)
-    expect count_down(with_size(layers, row, rest, horizon), rest, horizon)
-      == count_down(layers, kind, horizon)
+    expect count_down(with_size(layers, row, rest, horizon), rest, horizon, none)
+      == count_down(layers, kind, horizon, none)
   }
+}
+
+test "a countdown gives up if it would go over its budget" {
+  risk = risk_of([(50, 1)], [(1, 1), (100, 1), (10_000, 1)])
+  kind = InsuredKind {
+    risk,
+    policy: Policy { deductible: 0, claim_limit: each(0, 50), annual_limit: 0 },
+  }
+
+  start = Start { kept: 7, cover_left: 0, weight: Nat.from_u64(1) }
+  expect endings_after([start], kind, 0, 1000.0) is none
+  expect endings_after([start], kind, 0, 1e6)?.size == 51 * 52 / 2
 }

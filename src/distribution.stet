@@ -6,7 +6,7 @@
 part proofs/distribution
 
 import big { Nat }
-import ./countdown { Ending, Horizon, most_owed, over_endings, over_listed, reported }
+import ./countdown { Ending, Horizon, Start, Steps, most_owed, over_endings, over_listed, reported }
 import ./definition {
   Question, Totals, Year, answer, largest_loss, largest_owed, largest_total, nothing_yet,
   over_kinds, over_years, possible_years, some_year_happens, years_are_within_bounds,
@@ -132,6 +132,50 @@ fn add_endings(
   }
 }
 
+// The years that share a base can go through a kind's countdown together. The base has what the
+// countdown doesn't follow, and the start has the rest.
+fn Standing.base(self, kind: InsuredKind) -> Standing {
+  Standing {
+    kept: 0,
+    cover_left: max(@cover_left, kind.policy.annual_limit),
+    is_exhausted: @is_exhausted,
+  }
+}
+
+fn Standing.start(self, weight: Nat, kind: InsuredKind) -> Start {
+  Start { kept: @kept, cover_left: min(@cover_left, kind.policy.annual_limit), weight }
+}
+
+// Adds a group of years with this base to `next`, after a year of one more kind with these endings.
+//
+// Pairing each with every ending takes a known number of steps. Adding the kind's claims to them
+// one at a time takes far fewer if many reach the same totals, and otherwise more. So that's tried
+// first, on a fraction of those steps.
+fn add_group(
+  edit next: Years,
+  base: Standing,
+  group: [MapEntry<Standing, Nat>],
+  kind: InsuredKind,
+  endings: [Ending],
+  ample_later: i128,
+  later: ProofOnly<[InsuredKind]>,
+  most_kept: ProofOnly<Int>,
+) {
+  budget_each: Steps = F64(endings.size) / 4.0
+  if F64(kind.risk.most_claims()) * F64(kind.risk.claim_sizes.size) < budget_each {
+    starts = group.map(year => year.key.start(year.value, kind))
+    horizon = base.horizon(kind, ample_later)
+    if countdown.endings_after(starts, kind, horizon, budget_each * F64(group.size))
+        is some(joint) {
+      return add_endings(edit next, base, Nat.from_u64(1), joint, ample_later, later, most_kept)
+    }
+  }
+
+  for year in group {
+    add_endings(edit next, year.key, year.value, endings, ample_later, later, most_kept)
+  }
+}
+
 // Returns the years after each has met every possible year of the kind at this position.
 fn with_kind(years: Years, kinds: [InsuredKind], at: Size, ample_later: i128) -> Years {
   proved require at < kinds.size, largest_total(kinds) <= Int.max_value()
@@ -146,21 +190,16 @@ fn with_kind(years: Years, kinds: [InsuredKind], at: Size, ample_later: i128) ->
   spec later = kinds[at + 1..]
   spec most_kept = largest_total(kinds[..at + 1])
   prove most_kept <= largest_total(kinds)
-  horizon = widest_horizon(years, kinds[at], ample_later)
-  endings = countdown.endings(kinds[at], horizon)
+  kind = kinds[at]
+  endings = countdown.endings(kind, widest_horizon(years, kind, ample_later))
+  groups = years.entry_list().group_by(year => year.key.base(kind))
   var next = Years()
-  for done in 0..years.size {
-    invariant every question: Question {
-      sum_ahead(question, later, next.entry_list())
-        == sum_ahead(question, kinds[at..], years.entry_list()[..done])
-    }
-
-    standing = years.key_at(done)
-    proof horizon_is_enough(standing, kinds[at..], horizon)
-    add_endings(
+  for base, group in groups {
+    add_group(
       edit next,
-      standing,
-      years.value_at(done),
+      base,
+      group,
+      kind,
       endings,
       ample_later,
       proof_only(later),

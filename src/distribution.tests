@@ -1,5 +1,6 @@
 import ./model {
-  SharedLimit, SmallKinds, Tables, Terms, all_years, insurance_of, one_kind, risk_of, whole_years,
+  Amount, SharedLimit, SmallKinds, SmallOdds, Tables, Terms, all_years, insurance_of, one_kind,
+  risk_of, whole_years,
 }
 import ./policy { Policy }
 
@@ -91,4 +92,51 @@ test "several kinds agree with a list of every possible year, in any order" (
   for order in [kinds, kinds.reversed(), kinds[1..] + kinds[..1]] {
     expect rows(insurance_of(order, limit)) == expected
   }
+}
+
+type SomeYears = List<(Amount, SharedLimit, Bool, SmallOdds)> where it.size <= 6
+
+// Plans that are small enough to list are nearly always paired, so this tries both ways on each.
+test "counting a kind down from a group of years is the same as pairing them with its endings" (
+  drawn: SomeYears,
+  tables: Tables,
+  terms: Terms,
+  ample_later: SharedLimit,
+) {
+  kind = InsuredKind { risk: tables.risk(), policy: terms.policy() }
+  var years = Years()
+  for (kept, cover_left, is_exhausted, weight) in drawn {
+    years[Standing { kept, cover_left, is_exhausted }] = Nat.from_u64(u64(weight))
+  }
+
+  every_ending = countdown.endings(kind, kind.policy.annual_limit)
+  var paired = Years(), counted = Years()
+  for standing, weight in years {
+    add_endings(
+      edit paired,
+      standing,
+      weight,
+      every_ending,
+      ample_later,
+      proof_only([]),
+      proof_only(0),
+    )
+  }
+
+  for base, group in years.entry_list().group_by(year => year.key.base(kind)) {
+    starts = group.map(year => year.key.start(year.value, kind))
+    joint = countdown.endings_after(starts, kind, base.horizon(kind, ample_later), none)
+      else panic("there's no budget")
+    add_endings(
+      edit counted,
+      base,
+      Nat.from_u64(1),
+      joint,
+      ample_later,
+      proof_only([]),
+      proof_only(0),
+    )
+  }
+
+  expect counted == paired
 }

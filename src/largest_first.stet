@@ -72,7 +72,7 @@ fn with_size(layers: Layers, row: SizeOdds, rest: InsuredKind, horizon: Horizon)
 }
 
 // About how many steps `with_size` takes.
-fn steps_for_size(layers: Layers, risk: Risk) -> F64 {
+fn steps_for_size(layers: Layers, risk: Risk) -> Steps {
   layer_count = F64(risk.most_claims()) + 1.0
   var steps = layer_count * (layer_count + F64(risk.claim_sizes.size))
   for claims, years in layers { steps += (F64(claims) + 1.0) * F64(years.size) }
@@ -82,7 +82,7 @@ fn steps_for_size(layers: Layers, risk: Risk) -> F64 {
 // How many steps may go to the largest sizes, of the `size_count` that the kind began with. Beyond
 // an instant's worth, it's a few times the fewest that the countdown could have taken, so that a
 // plan which gains nothing loses little. These numbers were found by timing, and change no answer.
-fn steps_allowed(layers: Layers, size_count: Size) -> F64 {
+fn steps_allowed(layers: Layers, size_count: Size) -> Steps {
   var unfinished = 0.0
   for claims, years in layers {
     if claims > 0 { unfinished += F64(years.size) }
@@ -93,11 +93,17 @@ fn steps_allowed(layers: Layers, size_count: Size) -> F64 {
 
 // Gives the years their claims of the largest sizes that the insurer pays for, for as long as that
 // seems worth it, and returns the kind with the sizes that are left.
-fn take_largest_sizes(edit layers: Layers, kind: InsuredKind, horizon: Horizon) -> InsuredKind {
+fn take_largest_sizes(
+  edit layers: Layers,
+  kind: InsuredKind,
+  horizon: Horizon,
+  budget: Steps?,
+) -> InsuredKind {
   var rest = kind, steps = 0.0
   while rest.risk.claim_sizes.size > 1 and most_owed(rest, 1) > 0 {
     steps += steps_for_size(layers, rest.risk)
     if steps > steps_allowed(layers, kind.risk.claim_sizes.size) { break }
+    if budget is some(most) and steps > most { break }
 
     at = rest.risk.claim_sizes.find_max_by(row => row.size) else never
     row = rest.risk.claim_sizes.remove(at)
