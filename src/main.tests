@@ -556,31 +556,63 @@ test "a breakdown marks a kind with no cover, and exits with 0 over the risk lim
 }
 
 test "a plan without kinds is broken down as one kind" with scenarios {
-  elm = PlainQuote {
-    name: "Elm",
-    premium: 120,
-    deductible: 50,
-    claim_limit: 600,
-    annual_limit: 650,
-  }
-
+  (annual_limit, runs_out, beyond, cost) =
+    each((650, "  10.94%", "8.59", "241.09"), (0, "no cover", "187.50", "420.00"))
+  elm = PlainQuote { name: "Elm", premium: 120, deductible: 50, claim_limit: 600, annual_limit }
   input = plan_text([(0, 1), (1, 2), (2, 1)], [(100, 3), (900, 1)], [elm])
   expected = """
     Kind  Expected loss  Expected kept  Limit runs out
-    All          300.00         121.09          10.94%
+    All          300.00         112.50        {runs_out}
 
-    Kept beyond the quote's annual limit: 0.00
+    Kept beyond the quote's annual limit: {beyond}
     Premium: 120
-    Expected cost: 241.09
+    Expected cost: {cost}
 
     """
   expect_output("breakdown - --quote Elm", input, expected)
 }
 
+test "without kinds, the breakdown shows what the annual limit costs" with scenarios {
+  expected = """
+    Kind  Expected loss  Expected kept  Limit runs out
+    All       28,215.00      16,929.00           0.37%
+
+    Kept beyond the quote's annual limit: 179.24
+    Premium: 14,000
+    Expected cost: 31,108.24
+
+    """
+  expect_output("breakdown plan.json --quote Alder", "", expected)
+}
+
+test "a single kind that's listed keeps its own annual limit in its row" with scenarios {
+  (own_limit, row, beyond) = each(
+    (320, "22.50          12.50%", "0.00"),
+    (Int.max_value(), " 0.00              0%", "22.50"),
+  )
+  input = """
+    \{"kinds": [\{"name": "All",
+        "claim_counts": [\{"claims": 0, "odds": 1}, \{"claims": 1, "odds": 1}],
+        "claim_sizes": [\{"size": 100, "odds": 3}, \{"size": 500, "odds": 1}]}],
+      "bad_year_one_in": 10, "risk_limit": 250,
+      "quotes": [{quote_with("Ash", 50, 320, [cover("All", 0, 500, own_limit)])}]}
+    """
+  expected = """
+    Kind  Expected loss  Expected kept  Limit runs out
+    All          100.00          {row}
+
+    Kept beyond the quote's annual limit: {beyond}
+    Premium: 50
+    Expected cost: 72.50
+
+    """
+  expect_output("breakdown - --quote Ash", input, expected)
+}
+
 test "an annual limit of 0 is no cover, and one that's never reached is 0%" with scenarios {
   with_tool(() => {
     no_limit = run_command("breakdown - --quote Ash", input: small_plan.replace(": 70", ": 0"))
-    expect no_limit.stdout.contains("\nAll           32.50          32.50        no cover\n")
+    expect no_limit.stdout.contains("\nAll           32.50          20.00        no cover\n")
 
     no_payment = run_command("breakdown - --quote Ash", input: small_plan.replace(": 50", ": 0"))
     expect no_payment.stdout.contains("\nAll           32.50          32.50              0%\n")
