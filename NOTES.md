@@ -20,6 +20,7 @@
 14. `--current` and `--margin` change nothing above the report's last line.
 15. Staying never costs us more than the margin, on average, over the quote that would have been recommended.
 16. A name never matches two quotes, or two kinds.
+17. In either form of plan, "Kept beyond the quote's annual limit" is exactly what lifting that limit, and nothing else, would save on average.
 
 ## Other rules
 - The per-claim limit caps the payment, after the deductible. So with a deductible of 10 and a limit of 100, a claim of 500 is paid 100 and not 90.

@@ -143,6 +143,11 @@ pub fn Breakdown.new(insurance: Insurance, premium: Money) -> Breakdown {
         == result.expected_cost.numerator.value()
   }
 
+  // Nor may the quote's limit seem to cost more or less than lifting it would save.
+  claim result.beyond_limit.numerator.value()
+    == over_years(:amount_kept, insurance)
+      - over_kinds(:amount_kept, insurance.kinds, Int.max_value(), nothing_yet())
+
   prove every kind in insurance.kinds { largest_loss(kind.risk) <= largest_total(insurance.kinds) }
   kinds = parallel.map(insurance.kinds, kind => KindFigures(kind))
   losses = Distribution(insurance)

@@ -19,7 +19,7 @@ pub data PlainPlan is Json {
   quotes: Quotes<PlainQuote>,
 }
 
-// It counts as one kind, whose annual limit is the quote's.
+// It counts as one kind, which has no annual limit but the quote's.
 spec fn PlainPlan.says(self, plan: Plan) -> Bool {
   plan.kinds == [Kind { name: "All", claim_counts: @claim_counts, claim_sizes: @claim_sizes }]
     and plan.bad_year_one_in == @bad_year_one_in
@@ -33,7 +33,7 @@ spec fn PlainPlan.says(self, plan: Plan) -> Bool {
         and every policy in quote.policies {
           policy.deductible == written.deductible
             and policy.claim_limit == written.claim_limit
-            and policy.annual_limit == written.annual_limit
+            and policy.annual_limit == Int.max_value()
         }
     }
 }

@@ -420,6 +420,32 @@ test "the report agrees with a list of every possible year" (sample: Sample, mar
   })
 }
 
+test "without kinds, what's kept beyond the limit is what lifting it would save" (sample: Sample)
+    with scenarios {
+  years = all_years(sample.tables.risk())
+  total = years.sum(year => year.weight)
+  loss = two_places(years.sum(year => year.weight * year.claims.sum()), total)
+  with_tool(() => {
+    for at, (premium, terms) in sample.offers {
+      policy = terms.policy()
+      kept = years.sum(year => year.weight * year.kept(policy))
+      lifted = Policy { ..policy, annual_limit: 1_000_000 }
+      kept_if_lifted = years.sum(year => year.weight * year.kept(lifted))
+      exhausted = years.filter(year => year.runs_out(policy)).sum(year => year.weight)
+      runs_out = if policy.annual_limit == 0 { "no cover" } else { percentage(exhausted, total) }
+
+      run = run_command("breakdown - --quote Q{at}", input: sample.text())
+      expect run.stdout.lines()[1..].map(line => line.words().list().join(" ")) == [
+        "All {loss} {two_places(kept_if_lifted, total)} {runs_out}",
+        "",
+        "Kept beyond the quote's annual limit: {two_places(kept - kept_if_lifted, total)}",
+        "Premium: {premium}",
+        "Expected cost: {two_places(premium * total + kept, total)}",
+      ]
+    }
+  })
+}
+
 const three_kinds: Str = embed "../examples/kinds.json"
 
 test "compares quotes over all the kinds together" with scenarios {
