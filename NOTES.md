@@ -1,7 +1,7 @@
 # Notes
 
 ## Open questions about the spec
-- Should the report say why we don't stay when the current quote breaks the risk limit? The ticket for `--current` says to stay whenever a change saves no more than the margin, but SPEC.md says that such a quote is never recommended. SPEC.md wins (rule 5), so the output and exit code are those without `--current`, and only the quote's row, with its "over by", shows the reason.
+None.
 
 ## Rules that must always hold
 1. What we pay and what the insurer pays add up exactly to the loss, and neither is ever negative.
@@ -31,9 +31,10 @@
 - A bad year that costs exactly the risk limit is within it.
 - Quotes are ranked by exact expected cost, so two that print the same may not tie. A true tie goes to the lower bad-year cost, and then to the one listed first. Staying with the current quote comes before both.
 - The saving from a change is judged on exact expected costs too. A saving of exactly the margin isn't enough.
+- The last line doesn't say why we leave a current quote that's over the risk limit, since its row does.
 - `--margin` without `--current` is refused, even if it's 0.
 - Cover has run out when the insurer has paid the quote's whole annual limit, or the whole of any kind's annual limit that's above 0, even if nothing went unpaid because of it. So a quote's annual limit of 0 always runs out, a kind's never does, and hitting the per-claim limit doesn't count.
-- In a breakdown, only an annual limit of 0 shows as `no cover`. A kind whose other terms pay nothing shows 0%.
+- In a breakdown, only an annual limit of 0 shows as `no cover`. A kind whose other terms pay nothing shows 0%. Without kinds, that column is about the quote's annual limit.
 - Table rows may come in any order, and the odds of rows with the same value add up. Odds of 0 are refused, since they may be a rare loss that was rounded away.
 - Unknown and repeated fields are refused. A plan that has `kinds` is judged as that form, so in a mix of the two forms it's the other form's field that's reported as unknown.
 - A refused `cover` is reported by its first unknown or repeated kind, or else by the first of the plan's kinds that it lacks.

@@ -40,7 +40,9 @@ Only that last line changes. The report is the usual one if the current quote is
     Premium: 14,000
     Expected cost: 27,656.66
 
-A row has the kind's loss before insurance, what's kept under its own three terms alone, and the chance that those payments reach its own annual limit. Each figure is rounded by itself, so the printed parts may not quite add up. A plan without kinds has one row, named `All`.
+A row has the kind's loss before insurance, what's kept under its own three terms alone, and the chance that those payments reach its own annual limit. "Kept beyond the quote's annual limit" is what lifting that limit, and nothing else, would save on average. Each figure is rounded by itself, so the printed parts may not quite add up.
+
+A plan without kinds has one row, named `All`. It shows what's kept under the deductible and per-claim limit alone, and the chance that the quote's annual limit runs out.
 
 The exit code is 0 on success, 1 if `compare` finds no quote within the limit, 2 for a bad plan or command line, and 3 if the output couldn't be written. If its reader stops early, as `head` does, it ends quietly with 141.
 

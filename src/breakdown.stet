@@ -5,18 +5,19 @@ part proofs/breakdown
 import big { Nat }
 import parallel
 import ./definition {
-  Totals, Year, before_any_claim, longest_year, nothing_yet, over_kinds, own_answer, possible_years,
-  sequences, sum_of_pieces, years_are_within_bounds, years_with_count, largest_loss, largest_total,
-  over_own_years, over_years, weighted_beyond,
+  Totals, Year, before_any_claim, longest_year, nothing_yet, over_kinds, own_answer,
+  per_claim_payment, possible_years, sequences, sum_of_pieces, years_are_within_bounds,
+  years_with_count, largest_loss, largest_total, over_own_years, over_years, weighted_beyond,
 }
-import ./distribution { Distribution }
+import ./distribution { Distribution, is_distribution_of }
 import ./fraction { Fraction }
 import ./insurance { Insurance, InsuredKind }
 import ./measures { average_cost, chance_of_exhaustion }
-import ./policy { Money }
+import ./policy { Money, Policy, uninsured }
 import ./risk { Risk, SizeOdds }
 
-// One kind, under its own three terms alone. If its annual limit is 0, there's none to run out.
+// One kind, under its own terms alone. The chance is that its annual limit runs out, or the quote's
+// if the plan lists no kinds. If that limit is 0, there's none to run out.
 pub data KindFigures {
   expected_loss: Fraction,
   expected_kept: Fraction,
@@ -31,24 +32,65 @@ spec fn has_exact_kept(figures: KindFigures, kind: InsuredKind) -> Bool {
     and figures.expected_kept.denominator.value() == over_own_years(:any_year, kind)
 }
 
-// True if these are the figures that a list of the kind's years would give.
-pub spec fn is_exact_for(figures: KindFigures, kind: InsuredKind) -> Bool {
-  spec total = over_own_years(:any_year, kind)
-  figures.expected_loss.numerator.value() * total
-      == over_own_years(:amount_lost, kind) * figures.expected_loss.denominator.value()
-    and has_exact_kept(figures, kind)
-    and match figures.exhaustion_chance {
-      some(chance) => kind.policy.annual_limit > 0
-        and chance.numerator.value() == over_own_years(:reaches_limit, kind)
-        and chance.denominator.value() == total
-      none => kind.policy.annual_limit == 0
-    }
+spec fn has_exact_loss(figures: KindFigures, kind: InsuredKind) -> Bool {
+  figures.expected_loss.numerator.value() * over_own_years(:any_year, kind)
+    == over_own_years(:amount_lost, kind) * figures.expected_loss.denominator.value()
 }
 
-pub spec fn is_right_breakdown(breakdown: Breakdown, insurance: Insurance, premium: Int) -> Bool {
+spec fn has_exact_chance(figures: KindFigures, limit: Int, weight: Int, total: Int) -> Bool {
+  match figures.exhaustion_chance {
+    some(chance) =>
+      limit > 0 and chance.numerator.value() == weight and chance.denominator.value() == total
+    none => limit == 0
+  }
+}
+
+// True if these are the figures that a list of the kind's years would give.
+pub spec fn is_exact_for(figures: KindFigures, kind: InsuredKind) -> Bool {
+  spec limit = kind.policy.annual_limit
+  has_exact_loss(figures, kind)
+    and has_exact_kept(figures, kind)
+    and has_exact_chance(
+      figures,
+      limit,
+      over_own_years(:reaches_limit, kind),
+      over_own_years(:any_year, kind),
+    )
+}
+
+// The same for the only kind of a plan that lists none.
+pub spec fn is_exact_for_all(figures: KindFigures, insurance: Insurance) -> Bool {
+  spec limit = insurance.annual_limit
+  insurance.kinds.size == 1
+    and has_exact_loss(figures, insurance.kinds[0])
+    and has_exact_kept(figures, insurance.kinds[0])
+    and has_exact_chance(
+      figures,
+      limit,
+      over_years(:exhausts_cover, insurance),
+      over_years(:any_year, insurance),
+    )
+}
+
+spec fn has_only_the_quotes_limit(insurance: Insurance) -> Bool {
+  insurance.kinds.size == 1 and insurance.kinds[0].policy.annual_limit == Int.max_value()
+}
+
+pub spec fn is_right_breakdown(
+  breakdown: Breakdown,
+  insurance: Insurance,
+  premium: Int,
+  lists_kinds: Bool,
+) -> Bool {
   spec total = over_years(:any_year, insurance)
   breakdown.kinds.size == insurance.kinds.size
-    and every at, figures in breakdown.kinds { is_exact_for(figures, insurance.kinds[at]) }
+    and every at, figures in breakdown.kinds {
+      if lists_kinds {
+        is_exact_for(figures, insurance.kinds[at])
+      } else {
+        is_exact_for_all(figures, insurance)
+      }
+    }
     and breakdown.beyond_limit.numerator.value()
       == weighted_beyond(insurance.kinds, insurance.annual_limit, 0)
     and breakdown.beyond_limit.denominator.value() == total
@@ -73,14 +115,22 @@ fn average(rows: [(Money, Money)]) -> Fraction {
   Fraction { numerator, denominator }
 }
 
-// This needs no distribution, which without insurance can be far larger than the quote's.
-fn expected_loss(risk: Risk) -> Fraction {
+// What a year keeps on average under the policy's per-claim terms alone. This needs no
+// distribution, which without an annual limit or without insurance can be far larger than the
+// quote's.
+fn average_kept(risk: Risk, policy: Policy) -> Fraction {
   claim result.numerator.value() * weight_of(possible_years(risk))
-    == loss_of(possible_years(risk)) * result.denominator.value()
+    == kept_of(possible_years(risk), policy) * result.denominator.value()
 
-  proof averages_multiply(risk)
+  proof averages_multiply(risk, policy)
   claims = average(risk.claim_counts.map(row => (Money(row.claims), Money(row.odds))))
-  claims.times(average(risk.claim_sizes.map(row => (row.size, Money(row.odds)))))
+  claims.times(
+    average(risk.claim_sizes.map(row => (Money(row.size - policy.owed(row.size)), Money(row.odds))))
+  )
+}
+
+fn chance_of_running_out(limit: Money, losses: Distribution) -> Fraction? {
+  if limit == 0 { none } else { chance_of_exhaustion(losses) }
 }
 
 fn KindFigures.new(kind: InsuredKind) -> KindFigures {
@@ -88,15 +138,28 @@ fn KindFigures.new(kind: InsuredKind) -> KindFigures {
   claim is_exact_for(result, kind)
 
   proof alone_has_its_own_years(kind)
+  proof uninsured_keeps_the_loss(kind)
   losses = Distribution(kind.alone())
   KindFigures {
-    expected_loss: expected_loss(kind.risk),
+    expected_loss: average_kept(kind.risk, uninsured),
     expected_kept: average_cost(losses, 0),
-    exhaustion_chance: if kind.policy.annual_limit == 0 {
-      none
-    } else {
-      chance_of_exhaustion(losses)
-    },
+    exhaustion_chance: chance_of_running_out(kind.policy.annual_limit, losses),
+  }
+}
+
+// The one row of a plan that lists no kinds.
+fn KindFigures.for_all(insurance: Insurance, losses: Distribution) -> KindFigures {
+  proved require has_only_the_quotes_limit(insurance), is_distribution_of(losses, insurance)
+  proved require largest_total(insurance.kinds) <= Int.max_value()
+  claim is_exact_for_all(result, insurance)
+
+  kind = insurance.kinds[0]
+  proof uninsured_keeps_the_loss(kind)
+  proof only_per_claim_terms_apply(insurance)
+  KindFigures {
+    expected_loss: average_kept(kind.risk, uninsured),
+    expected_kept: average_kept(kind.risk, kind.policy).out_of(losses.total),
+    exhaustion_chance: chance_of_running_out(insurance.annual_limit, losses),
   }
 }
 
@@ -130,9 +193,10 @@ fn kept_by_kinds(kinds: [KindFigures]) -> Fraction {
   sum
 }
 
-pub fn Breakdown.new(insurance: Insurance, premium: Money) -> Breakdown {
+pub fn Breakdown.new(insurance: Insurance, premium: Money, lists_kinds: Bool) -> Breakdown {
+  proved require lists_kinds or has_only_the_quotes_limit(insurance)
   proved require premium + largest_total(insurance.kinds) <= Int.max_value()
-  claim is_right_breakdown(result, insurance, premium)
+  claim is_right_breakdown(result, insurance, premium, lists_kinds)
 
   // The harm that must never happen: part of the cost is left unexplained, or is counted twice.
   claim {
@@ -149,8 +213,13 @@ pub fn Breakdown.new(insurance: Insurance, premium: Money) -> Breakdown {
       - over_kinds(:amount_kept, insurance.kinds, Int.max_value(), nothing_yet())
 
   prove every kind in insurance.kinds { largest_loss(kind.risk) <= largest_total(insurance.kinds) }
-  kinds = parallel.map(insurance.kinds, kind => KindFigures(kind))
   losses = Distribution(insurance)
+  kinds: List<KindFigures> = if lists_kinds {
+    parallel.map(insurance.kinds, kind => KindFigures(kind))
+  } else {
+    [KindFigures.for_all(insurance, losses)]
+  }
+
   proof parts_add_up(kinds, insurance.kinds, insurance.annual_limit, nothing_yet())
 
   // Both are out of the product of the kinds' totals, and the quote's limit only adds to what's

@@ -9,7 +9,7 @@ test "agrees with a list of every possible year" (
   premium: Amount,
 ) {
   insurance = insurance_of(kinds, limit)
-  breakdown = Breakdown(insurance, premium)
+  breakdown = Breakdown(insurance, premium, lists_kinds: true)
   expect breakdown.kinds.size == kinds.size
   for at, kind in insurance.kinds {
     figures = breakdown.kinds[at]
@@ -42,7 +42,7 @@ test "agrees with a list of every possible year" (
 test "a kind's figures ignore the quote's limit" {
   risk = risk_of([(0, 1), (1, 1)], [(100, 1)])
   kind = InsuredKind { risk, policy: Policy { deductible: 10, claim_limit: 500, annual_limit: 80 } }
-  breakdown = Breakdown(Insurance { kinds: [kind], annual_limit: 0 }, 7)
+  breakdown = Breakdown(Insurance { kinds: [kind], annual_limit: 0 }, 7, lists_kinds: true)
   expect equals(breakdown.kinds[0].expected_kept, 10, 1)
   expect breakdown.kinds[0].exhaustion_chance is some(chance) and equals(chance, 1, 2)
   expect equals(breakdown.beyond_limit, 40, 1)

@@ -22,6 +22,7 @@ pub data PlainPlan is Json {
 // It counts as one kind, which has no annual limit but the quote's.
 spec fn PlainPlan.says(self, plan: Plan) -> Bool {
   plan.kinds == [Kind { name: "All", claim_counts: @claim_counts, claim_sizes: @claim_sizes }]
+    and not plan.lists_kinds
     and plan.bad_year_one_in == @bad_year_one_in
     and plan.risk_limit == @risk_limit
     and plan.quotes.size == @quotes.size
@@ -49,7 +50,7 @@ pub fn PlainPlan.plan(self) -> Plan {
     policy = Policy {
       deductible: quote.deductible,
       claim_limit: quote.claim_limit,
-      annual_limit: quote.annual_limit,
+      annual_limit: Int.max_value(),
     }
 
     Quote {
@@ -60,7 +61,13 @@ pub fn PlainPlan.plan(self) -> Plan {
     }
   })
 
-  Plan { kinds: [all], bad_year_one_in: @bad_year_one_in, risk_limit: @risk_limit, quotes }
+  Plan {
+    kinds: [all],
+    lists_kinds: false,
+    bad_year_one_in: @bad_year_one_in,
+    risk_limit: @risk_limit,
+    quotes,
+  }
 }
 
 // A quote's terms for the kind that's named.
@@ -118,6 +125,7 @@ spec fn QuoteWithCover.says(self, kinds: [Kind], quote: Quote) -> Bool {
 
 spec fn PlanWithKinds.says(self, plan: Plan) -> Bool {
   plan.kinds == @kinds
+    and plan.lists_kinds
     and plan.bad_year_one_in == @bad_year_one_in
     and plan.risk_limit == @risk_limit
     and plan.quotes.size == @quotes.size
@@ -188,7 +196,13 @@ fn PlanWithKinds.plan(self) -> Plan {
     quotes.push(written.quote(@kinds, keys))
   }
 
-  Plan { kinds: @kinds, bad_year_one_in: @bad_year_one_in, risk_limit: @risk_limit, quotes }
+  Plan {
+    kinds: @kinds,
+    lists_kinds: true,
+    bad_year_one_in: @bad_year_one_in,
+    risk_limit: @risk_limit,
+    quotes,
+  }
 }
 
 spec fn is_plain(text: [u8]) -> Bool {

@@ -28,6 +28,20 @@ pub fn Fraction.times(self, other: Fraction) -> Fraction {
   }
 }
 
+// The same amount over another denominator, over which it has to have a whole numerator.
+pub fn Fraction.out_of(self, take denominator: Nat) -> Fraction {
+  proved require denominator.value() > 0
+  claim result.denominator == denominator
+  claim every whole: Int {
+    if @numerator.value() * denominator.value() == whole * @denominator.value() {
+      result.numerator.value() == whole
+    }
+  }
+
+  division = @numerator.mul(denominator).div_rem(@denominator) else never
+  Fraction { numerator: division.quotient, denominator }
+}
+
 // The fraction times `scale`, plus a half, and then rounded down.
 spec fn nearest(fraction: Fraction, scale: Int) -> Int {
   spec denominator = fraction.denominator.value()

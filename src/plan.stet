@@ -63,12 +63,19 @@ pub data Quote { name: Name, premium: Money, annual_limit: Money, policies: List
 pub type Kinds = List<Kind> where it.size > 0, "needs at least one kind"
 pub type Quotes<T> = List<T> where it.size > 0, "needs at least one quote"
 
+// A plan that doesn't list kinds has just one, with no annual limit of its own.
 pub data Plan {
   kinds: Kinds,
+  lists_kinds: Bool,
   bad_year_one_in: ReturnPeriod,
   risk_limit: Money,
   quotes: Quotes<Quote>,
-} where every quote in quotes { quote.policies.size == kinds.size }
+}
+  where every quote in quotes { quote.policies.size == kinds.size },
+    lists_kinds
+      or (kinds.size == 1 and every quote in quotes {
+        every policy in quote.policies { policy.annual_limit == Int.max_value() }
+      })
 
 pub fn Plan.insurance(self, quote: Quote) -> Insurance {
   proved require quote.policies.size == @kinds.size

@@ -25,7 +25,8 @@ test "reads the odds, the risk limit and the quotes" {
   expect plan.bad_year_one_in == 100 and plan.risk_limit == 900
   expect plan.quotes.map(quote => quote.premium) == [40, 0]
   expect plan.quotes[0].annual_limit == 300
-  expect plan.quotes[0].policies == [Policy { deductible: 10, claim_limit: 200, annual_limit: 300 }]
+  expect plan.quotes[0].policies
+    == [Policy { deductible: 10, claim_limit: 200, annual_limit: Int.max_value() }]
 }
 
 test "a number that makes no sense is refused, with its place" {

@@ -3,20 +3,31 @@ part of breakdown
 
 spec fn weight_of(years: [Year]) -> Int { years.sum(year => year.weight) }
 
-spec fn loss_of(years: [Year]) -> Int { years.sum(year => year.weight * year.loss()) }
+spec fn kept_of_year(year: Year, policy: Policy) -> Int { year.loss() - year.owed(policy) }
+
+// What's kept of these years under the policy's per-claim terms alone.
+spec fn kept_of(years: [Year], policy: Policy) -> Int {
+  years.sum(year => year.weight * kept_of_year(year, policy))
+}
+
+spec fn kept_of_claim(row: SizeOdds, policy: Policy) -> Int {
+  row.size - per_claim_payment(policy, row.size)
+}
 
 spec fn size_odds(sizes: [SizeOdds]) -> Int { sizes.sum(row => row.odds) }
 
-spec fn weighted_sizes(sizes: [SizeOdds]) -> Int { sizes.sum(row => row.size * row.odds) }
+spec fn weighted_sizes(sizes: [SizeOdds], policy: Policy) -> Int {
+  sizes.sum(row => kept_of_claim(row, policy) * row.odds)
+}
 
-proof fn split_by_next_claim(start: Year, sizes: [SizeOdds], claims: Int) {
+proof fn split_by_next_claim(start: Year, sizes: [SizeOdds], claims: Int, policy: Policy) {
   require claims > 0
 
   spec years = sequences(start, sizes, claims)
   claim weight_of(years)
     == sizes.sum(row => weight_of(sequences(start.with_claim(row), sizes, claims - 1)))
-  claim loss_of(years)
-    == sizes.sum(row => loss_of(sequences(start.with_claim(row), sizes, claims - 1)))
+  claim kept_of(years, policy)
+    == sizes.sum(row => kept_of(sequences(start.with_claim(row), sizes, claims - 1), policy))
 
   sum_of_pieces(
     sizes,
@@ -26,35 +37,38 @@ proof fn split_by_next_claim(start: Year, sizes: [SizeOdds], claims: Int) {
   sum_of_pieces(
     sizes,
     row => sequences(start.with_claim(row), sizes, claims - 1),
-    year => year.weight * year.loss(),
+    year => year.weight * kept_of_year(year, policy),
   )
 }
 
-// Each further claim multiplies the weight by the sum of the odds, and adds the average size.
-proof fn each_claim_adds_the_average(start: Year, sizes: [SizeOdds], claims: Int) {
+// Each further claim multiplies the weight by the sum of the odds, and adds the average kept.
+proof fn each_claim_adds_the_average(start: Year, sizes: [SizeOdds], claims: Int, policy: Policy) {
   decreases claims
   require claims >= 0
 
   spec odds = size_odds(sizes)
-  spec weighted = weighted_sizes(sizes)
+  spec weighted = weighted_sizes(sizes, policy)
   spec years = sequences(start, sizes, claims)
   claim weight_of(years) == start.weight * big.power(odds, claims)
-  claim odds * loss_of(years)
-    == start.weight * big.power(odds, claims) * (start.loss() * odds + claims * weighted)
+  claim odds * kept_of(years, policy)
+    == start.weight * big.power(odds, claims)
+      * (kept_of_year(start, policy) * odds + claims * weighted)
 
   if claims > 0 {
     spec scale = start.weight * big.power(odds, claims - 1)
-    spec base = scale * (start.loss() * odds + (claims - 1) * weighted)
+    spec base = scale * (kept_of_year(start, policy) * odds + (claims - 1) * weighted)
     prove every row in sizes {
       spec rest = sequences(start.with_claim(row), sizes, claims - 1)
       weight_of(rest) == scale * row.odds
-        and odds * loss_of(rest) == base * row.odds + scale * odds * (row.size * row.odds)
+        and odds * kept_of(rest, policy)
+          == base * row.odds + scale * odds * (kept_of_claim(row, policy) * row.odds)
     } by {
-      each_claim_adds_the_average(start.with_claim(row), sizes, claims - 1)
-      prove start.with_claim(row).loss() == start.loss() + row.size
+      each_claim_adds_the_average(start.with_claim(row), sizes, claims - 1, policy)
+      prove kept_of_year(start.with_claim(row), policy)
+        == kept_of_year(start, policy) + kept_of_claim(row, policy)
     }
 
-    split_by_next_claim(start, sizes, claims)
+    split_by_next_claim(start, sizes, claims, policy)
     sum_scaled(
       sizes,
       scale,
@@ -64,11 +78,17 @@ proof fn each_claim_adds_the_average(start: Year, sizes: [SizeOdds], claims: Int
     sum_scaled(
       sizes,
       odds,
-      row => loss_of(sequences(start.with_claim(row), sizes, claims - 1)),
-      row => base * row.odds + scale * odds * (row.size * row.odds),
+      row => kept_of(sequences(start.with_claim(row), sizes, claims - 1), policy),
+      row => base * row.odds + scale * odds * (kept_of_claim(row, policy) * row.odds),
     )
-    sum_of_multiples(sizes, base, row => row.odds, scale * odds, row => row.size * row.odds)
-    prove odds * loss_of(years) == base * odds + scale * odds * weighted
+    sum_of_multiples(
+      sizes,
+      base,
+      row => row.odds,
+      scale * odds,
+      row => kept_of_claim(row, policy) * row.odds,
+    )
+    prove odds * kept_of(years, policy) == base * odds + scale * odds * weighted
   }
 }
 
@@ -81,44 +101,64 @@ proof fn powers_multiply(base: Int, m: Int, n: Int) {
   claim big.power(base, m) * big.power(base, n) == big.power(base, m + n)
 }
 
-// The average loss is the average number of claims times their average size.
-proof fn averages_multiply(risk: Risk) {
+// A year keeps the average number of claims times the average that's kept of each.
+proof fn averages_multiply(risk: Risk, policy: Policy) {
   spec counts = risk.claim_counts
   spec sizes = risk.claim_sizes
-  claim counts.sum(row => row.claims * row.odds) * weighted_sizes(sizes)
+  claim counts.sum(row => row.claims * row.odds) * weighted_sizes(sizes, policy)
       * weight_of(possible_years(risk))
-    == loss_of(possible_years(risk)) * (counts.sum(row => row.odds) * size_odds(sizes))
+    == kept_of(possible_years(risk), policy) * (counts.sum(row => row.odds) * size_odds(sizes))
 
   spec odds = size_odds(sizes)
   spec scale = big.power(odds, longest_year(counts))
   prove every row in counts {
     spec years = years_with_count(risk, row)
     weight_of(years) == scale * row.odds
-      and odds * loss_of(years) == scale * weighted_sizes(sizes) * (row.claims * row.odds)
+      and odds * kept_of(years, policy)
+        == scale * weighted_sizes(sizes, policy) * (row.claims * row.odds)
   } by {
-    each_claim_adds_the_average(before_any_claim(risk, row), sizes, row.claims)
+    each_claim_adds_the_average(before_any_claim(risk, row), sizes, row.claims, policy)
     powers_multiply(odds, longest_year(counts) - row.claims, row.claims)
     prove before_any_claim(risk, row).weight * big.power(odds, row.claims) == scale * row.odds
   }
 
   sum_of_pieces(counts, row => years_with_count(risk, row), year => year.weight)
-  sum_of_pieces(counts, row => years_with_count(risk, row), year => year.weight * year.loss())
+  sum_of_pieces(
+    counts,
+    row => years_with_count(risk, row),
+    year => year.weight * kept_of_year(year, policy),
+  )
   sum_scaled(counts, scale, row => row.odds, row => weight_of(years_with_count(risk, row)))
   sum_scaled(
     counts,
     odds,
-    row => loss_of(years_with_count(risk, row)),
-    row => odds * loss_of(years_with_count(risk, row)),
+    row => kept_of(years_with_count(risk, row), policy),
+    row => odds * kept_of(years_with_count(risk, row), policy),
   )
   sum_scaled(
     counts,
-    scale * weighted_sizes(sizes),
+    scale * weighted_sizes(sizes, policy),
     row => row.claims * row.odds,
-    row => odds * loss_of(years_with_count(risk, row)),
+    row => odds * kept_of(years_with_count(risk, row), policy),
   )
   prove weight_of(possible_years(risk)) == scale * counts.sum(row => row.odds)
-  prove odds * loss_of(possible_years(risk))
-    == scale * weighted_sizes(sizes) * counts.sum(row => row.claims * row.odds)
+  prove odds * kept_of(possible_years(risk), policy)
+    == scale * weighted_sizes(sizes, policy) * counts.sum(row => row.claims * row.odds)
+}
+
+proof fn uninsured_keeps_the_loss(kind: InsuredKind) {
+  claim weight_of(possible_years(kind.risk)) == over_own_years(:any_year, kind)
+  claim kept_of(possible_years(kind.risk), uninsured) == over_own_years(:amount_lost, kind)
+}
+
+proof fn only_per_claim_terms_apply(insurance: Insurance) {
+  require has_only_the_quotes_limit(insurance), largest_total(insurance.kinds) <= Int.max_value()
+
+  spec kind = insurance.kinds[0]
+  claim over_years(:any_year, insurance) == over_own_years(:any_year, kind)
+  claim kept_of(possible_years(kind.risk), kind.policy) == over_own_years(:amount_kept, kind)
+
+  years_are_within_bounds(kind)
 }
 
 // A kind that's alone under its own limit has just its own years.
