@@ -124,9 +124,13 @@ fn average_kept(risk: Risk, policy: Policy) -> Fraction {
 
   proof averages_multiply(risk, policy)
   claims = average(risk.claim_counts.map(row => (Money(row.claims), Money(row.odds))))
-  claims.times(
+  kept_each =
     average(risk.claim_sizes.map(row => (Money(row.size - policy.owed(row.size)), Money(row.odds))))
-  )
+  prove kept_each.numerator.value() == weighted_sizes(risk.claim_sizes, policy)
+  prove kept_each.denominator.value() == size_odds(risk.claim_sizes)
+  prove claims.numerator.value() == risk.claim_counts.sum(row => row.claims * row.odds)
+  prove claims.denominator.value() == risk.claim_counts.sum(row => row.odds)
+  claims.times(kept_each)
 }
 
 fn chance_of_running_out(limit: Money, losses: Distribution) -> Fraction? {
@@ -156,9 +160,13 @@ fn KindFigures.for_all(insurance: Insurance, losses: Distribution) -> KindFigure
   kind = insurance.kinds[0]
   proof uninsured_keeps_the_loss(kind)
   proof only_per_claim_terms_apply(insurance)
+  kept = average_kept(kind.risk, kind.policy)
+  prove losses.total.value() == over_own_years(:any_year, kind)
+  prove kept.numerator.value() * losses.total.value()
+    == over_own_years(:amount_kept, kind) * kept.denominator.value()
   KindFigures {
     expected_loss: average_kept(kind.risk, uninsured),
-    expected_kept: average_kept(kind.risk, kind.policy).out_of(losses.total),
+    expected_kept: kept.out_of(losses.total),
     exhaustion_chance: chance_of_running_out(insurance.annual_limit, losses),
   }
 }
@@ -193,6 +201,13 @@ fn kept_by_kinds(kinds: [KindFigures]) -> Fraction {
   sum
 }
 
+fn difference(larger: Nat, smaller: Nat) -> Nat {
+  proved require smaller.value() <= larger.value()
+  claim result.value() == larger.value() - smaller.value()
+
+  larger.checked_sub(smaller) else never
+}
+
 pub fn Breakdown.new(insurance: Insurance, premium: Money, lists_kinds: Bool) -> Breakdown {
   proved require lists_kinds or has_only_the_quotes_limit(insurance)
   proved require premium + largest_total(insurance.kinds) <= Int.max_value()
@@ -221,10 +236,11 @@ pub fn Breakdown.new(insurance: Insurance, premium: Money, lists_kinds: Bool) ->
   }
 
   proof parts_add_up(kinds, insurance.kinds, insurance.annual_limit, nothing_yet())
+  proof lifted_limit_keeps_the_parts(kinds, insurance)
 
   // Both are out of the product of the kinds' totals, and the quote's limit only adds to what's
   // kept.
-  beyond = average_cost(losses, 0).numerator.checked_sub(kept_by_kinds(kinds).numerator) else never
+  beyond = difference(average_cost(losses, 0).numerator, kept_by_kinds(kinds).numerator)
   Breakdown {
     kinds,
     beyond_limit: Fraction { numerator: beyond, denominator: losses.total },

@@ -185,7 +185,7 @@ fn starting_layers(starts: Years, kind: InsuredKind, horizon: Horizon) -> Layers
   claim can_all_go_on(result, kind, most)
   claim every sequel: Sequel {
     spec view = View { sequel, kind, horizon }
-    view.sum_of_layers(result.entry_list()) == view.over_starts(starts.entry_list())
+    view.sum_of_layers(result.entry_list()) == view.over_longer_years(starts, -1)
   }
 
   risk = kind.risk
@@ -193,6 +193,15 @@ fn starting_layers(starts: Years, kind: InsuredKind, horizon: Horizon) -> Layers
   size_odds = sum_of_odds(risk.claim_sizes)
   var layers = Layers(), scale = Nat.from_u64(1), claims = risk.most_claims()
   loop {
+    invariant 0 <= claims <= most and can_all_go_on(layers, kind, most)
+    invariant every longer, _ in layers { longer > claims }
+    invariant scale.value() == big.power(size_odds.value(), most - claims) and scale.value() > 0
+    invariant every sequel: Sequel {
+      spec view = View { sequel, kind, horizon }
+      view.sum_of_layers(layers.entry_list()) == view.over_longer_years(starts, claims)
+    }
+
+    proof years_join(starts, kind, horizon, claims)
     if count_odds.get(claims) is some(odds) {
       var layer = Years()
       no_claims = Batch { size: 0, claims: 0, odds: odds.mul(scale) }
@@ -226,6 +235,14 @@ fn count_down(take layers: Layers, kind: InsuredKind, horizon: Horizon, budget: 
   var claims_left = kind.risk.most_claims(), steps = 0.0
   var years = layers.swap_remove(claims_left) else Years()
   while claims_left > 0 {
+    invariant 0 <= claims_left <= most and can_go_on(years, kind, claims_left)
+    invariant can_all_go_on(layers, kind, claims_left - 1)
+    invariant every sequel: Sequel {
+      spec view = View { sequel, kind, horizon }
+      view.outlook(years, claims_left) + view.sum_of_layers(layers.entry_list())
+        == view.sum_of_layers((old layers).entry_list())
+    }
+
     steps_each = F64(years.size) * F64(kind.risk.claim_sizes.size)
     if budget is some(most_steps) and steps + steps_each * F64(claims_left) > most_steps {
       return none
@@ -246,15 +263,30 @@ pub spec fn reported(paid: Int, policy: Policy, horizon: Horizon) -> Int {
   if policy.annual_limit - paid <= horizon { paid } else { 0 }
 }
 
-spec fn weighted_answer(sequel: Sequel, kind: InsuredKind, horizon: Horizon, year: Year) -> Int {
-  paid = year.payment(kind.policy)
-  is_exhausted = paid == kind.policy.annual_limit
-  year.weight * sequel.after(year.loss() - paid, reported(paid, kind.policy, horizon), is_exhausted)
+// One kind, and what the rest of the year will make of it.
+pub spec data View { sequel: Sequel, kind: InsuredKind, horizon: Horizon }
+
+// The answer for one of the kind's years, if it starts with these amounts.
+pub spec fn View.answer(self, kept: Int, cover_left: Int, year: Year) -> Int {
+  paid = min(year.owed(@kind.policy), cover_left)
+  in_all = @kind.policy.annual_limit - cover_left + paid
+  @sequel.after(
+    kept + year.loss() - paid,
+    reported(in_all, @kind.policy, @horizon),
+    paid == cover_left,
+  )
 }
 
-// Adds up what the rest of the year makes of each of these years of the kind.
-pub spec fn over_listed(sequel: Sequel, kind: InsuredKind, horizon: Horizon, years: [Year]) -> Int {
-  years.sum(year => weighted_answer(sequel, kind, horizon, year))
+pub spec fn View.over_listed(self, kept: Int, cover_left: Int, years: [Year]) -> Int {
+  years.sum(year => year.weight * @answer(kept, cover_left, year))
+}
+
+pub spec fn View.over_every_year(self, kept: Int, cover_left: Int) -> Int {
+  @over_listed(kept, cover_left, possible_years(@kind.risk))
+}
+
+pub spec fn View.over_starts(self, starts: [Start]) -> Int {
+  starts.sum(start => start.weight.value() * @over_every_year(start.kept, start.cover_left))
 }
 
 pub spec fn over_endings(sequel: Sequel, endings: [Ending]) -> Int {
@@ -266,8 +298,50 @@ pub spec fn over_endings(sequel: Sequel, endings: [Ending]) -> Int {
 // True if, whatever the other kinds do, these endings give the same answers as the kind's years.
 pub spec fn stand_for_every_year(endings: [Ending], kind: InsuredKind, horizon: Horizon) -> Bool {
   every sequel: Sequel {
-    over_endings(sequel, endings) == over_listed(sequel, kind, horizon, possible_years(kind.risk))
+    over_endings(sequel, endings)
+      == View { sequel, kind, horizon }.over_every_year(0, kind.policy.annual_limit)
   }
+}
+
+// The same, for the years that begin with these starts.
+pub spec fn stand_for_starts(
+  endings: [Ending],
+  starts: [Start],
+  kind: InsuredKind,
+  horizon: Horizon,
+) -> Bool {
+  every sequel: Sequel {
+    over_endings(sequel, endings) == View { sequel, kind, horizon }.over_starts(starts)
+  }
+}
+
+pub spec fn can_happen(endings: [Ending], kind: InsuredKind) -> Bool {
+  every ending in endings {
+    ending.weight.value() > 0 and ending.paid <= kind.policy.annual_limit
+  }
+}
+
+// True if each start can happen, and no year of the kind has it keep more than `most_kept`.
+pub spec fn can_start(starts: [Start], kind: InsuredKind, most_kept: Int) -> Bool {
+  every start in starts {
+    start.weight.value() > 0
+      and start.cover_left <= kind.policy.annual_limit
+      and start.kept + largest_loss(kind.risk) <= most_kept
+  }
+}
+
+fn to_endings(finished: Years, kind: InsuredKind, horizon: Horizon) -> List<Ending> {
+  proved require can_go_on(finished, kind, 0)
+  claim can_happen(result, kind)
+  claim every sequel: Sequel {
+    over_endings(sequel, result) == View { sequel, kind, horizon }.outlook(finished, 0)
+  }
+
+  finished.map((progress, weight) => {
+    is_known = progress.cover_left <= horizon
+    paid = if is_known { kind.policy.annual_limit - progress.cover_left } else { 0 }
+    Ending { kept: progress.kept, paid, is_exhausted: progress.cover_left == 0, weight }
+  })
 }
 
 // Returns how the starts end after a year of the kind, or none if that would go over the budget. A
@@ -278,8 +352,17 @@ pub fn endings_after(
   horizon: Horizon,
   budget: Steps?,
 ) -> List<Ending>? {
+  proved require largest_loss(kind.risk) <= Int.max_value(),
+    can_start(starts, kind, Int.max_value())
+  claim result is not none or budget is not none
+  claim if result is some(endings) { can_happen(endings, kind) }
+  claim if result is some(endings) { stand_for_starts(endings, starts, kind, horizon) }
+
   var years = Years()
-  for start in starts {
+  for at, start in starts {
+    invariant can_go_on(years, kind, longest_year(kind.risk.claim_counts))
+    invariant holds_starts(years, starts[..at])
+
     add_weight(
       edit years,
       Progress { kept: start.kept, cover_left: start.cover_left },
@@ -287,14 +370,11 @@ pub fn endings_after(
     )
   }
 
-  var layers = starting_layers(years, kind, horizon)
-  rest = take_largest_sizes(edit layers, kind, horizon, budget)
+  proof every_start_is_listed(years, starts, kind, horizon)
+  var layers = starting_layers(years, kind, horizon), rest = kind
+  take_largest_sizes(edit layers, edit rest, horizon, budget)
   finished = try count_down(layers, rest, horizon, budget)
-  finished.map((progress, weight) => {
-    is_known = progress.cover_left <= horizon
-    paid = if is_known { kind.policy.annual_limit - progress.cover_left } else { 0 }
-    Ending { kept: progress.kept, paid, is_exhausted: progress.cover_left == 0, weight }
-  })
+  to_endings(finished, rest, horizon)
 }
 
 pub fn endings(kind: InsuredKind, horizon: Horizon) -> List<Ending> {

@@ -13,11 +13,10 @@ test "the years end the same way, whichever size is taken first" (
   if kind.risk.claim_sizes.size == 1 { return }
 
   layers = starting_layers(one_start(kind), kind, horizon)
-  for at, row in kind.risk.claim_sizes {
-    var rest = copy kind
-    rest.risk.claim_sizes.remove(at)
-    expect count_down(with_size(layers, row, rest, horizon), rest, horizon, none)
-      == count_down(layers, kind, horizon, none)
+  for at in 0..kind.risk.claim_sizes.size {
+    var taken = copy layers, rest = copy kind
+    take_size(edit taken, edit rest, at, horizon)
+    expect count_down(taken, rest, horizon, none) == count_down(layers, kind, horizon, none)
   }
 }
 

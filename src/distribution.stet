@@ -6,7 +6,10 @@
 part proofs/distribution
 
 import big { Nat }
-import ./countdown { Ending, Horizon, Start, Steps, most_owed, over_endings, over_listed, reported }
+import ./countdown {
+  Ending, Horizon, Start, Steps, View, most_owed, over_endings, stand_for_every_year,
+  starts_stay_within_bounds,
+}
 import ./definition {
   Question, Totals, Year, answer, largest_loss, largest_owed, largest_total, nothing_yet,
   over_kinds, over_years, possible_years, some_year_happens, years_are_within_bounds,
@@ -84,7 +87,7 @@ fn widest_horizon(years: Years, kind: InsuredKind, ample_later: i128) -> Horizon
 
 // Applies what's left of the quote's limit to a year of one more kind.
 fn Standing.after(self, ending: Ending, ample_later: i128) -> Standing {
-  proved require @kept + ending.kept + ending.paid <= Int.max_value(), ample_later >= 0
+  proved require @kept_after(ending) <= Int.max_value(), ample_later >= 0
 
   // Whatever part of the kind's loss isn't kept is within both the kind's terms and the quote's
   // limit.
@@ -117,7 +120,7 @@ fn add_endings(
   proved require ample_later == ample_for_all(later), weight.value() > 0
   proved require are_tidy(next, most_kept, ample_later)
   proved require every ending in endings {
-    ending.weight.value() > 0 and standing.kept + ending.kept + ending.paid <= most_kept
+    ending.weight.value() > 0 and standing.kept_after(ending) <= most_kept
   }
 
   claim are_tidy(next, most_kept, ample_later)
@@ -146,33 +149,70 @@ fn Standing.start(self, weight: Nat, kind: InsuredKind) -> Start {
   Start { kept: @kept, cover_left: min(@cover_left, kind.policy.annual_limit), weight }
 }
 
-// Adds a group of years with this base to `next`, after a year of one more kind with these endings.
+type Groups = Map<Standing, List<MapEntry<Standing, Nat>>>
+
+fn by_base(years: Years, kind: InsuredKind) -> Groups {
+  claim are_groups_of(result, years.entry_list(), kind)
+
+  var groups = Groups()
+  for at in 0..years.size {
+    invariant are_groups_of(groups, years.entry_list()[..at], kind)
+
+    year = MapEntry { key: years.key_at(at), value: years.value_at(at) }
+    groups.get_or_insert(year.key.base(kind), []).push(year)
+  }
+
+  groups
+}
+
+// Adds a group of years with this base to `next`, after a year of the first of these kinds.
 //
-// Pairing each with every ending takes a known number of steps. Adding the kind's claims to them
-// one at a time takes far fewer if many reach the same totals, and otherwise more. So that's tried
-// first, on a fraction of those steps.
+// Pairing each with every one of its endings takes a known number of steps. Adding its claims to
+// them one at a time takes far fewer if many reach the same totals, and otherwise more. So that's
+// tried first, on a fraction of those steps.
 fn add_group(
   edit next: Years,
   base: Standing,
   group: [MapEntry<Standing, Nat>],
-  kind: InsuredKind,
+  kinds: [InsuredKind],
   endings: [Ending],
   ample_later: i128,
-  later: ProofOnly<[InsuredKind]>,
   most_kept: ProofOnly<Int>,
 ) {
+  proved require kinds.size > 0, ample_later == ample_for_all(kinds[1..]), ample_later < 1 << 64
+  proved require are_tidy(next, most_kept, ample_later), largest_loss(kinds[0].risk) <= most_kept
+  proved require is_group(group, base, kinds[0], most_kept)
+  proved require every year in group { are_endings_for(endings, year.key, kinds) }
+  claim are_tidy(next, most_kept, ample_later)
+  claim has_moved_on(next, old next, group, kinds)
+
+  kind = kinds[0]
+  spec later = kinds[1..]
   budget_each: Steps = F64(endings.size) / 4.0
   if F64(kind.risk.most_claims()) * F64(kind.risk.claim_sizes.size) < budget_each {
     starts = group.map(year => year.key.start(year.value, kind))
     horizon = base.horizon(kind, ample_later)
-    if countdown.endings_after(starts, kind, horizon, budget_each * F64(group.size))
-        is some(joint) {
-      return add_endings(edit next, base, Nat.from_u64(1), joint, ample_later, later, most_kept)
+    budget = budget_each * F64(group.size)
+    if countdown.endings_after(starts, kind, horizon, budget) is some(joint) {
+      proof starts_stay_within_bounds(joint, starts, kind, horizon, most_kept)
+      proof starts_are_enough(starts, group, base, kinds, horizon)
+      return add_endings(
+        edit next,
+        base,
+        Nat.from_u64(1),
+        joint,
+        ample_later,
+        proof_only(later),
+        most_kept,
+      )
     }
   }
 
-  for year in group {
-    add_endings(edit next, year.key, year.value, endings, ample_later, later, most_kept)
+  for at, year in group {
+    invariant are_tidy(next, most_kept, ample_later)
+    invariant has_moved_on(next, old next, group[..at], kinds)
+
+    add_endings(edit next, year.key, year.value, endings, ample_later, proof_only(later), most_kept)
   }
 }
 
@@ -187,22 +227,31 @@ fn with_kind(years: Years, kinds: [InsuredKind], at: Size, ample_later: i128) ->
       == sum_ahead(question, kinds[at..], years.entry_list())
   }
 
-  spec later = kinds[at + 1..]
   spec most_kept = largest_total(kinds[..at + 1])
   prove most_kept <= largest_total(kinds)
   kind = kinds[at]
-  endings = countdown.endings(kind, widest_horizon(years, kind, ample_later))
-  groups = years.entry_list().group_by(year => year.key.base(kind))
+  horizon = widest_horizon(years, kind, ample_later)
+  endings = countdown.endings(kind, horizon)
+  prove every year in years.entry_list() { are_endings_for(endings, year.key, kinds[at..]) } by {
+    horizon_is_enough(year.key, kinds[at..], horizon)
+  }
+
+  groups = by_base(years, kind)
   var next = Years()
-  for base, group in groups {
+  for done in 0..groups.size {
+    invariant are_tidy(next, most_kept, ample_later)
+    invariant every question: Question {
+      sum_ahead(question, kinds[at + 1..], next.entry_list())
+        == over_groups(question, kinds[at..], groups.entry_list()[..done])
+    }
+
     add_group(
       edit next,
-      base,
-      group,
-      kind,
+      groups.key_at(done),
+      groups.value_at(done),
+      kinds[at..],
       endings,
       ample_later,
-      proof_only(later),
       proof_only(most_kept),
     )
   }

@@ -123,7 +123,7 @@ test "counting a kind down from a group of years is the same as pairing them wit
     )
   }
 
-  for base, group in years.entry_list().group_by(year => year.key.base(kind)) {
+  for base, group in by_base(years, kind) {
     starts = group.map(year => year.key.start(year.value, kind))
     joint = countdown.endings_after(starts, kind, base.horizon(kind, ample_later), none)
       else panic("there's no budget")

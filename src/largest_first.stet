@@ -41,9 +41,17 @@ fn layer_after(
   horizon: Horizon,
   claims_left: ClaimCount,
 ) -> Years {
+  proved require is_ways_triangle(triangle, row.odds), can_count_down(rest, claims_left)
+  proved require have_room_for(layers, row, rest, triangle.size - 1)
+  claim can_go_on(result, rest, claims_left)
+  claim is_gathered(result, layers.entry_list(), row, rest, horizon, claims_left)
+
   reach = cover_in_reach(rest, horizon, claims_left)
   var next = Years()
   for at in 0..layers.size {
+    invariant can_go_on(next, rest, claims_left)
+    invariant is_gathered(next, layers.entry_list()[..at], row, rest, horizon, claims_left)
+
     claims = layers.key_at(at)
     if claims < claims_left { continue }
 
@@ -59,19 +67,52 @@ fn layer_after(
   next
 }
 
-// Returns the layers once each year has had all its claims of this row's size.
-fn with_size(layers: Layers, row: SizeOdds, rest: InsuredKind, horizon: Horizon) -> Layers {
-  triangle = ways_triangle(row.odds, rest.risk.most_claims())
+// Gives each year all its claims of the size at this position, and removes that size from the kind.
+fn take_size(edit layers: Layers, edit kind: InsuredKind, at: Size, horizon: Horizon) {
+  proved require at < kind.risk.claim_sizes.size,
+    kind.risk.claim_sizes.size > 1,
+    are_ready(layers, kind)
+  claim are_ready(layers, kind)
+  claim end_alike(layers, kind, old layers, old kind, horizon)
+
+  row = kind.risk.claim_sizes.remove(at)
+  proof fewer_sizes_need_less_room(layers, old kind, at, row, kind)
+  triangle = ways_triangle(row.odds, kind.risk.most_claims())
   listed = parallel.filled_by(triangle.size, claims_left => {
-    layer_after(layers, row, triangle, rest, horizon, claims_left)
+    layer_after(layers, row, triangle, kind, horizon, claims_left)
   })
 
-  var next = Layers()
-  for claims_left, years in take listed { next[claims_left] = years }
-  next
+  spec gathered = listed
+  proof one_size_can_go_first(gathered, layers, old kind, at, row, kind, horizon)
+  layers = by_claims_left(listed)
 }
 
-// About how many steps `with_size` takes.
+fn by_claims_left(take listed: List<Years>) -> Layers {
+  claim every claims, years in result {
+    claims < (old listed).size and identical(years, (old listed)[claims])
+  }
+
+  claim every view: View {
+    view.sum_of_layers(result.entry_list()) == view.sum_of_listed(old listed, (old listed).size)
+  }
+
+  var layers = Layers()
+  for claims_left, years in take listed {
+    invariant every claims, layer in layers {
+      claims < claims_left and identical(layer, (old listed)[claims])
+    }
+
+    invariant every view: View {
+      view.sum_of_layers(layers.entry_list()) == view.sum_of_listed(old listed, claims_left)
+    }
+
+    layers[claims_left] = years
+  }
+
+  layers
+}
+
+// About how many steps `take_size` takes.
 fn steps_for_size(layers: Layers, risk: Risk) -> Steps {
   layer_count = F64(risk.most_claims()) + 1.0
   var steps = layer_count * (layer_count + F64(risk.claim_sizes.size))
@@ -91,24 +132,28 @@ fn steps_allowed(layers: Layers, size_count: Size) -> Steps {
   1e6 + 8.0 * unfinished * F64(size_count)
 }
 
-// Gives the years their claims of the largest sizes that the insurer pays for, for as long as that
-// seems worth it, and returns the kind with the sizes that are left.
+// Takes the largest sizes that the insurer pays for, for as long as that seems worth it.
 fn take_largest_sizes(
   edit layers: Layers,
-  kind: InsuredKind,
+  edit kind: InsuredKind,
   horizon: Horizon,
   budget: Steps?,
-) -> InsuredKind {
-  var rest = kind, steps = 0.0
-  while rest.risk.claim_sizes.size > 1 and most_owed(rest, 1) > 0 {
-    steps += steps_for_size(layers, rest.risk)
-    if steps > steps_allowed(layers, kind.risk.claim_sizes.size) { break }
+) {
+  proved require are_ready(layers, kind)
+  claim are_ready(layers, kind)
+  claim end_alike(layers, kind, old layers, old kind, horizon)
+
+  size_count = kind.risk.claim_sizes.size
+  var steps = 0.0
+  while kind.risk.claim_sizes.size > 1 and most_owed(kind, 1) > 0 {
+    invariant are_ready(layers, kind)
+    invariant end_alike(layers, kind, old layers, old kind, horizon)
+
+    steps += steps_for_size(layers, kind.risk)
+    if steps > steps_allowed(layers, size_count) { break }
     if budget is some(most) and steps > most { break }
 
-    at = rest.risk.claim_sizes.find_max_by(row => row.size) else never
-    row = rest.risk.claim_sizes.remove(at)
-    layers = with_size(layers, row, rest, horizon)
+    largest = kind.risk.claim_sizes.find_max_by(row => row.size) else never
+    take_size(edit layers, edit kind, largest, horizon)
   }
-
-  rest
 }

@@ -231,3 +231,33 @@ proof fn parts_add_up(figures: [KindFigures], kinds: [InsuredKind], limit: Int, 
         + weighted_beyond(kinds, limit, so_far.owed)
   }
 }
+
+// No year's payments go beyond a limit that's at least the largest loss.
+proof fn nothing_is_beyond(kinds: [InsuredKind], limit: Int, owed: Int) {
+  decreases kinds.size
+  require owed + largest_total(kinds) <= limit
+  claim weighted_beyond(kinds, limit, owed) == 0
+
+  if not kinds.is_empty() {
+    years_are_within_bounds(kinds[0])
+    prove every year in possible_years(kinds[0].risk) {
+      weighted_beyond(kinds[1..], limit, owed + year.payment(kinds[0].policy)) == 0
+    } by {
+      nothing_is_beyond(kinds[1..], limit, owed + year.payment(kinds[0].policy))
+    }
+  }
+}
+
+// So with the quote's limit lifted, just the kinds' own parts are kept.
+proof fn lifted_limit_keeps_the_parts(figures: [KindFigures], insurance: Insurance) {
+  spec kinds = insurance.kinds
+
+  require figures.size == kinds.size, largest_total(kinds) <= Int.max_value()
+  require every at in 0..kinds.size { has_exact_kept(figures[at], kinds[at]) }
+
+  claim over_kinds(:amount_kept, kinds, Int.max_value(), nothing_yet())
+    == sum_of_kept(figures).numerator
+
+  parts_add_up(figures, kinds, Int.max_value(), nothing_yet())
+  nothing_is_beyond(kinds, Int.max_value(), 0)
+}

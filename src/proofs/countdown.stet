@@ -1,9 +1,6 @@
 // Why the years that are counted together give the same answers as a list of every sequence.
 part of countdown
 
-// One kind, and what the rest of the year will make of it.
-spec data View { sequel: Sequel, kind: InsuredKind, horizon: Horizon }
-
 // Adds up the answers for every way that a year can go on, with `claims` still to come.
 spec fn View.ahead(self, claims: Int, kept: Int, cover_left: Int) -> Int {
   decreases claims
@@ -50,14 +47,23 @@ spec fn View.sum_of_layers(self, layers: [MapEntry<ClaimCount, Years>]) -> Int {
   layers.sum(layer => @outlook(layer.value, layer.key))
 }
 
-// What these years will add to the answer, once each has had every possible year's claims.
-spec fn View.over_starts(self, starts: [MapEntry<Progress, Nat>]) -> Int {
-  starts.sum(
-    start => start.value.value() * @kind.risk.claim_counts.sum(row => {
-      before_any_claim(@kind.risk, row).weight
-        * @ahead(row.claims, start.key.kept, start.key.cover_left)
-    })
-  )
+// What these years will add to the answer, over the rows with more than this many claims.
+spec fn View.over_longer_years(self, years: Years, claims: Int) -> Int {
+  @kind.risk.claim_counts.sum(row => if row.claims > claims {
+    before_any_claim(@kind.risk, row).weight * @outlook(years, row.claims)
+  } else {
+    0
+  })
+}
+
+spec fn View.starts_ahead(self, starts: [Start], claims: Int) -> Int {
+  starts.sum(start => start.weight.value() * @ahead(claims, start.kept, start.cover_left))
+}
+
+spec fn holds_starts(years: Years, starts: [Start]) -> Bool {
+  every view: View, claims: Int {
+    view.outlook(years, claims) == view.starts_ahead(starts, claims)
+  }
 }
 
 // True if `next` holds `before`, and also each of `years` after the batch.
@@ -104,44 +110,105 @@ spec fn holds_counts(sums: Map<ClaimCount, Nat>, counts: [CountOdds]) -> Bool {
 }
 
 // Using up the cover claim by claim is the same as applying the annual limit at year's end.
-proof fn limit_can_wait(view: View, start: Year, claims: Int) {
+proof fn limit_can_wait(view: View, kept: Int, cover: Int, start: Year, claims: Int) {
   decreases claims
 
   spec sizes = view.kind.risk.claim_sizes
-  spec paid = start.payment(view.kind.policy)
-  spec cover_left = view.kind.policy.annual_limit - paid
-  claim over_listed(view.sequel, view.kind, view.horizon, sequences(start, sizes, claims))
-    == start.weight * view.ahead(claims, start.loss() - paid, cover_left)
+  spec paid = min(start.owed(view.kind.policy), cover)
+  spec kept_so_far = kept + start.loss() - paid
+  claim view.over_listed(kept, cover, sequences(start, sizes, claims))
+    == start.weight * view.ahead(claims, kept_so_far, cover - paid)
 
   if claims > 0 {
     prove every row in sizes {
-      over_listed(
-        view.sequel,
-        view.kind,
-        view.horizon,
-        sequences(start.with_claim(row), sizes, claims - 1),
-      )
+      view.over_listed(kept, cover, sequences(start.with_claim(row), sizes, claims - 1))
         == start.weight
-          * (row.odds * view.after(row.size, 1, claims - 1, start.loss() - paid, cover_left))
+          * (row.odds * view.after(row.size, 1, claims - 1, kept_so_far, cover - paid))
     } by {
-      limit_can_wait(view, start.with_claim(row), claims - 1)
+      limit_can_wait(view, kept, cover, start.with_claim(row), claims - 1)
     }
 
     sum_of_pieces(
       sizes,
       row => sequences(start.with_claim(row), sizes, claims - 1),
-      year => weighted_answer(view.sequel, view.kind, view.horizon, year),
+      year => year.weight * view.answer(kept, cover, year),
     )
     sum_scaled(
       sizes,
       start.weight,
-      row => row.odds * view.after(row.size, 1, claims - 1, start.loss() - paid, cover_left),
-      row => over_listed(
-        view.sequel,
-        view.kind,
-        view.horizon,
-        sequences(start.with_claim(row), sizes, claims - 1),
-      ),
+      row => row.odds * view.after(row.size, 1, claims - 1, kept_so_far, cover - paid),
+      row => view.over_listed(kept, cover, sequences(start.with_claim(row), sizes, claims - 1)),
+    )
+  }
+}
+
+// What one start adds if its year has one row's number of claims.
+spec fn View.start_cell(self, row: CountOdds, start: Start) -> Int {
+  before_any_claim(@kind.risk, row).weight * start.weight.value()
+    * @ahead(row.claims, start.kept, start.cover_left)
+}
+
+proof fn every_year_is_listed(view: View, start: Start) {
+  spec risk = view.kind.risk
+  claim start.weight.value() * view.over_every_year(start.kept, start.cover_left)
+    == risk.claim_counts.sum(row => view.start_cell(row, start))
+
+  prove every row in risk.claim_counts {
+    view.start_cell(row, start)
+      == start.weight.value()
+        * view.over_listed(start.kept, start.cover_left, years_with_count(risk, row))
+  } by {
+    limit_can_wait(view, start.kept, start.cover_left, before_any_claim(risk, row), row.claims)
+  }
+
+  sum_of_pieces(
+    risk.claim_counts,
+    row => years_with_count(risk, row),
+    year => year.weight * view.answer(start.kept, start.cover_left, year),
+  )
+  sum_scaled(
+    risk.claim_counts,
+    start.weight.value(),
+    row => view.over_listed(start.kept, start.cover_left, years_with_count(risk, row)),
+    row => view.start_cell(row, start),
+  )
+}
+
+// Taking each number of claims across all the starts is the same as listing each start's years.
+proof fn every_start_is_listed(years: Years, starts: [Start], kind: InsuredKind, horizon: Horizon) {
+  require holds_starts(years, starts)
+
+  spec counts = kind.risk.claim_counts
+  claim every sequel: Sequel {
+    spec view = View { sequel, kind, horizon }
+    view.over_longer_years(years, -1) == view.over_starts(starts)
+  } by {
+    spec view = View { sequel, kind, horizon }
+    prove every start in starts {
+      start.weight.value() * view.over_every_year(start.kept, start.cover_left)
+        == counts.sum(row => view.start_cell(row, start))
+    } by {
+      every_year_is_listed(view, start)
+    }
+
+    prove every row in counts {
+      before_any_claim(kind.risk, row).weight * view.outlook(years, row.claims)
+        == starts.sum(start => view.start_cell(row, start))
+    } by {
+      sum_scaled(
+        starts,
+        before_any_claim(kind.risk, row).weight,
+        start => start.weight.value() * view.ahead(row.claims, start.kept, start.cover_left),
+        start => view.start_cell(row, start),
+      )
+    }
+
+    sum_by_rows_or_columns(
+      counts,
+      starts,
+      (row, start) => view.start_cell(row, start),
+      row => before_any_claim(kind.risk, row).weight * view.outlook(years, row.claims),
+      start => start.weight.value() * view.over_every_year(start.kept, start.cover_left),
     )
   }
 }
@@ -256,6 +323,33 @@ proof fn sizes_can_go_first(view: View, years: [MapEntry<Progress, Nat>], claims
   )
 }
 
+// What the rows with exactly this many claims add.
+proof fn years_join(starts: Years, kind: InsuredKind, horizon: Horizon, claims: Int) {
+  spec risk = kind.risk
+  spec scale =
+    big.power(risk.claim_sizes.sum(size => size.odds), longest_year(risk.claim_counts) - claims)
+  spec odds = risk.claim_counts.sum(row => if row.claims == claims { row.odds } else { 0 })
+  claim every sequel: Sequel {
+    spec view = View { sequel, kind, horizon }
+    view.over_longer_years(starts, claims - 1)
+      == view.over_longer_years(starts, claims)
+        + odds * scale * view.sum_after(starts.entry_list(), 0, 0, claims)
+  } by {
+    spec view = View { sequel, kind, horizon }
+    prove view.sum_after(starts.entry_list(), 0, 0, claims) == view.outlook(starts, claims)
+    sum_scaled(
+      risk.claim_counts,
+      scale * view.outlook(starts, claims),
+      row => if row.claims == claims { row.odds } else { 0 },
+      row => if row.claims == claims {
+        before_any_claim(risk, row).weight * view.outlook(starts, row.claims)
+      } else {
+        0
+      },
+    )
+  }
+}
+
 // True if years with this progress can happen under this annual limit, and have room in 64 bits for
 // the loss that's still to come.
 spec fn is_tidy(progress: Progress, weight: Nat, limit: Int, to_come: Int) -> Bool {
@@ -293,6 +387,39 @@ proof fn endings_are_within_bounds(kind: InsuredKind, horizon: Horizon, endings:
   spec question = Question.keeps_more_than(largest_loss(kind.risk))
   spec sequel = Sequel { question, later: [], kept: 0, cover_left: 0, is_exhausted: true }
   years_are_within_bounds(kind)
-  prove over_listed(sequel, kind, horizon, possible_years(kind.risk)) == 0
+  prove View { sequel, kind, horizon }.over_every_year(0, kind.policy.annual_limit) == 0
+  prove over_endings(sequel, endings) == 0
+}
+
+// In the same way, no ending keeps more than its starts could.
+pub proof fn starts_stay_within_bounds(
+  endings: [Ending],
+  starts: [Start],
+  kind: InsuredKind,
+  horizon: Horizon,
+  most_kept: Int,
+) {
+  require can_start(starts, kind, most_kept), most_kept <= Int.max_value(), most_kept >= 0
+  require can_happen(endings, kind), stand_for_starts(endings, starts, kind, horizon)
+  claim every ending in endings { ending.kept <= most_kept }
+
+  spec question = Question.keeps_more_than(most_kept)
+  spec sequel = Sequel {
+    question,
+    later: [],
+    kept: 0,
+    cover_left: kind.policy.annual_limit,
+    is_exhausted: true,
+  }
+
+  spec view = View { sequel, kind, horizon }
+  years_are_within_bounds(kind)
+  prove every start in starts { view.over_every_year(start.kept, start.cover_left) == 0 } by {
+    prove every year in possible_years(kind.risk) {
+      view.answer(start.kept, start.cover_left, year) == 0
+    }
+  }
+
+  prove view.over_starts(starts) == 0
   prove over_endings(sequel, endings) == 0
 }

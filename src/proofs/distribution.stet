@@ -153,6 +153,49 @@ spec fn is_far_enough(
   horizon >= limit or standing.cover_left - (limit - horizon) >= ample_later
 }
 
+// A year of the next kind ends the same way from this standing as from these amounts and `base`.
+proof fn year_ends_alike(
+  question: Question,
+  standing: Standing,
+  base: Standing,
+  kept: Int,
+  cover: Int,
+  kinds: [InsuredKind],
+  horizon: Horizon,
+) {
+  require kinds.size > 0
+
+  spec kind = kinds[0]
+  spec limit = kind.policy.annual_limit
+
+  require is_far_enough(horizon, base, kind, ample_for_all(kinds[1..]))
+  require (base == standing and kept == 0 and cover == limit)
+    or (base == standing.base(kind)
+      and kept == standing.kept
+      and cover == min(standing.cover_left, limit))
+
+  spec view = View { sequel: base.before(question, kinds[1..]), kind, horizon }
+  claim view.over_every_year(kept, cover) == standing.ahead(question, kinds)
+
+  years_are_within_bounds(kind)
+  prove every year in possible_years(kind.risk) {
+    view.answer(kept, cover, year)
+      == standing.before(question, kinds[1..]).after_year(year, kind.policy)
+  } by {
+    spec paid = min(year.owed(kind.policy), cover)
+    if cover - paid > horizon {
+      spare_cover_is_irrelevant(
+        question,
+        kinds[1..],
+        standing.kept + year.loss() - paid,
+        base.cover_left,
+        standing.cover_left - paid,
+        standing.is_exhausted,
+      )
+    }
+  }
+}
+
 // So the kind's endings can stand for its years, even if they leave those payments out.
 proof fn horizon_is_enough(standing: Standing, kinds: [InsuredKind], horizon: Horizon) {
   require kinds.size > 0
@@ -162,32 +205,111 @@ proof fn horizon_is_enough(standing: Standing, kinds: [InsuredKind], horizon: Ho
   require is_far_enough(horizon, standing, kind, ample_for_all(kinds[1..]))
 
   claim every question: Question {
-    over_listed(standing.before(question, kinds[1..]), kind, horizon, possible_years(kind.risk))
-      == standing.ahead(question, kinds)
+    spec view = View { sequel: standing.before(question, kinds[1..]), kind, horizon }
+    view.over_every_year(0, kind.policy.annual_limit) == standing.ahead(question, kinds)
   } by {
-    spec sequel = standing.before(question, kinds[1..])
-    years_are_within_bounds(kind)
-    prove every year in possible_years(kind.risk) {
-      spec paid = year.payment(kind.policy)
-      sequel.after(
-        year.loss() - paid,
-        reported(paid, kind.policy, horizon),
-        paid == kind.policy.annual_limit,
-      ) == sequel.after_year(year, kind.policy)
+    year_ends_alike(question, standing, standing, 0, kind.policy.annual_limit, kinds, horizon)
+  }
+}
+
+// And a group's base and starts can stand for its years.
+proof fn starts_are_enough(
+  starts: [Start],
+  group: [MapEntry<Standing, Nat>],
+  base: Standing,
+  kinds: [InsuredKind],
+  horizon: Horizon,
+) {
+  require kinds.size > 0
+
+  spec kind = kinds[0]
+
+  require is_far_enough(horizon, base, kind, ample_for_all(kinds[1..]))
+  require every year in group { year.key.base(kind) == base }
+  require starts == group.map(year => year.key.start(year.value, kind))
+
+  claim every question: Question {
+    View { sequel: base.before(question, kinds[1..]), kind, horizon }.over_starts(starts)
+      == sum_ahead(question, kinds, group)
+  } by {
+    spec view = View { sequel: base.before(question, kinds[1..]), kind, horizon }
+    prove every year in group {
+      spec cover = min(year.key.cover_left, kind.policy.annual_limit)
+      view.over_every_year(year.key.kept, cover) == year.key.ahead(question, kinds)
     } by {
-      spec paid = year.payment(kind.policy)
-      if reported(paid, kind.policy, horizon) != paid {
-        spare_cover_is_irrelevant(
-          question,
-          kinds[1..],
-          standing.kept + year.loss() - paid,
-          standing.cover_left,
-          standing.cover_left - paid,
-          standing.is_exhausted,
-        )
-      }
+      year_ends_alike(
+        question,
+        year.key,
+        base,
+        year.key.kept,
+        min(year.key.cover_left, kind.policy.annual_limit),
+        kinds,
+        horizon,
+      )
     }
   }
+}
+
+// True if these years can happen, have this base, and can't keep more than `most_kept` after the
+// kind.
+spec fn is_group(
+  group: [MapEntry<Standing, Nat>],
+  base: Standing,
+  kind: InsuredKind,
+  most_kept: Int,
+) -> Bool {
+  group.size > 0 and every year in group {
+    year.value.value() > 0
+      and year.key.base(kind) == base
+      and year.key.kept + largest_loss(kind.risk) <= most_kept
+  }
+}
+
+// True if the endings can stand for the first kind's years, after this standing.
+spec fn are_endings_for(endings: [Ending], standing: Standing, kinds: [InsuredKind]) -> Bool {
+  kinds.size > 0
+    and every ending in endings {
+      ending.weight.value() > 0 and ending.kept + ending.paid <= largest_loss(kinds[0].risk)
+    }
+    and every question: Question {
+      over_endings(standing.before(question, kinds[1..]), endings)
+        == standing.ahead(question, kinds)
+    }
+}
+
+// True if `next` holds `before`, and also the group after a year of the first kind.
+spec fn has_moved_on(
+  next: Years,
+  before: Years,
+  group: [MapEntry<Standing, Nat>],
+  kinds: [InsuredKind],
+) -> Bool {
+  kinds.size > 0 and every question: Question {
+    sum_ahead(question, kinds[1..], next.entry_list())
+      == sum_ahead(question, kinds[1..], before.entry_list()) + sum_ahead(question, kinds, group)
+  }
+}
+
+spec fn over_groups(
+  question: Question,
+  kinds: [InsuredKind],
+  groups: [MapEntry<Standing, List<MapEntry<Standing, Nat>>>],
+) -> Int {
+  groups.sum(group => sum_ahead(question, kinds, group.value))
+}
+
+// True if the groups hold just these years, each under its own base.
+spec fn are_groups_of(groups: Groups, years: [MapEntry<Standing, Nat>], kind: InsuredKind) -> Bool {
+  every base, group in groups {
+    group.size > 0 and every year in group { year.key.base(kind) == base and years.has(year) }
+  }
+    and every question: Question, kinds: List<InsuredKind> {
+      over_groups(question, kinds, groups.entry_list()) == sum_ahead(question, kinds, years)
+    }
+}
+
+spec fn Standing.kept_after(self, ending: Ending) -> Int {
+  @kept + ending.kept + max(ending.paid - @cover_left, 0)
 }
 
 // One amount of cover can stand for all those that are ample.
@@ -198,7 +320,7 @@ proof fn merging_is_safe(
   later: [InsuredKind],
 ) {
   require ample_later == ample_for_all(later)
-  require standing.kept + ending.kept + ending.paid <= Int.max_value()
+  require standing.kept_after(ending) <= Int.max_value()
 
   spec merged = standing.after(ending, ample_later)
   claim every question: Question {
@@ -262,6 +384,45 @@ spec fn are_within(capped: [InsuredKind], kinds: [InsuredKind], limit: Money) ->
   capped.size == kinds.size and every at, kind in kinds { capped[at] == kind.within(limit) }
 }
 
+// True if the two have lost the same, and the quote's limit makes the same of what they're owed.
+spec fn are_paid_alike(a: Totals, b: Totals, limit: Int) -> Bool {
+  a.loss == b.loss
+    and a.owed >= 0
+    and b.owed >= 0
+    and (a == b or (a.owed >= limit and b.owed >= limit))
+}
+
+proof fn capped_kinds_end_alike(
+  question: Question,
+  kinds: [InsuredKind],
+  capped: [InsuredKind],
+  limit: Money,
+  a: Totals,
+  b: Totals,
+) {
+  decreases kinds.size
+  require are_within(capped, kinds, limit), are_paid_alike(a, b, limit)
+  claim over_kinds(question, capped, limit, a) == over_kinds(question, kinds, limit, b)
+
+  if not kinds.is_empty() {
+    years_are_within_bounds(kinds[0])
+    prove are_within(capped[1..], kinds[1..], limit)
+    prove every year in possible_years(kinds[0].risk) {
+      over_kinds(question, capped[1..], limit, a.plus(year, capped[0].policy))
+        == over_kinds(question, kinds[1..], limit, b.plus(year, kinds[0].policy))
+    } by {
+      capped_kinds_end_alike(
+        question,
+        kinds[1..],
+        capped[1..],
+        limit,
+        a.plus(year, capped[0].policy),
+        b.plus(year, kinds[0].policy),
+      )
+    }
+  }
+}
+
 // The part of a kind's limit that's above the quote's changes nothing.
 proof fn higher_limits_are_idle(kinds: [InsuredKind], capped: [InsuredKind], limit: Money) {
   require are_within(capped, kinds, limit)
@@ -269,5 +430,7 @@ proof fn higher_limits_are_idle(kinds: [InsuredKind], capped: [InsuredKind], lim
   claim every question: Question {
     over_kinds(question, capped, limit, nothing_yet())
       == over_kinds(question, kinds, limit, nothing_yet())
+  } by {
+    capped_kinds_end_alike(question, kinds, capped, limit, nothing_yet(), nothing_yet())
   }
 }
