@@ -122,14 +122,22 @@ fn steps_for_size(layers: Layers, risk: Risk) -> Steps {
 
 // How many steps may go to the largest sizes, of the `size_count` that the kind began with. Beyond
 // an instant's worth, it's a few times the fewest that the countdown could have taken, so that a
-// plan which gains nothing loses little. These numbers were found by timing, and change no answer.
-fn steps_allowed(layers: Layers, size_count: Size) -> Steps {
-  var unfinished = 0.0
+// plan which gains nothing loses little. There's more to gain while cover could run out. These
+// numbers were found by timing, and change no answer.
+fn steps_allowed(layers: Layers, kind: InsuredKind, horizon: Horizon, size_count: Size) -> Steps {
+  proved require are_ready(layers, kind)
+
+  if most_owed(kind, 1) == 0 or kind.policy.annual_limit == 0 { return 0.0 }
+  var unfinished = 0.0, in_reach = 0.0
   for claims, years in layers {
-    if claims > 0 { unfinished += F64(years.size) }
+    if claims == 0 { continue }
+    reach = cover_in_reach(kind, horizon, claims)
+    unfinished += F64(years.size)
+    in_reach += F64(years.count((progress, _) => 0 < progress.cover_left <= reach))
   }
 
-  1e6 + 8.0 * unfinished * F64(size_count)
+  times = if in_reach > unfinished / 32.0 { 8.0 } else { 2.0 }
+  200_000.0 + times * unfinished * F64(size_count)
 }
 
 // Takes the largest sizes that the insurer pays for, for as long as that seems worth it.
@@ -145,12 +153,12 @@ fn take_largest_sizes(
 
   size_count = kind.risk.claim_sizes.size
   var steps = 0.0
-  while kind.risk.claim_sizes.size > 1 and most_owed(kind, 1) > 0 {
+  while kind.risk.claim_sizes.size > 1 {
     invariant are_ready(layers, kind)
     invariant end_alike(layers, kind, old layers, old kind, horizon)
 
     steps += steps_for_size(layers, kind.risk)
-    if steps > steps_allowed(layers, size_count) { break }
+    if steps > steps_allowed(layers, kind, horizon, size_count) { break }
     if budget is some(most) and steps > most { break }
 
     largest = kind.risk.claim_sizes.find_max_by(row => row.size) else never
