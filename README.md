@@ -91,21 +91,42 @@ Kinds are independent of each other. A `cover` lists every kind exactly once, in
 If `--quote` or `--current` finds nothing, the message lists the plan's first ten quotes, and says how many more there are. A name in a plan can't hold a control character or a direction mark. The message gives the first one's code, as in `U+200E`, since it may be invisible.
 
 ### Size
-Time and memory grow with the number of different totals that claims can reach, so use round sizes. With three quotes and ten round sizes, up to 10 claims a year is instant, 30 takes 5 to 15 seconds, and 70 a minute or more. With ten sizes such as 10,987, just 20 claims takes two minutes and 2.5 GB. The number of claims has no limit of its own, and each takes a step, so a plan with a trillion is accepted but won't finish.
+Time and memory grow with the number of different totals that claims can reach, so use round sizes. These times are for `compare` with one quote, on four cores. Each kind has ten round sizes from 1,000 to 1,000,000, unless the row says otherwise. Terms are a deductible, a per-claim limit and an annual limit.
 
-Each further kind multiplies the work. Three kinds with the warehouse's odds take a second or two under three quotes.
+| Plan | Most claims of each kind | Time |
+|-|-:|-:|
+| Three quotes with round terms | 30 | 0.2 s |
+| The same | 70 | 1.3 s |
+| Terms of 1,163, 232,600 and 3,489,000, or of 2,500, 75,000 and 1,500,000 | 30 | 0.2 s |
+| Two kinds that each have terms of 10,000, 500,000 and 3,000,000, and share a limit of 3,000,000 | 10 | 0.4 s |
+| The same, with one kind's terms at 5,000, 250,000 and 2,000,000 | 10 | 0.8 s |
+| Two kinds, for `distribution` without a quote | 30 | 1.5 s |
+| Three kinds with round terms, and no annual limit but the quote's | 10 | 4 s |
+
+These plans are still slow:
+
+| Plan | Most claims of each kind | Time |
+|-|-:|-:|
+| A high deductible and a low per-claim limit that aren't round, such as 27,111 and 61,237 | 30 | 19 s, 0.6 GB |
+| Many claims under terms that aren't round, such as 1,163, 232,600 and 3,489,000 | 70 | 34 s, 1 GB |
+| Three quotes, and ten sizes that aren't round, such as 10,987 | 20 | 22 s, 1.5 GB |
+| Two kinds whose terms aren't round, and whose shared limit can run out | 10 | 5 s, 1 GB |
+| Two kinds with many claims, whose shared limit can run out | 30 | 31 s, 2.7 GB |
+| Three kinds whose own limits of 1,500,000 and shared one of 3,000,000 can all run out | 10 | 164 s, 4.6 GB |
+
+The number of claims has no limit of its own, and each takes a step, so a plan with a trillion is accepted but won't finish.
 
 ## What's proved and what's tested
 A figure is *exact* if it's what you'd get by listing every possible year, claim by claim. src/definition.stet spells that out, and calls none of the program's code. It applies the per-claim terms to each claim, the kind's annual limit to their total, and then the quote's to the sum over all kinds.
 
 Proved, for every run that finishes:
-- **Reading.** An accepted plan holds just what its JSON says, and each kind gets the terms listed under its name. `--quote` and `--current` find the quote of that name whenever there is one.
+- **Reading.** An accepted plan holds just what its JSON says, and each kind gets the terms listed under its name. `--quote` and `--current` find the quote of that name whenever there is one. No name matches two quotes, or two kinds.
 - **Refusing.** A plan with valid fields is refused exactly when two quotes or two kinds share a name, a `cover` doesn't list just the plan's kinds once each, or a premium plus the largest possible loss wouldn't fit in 64 bits.
 - **Shares.** The company's and the insurer's shares of a claim add up to the loss. The insurer never pays more than the per-claim limit, the kind's annual limit or the quote's. The odds never have the company keep more than it lost, or recover more than the quote's annual limit.
 - **The distribution** lists each way that a year can end (what the company keeps, and whether the cover ran out) just once, with its exact chance. It lists nothing that can't happen, and the weights add up to `out_of`. The lowest cost comes first, and at the same cost, the year in which the cover lasts.
 - **Each quote's figures** are exact: its expected cost, bad-year cost, worst year and chance that the cover runs out.
 - **Order.** Neither the order of the kinds nor the order of a year's claims changes those figures.
-- **The breakdown** has a row for each kind, in the plan's order, and every figure in it is exact. Before rounding, the kinds' expected kept, the amount beyond the quote's limit and the premium add up to the expected cost that `compare` gives.
+- **The breakdown** has a row for each kind, in the plan's order, and every figure in it is exact. In either form of plan, the amount beyond the quote's annual limit is just what lifting that limit would save on average. Before rounding, the kinds' expected kept, the amount beyond the quote's limit and the premium add up to the expected cost that `compare` gives.
 - **The risk limit.** The recommended quote is always within it: its chance of costing more than `risk_limit` is at most 1 in `bad_year_one_in`. Those rarer years may cost far more. If any quote is within the limit, one is recommended.
 - **The usual choice** is the quote with the lowest expected cost of those within the limit. A tie goes to the lower bad-year cost, and then to the one listed first. It's recommended unless you stay.
 - **Staying.** You stay with the `--current` quote exactly when it's within the limit, and the usual choice is another quote that saves no more than the margin. On average, staying never costs more than the margin over any quote within the limit. The two options change neither the usual choice nor anything above the report's last line.
@@ -121,10 +142,10 @@ The proofs stop at these, which are only tested:
 - Which values are valid in a field, such as odds of at least 1 or a name that isn't blank, and which names count as the same.
 - That a plan which mixes the forms with and without `kinds` is refused, and that no plan can be read as both.
 - Laying out the rows of the report and the breakdown as tables, under the right headings.
-- The wording of the help, of error messages and of the line that recommends no quote.
+- The wording of the help, of error messages (with their lists of quotes and codes of characters) and of the line that recommends no quote.
 - The digits of the CSV's `chance` column, which is rounded, so that a tiny chance can show as 0.
 - That a full disk is noticed as a failed write, and that a closed pipe gives 141.
 
-The tests also run the whole command on small generated plans, and compare the report, both CSVs and the exit code with a slow model that lists every year. They check the report with each quote as the current one too. For generated plans with kinds, in more than one order, they compare both CSVs, the expected cost and the breakdown's figures. Scripts run each command on half a million quotes, kinds, sizes and numbers of claims, and compare three kinds with the warehouse's odds, within time limits.
+The tests also run the whole command on small generated plans, and compare the report, both CSVs and the exit code with a slow model that lists every year. They check the report with each quote as the current one, and each quote's breakdown too. For generated plans with kinds, in more than one order, they compare both CSVs, the expected cost and the breakdown's figures. Scripts run each command on half a million quotes, kinds, sizes and numbers of claims, within time limits. They also time three kinds with the warehouse's odds, two kinds with many claims, and terms that aren't round. Nothing about speed is proved.
 
 Checked at run time: that a chance can be turned into a float for the `chance` column. Nothing proves that a run finishes, that memory lasts, or that Stet's libraries never panic.
