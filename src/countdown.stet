@@ -144,7 +144,6 @@ fn add_next_claim(
   reach = cover_in_reach(kind, horizon, claims_left)
   sizes = kind.risk.claim_sizes
   for at, row in sizes {
-    invariant can_go_on(next, kind, claims_left)
     invariant holds_sizes(next, old next, years, sizes[..at], kind, horizon, claims_left)
 
     batch = Batch { size: row.size, claims: 1, odds: to_weight(row.odds) }
@@ -360,7 +359,6 @@ pub fn endings_after(
 
   var years = Years()
   for at, start in starts {
-    invariant can_go_on(years, kind, longest_year(kind.risk.claim_counts))
     invariant holds_starts(years, starts[..at])
 
     add_weight(

@@ -1,7 +1,7 @@
 // Builds the exact distribution of the losses that the company keeps in a year.
 //
-// A chance is a whole-number weight out of a total, so nothing is rounded. Each kind of loss is
-// worked out by itself, and the kinds then take turns at the quote's annual limit.
+// A chance is a whole-number weight out of a total, so nothing is rounded. The kinds of loss
+// join the year one at a time, and take turns at the quote's annual limit.
 
 part proofs/distribution
 
@@ -209,6 +209,7 @@ fn add_group(
   }
 
   for at, year in group {
+    // The years so far have been paired with every ending.
     invariant are_tidy(next, most_kept, ample_later)
     invariant has_moved_on(next, old next, group[..at], kinds)
 

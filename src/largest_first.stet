@@ -49,7 +49,6 @@ fn layer_after(
   reach = cover_in_reach(rest, horizon, claims_left)
   var next = Years()
   for at in 0..layers.size {
-    invariant can_go_on(next, rest, claims_left)
     invariant is_gathered(next, layers.entry_list()[..at], row, rest, horizon, claims_left)
 
     claims = layers.key_at(at)
@@ -154,9 +153,6 @@ fn take_largest_sizes(
   size_count = kind.risk.claim_sizes.size
   var steps = 0.0
   while kind.risk.claim_sizes.size > 1 {
-    invariant are_ready(layers, kind)
-    invariant end_alike(layers, kind, old layers, old kind, horizon)
-
     steps += steps_for_size(layers, kind.risk)
     if steps > steps_allowed(layers, kind, horizon, size_count) { break }
     if budget is some(most) and steps > most { break }

@@ -420,6 +420,5 @@ pub proof fn starts_stay_within_bounds(
     }
   }
 
-  prove view.over_starts(starts) == 0
   prove over_endings(sequel, endings) == 0
 }

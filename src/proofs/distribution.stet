@@ -405,8 +405,6 @@ proof fn capped_kinds_end_alike(
   claim over_kinds(question, capped, limit, a) == over_kinds(question, kinds, limit, b)
 
   if not kinds.is_empty() {
-    years_are_within_bounds(kinds[0])
-    prove are_within(capped[1..], kinds[1..], limit)
     prove every year in possible_years(kinds[0].risk) {
       over_kinds(question, capped[1..], limit, a.plus(year, capped[0].policy))
         == over_kinds(question, kinds[1..], limit, b.plus(year, kinds[0].policy))

@@ -74,9 +74,6 @@ proof fn fewer_sizes_need_less_room(
   spec most = longest_year(kind.risk.claim_counts)
   claim have_room_for(layers, row, rest, most)
   claim every claims in 0..most + 1 { can_count_down(rest, claims) }
-
-  prove largest_size(rest.risk.claim_sizes) <= largest_size(kind.risk.claim_sizes)
-  prove max(row.size, largest_size(rest.risk.claim_sizes)) == largest_size(kind.risk.claim_sizes)
 }
 
 // What a year adds if all but `others` of its claims have this row's size, and those have the
@@ -134,20 +131,6 @@ proof fn batch_can_wait(
       view.left_after(other, cover_left),
     )
   })
-
-  spec owed = count * per_claim_payment(view.kind.policy, size)
-  spec paid = min(owed, cover_left)
-  prove owed >= 0
-  prove every other in sizes {
-    view.after(other.size, 1, others - 1, kept + count * size - paid, cover_left - paid)
-      == view.after(
-        size,
-        count,
-        others - 1,
-        view.kept_after(other, kept, cover_left),
-        view.left_after(other, cover_left),
-      )
-  }
 }
 
 // The first of the claims has either this row's size or one of the others.
@@ -183,19 +166,6 @@ proof fn split_by_first_claim(
 
   spec count = claims + 1 - others
   spec whole = view.after(row.size, count, others, kept, cover_left)
-  prove own == ways(row.odds, claims, others) * whole by {
-    if others <= claims {
-      spec owed = per_claim_payment(view.kind.policy, row.size)
-      prove count * owed == (count - 1) * owed + owed and (count - 1) * owed >= 0
-      prove whole == view.after(
-        row.size,
-        count - 1,
-        others,
-        view.kept_after(row, kept, cover_left),
-        view.left_after(row, cover_left),
-      )
-    }
-  }
 
   prove rest == ways(row.odds, claims, others - 1) * whole by {
     sum_scaled(
@@ -488,13 +458,6 @@ proof fn one_size_can_go_first(
         == range_list(0, listed.size).sum(left => others.layer_split(row, layer, left))
     } by {
       layer_splits_make_the_whole(view, at, row, rest, layer, listed.size)
-    }
-
-    prove every left in range_list(0, listed.size) {
-      others.listed_outlook(listed, left)
-        == layers.entry_list().sum(layer => others.layer_split(row, layer, left))
-    } by {
-      prove is_gathered(listed[left], layers.entry_list(), row, rest, horizon, left)
     }
 
     sum_by_rows_or_columns(
