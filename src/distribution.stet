@@ -15,7 +15,8 @@ import ./definition {
   over_kinds, over_years, possible_years, some_year_happens, years_are_within_bounds,
 }
 import ./insurance { Insurance, InsuredKind }
-import ./policy { Money, Policy }
+import ./policy { Money }
+import ./sequel { Sequel, ahead }
 
 // A way for the year to end, and its weight.
 pub data Outcome { kept: Money, is_exhausted: Bool, weight: Nat }

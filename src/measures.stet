@@ -4,9 +4,7 @@ import big { Nat }
 import ./distribution { Distribution, Outcome, costs_fit, over_outcomes }
 import ./fraction { Fraction }
 import ./policy { Money }
-
-// The N of a 1-in-N year.
-pub type ReturnPeriod = Int where it >= 2
+import ./risk { ReturnPeriod }
 
 pub data Measures {
   expected_cost: Fraction,

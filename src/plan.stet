@@ -9,9 +9,8 @@ import ./definition {
   amounts_fit, largest_stated_loss, largest_total, stated_losses, stated_risk, stated_terms,
 }
 import ./insurance { Insurance, InsuredKind }
-import ./measures { ReturnPeriod }
 import ./policy { Money, Policy, uninsured }
-import ./risk { CountTable, Risk, SizeTable }
+import ./risk { CountTable, ReturnPeriod, Risk, SizeTable }
 
 pub type Name = Text where is_name(it), "can't be blank or hold control characters"
 

@@ -29,3 +29,6 @@ pub fn Risk.largest_claim(self) -> Money {
 
   @claim_sizes.map(row => row.size).max() else never
 }
+
+// The N of a 1-in-N year.
+pub type ReturnPeriod = Int where it >= 2

@@ -1,47 +1,6 @@
 // Why the kinds can take turns at the quote's limit, with years counted together between turns.
 part of distribution
 
-// One question about a year that has this standing before one kind, and these kinds after it.
-pub spec data Sequel {
-  question: Question,
-  later: List<InsuredKind>,
-  kept: Int,
-  cover_left: Int,
-  is_exhausted: Bool,
-}
-
-// Adds up the answers for every way that the year can go on, once the one kind has ended this way.
-pub spec fn Sequel.after(self, kept: Int, owed: Int, is_at_limit: Bool) -> Int {
-  paid = min(owed, @cover_left)
-  is_exhausted = @is_exhausted or (is_at_limit and owed > 0) or paid == @cover_left
-  ahead(@question, @later, @kept + kept + owed - paid, @cover_left - paid, is_exhausted)
-}
-
-// Adds up the answers for every way that a year can go on, with these kinds still to come.
-spec fn ahead(
-  question: Question,
-  kinds: [InsuredKind],
-  kept: Int,
-  cover_left: Int,
-  is_exhausted: Bool,
-) -> Int {
-  decreases kinds.size
-
-  if kinds.is_empty() { return answer(question, kept, is_exhausted) }
-  possible_years(kinds[0].risk).sum(year => {
-    owed = year.payment(kinds[0].policy)
-    paid = min(owed, cover_left)
-    runs_out = (owed == kinds[0].policy.annual_limit and owed > 0) or paid == cover_left
-    year.weight * ahead(
-      question,
-      kinds[1..],
-      kept + year.loss() - paid,
-      cover_left - paid,
-      is_exhausted or runs_out,
-    )
-  })
-}
-
 spec fn sum_ahead(
   question: Question,
   kinds: [InsuredKind],
@@ -79,11 +38,6 @@ proof fn limit_can_wait(question: Question, kinds: [InsuredKind], limit: Int, so
       limit_can_wait(question, kinds[1..], limit, so_far.plus(year, kinds[0].policy))
     }
   }
-}
-
-spec fn Sequel.after_year(self, year: Year, policy: Policy) -> Int {
-  paid = year.payment(policy)
-  @after(year.loss() - paid, paid, paid == policy.annual_limit)
 }
 
 spec fn ample_for(kind: InsuredKind) -> Int {
