@@ -16,9 +16,9 @@ import ./policy { Money, Policy }
 import ./risk { ClaimCount, CountOdds, Odds, Risk, SizeOdds }
 import ./sequel { Sequel }
 
-// A way for the year to end under the kind's own terms, and its weight. `is_exhausted` means that
+// A way for the year to end under the kind's own terms, and its weight. `is_at_limit` means that
 // the kind's annual limit has been paid, even if it's 0.
-pub data Ending { kept: Money, paid: Money, is_exhausted: Bool, weight: Nat }
+pub data Ending { kept: Money, paid: Money, is_at_limit: Bool, weight: Nat }
 
 // An ending only says what the insurer paid if at most this much of the kind's limit is left.
 // Otherwise `paid` is 0, which lets far more years be counted together.
@@ -31,8 +31,10 @@ pub data Start { kept: Money, cover_left: Money, weight: Nat }
 pub type Steps = F64
 
 // All that matters about the claims so far. Years with equal progress are counted together.
+// `cover_left` is what remains of the kind's own annual limit.
 type Progress { kept: Money, cover_left: Money }
 
+// The weight of the years with each progress.
 type Years = Map<Progress, Nat>
 
 // Years, by how many claims they still have to come.
@@ -43,7 +45,7 @@ data Batch { size: Money, claims: ClaimCount, odds: Nat }
 
 fn to_weight(odds: Odds) -> Nat { Nat.from_u64(u64(odds)) }
 
-fn add_weight(edit years: Years, progress: Progress, weight: Nat) {
+fn add_progress(edit years: Years, progress: Progress, weight: Nat) {
   claim every view: View, claims: Int {
     view.sum_ahead(years.entry_list(), claims)
       == view.sum_ahead((old years).entry_list(), claims)
@@ -51,8 +53,9 @@ fn add_weight(edit years: Years, progress: Progress, weight: Nat) {
   }
 
   claim every limit: Int, to_come: Int {
-    if are_tidy(old years, limit, to_come) and is_tidy(progress, weight, limit, to_come) {
-      are_tidy(years, limit, to_come)
+    if are_possible_with_room(old years, limit, to_come)
+        and is_possible_with_room(progress, weight, limit, to_come) {
+      are_possible_with_room(years, limit, to_come)
     }
   }
 
@@ -95,15 +98,19 @@ fn add_batch(
   spec to_come = loss_to_come(kind, claims_left)
 
   proved require batch.odds.value() > 0, can_go_on(next, kind, claims_left)
-  proved require are_tidy(years, kind.policy.annual_limit, batch.claims * batch.size + to_come)
+  proved require are_possible_with_room(
+    years,
+    kind.policy.annual_limit,
+    batch.claims * batch.size + to_come,
+  )
   proved require can_count_down(kind, claims_left)
   proved require reach == cover_in_reach(kind, horizon, claims_left)
   claim can_go_on(next, kind, claims_left)
-  claim have_joined(next, old next, years.entry_list(), batch, kind, horizon, claims_left)
+  claim holds_batch(next, old next, years.entry_list(), batch, kind, horizon, claims_left)
 
   for at in 0..years.size {
     invariant can_go_on(next, kind, claims_left)
-    invariant have_joined(
+    invariant holds_batch(
       next,
       old next,
       years.entry_list()[..at],
@@ -117,8 +124,14 @@ fn add_batch(
     shares = kind.policy.divide(batch.size, progress.cover_left, batch.claims)
     kept = progress.kept + shares.company
     cover_left = cover_that_matters(progress.cover_left - shares.insurer, reach)
-    proof merging_is_safe(kind, horizon, claims_left, kept, progress.cover_left - shares.insurer)
-    add_weight(edit next, Progress { kept, cover_left }, years.value_at(at).mul(batch.odds))
+    proof cover_out_of_reach_can_merge(
+      kind,
+      horizon,
+      claims_left,
+      kept,
+      progress.cover_left - shares.insurer,
+    )
+    add_progress(edit next, Progress { kept, cover_left }, years.value_at(at).mul(batch.odds))
   }
 }
 
@@ -267,7 +280,7 @@ fn to_endings(finished: Years, kind: InsuredKind, horizon: Horizon) -> List<Endi
   finished.map((progress, weight) => {
     is_known = progress.cover_left <= horizon
     paid = if is_known { kind.policy.annual_limit - progress.cover_left } else { 0 }
-    Ending { kept: progress.kept, paid, is_exhausted: progress.cover_left == 0, weight }
+    Ending { kept: progress.kept, paid, is_at_limit: progress.cover_left == 0, weight }
   })
 }
 
@@ -289,7 +302,7 @@ pub fn endings_after(
   for at, start in starts {
     invariant holds_starts(years, starts[..at])
 
-    add_weight(
+    add_progress(
       edit years,
       Progress { kept: start.kept, cover_left: start.cover_left },
       start.weight,

@@ -34,7 +34,7 @@ pub spec fn View.over_starts(self, starts: [Start]) -> Int {
 
 pub spec fn over_endings(sequel: Sequel, endings: [Ending]) -> Int {
   endings.sum(
-    ending => ending.weight.value() * sequel.after(ending.kept, ending.paid, ending.is_exhausted)
+    ending => ending.weight.value() * sequel.after(ending.kept, ending.paid, ending.is_at_limit)
   )
 }
 

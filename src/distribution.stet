@@ -16,9 +16,10 @@ import ./definition {
 }
 import ./insurance { Insurance, InsuredKind }
 import ./policy { Money }
-import ./sequel { Sequel, ahead }
+import ./sequel { Sequel, with_kinds_to_come }
 
-// A way for the year to end, and its weight.
+// A way for the year to end, and its weight. `is_exhausted` means that the cover has run out: the
+// insurer has paid the quote's whole annual limit, or the whole of a kind's that's above 0.
 pub data Outcome { kept: Money, is_exhausted: Bool, weight: Nat }
 
 // In order of the amount kept, and for the same amount, with the cover lasting first.
@@ -41,16 +42,21 @@ pub spec fn costs_fit(losses: Distribution, premium: Int) -> Bool {
 }
 
 // All that matters about the kinds so far. Years with equal standing are counted together.
-// `cover_left` is what remains of the quote's annual limit.
-type Standing { kept: Money, cover_left: Money, is_exhausted: Bool }
+type Standing { kept: Money, quote_cover_left: Money, is_exhausted: Bool }
 
-type Years = Map<Standing, Nat>
+// The weight of the years with each standing.
+type Standings = Map<Standing, Nat>
 
-fn add_weight(edit years: Years, standing: Standing, weight: Nat, later: ProofOnly<[InsuredKind]>) {
+fn add_standing(
+  edit years: Standings,
+  standing: Standing,
+  weight: Nat,
+  later: ProofOnly<[InsuredKind]>,
+) {
   claim every question: Question {
-    sum_ahead(question, later, years.entry_list())
-      == sum_ahead(question, later, (old years).entry_list())
-        + weight.value() * standing.ahead(question, later)
+    over_standings(question, later, years.entry_list())
+      == over_standings(question, later, (old years).entry_list())
+        + weight.value() * standing.with_kinds_to_come(question, later)
   }
 
   edit sum = years.get_or_insert(standing, Nat.zero())
@@ -74,10 +80,10 @@ fn Standing.horizon(self, kind: InsuredKind, ample_later: i128) -> Horizon {
   claim is_far_enough(result, self, kind, ample_later)
 
   limit = i128(kind.policy.annual_limit)
-  Horizon(min(max(limit + ample_later - @cover_left, 0), limit))
+  Horizon(min(max(limit + ample_later - @quote_cover_left, 0), limit))
 }
 
-fn widest_horizon(years: Years, kind: InsuredKind, ample_later: i128) -> Horizon {
+fn widest_horizon(years: Standings, kind: InsuredKind, ample_later: i128) -> Horizon {
   proved require 0 <= ample_later < 1 << 64
   claim every standing, _ in years { is_far_enough(result, standing, kind, ample_later) }
 
@@ -87,30 +93,31 @@ fn widest_horizon(years: Years, kind: InsuredKind, ample_later: i128) -> Horizon
 }
 
 // Applies what's left of the quote's limit to a year of one more kind.
-fn Standing.after(self, ending: Ending, ample_later: i128) -> Standing {
-  proved require @kept_after(ending) <= Int.max_value(), ample_later >= 0
+fn Standing.paired_with(self, ending: Ending, ample_later: i128) -> Standing {
+  proved require @kept_when_paired(ending) <= Int.max_value(), ample_later >= 0
 
   // Whatever part of the kind's loss isn't kept is within both the kind's terms and the quote's
   // limit.
   claim {
     spec insurer = ending.kept + ending.paid - (result.kept - @kept)
-    0 <= insurer <= min(ending.paid, @cover_left) and result.cover_left <= @cover_left - insurer
+    0 <= insurer <= min(ending.paid, @quote_cover_left)
+      and result.quote_cover_left <= @quote_cover_left - insurer
   }
 
-  paid = min(ending.paid, @cover_left)
+  paid = min(ending.paid, @quote_cover_left)
 
   // A kind's limit of 0 isn't cover, so it can't run out.
-  is_spent = ending.is_exhausted and ending.paid > 0
+  is_spent = ending.is_at_limit and ending.paid > 0
   Standing {
     kept: @kept + ending.kept + (ending.paid - paid),
-    cover_left: Money(min(i128(@cover_left - paid), ample_later)),
-    is_exhausted: @is_exhausted or is_spent or paid == @cover_left,
+    quote_cover_left: Money(min(i128(@quote_cover_left - paid), ample_later)),
+    is_exhausted: @is_exhausted or is_spent or paid == @quote_cover_left,
   }
 }
 
 // Adds the years with one standing to `next`, after each of the endings of one more kind.
 fn add_endings(
-  edit next: Years,
+  edit next: Standings,
   standing: Standing,
   weight: Nat,
   endings: [Ending],
@@ -119,20 +126,25 @@ fn add_endings(
   most_kept: ProofOnly<Int>,
 ) {
   proved require ample_later == ample_for_all(later), weight.value() > 0
-  proved require are_tidy(next, most_kept, ample_later)
+  proved require are_possible_up_to(next, most_kept, ample_later)
   proved require every ending in endings {
-    ending.weight.value() > 0 and standing.kept_after(ending) <= most_kept
+    ending.weight.value() > 0 and standing.kept_when_paired(ending) <= most_kept
   }
 
-  claim are_tidy(next, most_kept, ample_later)
-  claim have_joined(next, old next, standing, weight, endings, later)
+  claim are_possible_up_to(next, most_kept, ample_later)
+  claim holds_endings(next, old next, standing, weight, endings, later)
 
   for at, ending in endings {
-    invariant are_tidy(next, most_kept, ample_later)
-    invariant have_joined(next, old next, standing, weight, endings[..at], later)
+    invariant are_possible_up_to(next, most_kept, ample_later)
+    invariant holds_endings(next, old next, standing, weight, endings[..at], later)
 
-    proof merging_is_safe(standing, ending, ample_later, later)
-    add_weight(edit next, standing.after(ending, ample_later), weight.mul(ending.weight), later)
+    proof ample_cover_can_merge(standing, ending, ample_later, later)
+    add_standing(
+      edit next,
+      standing.paired_with(ending, ample_later),
+      weight.mul(ending.weight),
+      later,
+    )
   }
 }
 
@@ -141,18 +153,18 @@ fn add_endings(
 fn Standing.base(self, kind: InsuredKind) -> Standing {
   Standing {
     kept: 0,
-    cover_left: max(@cover_left, kind.policy.annual_limit),
+    quote_cover_left: max(@quote_cover_left, kind.policy.annual_limit),
     is_exhausted: @is_exhausted,
   }
 }
 
 fn Standing.start(self, weight: Nat, kind: InsuredKind) -> Start {
-  Start { kept: @kept, cover_left: min(@cover_left, kind.policy.annual_limit), weight }
+  Start { kept: @kept, cover_left: min(@quote_cover_left, kind.policy.annual_limit), weight }
 }
 
 type Groups = Map<Standing, List<MapEntry<Standing, Nat>>>
 
-fn by_base(years: Years, kind: InsuredKind) -> Groups {
+fn by_base(years: Standings, kind: InsuredKind) -> Groups {
   claim are_groups_of(result, years.entry_list(), kind)
 
   var groups = Groups()
@@ -172,7 +184,7 @@ fn by_base(years: Years, kind: InsuredKind) -> Groups {
 // them one at a time takes far fewer if many reach the same totals, and otherwise more. So that's
 // tried first, on a fraction of those steps.
 fn add_group(
-  edit next: Years,
+  edit next: Standings,
   base: Standing,
   group: [MapEntry<Standing, Nat>],
   kinds: [InsuredKind],
@@ -181,10 +193,11 @@ fn add_group(
   most_kept: ProofOnly<Int>,
 ) {
   proved require kinds.size > 0, ample_later == ample_for_all(kinds[1..]), ample_later < 1 << 64
-  proved require are_tidy(next, most_kept, ample_later), largest_loss(kinds[0].risk) <= most_kept
+  proved require are_possible_up_to(next, most_kept, ample_later),
+    largest_loss(kinds[0].risk) <= most_kept
   proved require is_group(group, base, kinds[0], most_kept)
   proved require every year in group { are_endings_for(endings, year.key, kinds) }
-  claim are_tidy(next, most_kept, ample_later)
+  claim are_possible_up_to(next, most_kept, ample_later)
   claim has_moved_on(next, old next, group, kinds)
 
   kind = kinds[0]
@@ -211,7 +224,7 @@ fn add_group(
 
   for at, year in group {
     // The years so far have been paired with every ending.
-    invariant are_tidy(next, most_kept, ample_later)
+    invariant are_possible_up_to(next, most_kept, ample_later)
     invariant has_moved_on(next, old next, group[..at], kinds)
 
     add_endings(edit next, year.key, year.value, endings, ample_later, proof_only(later), most_kept)
@@ -219,14 +232,14 @@ fn add_group(
 }
 
 // Returns the years after each has met every possible year of the kind at this position.
-fn with_kind(years: Years, kinds: [InsuredKind], at: Size, ample_later: i128) -> Years {
+fn with_kind(years: Standings, kinds: [InsuredKind], at: Size, ample_later: i128) -> Standings {
   proved require at < kinds.size, largest_total(kinds) <= Int.max_value()
   proved require ample_later == ample_for_all(kinds[at + 1..]), ample_later < 1 << 64
-  proved require are_tidy(years, largest_total(kinds[..at]), Int.max_value())
-  claim are_tidy(result, largest_total(kinds[..at + 1]), ample_later)
+  proved require are_possible_up_to(years, largest_total(kinds[..at]), Int.max_value())
+  claim are_possible_up_to(result, largest_total(kinds[..at + 1]), ample_later)
   claim every question: Question {
-    sum_ahead(question, kinds[at + 1..], result.entry_list())
-      == sum_ahead(question, kinds[at..], years.entry_list())
+    over_standings(question, kinds[at + 1..], result.entry_list())
+      == over_standings(question, kinds[at..], years.entry_list())
   }
 
   spec most_kept = largest_total(kinds[..at + 1])
@@ -239,11 +252,11 @@ fn with_kind(years: Years, kinds: [InsuredKind], at: Size, ample_later: i128) ->
   }
 
   groups = by_base(years, kind)
-  var next = Years()
+  var next = Standings()
   for done in 0..groups.size {
-    invariant are_tidy(next, most_kept, ample_later)
+    invariant are_possible_up_to(next, most_kept, ample_later)
     invariant every question: Question {
-      sum_ahead(question, kinds[at + 1..], next.entry_list())
+      over_standings(question, kinds[at + 1..], next.entry_list())
         == over_groups(question, kinds[at..], groups.entry_list()[..done])
     }
 
@@ -261,11 +274,11 @@ fn with_kind(years: Years, kinds: [InsuredKind], at: Size, ample_later: i128) ->
   next
 }
 
-fn finished_years(insurance: Insurance) -> Years {
+fn finished_years(insurance: Insurance) -> Standings {
   proved require largest_total(insurance.kinds) <= Int.max_value()
-  claim are_tidy(result, largest_total(insurance.kinds), 0)
+  claim are_possible_up_to(result, largest_total(insurance.kinds), 0)
   claim every question: Question {
-    sum_ahead(question, [], result.entry_list()) == over_years(question, insurance)
+    over_standings(question, [], result.entry_list()) == over_years(question, insurance)
   }
 
   limit = insurance.annual_limit
@@ -279,23 +292,28 @@ fn finished_years(insurance: Insurance) -> Years {
     ample += ample_cover(kind)
   }
 
-  start = Standing { kept: 0, cover_left: Money(min(i128(limit), ample)), is_exhausted: limit == 0 }
-  var years = Years()
+  start = Standing {
+    kept: 0,
+    quote_cover_left: Money(min(i128(limit), ample)),
+    is_exhausted: limit == 0,
+  }
+
+  var years = Standings()
   years[start] = Nat.from_u64(1)
   prove every question: Question {
-    sum_ahead(question, kinds, years.entry_list()) == over_years(question, insurance)
+    over_standings(question, kinds, years.entry_list()) == over_years(question, insurance)
   } by {
-    limit_can_wait(question, kinds, limit, nothing_yet())
+    quote_limit_can_wait(question, kinds, limit, nothing_yet())
     if limit > ample {
-      spare_cover_is_irrelevant(question, kinds, 0, limit, ample, limit == 0)
+      ample_cover_is_irrelevant(question, kinds, 0, limit, ample, limit == 0)
     }
   }
 
   for at, kind in kinds {
     invariant ample == ample_for_all(kinds[at..])
-    invariant are_tidy(years, largest_total(kinds[..at]), ample)
+    invariant are_possible_up_to(years, largest_total(kinds[..at]), ample)
     invariant every question: Question {
-      sum_ahead(question, kinds[at..], years.entry_list()) == over_years(question, insurance)
+      over_standings(question, kinds[at..], years.entry_list()) == over_years(question, insurance)
     }
 
     ample -= ample_cover(kind)
@@ -341,7 +359,7 @@ pub fn Distribution.new(insurance: Insurance) -> Distribution {
     invariant every outcome in outcomes { outcome.weight.value() > 0 }
     invariant every outcome in outcomes { outcome.kept <= largest_total(insurance.kinds) }
     invariant every question: Question {
-      over_outcomes(question, outcomes) == sum_ahead(question, [], years.entry_list()[..at])
+      over_outcomes(question, outcomes) == over_standings(question, [], years.entry_list()[..at])
     }
 
     standing = years.key_at(at)

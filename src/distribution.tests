@@ -104,13 +104,13 @@ test "counting a kind down from a group of years is the same as pairing them wit
   ample_later: SharedLimit,
 ) {
   kind = InsuredKind { risk: tables.risk(), policy: terms.policy() }
-  var years = Years()
-  for (kept, cover_left, is_exhausted, weight) in drawn {
-    years[Standing { kept, cover_left, is_exhausted }] = Nat.from_u64(u64(weight))
+  var years = Standings()
+  for (kept, quote_cover_left, is_exhausted, weight) in drawn {
+    years[Standing { kept, quote_cover_left, is_exhausted }] = Nat.from_u64(u64(weight))
   }
 
   every_ending = countdown.endings(kind, kind.policy.annual_limit)
-  var paired = Years(), counted = Years()
+  var paired = Standings(), counted = Standings()
   for standing, weight in years {
     add_endings(
       edit paired,

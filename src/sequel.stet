@@ -5,20 +5,26 @@ import ./definition { Question, Year, answer, possible_years }
 import ./insurance { InsuredKind }
 import ./policy { Policy }
 
-// One question about a year that has this standing before one kind, and these kinds after it.
+// One question about a year, with how the year stands before one kind, and the kinds after it.
 pub spec data Sequel {
   question: Question,
   later: List<InsuredKind>,
   kept: Int,
-  cover_left: Int,
+  quote_cover_left: Int,
   is_exhausted: Bool,
 }
 
 // Adds up the answers for every way that the year can go on, once the one kind has ended this way.
 pub spec fn Sequel.after(self, kept: Int, owed: Int, is_at_limit: Bool) -> Int {
-  paid = min(owed, @cover_left)
-  is_exhausted = @is_exhausted or (is_at_limit and owed > 0) or paid == @cover_left
-  ahead(@question, @later, @kept + kept + owed - paid, @cover_left - paid, is_exhausted)
+  paid = min(owed, @quote_cover_left)
+  is_exhausted = @is_exhausted or (is_at_limit and owed > 0) or paid == @quote_cover_left
+  with_kinds_to_come(
+    @question,
+    @later,
+    @kept + kept + owed - paid,
+    @quote_cover_left - paid,
+    is_exhausted,
+  )
 }
 
 // The same, if the one kind has this year.
@@ -28,11 +34,11 @@ pub spec fn Sequel.after_year(self, year: Year, policy: Policy) -> Int {
 }
 
 // Adds up the answers for every way that a year can go on, with these kinds still to come.
-pub spec fn ahead(
+pub spec fn with_kinds_to_come(
   question: Question,
   kinds: [InsuredKind],
   kept: Int,
-  cover_left: Int,
+  quote_cover_left: Int,
   is_exhausted: Bool,
 ) -> Int {
   decreases kinds.size
@@ -40,13 +46,13 @@ pub spec fn ahead(
   if kinds.is_empty() { return answer(question, kept, is_exhausted) }
   possible_years(kinds[0].risk).sum(year => {
     owed = year.payment(kinds[0].policy)
-    paid = min(owed, cover_left)
-    runs_out = (owed == kinds[0].policy.annual_limit and owed > 0) or paid == cover_left
-    year.weight * ahead(
+    paid = min(owed, quote_cover_left)
+    runs_out = (owed == kinds[0].policy.annual_limit and owed > 0) or paid == quote_cover_left
+    year.weight * with_kinds_to_come(
       question,
       kinds[1..],
       kept + year.loss() - paid,
-      cover_left - paid,
+      quote_cover_left - paid,
       is_exhausted or runs_out,
     )
   })

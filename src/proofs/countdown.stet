@@ -17,7 +17,14 @@ spec fn View.ahead(self, claims: Int, kept: Int, cover_left: Int) -> Int {
 }
 
 // The same, if `count` claims of this size come before those.
-spec fn View.after(self, size: Int, count: Int, claims: Int, kept: Int, cover_left: Int) -> Int {
+spec fn View.after_batch(
+  self,
+  size: Int,
+  count: Int,
+  claims: Int,
+  kept: Int,
+  cover_left: Int,
+) -> Int {
   paid = min(count * per_claim_payment(@kind.policy, size), cover_left)
   @ahead(claims, kept + count * size - paid, cover_left - paid)
 }
@@ -34,7 +41,8 @@ spec fn View.sum_after(
   claims: Int,
 ) -> Int {
   years.sum(
-    year => year.value.value() * @after(size, count, claims, year.key.kept, year.key.cover_left)
+    year => year.value.value()
+      * @after_batch(size, count, claims, year.key.kept, year.key.cover_left)
   )
 }
 
@@ -67,7 +75,7 @@ spec fn holds_starts(years: Years, starts: [Start]) -> Bool {
 }
 
 // True if `next` holds `before`, and also each of `years` after the batch.
-spec fn have_joined(
+spec fn holds_batch(
   next: Years,
   before: Years,
   years: [MapEntry<Progress, Nat>],
@@ -110,7 +118,7 @@ spec fn holds_counts(sums: Map<ClaimCount, Nat>, counts: [CountOdds]) -> Bool {
 }
 
 // Using up the cover claim by claim is the same as applying the annual limit at year's end.
-proof fn limit_can_wait(view: View, kept: Int, cover: Int, start: Year, claims: Int) {
+proof fn kind_limit_can_wait(view: View, kept: Int, cover: Int, start: Year, claims: Int) {
   decreases claims
 
   spec sizes = view.kind.risk.claim_sizes
@@ -123,9 +131,9 @@ proof fn limit_can_wait(view: View, kept: Int, cover: Int, start: Year, claims: 
     prove every row in sizes {
       view.over_listed(kept, cover, sequences(start.with_claim(row), sizes, claims - 1))
         == start.weight
-          * (row.odds * view.after(row.size, 1, claims - 1, kept_so_far, cover - paid))
+          * (row.odds * view.after_batch(row.size, 1, claims - 1, kept_so_far, cover - paid))
     } by {
-      limit_can_wait(view, kept, cover, start.with_claim(row), claims - 1)
+      kind_limit_can_wait(view, kept, cover, start.with_claim(row), claims - 1)
     }
 
     sum_of_pieces(
@@ -136,7 +144,7 @@ proof fn limit_can_wait(view: View, kept: Int, cover: Int, start: Year, claims: 
     sum_scaled(
       sizes,
       start.weight,
-      row => row.odds * view.after(row.size, 1, claims - 1, kept_so_far, cover - paid),
+      row => row.odds * view.after_batch(row.size, 1, claims - 1, kept_so_far, cover - paid),
       row => view.over_listed(kept, cover, sequences(start.with_claim(row), sizes, claims - 1)),
     )
   }
@@ -158,7 +166,7 @@ proof fn every_year_is_listed(view: View, start: Start) {
       == start.weight.value()
         * view.over_listed(start.kept, start.cover_left, years_with_count(risk, row))
   } by {
-    limit_can_wait(view, start.kept, start.cover_left, before_any_claim(risk, row), row.claims)
+    kind_limit_can_wait(view, start.kept, start.cover_left, before_any_claim(risk, row), row.claims)
   }
 
   sum_of_pieces(
@@ -215,7 +223,7 @@ proof fn every_start_is_listed(years: Years, starts: [Start], kind: InsuredKind,
 
 // Any two amounts of cover that the remaining claims can't bring within the horizon lead to the
 // same answers.
-proof fn spare_cover_is_irrelevant(
+proof fn cover_out_of_reach_is_irrelevant(
   view: View,
   claims: Int,
   kept: Int,
@@ -233,10 +241,11 @@ proof fn spare_cover_is_irrelevant(
 
   if claims > 0 {
     prove every row in view.kind.risk.claim_sizes {
-      view.after(row.size, 1, claims - 1, kept, a) == view.after(row.size, 1, claims - 1, kept, b)
+      view.after_batch(row.size, 1, claims - 1, kept, a)
+        == view.after_batch(row.size, 1, claims - 1, kept, b)
     } by {
       spec paid = per_claim_payment(view.kind.policy, row.size)
-      spare_cover_is_irrelevant(
+      cover_out_of_reach_is_irrelevant(
         view,
         claims - 1,
         kept + row.size - paid,
@@ -249,7 +258,7 @@ proof fn spare_cover_is_irrelevant(
 }
 
 // So one amount of cover can stand for all those that are out of reach.
-proof fn merging_is_safe(
+proof fn cover_out_of_reach_can_merge(
   kind: InsuredKind,
   horizon: Horizon,
   claims: Int,
@@ -265,7 +274,7 @@ proof fn merging_is_safe(
     view.ahead(claims, kept, merged) == view.ahead(claims, kept, cover_left)
   } by {
     if merged < cover_left {
-      spare_cover_is_irrelevant(
+      cover_out_of_reach_is_irrelevant(
         View { sequel, kind, horizon },
         claims,
         kept,
@@ -279,7 +288,8 @@ proof fn merging_is_safe(
 
 // What one year adds if its next claim has one row's size.
 spec fn View.cell(self, row: SizeOdds, year: MapEntry<Progress, Nat>, claims: Int) -> Int {
-  row.odds * year.value.value() * @after(row.size, 1, claims, year.key.kept, year.key.cover_left)
+  row.odds * year.value.value()
+    * @after_batch(row.size, 1, claims, year.key.kept, year.key.cover_left)
 }
 
 // Taking each size across all the years is the same as taking each year across all the sizes.
@@ -297,7 +307,7 @@ proof fn sizes_can_go_first(view: View, years: [MapEntry<Progress, Nat>], claims
       years,
       row.odds,
       year => year.value.value()
-        * view.after(row.size, 1, claims, year.key.kept, year.key.cover_left),
+        * view.after_batch(row.size, 1, claims, year.key.kept, year.key.cover_left),
       year => view.cell(row, year, claims),
     )
   }
@@ -309,7 +319,7 @@ proof fn sizes_can_go_first(view: View, years: [MapEntry<Progress, Nat>], claims
     sum_scaled(
       sizes,
       year.value.value(),
-      row => row.odds * view.after(row.size, 1, claims, year.key.kept, year.key.cover_left),
+      row => row.odds * view.after_batch(row.size, 1, claims, year.key.kept, year.key.cover_left),
       row => view.cell(row, year, claims),
     )
   }
@@ -352,12 +362,12 @@ proof fn years_join(starts: Years, kind: InsuredKind, horizon: Horizon, claims: 
 
 // True if years with this progress can happen under this annual limit, and have room in 64 bits for
 // the loss that's still to come.
-spec fn is_tidy(progress: Progress, weight: Nat, limit: Int, to_come: Int) -> Bool {
+spec fn is_possible_with_room(progress: Progress, weight: Nat, limit: Int, to_come: Int) -> Bool {
   weight.value() > 0 and progress.cover_left <= limit and progress.kept + to_come <= Int.max_value()
 }
 
-spec fn are_tidy(years: Years, limit: Int, to_come: Int) -> Bool {
-  every progress, weight in years { is_tidy(progress, weight, limit, to_come) }
+spec fn are_possible_with_room(years: Years, limit: Int, to_come: Int) -> Bool {
+  every progress, weight in years { is_possible_with_room(progress, weight, limit, to_come) }
 }
 
 // The most that this many claims can lose.
@@ -370,7 +380,7 @@ spec fn can_count_down(kind: InsuredKind, claims: Int) -> Bool {
 }
 
 spec fn can_go_on(years: Years, kind: InsuredKind, claims: Int) -> Bool {
-  are_tidy(years, kind.policy.annual_limit, loss_to_come(kind, claims))
+  are_possible_with_room(years, kind.policy.annual_limit, loss_to_come(kind, claims))
 }
 
 spec fn can_all_go_on(layers: Layers, kind: InsuredKind, most_claims: Int) -> Bool {
@@ -385,7 +395,7 @@ proof fn endings_are_within_bounds(kind: InsuredKind, horizon: Horizon, endings:
   claim every ending in endings { ending.kept + ending.paid <= largest_loss(kind.risk) }
 
   spec question = Question.keeps_more_than(largest_loss(kind.risk))
-  spec sequel = Sequel { question, later: [], kept: 0, cover_left: 0, is_exhausted: true }
+  spec sequel = Sequel { question, later: [], kept: 0, quote_cover_left: 0, is_exhausted: true }
   years_are_within_bounds(kind)
   prove View { sequel, kind, horizon }.over_every_year(0, kind.policy.annual_limit) == 0
   prove over_endings(sequel, endings) == 0
@@ -408,7 +418,7 @@ pub proof fn starts_stay_within_bounds(
     question,
     later: [],
     kept: 0,
-    cover_left: kind.policy.annual_limit,
+    quote_cover_left: kind.policy.annual_limit,
     is_exhausted: true,
   }
 

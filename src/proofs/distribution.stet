@@ -1,20 +1,25 @@
 // Why the kinds can take turns at the quote's limit, with years counted together between turns.
 part of distribution
 
-spec fn sum_ahead(
+spec fn over_standings(
   question: Question,
   kinds: [InsuredKind],
   years: [MapEntry<Standing, Nat>],
 ) -> Int {
-  years.sum(year => year.value.value() * year.key.ahead(question, kinds))
+  years.sum(year => year.value.value() * year.key.with_kinds_to_come(question, kinds))
 }
 
 // Using up the quote's limit kind by kind is the same as applying it at year's end.
-proof fn limit_can_wait(question: Question, kinds: [InsuredKind], limit: Int, so_far: Totals) {
+proof fn quote_limit_can_wait(
+  question: Question,
+  kinds: [InsuredKind],
+  limit: Int,
+  so_far: Totals,
+) {
   decreases kinds.size
 
   spec paid = min(so_far.owed, limit)
-  claim over_kinds(question, kinds, limit, so_far) == ahead(
+  claim over_kinds(question, kinds, limit, so_far) == with_kinds_to_come(
     question,
     kinds,
     so_far.loss - paid,
@@ -27,7 +32,7 @@ proof fn limit_can_wait(question: Question, kinds: [InsuredKind], limit: Int, so
       question,
       later: kinds[1..],
       kept: so_far.loss - paid,
-      cover_left: limit - paid,
+      quote_cover_left: limit - paid,
       is_exhausted: paid == limit or so_far.has_spent_a_limit,
     }
 
@@ -35,7 +40,7 @@ proof fn limit_can_wait(question: Question, kinds: [InsuredKind], limit: Int, so
       over_kinds(question, kinds[1..], limit, so_far.plus(year, kinds[0].policy))
         == sequel.after_year(year, kinds[0].policy)
     } by {
-      limit_can_wait(question, kinds[1..], limit, so_far.plus(year, kinds[0].policy))
+      quote_limit_can_wait(question, kinds[1..], limit, so_far.plus(year, kinds[0].policy))
     }
   }
 }
@@ -53,7 +58,7 @@ spec fn ample_for_all(kinds: [InsuredKind]) -> Int {
 }
 
 // Any two amounts of cover that the remaining kinds can't use up lead to the same answers.
-proof fn spare_cover_is_irrelevant(
+proof fn ample_cover_is_irrelevant(
   question: Question,
   kinds: [InsuredKind],
   kept: Int,
@@ -63,20 +68,20 @@ proof fn spare_cover_is_irrelevant(
 ) {
   decreases kinds.size
   require a >= ample_for_all(kinds), b >= ample_for_all(kinds)
-  claim ahead(question, kinds, kept, a, is_exhausted)
-    == ahead(question, kinds, kept, b, is_exhausted)
+  claim with_kinds_to_come(question, kinds, kept, a, is_exhausted)
+    == with_kinds_to_come(question, kinds, kept, b, is_exhausted)
 
   if not kinds.is_empty() {
     spec policy = kinds[0].policy
-    spec with_a = Sequel { question, later: kinds[1..], kept, cover_left: a, is_exhausted }
-    spec with_b = Sequel { ..with_a, cover_left: b }
+    spec with_a = Sequel { question, later: kinds[1..], kept, quote_cover_left: a, is_exhausted }
+    spec with_b = Sequel { ..with_a, quote_cover_left: b }
     years_are_within_bounds(kinds[0])
     prove every year in possible_years(kinds[0].risk) {
       with_a.after_year(year, policy) == with_b.after_year(year, policy)
     } by {
       spec paid = year.payment(policy)
       spec is_spent = paid == policy.annual_limit and paid > 0
-      spare_cover_is_irrelevant(
+      ample_cover_is_irrelevant(
         question,
         kinds[1..],
         kept + year.loss() - paid,
@@ -89,11 +94,17 @@ proof fn spare_cover_is_irrelevant(
 }
 
 spec fn Standing.before(self, question: Question, later: [InsuredKind]) -> Sequel {
-  Sequel { question, later, kept: @kept, cover_left: @cover_left, is_exhausted: @is_exhausted }
+  Sequel {
+    question,
+    later,
+    kept: @kept,
+    quote_cover_left: @quote_cover_left,
+    is_exhausted: @is_exhausted,
+  }
 }
 
-spec fn Standing.ahead(self, question: Question, kinds: [InsuredKind]) -> Int {
-  ahead(question, kinds, @kept, @cover_left, @is_exhausted)
+spec fn Standing.with_kinds_to_come(self, question: Question, kinds: [InsuredKind]) -> Int {
+  with_kinds_to_come(question, kinds, @kept, @quote_cover_left, @is_exhausted)
 }
 
 // True if a year with this standing has ample cover after any payment that the horizon hides.
@@ -104,7 +115,7 @@ spec fn is_far_enough(
   ample_later: Int,
 ) -> Bool {
   spec limit = kind.policy.annual_limit
-  horizon >= limit or standing.cover_left - (limit - horizon) >= ample_later
+  horizon >= limit or standing.quote_cover_left - (limit - horizon) >= ample_later
 }
 
 // A year of the next kind ends the same way from this standing as from these amounts and `base`.
@@ -126,10 +137,10 @@ proof fn year_ends_alike(
   require (base == standing and kept == 0 and cover == limit)
     or (base == standing.base(kind)
       and kept == standing.kept
-      and cover == min(standing.cover_left, limit))
+      and cover == min(standing.quote_cover_left, limit))
 
   spec view = View { sequel: base.before(question, kinds[1..]), kind, horizon }
-  claim view.over_every_year(kept, cover) == standing.ahead(question, kinds)
+  claim view.over_every_year(kept, cover) == standing.with_kinds_to_come(question, kinds)
 
   years_are_within_bounds(kind)
   prove every year in possible_years(kind.risk) {
@@ -138,12 +149,12 @@ proof fn year_ends_alike(
   } by {
     spec paid = min(year.owed(kind.policy), cover)
     if cover - paid > horizon {
-      spare_cover_is_irrelevant(
+      ample_cover_is_irrelevant(
         question,
         kinds[1..],
         standing.kept + year.loss() - paid,
-        base.cover_left,
-        standing.cover_left - paid,
+        base.quote_cover_left,
+        standing.quote_cover_left - paid,
         standing.is_exhausted,
       )
     }
@@ -160,7 +171,8 @@ proof fn horizon_is_enough(standing: Standing, kinds: [InsuredKind], horizon: Ho
 
   claim every question: Question {
     spec view = View { sequel: standing.before(question, kinds[1..]), kind, horizon }
-    view.over_every_year(0, kind.policy.annual_limit) == standing.ahead(question, kinds)
+    view.over_every_year(0, kind.policy.annual_limit)
+      == standing.with_kinds_to_come(question, kinds)
   } by {
     year_ends_alike(question, standing, standing, 0, kind.policy.annual_limit, kinds, horizon)
   }
@@ -184,19 +196,19 @@ proof fn starts_are_enough(
 
   claim every question: Question {
     View { sequel: base.before(question, kinds[1..]), kind, horizon }.over_starts(starts)
-      == sum_ahead(question, kinds, group)
+      == over_standings(question, kinds, group)
   } by {
     spec view = View { sequel: base.before(question, kinds[1..]), kind, horizon }
     prove every year in group {
-      spec cover = min(year.key.cover_left, kind.policy.annual_limit)
-      view.over_every_year(year.key.kept, cover) == year.key.ahead(question, kinds)
+      spec cover = min(year.key.quote_cover_left, kind.policy.annual_limit)
+      view.over_every_year(year.key.kept, cover) == year.key.with_kinds_to_come(question, kinds)
     } by {
       year_ends_alike(
         question,
         year.key,
         base,
         year.key.kept,
-        min(year.key.cover_left, kind.policy.annual_limit),
+        min(year.key.quote_cover_left, kind.policy.annual_limit),
         kinds,
         horizon,
       )
@@ -227,20 +239,21 @@ spec fn are_endings_for(endings: [Ending], standing: Standing, kinds: [InsuredKi
     }
     and every question: Question {
       over_endings(standing.before(question, kinds[1..]), endings)
-        == standing.ahead(question, kinds)
+        == standing.with_kinds_to_come(question, kinds)
     }
 }
 
 // True if `next` holds `before`, and also the group after a year of the first kind.
 spec fn has_moved_on(
-  next: Years,
-  before: Years,
+  next: Standings,
+  before: Standings,
   group: [MapEntry<Standing, Nat>],
   kinds: [InsuredKind],
 ) -> Bool {
   kinds.size > 0 and every question: Question {
-    sum_ahead(question, kinds[1..], next.entry_list())
-      == sum_ahead(question, kinds[1..], before.entry_list()) + sum_ahead(question, kinds, group)
+    over_standings(question, kinds[1..], next.entry_list())
+      == over_standings(question, kinds[1..], before.entry_list())
+        + over_standings(question, kinds, group)
   }
 }
 
@@ -249,7 +262,7 @@ spec fn over_groups(
   kinds: [InsuredKind],
   groups: [MapEntry<Standing, List<MapEntry<Standing, Nat>>>],
 ) -> Int {
-  groups.sum(group => sum_ahead(question, kinds, group.value))
+  groups.sum(group => over_standings(question, kinds, group.value))
 }
 
 // True if the groups hold just these years, each under its own base.
@@ -258,42 +271,42 @@ spec fn are_groups_of(groups: Groups, years: [MapEntry<Standing, Nat>], kind: In
     group.size > 0 and every year in group { year.key.base(kind) == base and years.has(year) }
   }
     and every question: Question, kinds: List<InsuredKind> {
-      over_groups(question, kinds, groups.entry_list()) == sum_ahead(question, kinds, years)
+      over_groups(question, kinds, groups.entry_list()) == over_standings(question, kinds, years)
     }
 }
 
-spec fn Standing.kept_after(self, ending: Ending) -> Int {
-  @kept + ending.kept + max(ending.paid - @cover_left, 0)
+spec fn Standing.kept_when_paired(self, ending: Ending) -> Int {
+  @kept + ending.kept + max(ending.paid - @quote_cover_left, 0)
 }
 
 // One amount of cover can stand for all those that are ample.
-proof fn merging_is_safe(
+proof fn ample_cover_can_merge(
   standing: Standing,
   ending: Ending,
   ample_later: i128,
   later: [InsuredKind],
 ) {
   require ample_later == ample_for_all(later)
-  require standing.kept_after(ending) <= Int.max_value()
+  require standing.kept_when_paired(ending) <= Int.max_value()
 
-  spec merged = standing.after(ending, ample_later)
+  spec merged = standing.paired_with(ending, ample_later)
   claim every question: Question {
-    merged.ahead(question, later)
-      == standing.before(question, later).after(ending.kept, ending.paid, ending.is_exhausted)
+    merged.with_kinds_to_come(question, later)
+      == standing.before(question, later).after(ending.kept, ending.paid, ending.is_at_limit)
   } by {
-    spec cover_left = standing.cover_left - min(ending.paid, standing.cover_left)
-    if cover_left > ample_later {
-      spare_cover_is_irrelevant(
-        question, later, merged.kept, cover_left, ample_later, merged.is_exhausted,
+    spec quote_cover_left = standing.quote_cover_left - min(ending.paid, standing.quote_cover_left)
+    if quote_cover_left > ample_later {
+      ample_cover_is_irrelevant(
+        question, later, merged.kept, quote_cover_left, ample_later, merged.is_exhausted,
       )
     }
   }
 }
 
 // True if `next` holds `before`, and also the years with one standing after each of these endings.
-spec fn have_joined(
-  next: Years,
-  before: Years,
+spec fn holds_endings(
+  next: Standings,
+  before: Standings,
   standing: Standing,
   weight: Nat,
   endings: [Ending],
@@ -301,8 +314,8 @@ spec fn have_joined(
 ) -> Bool {
   every question: Question {
     spec added = weight.value() * over_endings(standing.before(question, later), endings)
-    sum_ahead(question, later, next.entry_list())
-      == sum_ahead(question, later, before.entry_list()) + added
+    over_standings(question, later, next.entry_list())
+      == over_standings(question, later, before.entry_list()) + added
   }
 }
 
@@ -312,9 +325,9 @@ proof fn amounts_are_bounded(kinds: [InsuredKind]) {
 }
 
 // True if each of these years can happen, and is within these amounts.
-spec fn are_tidy(years: Years, most_kept: Int, most_cover: Int) -> Bool {
+spec fn are_possible_up_to(years: Standings, most_kept: Int, most_cover: Int) -> Bool {
   every standing, weight in years {
-    weight.value() > 0 and standing.kept <= most_kept and standing.cover_left <= most_cover
+    weight.value() > 0 and standing.kept <= most_kept and standing.quote_cover_left <= most_cover
   }
 }
 

@@ -58,7 +58,8 @@ spec fn is_rest_of(rest: InsuredKind, kind: InsuredKind, at: Int, row: SizeOdds)
 spec fn have_room_for(layers: Layers, row: SizeOdds, rest: InsuredKind, most_claims: Int) -> Bool {
   spec largest = max(row.size, largest_size(rest.risk.claim_sizes))
   every claims, years in layers {
-    claims <= most_claims and are_tidy(years, rest.policy.annual_limit, claims * largest)
+    claims <= most_claims
+      and are_possible_with_room(years, rest.policy.annual_limit, claims * largest)
   }
 }
 
@@ -86,7 +87,7 @@ spec fn View.split(
   kept: Int,
   cover_left: Int,
 ) -> Int {
-  ways(row.odds, claims, others) * @after(row.size, claims - others, others, kept, cover_left)
+  ways(row.odds, claims, others) * @after_batch(row.size, claims - others, others, kept, cover_left)
 }
 
 // The sum of those, for each number of others below `count`.
@@ -122,8 +123,8 @@ proof fn batch_can_wait(
   require count >= 0, others > 0, cover_left >= 0
 
   spec sizes = view.kind.risk.claim_sizes
-  claim view.after(size, count, others, kept, cover_left) == sizes.sum(other => {
-    other.odds * view.after(
+  claim view.after_batch(size, count, others, kept, cover_left) == sizes.sum(other => {
+    other.odds * view.after_batch(
       size,
       count,
       others - 1,
@@ -165,13 +166,13 @@ proof fn split_by_first_claim(
   claim view.split(row, claims + 1, others, kept, cover_left) == row.odds * own + rest
 
   spec count = claims + 1 - others
-  spec whole = view.after(row.size, count, others, kept, cover_left)
+  spec whole = view.after_batch(row.size, count, others, kept, cover_left)
 
   prove rest == ways(row.odds, claims, others - 1) * whole by {
     sum_scaled(
       sizes,
       ways(row.odds, claims, others - 1),
-      other => other.odds * view.after(
+      other => other.odds * view.after_batch(
         row.size,
         count,
         others - 1,
@@ -306,7 +307,7 @@ proof fn splits_make_the_whole(
       others.left_after(row, cover_left),
     )
     prove every other in rest.risk.claim_sizes {
-      view.after(other.size, 1, claims - 1, kept, cover_left) == others.splits(
+      view.after_batch(other.size, 1, claims - 1, kept, cover_left) == others.splits(
         row,
         claims - 1,
         count - 1,
@@ -329,10 +330,11 @@ proof fn splits_make_the_whole(
     sum_without(
       sizes,
       at,
-      first => first.odds * view.after(first.size, 1, claims - 1, kept, cover_left),
+      first => first.odds * view.after_batch(first.size, 1, claims - 1, kept, cover_left),
     )
-    prove view.ahead(claims, kept, cover_left)
-      == sizes.sum(first => first.odds * view.after(first.size, 1, claims - 1, kept, cover_left))
+    prove view.ahead(claims, kept, cover_left) == sizes.sum(
+      first => first.odds * view.after_batch(first.size, 1, claims - 1, kept, cover_left)
+    )
   }
 }
 
@@ -399,7 +401,7 @@ proof fn layer_splits_make_the_whole(
       years,
       ways(row.odds, layer.key, left),
       year => year.value.value()
-        * others.after(row.size, layer.key - left, left, year.key.kept, year.key.cover_left),
+        * others.after_batch(row.size, layer.key - left, left, year.key.kept, year.key.cover_left),
       year => others.year_split(row, layer.key, year, left),
     )
   }
