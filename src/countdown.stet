@@ -24,15 +24,12 @@ pub data Ending { kept: Money, paid: Money, is_at_limit: Bool, weight: Nat }
 // Otherwise `paid` is 0, which lets far more years be counted together.
 pub type Horizon = Money
 
-// Years that have kept this much before the kind's first claim, and may be paid this much for it.
-pub data Start { kept: Money, cover_left: Money, weight: Nat }
-
 // A rough amount of work. It only chooses between ways of getting the same answer.
 pub type Steps = F64
 
 // All that matters about the claims so far. Years with equal progress are counted together.
 // `cover_left` is what remains of the kind's own annual limit.
-type Progress { kept: Money, cover_left: Money }
+pub data Progress { kept: Money, cover_left: Money }
 
 // The weight of the years with each progress.
 type Years = Map<Progress, Nat>
@@ -285,9 +282,10 @@ fn to_endings(finished: Years, kind: InsuredKind, horizon: Horizon) -> List<Endi
 }
 
 // Returns how the starts end after a year of the kind, or none if that would go over the budget. A
-// start with less cover than the kind's limit counts as having been paid the difference.
+// start is the progress before the kind's first claim, with its weight. One with less cover than
+// the kind's limit counts as having been paid the difference.
 pub fn endings_after(
-  starts: [Start],
+  starts: [MapEntry<Progress, Nat>],
   kind: InsuredKind,
   horizon: Horizon,
   budget: Steps?,
@@ -302,11 +300,7 @@ pub fn endings_after(
   for at, start in starts {
     invariant holds_starts(years, starts[..at])
 
-    add_progress(
-      edit years,
-      Progress { kept: start.kept, cover_left: start.cover_left },
-      start.weight,
-    )
+    add_progress(edit years, start.key, start.value)
   }
 
   proof every_start_is_listed(years, starts, kind, horizon)
@@ -316,14 +310,16 @@ pub fn endings_after(
   to_endings(finished, rest, horizon)
 }
 
+// Returns how a year of the kind can end, from nothing kept and all of its cover left.
 pub fn endings(kind: InsuredKind, horizon: Horizon) -> List<Ending> {
   proved require largest_loss(kind.risk) <= Int.max_value()
   claim every ending in result { ending.weight.value() > 0 }
   claim every ending in result { ending.kept + ending.paid <= largest_loss(kind.risk) }
   claim stand_for_every_year(result, kind, horizon)
 
-  fresh = Start { kept: 0, cover_left: kind.policy.annual_limit, weight: Nat.from_u64(1) }
-  listed = endings_after([fresh], kind, horizon, none) else never
+  fresh = Progress { kept: 0, cover_left: kind.policy.annual_limit }
+  starts = [MapEntry { key: fresh, value: Nat.from_u64(1) }]
+  listed = endings_after(starts, kind, horizon, none) else never
   proof endings_are_within_bounds(kind, horizon, listed)
   listed
 }

@@ -27,7 +27,7 @@ test "a countdown gives up if it would go over its budget" {
     policy: Policy { deductible: 0, claim_limit: each(0, 50), annual_limit: 0 },
   }
 
-  start = Start { kept: 7, cover_left: 0, weight: Nat.from_u64(1) }
+  start = MapEntry { key: Progress { kept: 7, cover_left: 0 }, value: Nat.from_u64(1) }
   expect endings_after([start], kind, 0, 1000.0) is none
   expect endings_after([start], kind, 0, 1e6)?.size == 51 * 52 / 2
 }

@@ -28,8 +28,8 @@ pub spec fn View.over_every_year(self, kept: Int, cover_left: Int) -> Int {
   @over_listed(kept, cover_left, possible_years(@kind.risk))
 }
 
-pub spec fn View.over_starts(self, starts: [Start]) -> Int {
-  starts.sum(start => start.weight.value() * @over_every_year(start.kept, start.cover_left))
+pub spec fn View.over_starts(self, starts: [MapEntry<Progress, Nat>]) -> Int {
+  starts.sum(start => start.value.value() * @over_every_year(start.key.kept, start.key.cover_left))
 }
 
 pub spec fn over_endings(sequel: Sequel, endings: [Ending]) -> Int {
@@ -49,7 +49,7 @@ pub spec fn stand_for_every_year(endings: [Ending], kind: InsuredKind, horizon: 
 // The same, for the years that begin with these starts.
 pub spec fn stand_for_starts(
   endings: [Ending],
-  starts: [Start],
+  starts: [MapEntry<Progress, Nat>],
   kind: InsuredKind,
   horizon: Horizon,
 ) -> Bool {
@@ -65,10 +65,14 @@ pub spec fn can_happen(endings: [Ending], kind: InsuredKind) -> Bool {
 }
 
 // True if each start can happen, and no year of the kind has it keep more than `most_kept`.
-pub spec fn can_start(starts: [Start], kind: InsuredKind, most_kept: Int) -> Bool {
+pub spec fn can_start(
+  starts: [MapEntry<Progress, Nat>],
+  kind: InsuredKind,
+  most_kept: Int,
+) -> Bool {
   every start in starts {
-    start.weight.value() > 0
-      and start.cover_left <= kind.policy.annual_limit
-      and start.kept + largest_loss(kind.risk) <= most_kept
+    start.value.value() > 0
+      and start.key.cover_left <= kind.policy.annual_limit
+      and start.key.kept + largest_loss(kind.risk) <= most_kept
   }
 }

@@ -7,7 +7,7 @@ part proofs/distribution
 
 import big { Nat }
 import ./countdown {
-  Ending, Horizon, Start, Steps, View, most_owed, over_endings, stand_for_every_year,
+  Ending, Horizon, Progress, Steps, View, most_owed, over_endings, stand_for_every_year,
   starts_stay_within_bounds,
 }
 import ./definition {
@@ -158,8 +158,9 @@ fn Standing.base(self, kind: InsuredKind) -> Standing {
   }
 }
 
-fn Standing.start(self, weight: Nat, kind: InsuredKind) -> Start {
-  Start { kept: @kept, cover_left: min(@quote_cover_left, kind.policy.annual_limit), weight }
+fn Standing.start(self, weight: Nat, kind: InsuredKind) -> MapEntry<Progress, Nat> {
+  cover_left = min(@quote_cover_left, kind.policy.annual_limit)
+  MapEntry { key: Progress { kept: @kept, cover_left }, value: weight }
 }
 
 type Groups = Map<Standing, List<MapEntry<Standing, Nat>>>

@@ -64,13 +64,9 @@ spec fn View.over_longer_years(self, years: Years, claims: Int) -> Int {
   })
 }
 
-spec fn View.starts_ahead(self, starts: [Start], claims: Int) -> Int {
-  starts.sum(start => start.weight.value() * @ahead(claims, start.kept, start.cover_left))
-}
-
-spec fn holds_starts(years: Years, starts: [Start]) -> Bool {
+spec fn holds_starts(years: Years, starts: [MapEntry<Progress, Nat>]) -> Bool {
   every view: View, claims: Int {
-    view.outlook(years, claims) == view.starts_ahead(starts, claims)
+    view.outlook(years, claims) == view.sum_ahead(starts, claims)
   }
 }
 
@@ -151,39 +147,50 @@ proof fn kind_limit_can_wait(view: View, kept: Int, cover: Int, start: Year, cla
 }
 
 // What one start adds if its year has one row's number of claims.
-spec fn View.start_cell(self, row: CountOdds, start: Start) -> Int {
-  before_any_claim(@kind.risk, row).weight * start.weight.value()
-    * @ahead(row.claims, start.kept, start.cover_left)
+spec fn View.start_cell(self, row: CountOdds, start: MapEntry<Progress, Nat>) -> Int {
+  before_any_claim(@kind.risk, row).weight * start.value.value()
+    * @ahead(row.claims, start.key.kept, start.key.cover_left)
 }
 
-proof fn every_year_is_listed(view: View, start: Start) {
+proof fn every_year_is_listed(view: View, start: MapEntry<Progress, Nat>) {
   spec risk = view.kind.risk
-  claim start.weight.value() * view.over_every_year(start.kept, start.cover_left)
+  claim start.value.value() * view.over_every_year(start.key.kept, start.key.cover_left)
     == risk.claim_counts.sum(row => view.start_cell(row, start))
 
   prove every row in risk.claim_counts {
     view.start_cell(row, start)
-      == start.weight.value()
-        * view.over_listed(start.kept, start.cover_left, years_with_count(risk, row))
+      == start.value.value()
+        * view.over_listed(start.key.kept, start.key.cover_left, years_with_count(risk, row))
   } by {
-    kind_limit_can_wait(view, start.kept, start.cover_left, before_any_claim(risk, row), row.claims)
+    kind_limit_can_wait(
+      view,
+      start.key.kept,
+      start.key.cover_left,
+      before_any_claim(risk, row),
+      row.claims,
+    )
   }
 
   sum_of_pieces(
     risk.claim_counts,
     row => years_with_count(risk, row),
-    year => year.weight * view.answer(start.kept, start.cover_left, year),
+    year => year.weight * view.answer(start.key.kept, start.key.cover_left, year),
   )
   sum_scaled(
     risk.claim_counts,
-    start.weight.value(),
-    row => view.over_listed(start.kept, start.cover_left, years_with_count(risk, row)),
+    start.value.value(),
+    row => view.over_listed(start.key.kept, start.key.cover_left, years_with_count(risk, row)),
     row => view.start_cell(row, start),
   )
 }
 
 // Taking each number of claims across all the starts is the same as listing each start's years.
-proof fn every_start_is_listed(years: Years, starts: [Start], kind: InsuredKind, horizon: Horizon) {
+proof fn every_start_is_listed(
+  years: Years,
+  starts: [MapEntry<Progress, Nat>],
+  kind: InsuredKind,
+  horizon: Horizon,
+) {
   require holds_starts(years, starts)
 
   spec counts = kind.risk.claim_counts
@@ -193,7 +200,7 @@ proof fn every_start_is_listed(years: Years, starts: [Start], kind: InsuredKind,
   } by {
     spec view = View { sequel, kind, horizon }
     prove every start in starts {
-      start.weight.value() * view.over_every_year(start.kept, start.cover_left)
+      start.value.value() * view.over_every_year(start.key.kept, start.key.cover_left)
         == counts.sum(row => view.start_cell(row, start))
     } by {
       every_year_is_listed(view, start)
@@ -206,7 +213,7 @@ proof fn every_start_is_listed(years: Years, starts: [Start], kind: InsuredKind,
       sum_scaled(
         starts,
         before_any_claim(kind.risk, row).weight,
-        start => start.weight.value() * view.ahead(row.claims, start.kept, start.cover_left),
+        start => start.value.value() * view.ahead(row.claims, start.key.kept, start.key.cover_left),
         start => view.start_cell(row, start),
       )
     }
@@ -216,7 +223,7 @@ proof fn every_start_is_listed(years: Years, starts: [Start], kind: InsuredKind,
       starts,
       (row, start) => view.start_cell(row, start),
       row => before_any_claim(kind.risk, row).weight * view.outlook(years, row.claims),
-      start => start.weight.value() * view.over_every_year(start.kept, start.cover_left),
+      start => start.value.value() * view.over_every_year(start.key.kept, start.key.cover_left),
     )
   }
 }
@@ -404,7 +411,7 @@ proof fn endings_are_within_bounds(kind: InsuredKind, horizon: Horizon, endings:
 // In the same way, no ending keeps more than its starts could.
 pub proof fn starts_stay_within_bounds(
   endings: [Ending],
-  starts: [Start],
+  starts: [MapEntry<Progress, Nat>],
   kind: InsuredKind,
   horizon: Horizon,
   most_kept: Int,
@@ -424,9 +431,11 @@ pub proof fn starts_stay_within_bounds(
 
   spec view = View { sequel, kind, horizon }
   years_are_within_bounds(kind)
-  prove every start in starts { view.over_every_year(start.kept, start.cover_left) == 0 } by {
+  prove every start in starts {
+    view.over_every_year(start.key.kept, start.key.cover_left) == 0
+  } by {
     prove every year in possible_years(kind.risk) {
-      view.answer(start.kept, start.cover_left, year) == 0
+      view.answer(start.key.kept, start.key.cover_left, year) == 0
     }
   }
 

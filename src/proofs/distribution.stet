@@ -180,7 +180,7 @@ proof fn horizon_is_enough(standing: Standing, kinds: [InsuredKind], horizon: Ho
 
 // And a group's base and starts can stand for its years.
 proof fn starts_are_enough(
-  starts: [Start],
+  starts: [MapEntry<Progress, Nat>],
   group: [MapEntry<Standing, Nat>],
   base: Standing,
   kinds: [InsuredKind],
