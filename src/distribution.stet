@@ -16,6 +16,7 @@ import ./definition {
 }
 import ./insurance { Insurance, InsuredKind }
 import ./policy { Money }
+import ./risk { Risk }
 import ./sequel { Sequel, with_kinds_to_come }
 
 // A way for the year to end, and its weight. `is_exhausted` means that the cover has run out: the
@@ -179,11 +180,76 @@ fn by_base(years: Standings, kind: InsuredKind) -> Groups {
   groups
 }
 
+// Adds a group of years to `next`, by pairing each with every ending of the first of these kinds.
+fn pair_group(
+  edit next: Standings,
+  group: [MapEntry<Standing, Nat>],
+  kinds: [InsuredKind],
+  endings: [Ending],
+  ample_later: i128,
+  most_kept: ProofOnly<Int>,
+) {
+  proved require can_take_a_turn(next, kinds, ample_later, most_kept)
+  proved require every year in group { stays_within(year, kinds[0], most_kept) }
+  proved require every year in group { are_endings_for(endings, year.key, kinds) }
+  claim are_possible_up_to(next, most_kept, ample_later)
+  claim has_moved_on(next, old next, group, kinds)
+
+  spec later = kinds[1..]
+  for at, year in group {
+    // The years so far have been paired with every ending.
+    invariant are_possible_up_to(next, most_kept, ample_later)
+    invariant has_moved_on(next, old next, group[..at], kinds)
+
+    add_endings(edit next, year.key, year.value, endings, ample_later, proof_only(later), most_kept)
+  }
+}
+
+// Adds a group of years to `next`, by counting the first of these kinds down from all of them at
+// once. Returns false, having added nothing, if that would go over the budget.
+fn count_group_down(
+  edit next: Standings,
+  base: Standing,
+  group: [MapEntry<Standing, Nat>],
+  kinds: [InsuredKind],
+  budget: Steps,
+  ample_later: i128,
+  most_kept: ProofOnly<Int>,
+) -> Bool {
+  proved require can_take_a_turn(next, kinds, ample_later, most_kept)
+  proved require is_group(group, base, kinds[0], most_kept)
+  claim are_possible_up_to(next, most_kept, ample_later)
+  claim if result { has_moved_on(next, old next, group, kinds) } else { identical(next, old next) }
+
+  kind = kinds[0]
+  spec later = kinds[1..]
+  starts = group.map(year => year.key.start(year.value, kind))
+  horizon = base.horizon(kind, ample_later)
+  joint = countdown.endings_after(starts, kind, horizon, budget) else return false
+  proof starts_stay_within_bounds(joint, starts, kind, horizon, most_kept)
+  proof starts_are_enough(starts, group, base, kinds, horizon)
+
+  // The joint endings already carry the weights of the group's years.
+  add_endings(edit next, base, Nat.from_u64(1), joint, ample_later, proof_only(later), most_kept)
+  true
+}
+
+// A countdown may spend this share of the steps that pairing would take, so that little is lost if
+// it gives up. The number was found by timing, and changes no answer.
+const countdown_share = 0.25
+
+// Returns the steps that a group's countdown may take, or none if it isn't worth trying, because a
+// single year's claims would use up that year's part of them.
+fn countdown_budget(risk: Risk, ending_count: Size, group_size: Size) -> Steps? {
+  budget_each = F64(ending_count) * countdown_share
+  fewest_steps = F64(risk.most_claims()) * F64(risk.claim_sizes.size)
+  if fewest_steps < budget_each { budget_each * F64(group_size) } else { none }
+}
+
 // Adds a group of years with this base to `next`, after a year of the first of these kinds.
 //
-// Pairing each with every one of its endings takes a known number of steps. Adding its claims to
-// them one at a time takes far fewer if many reach the same totals, and otherwise more. So that's
-// tried first, on a fraction of those steps.
+// Pairing takes a known number of steps. Counting down takes far fewer if many of the years reach
+// the same totals, and otherwise more. So that's tried first, on a budget.
 fn add_group(
   edit next: Standings,
   base: Standing,
@@ -193,43 +259,17 @@ fn add_group(
   ample_later: i128,
   most_kept: ProofOnly<Int>,
 ) {
-  proved require kinds.size > 0, ample_later == ample_for_all(kinds[1..]), ample_later < 1 << 64
-  proved require are_possible_up_to(next, most_kept, ample_later),
-    largest_loss(kinds[0].risk) <= most_kept
+  proved require can_take_a_turn(next, kinds, ample_later, most_kept)
   proved require is_group(group, base, kinds[0], most_kept)
   proved require every year in group { are_endings_for(endings, year.key, kinds) }
   claim are_possible_up_to(next, most_kept, ample_later)
   claim has_moved_on(next, old next, group, kinds)
 
-  kind = kinds[0]
-  spec later = kinds[1..]
-  budget_each: Steps = F64(endings.size) / 4.0
-  if F64(kind.risk.most_claims()) * F64(kind.risk.claim_sizes.size) < budget_each {
-    starts = group.map(year => year.key.start(year.value, kind))
-    horizon = base.horizon(kind, ample_later)
-    budget = budget_each * F64(group.size)
-    if countdown.endings_after(starts, kind, horizon, budget) is some(joint) {
-      proof starts_stay_within_bounds(joint, starts, kind, horizon, most_kept)
-      proof starts_are_enough(starts, group, base, kinds, horizon)
-      return add_endings(
-        edit next,
-        base,
-        Nat.from_u64(1),
-        joint,
-        ample_later,
-        proof_only(later),
-        most_kept,
-      )
-    }
+  if countdown_budget(kinds[0].risk, endings.size, group.size) is some(budget) {
+    if count_group_down(edit next, base, group, kinds, budget, ample_later, most_kept) { return }
   }
 
-  for at, year in group {
-    // The years so far have been paired with every ending.
-    invariant are_possible_up_to(next, most_kept, ample_later)
-    invariant has_moved_on(next, old next, group[..at], kinds)
-
-    add_endings(edit next, year.key, year.value, endings, ample_later, proof_only(later), most_kept)
-  }
+  pair_group(edit next, group, kinds, endings, ample_later, most_kept)
 }
 
 // Returns the years after each has met every possible year of the kind at this position.

@@ -111,31 +111,10 @@ test "counting a kind down from a group of years is the same as pairing them wit
 
   every_ending = countdown.endings(kind, kind.policy.annual_limit)
   var paired = Standings(), counted = Standings()
-  for standing, weight in years {
-    add_endings(
-      edit paired,
-      standing,
-      weight,
-      every_ending,
-      ample_later,
-      proof_only([]),
-      proof_only(0),
-    )
-  }
-
+  pair_group(edit paired, years.entry_list(), [kind], every_ending, ample_later, proof_only(0))
   for base, group in by_base(years, kind) {
-    starts = group.map(year => year.key.start(year.value, kind))
-    joint = countdown.endings_after(starts, kind, base.horizon(kind, ample_later), none)
-      else panic("there's no budget")
-    add_endings(
-      edit counted,
-      base,
-      Nat.from_u64(1),
-      joint,
-      ample_later,
-      proof_only([]),
-      proof_only(0),
-    )
+    budget = F64.infinity()
+    expect count_group_down(edit counted, base, group, [kind], budget, ample_later, proof_only(0))
   }
 
   expect counted == paired

@@ -119,10 +119,19 @@ fn steps_for_size(layers: Layers, risk: Risk) -> Steps {
   steps
 }
 
-// How many steps may go to the largest sizes, of the `size_count` that the kind began with. Beyond
-// an instant's worth, it's a few times the fewest that the countdown could have taken, so that a
-// plan which gains nothing loses little. There's more to gain while cover could run out. These
-// numbers were found by timing, and change no answer.
+// These numbers were found by timing, and change no answer. This many steps take an instant, so
+// they're always allowed.
+const instant_steps = 200_000.0
+
+// Beyond those, the largest sizes may take a few times the fewest steps that the countdown could
+// have taken, so that a plan which gains nothing loses little.
+const usual_multiple = 2.0
+
+// There's more to gain while cover could run out in more than this share of the unfinished years.
+const notable_share_in_reach = 1.0 / 32.0
+const multiple_while_in_reach = 8.0
+
+// How many steps may go to the largest sizes, of the `size_count` that the kind began with.
 fn steps_allowed(layers: Layers, kind: InsuredKind, horizon: Horizon, size_count: Size) -> Steps {
   proved require are_ready(layers, kind)
 
@@ -135,8 +144,9 @@ fn steps_allowed(layers: Layers, kind: InsuredKind, horizon: Horizon, size_count
     in_reach += F64(years.count((progress, _) => 0 < progress.cover_left <= reach))
   }
 
-  times = if in_reach > unfinished / 32.0 { 8.0 } else { 2.0 }
-  200_000.0 + times * unfinished * F64(size_count)
+  could_run_out = in_reach > unfinished * notable_share_in_reach
+  multiple = if could_run_out { multiple_while_in_reach } else { usual_multiple }
+  instant_steps + multiple * unfinished * F64(size_count)
 }
 
 // Takes the largest sizes that the insurer pays for, for as long as that seems worth it.

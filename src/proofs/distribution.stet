@@ -216,8 +216,27 @@ proof fn starts_are_enough(
   }
 }
 
-// True if these years can happen, have this base, and can't keep more than `most_kept` after the
-// kind.
+// True if the first of these kinds can have its turn, and add years to `next` that keep at most
+// `most_kept`.
+spec fn can_take_a_turn(
+  next: Standings,
+  kinds: [InsuredKind],
+  ample_later: Int,
+  most_kept: Int,
+) -> Bool {
+  kinds.size > 0
+    and ample_later == ample_for_all(kinds[1..])
+    and ample_later < 1 << 64
+    and are_possible_up_to(next, most_kept, ample_later)
+    and largest_loss(kinds[0].risk) <= most_kept <= Int.max_value()
+}
+
+// True if this year can happen, and can't keep more than `most_kept` after the kind.
+spec fn stays_within(year: MapEntry<Standing, Nat>, kind: InsuredKind, most_kept: Int) -> Bool {
+  year.value.value() > 0 and year.key.kept + largest_loss(kind.risk) <= most_kept
+}
+
+// True if that holds for each of these years, and they all have this base.
 spec fn is_group(
   group: [MapEntry<Standing, Nat>],
   base: Standing,
@@ -225,9 +244,7 @@ spec fn is_group(
   most_kept: Int,
 ) -> Bool {
   group.size > 0 and every year in group {
-    year.value.value() > 0
-      and year.key.base(kind) == base
-      and year.key.kept + largest_loss(kind.risk) <= most_kept
+    stays_within(year, kind, most_kept) and year.key.base(kind) == base
   }
 }
 
