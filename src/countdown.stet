@@ -1,4 +1,10 @@
-// Works out how a year of one kind's claims can end, by adding its claims one at a time.
+// Works out how a year of one kind's claims can end, under the kind's own terms. distribution.stet
+// says how those endings are used, and countdown_specs.stet what's promised of them.
+//
+// `endings_after` is the whole method. It lays the years out in layers, by their claims to come. It
+// then takes the largest sizes first (largest_first.stet), for as long as that seems worth it, and
+// counts down the remaining claims one at a time. Both leave the layers' answers unchanged, so it
+// doesn't matter where one hands over to the other.
 //
 // Weights are big integers, because each further claim multiplies their total by the sum of the
 // size odds.
@@ -212,6 +218,8 @@ fn starting_layers(starts: Years, kind: InsuredKind, horizon: Horizon) -> Layers
 
     proof years_join(starts, kind, horizon, claims)
     if count_odds.get(claims) is some(odds) {
+      // A batch of no claims loses nothing. It's added for what else a batch does: it multiplies
+      // each weight by these odds, and merges the amounts of cover that are out of reach.
       var layer = Years()
       no_claims = Batch { size: 0, claims: 0, odds: odds.mul(scale) }
       reach = cover_in_reach(kind, horizon, claims)

@@ -1,7 +1,20 @@
 // Builds the exact distribution of the losses that the company keeps in a year.
 //
-// A chance is a whole-number weight out of a total, so nothing is rounded. The kinds of loss
-// join the year one at a time, and take turns at the quote's annual limit.
+// A chance is a whole-number weight out of a total, so nothing is rounded. There are far too many
+// years to list, so those that must go on in the same way are counted together.
+//
+// The kinds of loss join the year one at a time, and take turns at the quote's annual limit. Three
+// methods share the work of a turn:
+// 1. Taking the largest sizes first (largest_first.stet) settles how many of the kind's claims have
+//    each of those sizes. It stops when it no longer seems worth it, maybe before taking any.
+// 2. Counting down (countdown.stet) adds the claims that remain, one at a time. That gives the
+//    kind's endings, which are the ways that its year can end under its own terms.
+// 3. Pairing (this file) combines each year so far with each ending, under the quote's limit.
+//
+// Pairing takes a step for every pair, so with several kinds it can be the slow part. Where that
+// looks likely, `add_group` first tries to avoid it, by running the first two methods again with a
+// group of the years so far as their starts. Every route is proved to give the same answer, so the
+// budgets that choose between them only change the time.
 
 part proofs/distribution
 
