@@ -1,10 +1,6 @@
-import ./model { Amount, Tables, Terms, all_years, risk_of }
+import ./model { LowLimit, Offers, ShortPeriod, Tables, all_years, risk_of }
 import ./plan { PlainPlan, PlainQuote }
 import ./risk { Risk }
-
-type Offers = List<(Amount, Terms)> where 1 <= it.size <= 4
-type ShortPeriod = Int where 2 <= it <= 40
-type LowLimit = Int where 0 <= it <= 40
 
 fn quote_of(premium: Int, deductible: Int, claim_limit: Int, annual_limit: Int) -> PlainQuote {
   PlainQuote { name: "any", premium, deductible, claim_limit, annual_limit }

@@ -1,6 +1,6 @@
 import ./model {
-  Amount, SharedLimit, SmallKinds, SmallOdds, Tables, Terms, all_years, insurance_of, one_kind,
-  risk_of, whole_years,
+  Amount, SharedLimit, SmallKinds, SmallOdds, Tables, Terms, all_years, insurance_of, risk_of,
+  whole_years, without_kinds,
 }
 import ./policy { Policy }
 
@@ -11,7 +11,7 @@ fn small(weight: Nat) -> Int {
 test "a year of up to two claims, worked by hand" {
   risk = risk_of([(0, 1), (1, 2), (2, 1)], [(10, 3), (100, 1)])
   losses =
-    Distribution(one_kind(risk, Policy { deductible: 20, claim_limit: 50, annual_limit: 70 }))
+    Distribution(without_kinds(risk, Policy { deductible: 20, claim_limit: 50, annual_limit: 70 }))
   expect small(losses.total) == 64
   expect losses.outcomes.map(each => (each.kept, each.is_exhausted, small(each.weight))) == [
     (0, false, 16),
@@ -26,7 +26,10 @@ test "a year of up to two claims, worked by hand" {
 test "agrees with a list of every possible year" (tables: Tables, terms: Terms) {
   risk = tables.risk()
   policy = terms.policy()
-  losses = Distribution(one_kind(risk, policy))
+  losses = Distribution(without_kinds(risk, policy))
+
+  // It makes no difference if the kind has that same limit as its own.
+  expect Distribution(InsuredKind { risk, policy }.alone()) == losses
 
   var expected = Map<(Money, Bool), Int>()
   for year in all_years(risk) {
@@ -45,7 +48,8 @@ test "agrees with a list of every possible year" (tables: Tables, terms: Terms) 
 
 test "a chance of 1 in 10^400 isn't lost" {
   risk = risk_of([(100, 1)], [(0, 9999), (7, 1)])
-  losses = Distribution(one_kind(risk, Policy { deductible: 0, claim_limit: 7, annual_limit: 699 }))
+  losses =
+    Distribution(without_kinds(risk, Policy { deductible: 0, claim_limit: 7, annual_limit: 699 }))
   expect losses.total == Nat.from_u64(10).pow(400)
   expect losses.outcomes.last() == Outcome { kept: 1, is_exhausted: true, weight: Nat.from_u64(1) }
 }

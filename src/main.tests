@@ -2,8 +2,8 @@
 import json
 import server/scenarios { CommandResult, run_command }
 import ./model {
-  Amount, SharedLimit, SmallKind, SmallKinds, Tables, Terms, Year, all_years, insurance_of, risk_of,
-  whole_years,
+  Amount, LowLimit, Offers, SharedLimit, ShortPeriod, SmallKind, SmallKinds, Tables, Year,
+  all_years, insurance_of, risk_of, whole_years,
 }
 import ./plan { PlainPlan, PlainQuote }
 import ./policy { Policy }
@@ -282,10 +282,6 @@ test "a chance that's too small for its column still has its exact weight" with 
       .ends_with("\n700,0,1,1{"0".repeat(400)}\n")
   })
 }
-
-type Offers = List<(Amount, Terms)> where 1 <= it.size <= 3
-type ShortPeriod = Int where 2 <= it <= 40
-type LowLimit = Int where 0 <= it <= 40
 
 // A plan whose quotes are named Q0, Q1 and so on.
 data Sample { tables: Tables, offers: Offers, one_in: ShortPeriod, risk_limit: LowLimit }

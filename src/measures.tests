@@ -1,12 +1,10 @@
-import ./model { Amount, Tables, Terms, all_years, equals, one_kind, risk_of }
+import ./model { Amount, ShortPeriod, Tables, Terms, all_years, equals, risk_of, without_kinds }
 import ./policy { Policy }
-
-type ShortPeriod = Int where 2 <= it <= 40
 
 test "a year of up to two claims, worked by hand" {
   risk = risk_of([(0, 1), (1, 2), (2, 1)], [(10, 3), (100, 1)])
   losses =
-    Distribution(one_kind(risk, Policy { deductible: 20, claim_limit: 50, annual_limit: 70 }))
+    Distribution(without_kinds(risk, Policy { deductible: 20, claim_limit: 50, annual_limit: 70 }))
   measures = Measures(losses, 5, 10)
   expect equals(measures.expected_cost, 5 * 64 + 240 + 180 + 400 + 360 + 130, 64)
   expect measures.bad_year_cost == 65
@@ -16,7 +14,8 @@ test "a year of up to two claims, worked by hand" {
 
 test "a loss with a chance of exactly 1 in N is beyond the 1-in-N year" {
   risk = risk_of([(0, 99), (1, 1)], [(1000, 1)])
-  losses = Distribution(one_kind(risk, Policy { deductible: 0, claim_limit: 0, annual_limit: 0 }))
+  losses =
+    Distribution(without_kinds(risk, Policy { deductible: 0, claim_limit: 0, annual_limit: 0 }))
   expect Measures(losses, 0, 100).bad_year_cost == 0
   expect Measures(losses, 0, 101).bad_year_cost == 1000
   expect Measures(losses, 0, Int.max_value()).bad_year_cost == 1000
@@ -29,7 +28,7 @@ test "agrees with a list of every possible year" (
   one_in: ShortPeriod,
 ) {
   policy = terms.policy()
-  measures = Measures(Distribution(one_kind(tables.risk(), policy)), premium, one_in)
+  measures = Measures(Distribution(without_kinds(tables.risk(), policy)), premium, one_in)
   years = all_years(tables.risk())
   total = years.sum(year => year.weight)
 

@@ -17,10 +17,7 @@ pub type Sizes = List<(Amount, SmallOdds)> where 1 <= it.size <= 4
 pub data Tables { counts: Counts, sizes: Sizes }
 
 pub fn Tables.risk(self) -> Risk {
-  Risk {
-    claim_counts: @counts.map(((claims, odds)) => CountOdds { claims, odds }),
-    claim_sizes: @sizes.map(((size, odds)) => SizeOdds { size, odds }),
-  }
+  risk_of(@counts.map(row => pair(row)), @sizes.map(row => pair(row)))
 }
 
 pub data Terms { deductible: Amount, claim_limit: Amount, annual_limit: Amount }
@@ -28,6 +25,12 @@ pub data Terms { deductible: Amount, claim_limit: Amount, annual_limit: Amount }
 pub fn Terms.policy(self) -> Policy {
   Policy { deductible: @deductible, claim_limit: @claim_limit, annual_limit: @annual_limit }
 }
+
+// Quotes, each as its premium and its terms.
+pub type Offers = List<(Amount, Terms)> where 1 <= it.size <= 4
+
+pub type ShortPeriod = Int where 2 <= it <= 40
+pub type LowLimit = Int where 0 <= it <= 40
 
 // Takes each table as pairs of a value and its odds.
 pub fn risk_of(counts: [(Int, Int)], sizes: [(Int, Int)]) -> Risk {
@@ -37,8 +40,14 @@ pub fn risk_of(counts: [(Int, Int)], sizes: [(Int, Int)]) -> Risk {
   }
 }
 
-pub fn one_kind(risk: Risk, policy: Policy) -> Insurance {
-  Insurance { kinds: [InsuredKind { risk, policy }], annual_limit: policy.annual_limit }
+// Widens a drawn row, which Stet doesn't do for a whole list.
+fn pair(row: (Int, Int)) -> (Int, Int) { row }
+
+// As a plan without kinds is read: the annual limit is the quote's, and the kind has none of its
+// own.
+pub fn without_kinds(risk: Risk, terms: Policy) -> Insurance {
+  policy = Policy { ..terms, annual_limit: Int.max_value() }
+  Insurance { kinds: [InsuredKind { risk, policy }], annual_limit: terms.annual_limit }
 }
 
 pub fn equals(fraction: Fraction, numerator: Int, denominator: Int) -> Bool {
@@ -82,16 +91,12 @@ pub type SharedLimit = Int where 0 <= it <= 40
 pub data SmallKind { counts: ShortCounts, sizes: ShortSizes, terms: Terms }
 pub type SmallKinds = List<SmallKind> where 1 <= it.size <= 3
 
+pub fn SmallKind.risk(self) -> Risk {
+  risk_of(@counts.map(row => pair(row)), @sizes.map(row => pair(row)))
+}
+
 pub fn insurance_of(kinds: [SmallKind], annual_limit: Int) -> Insurance {
-  insured = kinds.map(kind => {
-    risk = Risk {
-      claim_counts: kind.counts.map(((claims, odds)) => CountOdds { claims, odds }),
-      claim_sizes: kind.sizes.map(((size, odds)) => SizeOdds { size, odds }),
-    }
-
-    InsuredKind { risk, policy: kind.terms.policy() }
-  })
-
+  insured = kinds.map(kind => InsuredKind { risk: kind.risk(), policy: kind.terms.policy() })
   Insurance { kinds: insured, annual_limit }
 }
 
