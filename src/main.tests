@@ -1,14 +1,14 @@
 // These tests run the real main on a simulated machine.
-import json
 import server/scenarios { CommandResult, run_command }
 import ./model {
   Amount, LowLimit, Offers, SharedLimit, ShortPeriod, SmallKind, SmallKinds, Tables, Year,
   all_years, insurance_of, risk_of, whole_years,
 }
-import ./plan { PlainPlan, PlainQuote }
+import ./plans {
+  ash_plan, cover, even_odds_plan, fire_and_theft_plan, listed_kind, plain_plan, plain_quote,
+  plan_with_kinds, quote_with_cover, small_plan, three_kinds, warehouse, warehouse_with_risk_limit,
+}
 import ./policy { Policy }
-
-const warehouse: Str = embed "../examples/warehouse.json"
 
 const warehouse_report = """
   Each cost is the premium plus the losses that the company keeps.
@@ -37,7 +37,7 @@ test "compares the quotes in a file or on standard input" with scenarios {
 
 test "if no quote is within the limit, it says so and exits with 1" with scenarios {
   with_tool(() => {
-    run = run_command("compare -", input: warehouse.replace("125000", "47999"))
+    run = run_command("compare -", input: warehouse_with_risk_limit(47_999))
     expect run.exit_code == 1
     expect run.stdout.ends_with(
       "over by 1\n\nNo quote is within the risk limit, so none is recommended.\n"
@@ -47,11 +47,11 @@ test "if no quote is within the limit, it says so and exits with 1" with scenari
 
 test "a bad year that costs exactly the limit is marked as within it" with scenarios {
   with_tool(() => {
-    at_limit = run_command("compare -", input: warehouse.replace("125000", "83000"))
+    at_limit = run_command("compare -", input: warehouse_with_risk_limit(83_000))
     expect at_limit.stdout.contains("0.17%  within\n")
     expect at_limit.stdout.contains("\nRecommended: Birch,")
 
-    just_over = run_command("compare -", input: warehouse.replace("125000", "82999"))
+    just_over = run_command("compare -", input: warehouse_with_risk_limit(82_999))
     expect just_over.stdout.contains("0.17%  over by 1\n")
     expect just_over.stdout.contains("\nRecommended: Cedar,")
   })
@@ -85,16 +85,6 @@ test "--help prints the usage of the program or of a command" with scenarios {
   })
 }
 
-const small_plan = """
-  \{
-    "claim_counts": [\{"claims": 0, "odds": 1}, \{"claims": 1, "odds": 2}, \{"claims": 2, "odds": 1}],
-    "claim_sizes": [\{"size": 100, "odds": 1}, \{"size": 10, "odds": 3}],
-    "bad_year_one_in": 10,
-    "risk_limit": 100,
-    "quotes": [\{"name": "Ash", "premium": 5, "deductible": 20, "claim_limit": 50, "annual_limit": 70}]
-  }
-  """
-
 test "prints the distribution of the year's losses" with scenarios {
   expected = """
     loss,chance,weight,out_of
@@ -107,7 +97,7 @@ test "prints the distribution of the year's losses" with scenarios {
 
     """
   with_tool(() => {
-    expect run_command("distribution -", input: small_plan) == CommandResult { stdout: expected }
+    expect run_command("distribution -", input: small_plan()) == CommandResult { stdout: expected }
   })
 }
 
@@ -123,29 +113,12 @@ test "prints the distribution of a quote's cost" with scenarios {
 
     """
   with_tool(() => {
-    expect run_command("distribution - --quote ash", input: small_plan)
+    expect run_command("distribution - --quote ash", input: small_plan())
       == CommandResult { stdout: expected }
-    expect run_command("distribution - --quote Oak", input: small_plan) == CommandResult {
+    expect run_command("distribution - --quote Oak", input: small_plan()) == CommandResult {
       exit_code: 2,
       stderr: "losses: no quote is named Oak (the plan has \"Ash\")\n",
     }
-  })
-}
-
-// Takes each table as pairs of a value and its odds.
-fn plan_text(
-  counts: [(Int, Int)],
-  sizes: [(Int, Int)],
-  quotes: [PlainQuote],
-  risk_limit: Int = 200,
-) -> Text {
-  risk = risk_of(counts, sizes)
-  json.encode(PlainPlan {
-    claim_counts: risk.claim_counts,
-    claim_sizes: risk.claim_sizes,
-    bad_year_one_in: 10,
-    risk_limit,
-    quotes,
   })
 }
 
@@ -156,15 +129,8 @@ fn expect_output(command: Str, input: Str, stdout: Str) {
 }
 
 test "years with no claim share a row with years whose claim is paid in full" with scenarios {
-  full = PlainQuote {
-    name: "Full",
-    premium: 50,
-    deductible: 0,
-    claim_limit: 500,
-    annual_limit: 2000,
-  }
-
-  input = plan_text([(0, 1), (1, 3)], [(100, 4), (900, 1)], [full])
+  full = plain_quote("Full", premium: 50, deductible: 0, claim_limit: 500, annual_limit: 2000)
+  input = plain_plan(risk_of([(0, 1), (1, 3)], [(100, 4), (900, 1)]), [full])
   costs = """
     kept,cost,cover_runs_out,chance,weight,out_of
     0,50,false,0.85,17,20
@@ -175,15 +141,8 @@ test "years with no claim share a row with years whose claim is paid in full" wi
 }
 
 test "a cost that's certain has the only row" with scenarios {
-  whole = PlainQuote {
-    name: "Whole",
-    premium: 150,
-    deductible: 0,
-    claim_limit: 1000,
-    annual_limit: 1000,
-  }
-
-  input = plan_text([(0, 1), (1, 2), (2, 1)], [(100, 1)], [whole])
+  whole = plain_quote("Whole", premium: 150, deductible: 0, claim_limit: 1000, annual_limit: 1000)
+  input = plain_plan(risk_of([(0, 1), (1, 2), (2, 1)], [(100, 1)]), [whole])
   costs = """
     kept,cost,cover_runs_out,chance,weight,out_of
     0,150,false,1,4,4
@@ -193,15 +152,8 @@ test "a cost that's certain has the only row" with scenarios {
 }
 
 test "years with no claim share a row with years whose claims have a size of 0" with scenarios {
-  ash = PlainQuote {
-    name: "Ash",
-    premium: 30,
-    deductible: 20,
-    claim_limit: 500,
-    annual_limit: 1000,
-  }
-
-  input = plan_text([(0, 2), (1, 2), (2, 1)], [(0, 1), (100, 1)], [ash])
+  ash = plain_quote("Ash", premium: 30, deductible: 20, claim_limit: 500, annual_limit: 1000)
+  input = plain_plan(risk_of([(0, 2), (1, 2), (2, 1)], [(0, 1), (100, 1)]), [ash])
   losses = """
     loss,chance,weight,out_of
     0,0.65,13,20
@@ -222,16 +174,9 @@ test "years with no claim share a row with years whose claims have a size of 0" 
 }
 
 test "a cost has one row where the cover lasts, and then one where it runs out" with scenarios {
-  tight = PlainQuote {
-    name: "Tight",
-    premium: 120,
-    deductible: 0,
-    claim_limit: 200,
-    annual_limit: 300,
-  }
-
-  oak = PlainQuote { name: "Oak", premium: 80, deductible: 50, claim_limit: 200, annual_limit: 300 }
-  input = plan_text([(0, 1), (1, 2), (2, 1)], [(100, 3), (200, 1)], [tight, oak])
+  tight = plain_quote("Tight", premium: 120, deductible: 0, claim_limit: 200, annual_limit: 300)
+  oak = plain_quote("Oak", premium: 80, deductible: 50, claim_limit: 200, annual_limit: 300)
+  input = plain_plan(risk_of([(0, 1), (1, 2), (2, 1)], [(100, 3), (200, 1)]), [tight, oak])
   comparison = """
     Each cost is the premium plus the losses that the company keeps.
     Risk limit: a 1-in-10 bad year may cost at most 200.
@@ -256,7 +201,7 @@ test "a cost has one row where the cover lasts, and then one where it runs out" 
 }
 
 test "--quote ignores case and outer spaces, and no other difference" with scenarios {
-  input = small_plan.replace("Ash", " Ash Ltd ")
+  input = small_plan(name: " Ash Ltd ")
   with_tool(() => {
     found = run_command("distribution - --quote '{each("Ash Ltd", "ASH LTD  ")}'", input: input)
     expect found.exit_code == 0 and found.stdout.ends_with("\n130,135,true,0.015625,1,64\n")
@@ -267,7 +212,7 @@ test "--quote ignores case and outer spaces, and no other difference" with scena
 }
 
 test "--quote finds a name that was pasted with characters that can't be seen" with scenarios {
-  input = small_plan.replace("Ash", each(`Ash Ltd\u200b`, `Ash\u00a0Ltd`))
+  input = small_plan(name: each(`Ash Ltd\u200b`, `Ash\u00a0Ltd`))
   with_tool(() => {
     found = run_command("distribution - --quote 'Ash Ltd'", input: input)
     expect found.exit_code == 0 and found.stdout.ends_with("\n130,135,true,0.015625,1,64\n")
@@ -275,8 +220,8 @@ test "--quote finds a name that was pasted with characters that can't be seen" w
 }
 
 test "a chance that's too small for its column still has its exact weight" with scenarios {
-  ash = PlainQuote { name: "Ash", premium: 0, deductible: 0, claim_limit: 0, annual_limit: 0 }
-  input = plan_text([(100, 1)], [(0, 9999), (7, 1)], [ash])
+  ash = plain_quote("Ash", premium: 0, deductible: 0, claim_limit: 0, annual_limit: 0)
+  input = plain_plan(risk_of([(100, 1)], [(0, 9999), (7, 1)]), [ash])
   with_tool(() => {
     expect run_command("distribution -", input: input).stdout
       .ends_with("\n700,0,1,1{"0".repeat(400)}\n")
@@ -286,22 +231,15 @@ test "a chance that's too small for its column still has its exact weight" with 
 // A plan whose quotes are named Q0, Q1 and so on.
 data Sample { tables: Tables, offers: Offers, one_in: ShortPeriod, risk_limit: LowLimit }
 
-// Spells out the JSON, so that the program's own names for the fields play no part.
 fn Sample.text(self) -> Text {
-  counts = @tables.counts.map(((claims, odds)) => "\{\"claims\": {claims}, \"odds\": {odds}}")
-  sizes = @tables.sizes.map(((size, odds)) => "\{\"size\": {size}, \"odds\": {odds}}")
   var quotes = List<Text>()
   for at, (premium, terms) in @offers {
-    quotes.push("""
-      \{"name": "Q{at}", "premium": {premium}, "deductible": {terms.deductible},
-        "claim_limit": {terms.claim_limit}, "annual_limit": {terms.annual_limit}}
-      """)
+    quotes.push(
+      plain_quote("Q{at}", premium, terms.deductible, terms.claim_limit, terms.annual_limit)
+    )
   }
 
-  """
-    \{"claim_counts": [{counts.join(", ")}], "claim_sizes": [{sizes.join(", ")}],
-      "bad_year_one_in": {@one_in}, "risk_limit": {@risk_limit}, "quotes": [{quotes.join(", ")}]}
-    """
+  plain_plan(@tables.risk(), quotes, @risk_limit, @one_in)
 }
 
 fn Year.runs_out(self, policy: Policy) -> Bool { @paid_by_insurer(policy) == policy.annual_limit }
@@ -442,8 +380,6 @@ test "without kinds, what's kept beyond the limit is what lifting it would save"
   })
 }
 
-const three_kinds: Str = embed "../examples/kinds.json"
-
 test "compares quotes over all the kinds together" with scenarios {
   expected = """
     Each cost is the premium plus the losses that the company keeps.
@@ -458,39 +394,6 @@ test "compares quotes over all the kinds together" with scenarios {
 
     """
   expect_output("compare -", three_kinds, expected)
-}
-
-fn fire_and_theft(quotes: [Text]) -> Text {
-  """
-    \{"kinds": [
-      \{"name": "Fire",
-        "claim_counts": [\{"claims": 0, "odds": 1}, \{"claims": 1, "odds": 1}],
-        "claim_sizes": [\{"size": 100, "odds": 3}, \{"size": 500, "odds": 1}]},
-      \{"name": "Theft",
-        "claim_counts": [\{"claims": 0, "odds": 1}, \{"claims": 2, "odds": 1}],
-        "claim_sizes": [\{"size": 40, "odds": 1}]}
-    ], "bad_year_one_in": 10, "risk_limit": 250, "quotes": [{quotes.join(", ")}]}
-    """
-}
-
-fn cover(kind: Str, deductible: Int, claim_limit: Int, annual_limit: Int) -> Text {
-  """
-    \{"kind": "{kind}", "deductible": {deductible},
-      "claim_limit": {claim_limit}, "annual_limit": {annual_limit}}
-    """
-}
-
-fn quote_with(name: Str, premium: Int, annual_limit: Int, covers: [Text]) -> Text {
-  """
-    \{"name": "{name}", "premium": {premium}, "annual_limit": {annual_limit},
-      "cover": [{covers.join(", ")}]}
-    """
-}
-
-fn ash_plan() -> Text {
-  fire_and_theft([
-    quote_with("Ash", 50, 320, [cover("theft", 10, 100, 50), cover("Fire", 50, 300, 1000)]),
-  ])
 }
 
 test "prints the distributions of all the kinds together" with scenarios {
@@ -520,9 +423,12 @@ test "prints the distributions of all the kinds together" with scenarios {
 }
 
 test "a shared limit can run out, and a kind that isn't covered can't" with scenarios {
-  input = fire_and_theft([
-    quote_with("Shared", 50, 320, [cover("Fire", 50, 300, 1000), cover("Theft", 10, 100, 1000)]),
-    quote_with("Fire only", 20, 1000, [cover("Fire", 0, 300, 1000), cover("Theft", 0, 0, 0)]),
+  input = fire_and_theft_plan([
+    quote_with_cover("Shared", 50, 320, [
+      cover("Fire", 50, 300, 1000),
+      cover("Theft", 10, 100, 1000),
+    ]),
+    quote_with_cover("Fire only", 20, 1000, [cover("Fire", 0, 300, 1000), cover("Theft", 0, 0, 0)]),
   ])
 
   expected = """
@@ -540,7 +446,7 @@ test "a shared limit can run out, and a kind that isn't covered can't" with scen
 }
 
 test "a cover that leaves out a kind exits with 2" with scenarios {
-  input = fire_and_theft([quote_with("Ash", 50, 320, [cover("Fire", 50, 300, 1000)])])
+  input = fire_and_theft_plan([quote_with_cover("Ash", 50, 320, [cover("Fire", 50, 300, 1000)])])
   message = `quote "Ash" doesn't list "Theft" in its cover (give zeros if it isn't covered)`
   with_tool(() => {
     expect run_command("compare -", input: input)
@@ -578,10 +484,10 @@ test "a breakdown marks a kind with no cover, and exits with 0 over the risk lim
 }
 
 test "a plan without kinds is broken down as one kind" with scenarios {
-  (annual_limit, runs_out, beyond, cost) =
+  (limit, runs_out, beyond, cost) =
     each((650, "  10.94%", "8.59", "241.09"), (0, "no cover", "187.50", "420.00"))
-  elm = PlainQuote { name: "Elm", premium: 120, deductible: 50, claim_limit: 600, annual_limit }
-  input = plan_text([(0, 1), (1, 2), (2, 1)], [(100, 3), (900, 1)], [elm])
+  elm = plain_quote("Elm", premium: 120, deductible: 50, claim_limit: 600, annual_limit: limit)
+  input = plain_plan(risk_of([(0, 1), (1, 2), (2, 1)], [(100, 3), (900, 1)]), [elm])
   expected = """
     Kind  Expected loss  Expected kept  Limit runs out
     All          300.00         112.50        {runs_out}
@@ -612,13 +518,9 @@ test "a single kind that's listed keeps its own annual limit in its row" with sc
     (320, "22.50          12.50%", "0.00"),
     (Int.max_value(), " 0.00              0%", "22.50"),
   )
-  input = """
-    \{"kinds": [\{"name": "All",
-        "claim_counts": [\{"claims": 0, "odds": 1}, \{"claims": 1, "odds": 1}],
-        "claim_sizes": [\{"size": 100, "odds": 3}, \{"size": 500, "odds": 1}]}],
-      "bad_year_one_in": 10, "risk_limit": 250,
-      "quotes": [{quote_with("Ash", 50, 320, [cover("All", 0, 500, own_limit)])}]}
-    """
+  all = listed_kind("All", risk_of([(0, 1), (1, 1)], [(100, 3), (500, 1)]))
+  ash = quote_with_cover("Ash", 50, 320, [cover("All", 0, 500, own_limit)])
+  input = plan_with_kinds([all], [ash], risk_limit: 250)
   expected = """
     Kind  Expected loss  Expected kept  Limit runs out
     All          100.00          {row}
@@ -633,10 +535,10 @@ test "a single kind that's listed keeps its own annual limit in its row" with sc
 
 test "an annual limit of 0 is no cover, and one that's never reached is 0%" with scenarios {
   with_tool(() => {
-    no_limit = run_command("breakdown - --quote Ash", input: small_plan.replace(": 70", ": 0"))
+    no_limit = run_command("breakdown - --quote Ash", input: small_plan(annual_limit: 0))
     expect no_limit.stdout.contains("\nAll           32.50          20.00        no cover\n")
 
-    no_payment = run_command("breakdown - --quote Ash", input: small_plan.replace(": 50", ": 0"))
+    no_payment = run_command("breakdown - --quote Ash", input: small_plan(claim_limit: 0))
     expect no_payment.stdout.contains("\nAll           32.50          32.50              0%\n")
   })
 }
@@ -655,14 +557,6 @@ test "a breakdown needs the name of a quote" with scenarios {
   })
 }
 
-fn SmallKind.text(self, name: Str) -> Text {
-  counts = @counts.map(((claims, odds)) => "\{\"claims\": {claims}, \"odds\": {odds}}")
-  sizes = @sizes.map(((size, odds)) => "\{\"size\": {size}, \"odds\": {odds}}")
-  """
-    \{"name": "{name}", "claim_counts": [{counts.join(", ")}], "claim_sizes": [{sizes.join(", ")}]}
-    """
-}
-
 test "a plan with kinds agrees with a list of every possible year, however it's ordered" (
   kinds: SmallKinds,
   limit: SharedLimit,
@@ -671,7 +565,7 @@ test "a plan with kinds agrees with a list of every possible year, however it's 
 ) with scenarios {
   var listed = List<Text>(), covers = List<Text>()
   for at, kind in kinds {
-    listed.push(kind.text("K{at}"))
+    listed.push(listed_kind("K{at}", kind.risk()))
     covers.push(
       cover("k{at}", kind.terms.deductible, kind.terms.claim_limit, kind.terms.annual_limit)
     )
@@ -679,10 +573,7 @@ test "a plan with kinds agrees with a list of every possible year, however it's 
 
   if are_kinds_reversed { listed.reverse() }
   if is_cover_reversed { covers.reverse() }
-  input = """
-    \{"kinds": [{listed.join(", ")}], "bad_year_one_in": 10, "risk_limit": 100,
-      "quotes": [{quote_with("Q", 5, limit, covers)}]}
-    """
+  input = plan_with_kinds(listed, [quote_with_cover("Q", 5, limit, covers)], risk_limit: 100)
 
   years = whole_years(insurance_of(kinds, limit).kinds)
   var losses = Map<Int, Int>(), endings = Map<(Int, Bool), Int>()
@@ -726,20 +617,11 @@ test "a current quote that breaks the risk limit changes nothing" with scenarios
   options = "--current Alder --margin {each(0, 7000, Int.max_value())}"
   expect_output("compare plan.json {options}", "", warehouse_report)
 
-  input = warehouse.replace("125000", "47999")
+  input = warehouse_with_risk_limit(47_999)
   with_tool(() => {
     run = run_command("compare - {options}", input: input)
     expect run.exit_code == 1 and run == run_command("compare -", input: input)
   })
-}
-
-// Takes each quote as its name, premium and deductible. Half of all years have a loss of 200.
-fn even_odds_plan(quotes: [(Str, Int, Int)]) -> Text {
-  written = quotes.map(((name, premium, deductible)) => {
-    PlainQuote { name, premium, deductible, claim_limit: 1000, annual_limit: 1000 }
-  })
-
-  plan_text([(0, 1), (1, 1)], [(200, 1)], written, risk_limit: 500)
 }
 
 test "a saving of exactly the margin isn't enough" with scenarios {
@@ -776,18 +658,17 @@ test "with no margin, we stay on a tie" with scenarios {
 }
 
 test "the saving is judged on exact costs, in a plan with kinds too" with scenarios {
-  ash = quote_with("Ash", 50, 2000, [cover("Fire", 0, 1000, 1000), cover("Theft", 10, 1000, 1000)])
-  elm = quote_with("Elm", 75, 2000, [cover("Fire", 1, 1000, 1000), cover("Theft", 10, 1000, 1000)])
-  input = """
-    \{"kinds": [
-      \{"name": "Fire",
-        "claim_counts": [\{"claims": 0, "odds": 999}, \{"claims": 1, "odds": 1}],
-        "claim_sizes": [\{"size": 500, "odds": 1}]},
-      \{"name": "Theft",
-        "claim_counts": [\{"claims": 0, "odds": 1}, \{"claims": 1, "odds": 1}],
-        "claim_sizes": [\{"size": 40, "odds": 1}]}
-    ], "bad_year_one_in": 10, "risk_limit": 500, "quotes": [{ash}, {elm}]}
-    """
+  ash = quote_with_cover("Ash", 50, 2000, [
+    cover("Fire", 0, 1000, 1000),
+    cover("Theft", 10, 1000, 1000),
+  ])
+  elm = quote_with_cover("Elm", 75, 2000, [
+    cover("Fire", 1, 1000, 1000),
+    cover("Theft", 10, 1000, 1000),
+  ])
+  fire = listed_kind("Fire", risk_of([(0, 999), (1, 1)], [(500, 1)]))
+  theft = listed_kind("Theft", risk_of([(0, 1), (1, 1)], [(40, 1)]))
+  input = plan_with_kinds([fire, theft], [ash, elm], risk_limit: 500)
 
   // Changing saves 25.001.
   above = """
