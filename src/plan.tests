@@ -1,4 +1,6 @@
-const sample = """
+import ./plans { with_value }
+
+const plain = """
   \{
     "claim_counts": [\{"claims": 0, "odds": 3}, \{"claims": 2, "odds": 1}],
     "claim_sizes": [\{"size": 500, "odds": 7}],
@@ -11,14 +13,31 @@ const sample = """
   }
   """
 
-// Returns the complaint about the sample after one replacement in it.
-fn complaint(from: Str, to: Str) -> Text {
-  _ = Plan.parse(sample.replace(from, to)) catch e { return e.message }
+const with_kinds = """
+  \{
+    "kinds": [
+      \{"name": "Fire", "claim_counts": [\{"claims": 1, "odds": 2}], "claim_sizes": [\{"size": 500, "odds": 3}]},
+      \{"name": "Theft", "claim_counts": [\{"claims": 4, "odds": 5}], "claim_sizes": [\{"size": 25, "odds": 6}]}
+    ],
+    "bad_year_one_in": 100,
+    "risk_limit": 900,
+    "quotes": [\{"name": "Ash", "premium": 40, "annual_limit": 320, "cover": [
+      \{"kind": " THEFT", "deductible": 10, "claim_limit": 20, "annual_limit": 30},
+      \{"kind": "Fire", "deductible": 50, "claim_limit": 60, "annual_limit": 70}
+    ]}]
+  }
+  """
+
+fn complaint(source: Str) -> Text {
+  _ = Plan.parse(source) catch e { return e.message }
   "accepted"
 }
 
+const too_large =
+  "the worst year's losses and a premium add up to more than 9,223,372,036,854,775,807"
+
 test "reads the odds, the risk limit and the quotes" {
-  plan = Plan.parse(sample)
+  plan = Plan.parse(plain)
   expect plan.kinds.map(kind => kind.name) == ["All"]
   expect plan.kinds[0].claim_counts.map(row => (row.claims, row.odds)) == [(0, 3), (2, 1)]
   expect plan.kinds[0].claim_sizes.map(row => (row.size, row.odds)) == [(500, 7)]
@@ -30,63 +49,70 @@ test "reads the odds, the risk limit and the quotes" {
 }
 
 test "a number that makes no sense is refused, with its place" {
-  expect complaint("500", "-1") == `"claim_sizes[0].size": must be at least 0`
-  expect complaint("500", "500.5") == `"claim_sizes[0].size": must be a whole number`
-  expect complaint("500", "99999999999999999999") == `"claim_sizes[0].size": is out of range`
-  expect complaint(": 7", ": 0") == `"claim_sizes[0].odds": must be at least 1`
-  expect complaint(": 2,", ": -2,") == `"claim_counts[1].claims": must be at least 0`
-  expect complaint("100", "1") == `"bad_year_one_in": must be at least 2`
+  expect complaint(with_value(plain, "size", 500, "-1"))
+    == `"claim_sizes[0].size": must be at least 0`
+  expect complaint(with_value(plain, "size", 500, "500.5"))
+    == `"claim_sizes[0].size": must be a whole number`
+  expect complaint(with_value(plain, "size", 500, "99999999999999999999"))
+    == `"claim_sizes[0].size": is out of range`
+  expect complaint(with_value(plain, "odds", 7, "0")) == `"claim_sizes[0].odds": must be at least 1`
+  expect complaint(with_value(plain, "claims", 2, "-2"))
+    == `"claim_counts[1].claims": must be at least 0`
+  expect complaint(with_value(plain, "bad_year_one_in", 100, "1"))
+    == `"bad_year_one_in": must be at least 2`
 }
 
 test "a missing, misspelled or repeated term is refused" {
-  expect complaint(`, "annual_limit": 300`, "") == `"quotes[0].annual_limit": is needed`
-  expect complaint("deductible", "deductable")
+  expect complaint(plain.replace(`, "annual_limit": 300`, ""))
+    == `"quotes[0].annual_limit": is needed`
+  expect complaint(plain.replace("deductible", "deductable"))
     == `"quotes[0]": line 7: deductable isn't allowed here. Did you mean deductible?`
-  expect complaint(": 40", `: 40, "premium": 4`) == `"quotes[0].premium": appears twice`
+  expect complaint(with_value(plain, "premium", 40, `40, "premium": 4`))
+    == `"quotes[0].premium": appears twice`
 }
 
 test "an empty table and broken JSON are refused" {
-  expect complaint(`{"size": 500, "odds": 7}`, "") == `"claim_sizes": needs at least one row`
-  expect complaint("900,", "900") == "must be JSON, but has a syntax error at line 6, column 3"
+  expect complaint(plain.replace(`{"size": 500, "odds": 7}`, ""))
+    == `"claim_sizes": needs at least one row`
+  expect complaint(plain.replace(`"risk_limit": 900,`, `"risk_limit": 900`))
+    == "must be JSON, but has a syntax error at line 6, column 3"
 }
 
 test "each quote needs a printable name of its own" {
-  expect complaint("Elm", each("", " "))
+  expect complaint(plain.replace("Elm", each("", " ")))
     == `"quotes[1].name": can't be blank or hold control characters`
-  expect complaint("Elm", `E\nlm`)
+  expect complaint(plain.replace("Elm", `E\nlm`))
     == `"quotes[1].name": can't be blank or hold control characters, but has U+000A`
-  expect complaint("Elm", "ASH") == `two quotes are named "ASH"`
-  expect complaint("Elm", " Ash ") == `two quotes are named " Ash "`
+  expect complaint(plain.replace("Elm", "ASH")) == `two quotes are named "ASH"`
+  expect complaint(plain.replace("Elm", " Ash ")) == `two quotes are named " Ash "`
 }
 
 test "the worst year's cost has to fit in 64 bits" {
-  expect complaint(": 40", ": {Int.max_value() - 1000}") == "accepted"
-  expect complaint(": 40", ": {Int.max_value() - 999}")
-    == "the worst year's losses and a premium add up to more than 9,223,372,036,854,775,807"
+  expect complaint(with_value(plain, "premium", 40, "{Int.max_value() - 1000}")) == "accepted"
+  expect complaint(with_value(plain, "premium", 40, "{Int.max_value() - 999}")) == too_large
 }
 
 test "every quote's premium has to fit, and so does the loss itself" {
-  too_large = "the worst year's losses and a premium add up to more than 9,223,372,036,854,775,807"
-  expect complaint(`"premium": 0`, "\"premium\": {Int.max_value() - 1000}") == "accepted"
-  expect complaint(`"premium": 0`, "\"premium\": {Int.max_value() - 999}") == too_large
-  expect complaint("500", "{Int.max_value()}") == too_large
-  expect complaint(": 2,", ": {Int.max_value()},") == too_large
+  expect complaint(with_value(plain, "premium", 0, "{Int.max_value() - 1000}")) == "accepted"
+  expect complaint(with_value(plain, "premium", 0, "{Int.max_value() - 999}")) == too_large
+  expect complaint(with_value(plain, "size", 500, "{Int.max_value()}")) == too_large
+  expect complaint(with_value(plain, "claims", 2, "{Int.max_value()}")) == too_large
 }
 
 test "a plan needs a count and a quote" {
-  expect complaint(`{"claims": 0, "odds": 3}, {"claims": 2, "odds": 1}`, "")
+  expect complaint(plain.replace(`{"claims": 0, "odds": 3}, {"claims": 2, "odds": 1}`, ""))
     == `"claim_counts": needs at least one row`
-  expect complaint(sample.cut_text(`"quotes":`).1 else "", "[]}")
+  expect complaint(plain.cut_text(`"quotes":`).0 + `"quotes": []}`)
     == `"quotes": needs at least one quote`
 }
 
 test "a name that shows as nothing is blank" {
-  expect complaint("Elm", each(`\u200b`, `\u3164`, ` \ufeff `))
+  expect complaint(plain.replace("Elm", each(`\u200b`, `\u3164`, ` \ufeff `)))
     == `"quotes[1].name": can't be blank or hold control characters`
 }
 
 test "a character that can't be seen doesn't give a quote a name of its own" {
-  expect complaint("Elm", `Ash\u200b`) == "two quotes are named \"Ash\u{200b}\""
+  expect complaint(plain.replace("Elm", `Ash\u200b`)) == "two quotes are named \"Ash\u{200b}\""
 }
 
 // Parts of a name, as JSON writes them and as a reader sees them, in lower case.
@@ -126,7 +152,7 @@ fn written(name: [Piece]) -> Text { name.map(piece => piece.written).join("") }
 fn seen(name: [Piece]) -> Text { name.map(piece => piece.seen).join("").trim() }
 
 test "names are accepted and found by what a reader sees" (first: Spelling, second: Spelling) {
-  source = sample.replace("Elm", written(second)).replace("Ash", written(first))
+  source = plain.replace("Elm", written(second)).replace("Ash", written(first))
   if seen(first) == "" or seen(second) == "" or seen(first) == seen(second) {
     expect Plan.parse(source) fails InvalidPlan { .. }
     return
@@ -148,27 +174,6 @@ test "every letter matches its capital and its small form" {
   }
 }
 
-const with_kinds = """
-  \{
-    "kinds": [
-      \{"name": "Fire", "claim_counts": [\{"claims": 1, "odds": 2}], "claim_sizes": [\{"size": 500, "odds": 3}]},
-      \{"name": "Theft", "claim_counts": [\{"claims": 4, "odds": 5}], "claim_sizes": [\{"size": 25, "odds": 6}]}
-    ],
-    "bad_year_one_in": 100,
-    "risk_limit": 900,
-    "quotes": [\{"name": "Ash", "premium": 40, "annual_limit": 320, "cover": [
-      \{"kind": " THEFT", "deductible": 10, "claim_limit": 20, "annual_limit": 30},
-      \{"kind": "Fire", "deductible": 50, "claim_limit": 60, "annual_limit": 70}
-    ]}]
-  }
-  """
-
-// The same as `complaint`, for the plan with kinds.
-fn kinds_complaint(from: Str, to: Str) -> Text {
-  _ = Plan.parse(with_kinds.replace(from, to)) catch e { return e.message }
-  "accepted"
-}
-
 test "reads kinds, and puts each quote's cover in their order" {
   plan = Plan.parse(with_kinds)
   expect plan.kinds.map(kind => kind.name) == ["Fire", "Theft"]
@@ -183,69 +188,67 @@ test "reads kinds, and puts each quote's cover in their order" {
 }
 
 test "a cover with a missing, repeated or unknown kind is refused, by quote and kind" {
-  expect kinds_complaint(" THEFT", "Flood")
+  expect complaint(with_kinds.replace(" THEFT", "Flood"))
     == `quote "Ash" covers "Flood", which isn't one of the kinds`
-  expect kinds_complaint(" THEFT", "fire") == `quote "Ash" covers "Fire" twice`
+  expect complaint(with_kinds.replace(" THEFT", "fire")) == `quote "Ash" covers "Fire" twice`
   theft = `{"kind": " THEFT", "deductible": 10, "claim_limit": 20, "annual_limit": 30},`
-  expect kinds_complaint(theft, "")
+  expect complaint(with_kinds.replace(theft, ""))
     == `quote "Ash" doesn't list "Theft" in its cover (give zeros if it isn't covered)`
-  expect kinds_complaint(with_kinds.cut_text(`"cover":`).1 else "", "[]}]}")
+  expect complaint(with_kinds.cut_text(`"cover":`).0 + `"cover": []}]}`)
     == `quote "Ash" doesn't list "Fire" in its cover (give zeros if it isn't covered)`
 }
 
 test "kinds' names are checked and matched as quotes' names are" {
-  expect kinds_complaint("Theft", "FIRE ") == `two kinds are named "FIRE "`
-  expect kinds_complaint("Theft", each("", `\u200b`))
+  expect complaint(with_kinds.replace("Theft", "FIRE ")) == `two kinds are named "FIRE "`
+  expect complaint(with_kinds.replace("Theft", each("", `\u200b`)))
     == `"kinds[1].name": can't be blank or hold control characters`
-  expect kinds_complaint("Theft", `The\nft`)
+  expect complaint(with_kinds.replace("Theft", `The\nft`))
     == `"kinds[1].name": can't be blank or hold control characters, but has U+000A`
-  expect kinds_complaint(" THEFT", `Theft\n`)
+  expect complaint(with_kinds.replace(" THEFT", `Theft\n`))
     == `"quotes[0].cover[0].kind": can't be blank or hold control characters, but has U+000A`
-  expect kinds_complaint(" THEFT", `the\u00adft\u00a0`) == "accepted"
+  expect complaint(with_kinds.replace(" THEFT", `the\u00adft\u00a0`)) == "accepted"
 }
 
 test "a mix of the two forms is refused" {
-  expect kinds_complaint(`"risk_limit"`, `"claim_sizes": [], "risk_limit"`)
+  expect complaint(with_kinds.replace(`"risk_limit"`, `"claim_sizes": [], "risk_limit"`))
     == "line 7: the name at column 3 isn't allowed here"
-  expect kinds_complaint(`"premium"`, `"deductible": 0, "premium"`)
+  expect complaint(with_kinds.replace(`"premium"`, `"deductible": 0, "premium"`))
     == `"quotes[0]": line 8: the name at column 30 isn't allowed here`
-  expect complaint(`"premium": 40`, `"cover": [], "premium": 40`)
+  expect complaint(plain.replace(`"premium": 40`, `"cover": [], "premium": 40`))
     == `"quotes[0]": line 7: the name at column 21 isn't allowed here`
-  expect complaint(`"risk_limit"`, `"kinds": [], "risk_limit"`)
+  expect complaint(plain.replace(`"risk_limit"`, `"kinds": [], "risk_limit"`))
     == "line 2: the name at column 3 isn't allowed here"
 }
 
 test "a plan with kinds needs every field, and at least one kind" {
-  expect kinds_complaint(`"name": "Theft", `, "") == `"kinds[1].name": is needed`
-  expect kinds_complaint(`"annual_limit": 320, `, "") == `"quotes[0].annual_limit": is needed`
-  expect kinds_complaint(`, "annual_limit": 70`, "")
+  expect complaint(with_kinds.replace(`"name": "Theft", `, "")) == `"kinds[1].name": is needed`
+  expect complaint(with_kinds.replace(`"annual_limit": 320, `, ""))
+    == `"quotes[0].annual_limit": is needed`
+  expect complaint(with_kinds.replace(`, "annual_limit": 70`, ""))
     == `"quotes[0].cover[1].annual_limit": is needed`
-  expect kinds_complaint(with_kinds.cut_text("320").1 else "", "}]}")
-    == `"quotes[0].cover": is needed`
-  expect kinds_complaint(with_kinds.cut_text(`"bad_year`).0, `{"kinds": [], `)
+  expect complaint(with_kinds.cut_text(`, "cover":`).0 + "}]}") == `"quotes[0].cover": is needed`
+  expect complaint(with_kinds.replace(with_kinds.cut_text(`"bad_year`).0, `{"kinds": [], `))
     == `"kinds": needs at least one kind`
 }
 
 test "broken JSON in a plan with kinds is reported as that" {
-  expect kinds_complaint("900,", "900")
+  expect complaint(with_kinds.replace(`"risk_limit": 900,`, `"risk_limit": 900`))
     == "must be JSON, but has a syntax error at line 8, column 3"
-  expect kinds_complaint(": 40", `: 40, "premium": 4`) == `"quotes[0].premium": appears twice`
+  expect complaint(with_value(with_kinds, "premium", 40, `40, "premium": 4`))
+    == `"quotes[0].premium": appears twice`
 }
 
 test "the sum of the kinds' largest losses has to fit in 64 bits" {
-  too_large = "the worst year's losses and a premium add up to more than 9,223,372,036,854,775,807"
-  expect kinds_complaint(": 40", ": {Int.max_value() - 600}") == "accepted"
-  expect kinds_complaint(": 40", ": {Int.max_value() - 599}") == too_large
-  expect kinds_complaint(": 500", ": {Int.max_value() - 139}") == too_large
+  expect complaint(with_value(with_kinds, "premium", 40, "{Int.max_value() - 600}")) == "accepted"
+  expect complaint(with_value(with_kinds, "premium", 40, "{Int.max_value() - 599}")) == too_large
+  expect complaint(with_value(with_kinds, "size", 500, "{Int.max_value() - 139}")) == too_large
 }
 
 test "quotes or kinds whose names differ only in a Turkish i are repeats" {
-  expect Plan.parse(sample.replace("Ash", "Işık").replace("Elm", "IŞIK")) fails InvalidPlan {
-    message: `two quotes are named "IŞIK"`,
-  }
-
-  expect kinds_complaint("Theft", "FİRE") == `two kinds are named "FİRE"`
-  expect kinds_complaint(`"kind": "Fire"`, `"kind": "Fıre"`) == "accepted"
+  expect complaint(plain.replace("Ash", "Işık").replace("Elm", "IŞIK"))
+    == `two quotes are named "IŞIK"`
+  expect complaint(with_kinds.replace("Theft", "FİRE")) == `two kinds are named "FİRE"`
+  expect complaint(with_kinds.replace(`"kind": "Fire"`, `"kind": "Fıre"`)) == "accepted"
 }
 
 test "only the dot that's directly on an i is ignored" {
@@ -255,28 +258,23 @@ test "only the dot that's directly on an i is ignored" {
 }
 
 test "quotes or kinds whose names differ only in the shape of an apostrophe are repeats" {
-  expect Plan.parse(sample.replace("Ash", "Lloyd's").replace("Elm", "Lloyd’s")) fails InvalidPlan {
-    message: `two quotes are named "Lloyd’s"`,
-  }
-
+  expect complaint(plain.replace("Ash", "Lloyd's").replace("Elm", "Lloyd’s"))
+    == `two quotes are named "Lloyd’s"`
   curly = with_kinds.replace(`"name": "Fire"`, `"name": "‘Fire’"`)
-  expect Plan.parse(curly.replace("Theft", "'Fire'")) fails InvalidPlan {
-    message: `two kinds are named "'Fire'"`,
-  }
-
+  expect complaint(curly.replace("Theft", "'Fire'")) == `two kinds are named "'Fire'"`
   expect Plan.parse(curly.replace(`"Fire"`, `"'Fire'"`)).kinds[0].name == "‘Fire’"
 }
 
 test "a name that's refused for a character that can't be seen gets the first one's code" {
   name = each(`Elm\u200e`, "Elm\u{200e}", `\u200e`, `E\u200b\"l\\\u200em\u200f\\`)
-  source = each("", "\u{feff}") + sample.replace("Elm", name)
-  expect Plan.parse(source) fails InvalidPlan {
-    message: `"quotes[1].name": can't be blank or hold control characters, but has U+200E`,
-  }
+  source = each("", "\u{feff}") + plain.replace("Elm", name)
+  expect complaint(source)
+    == `"quotes[1].name": can't be blank or hold control characters, but has U+200E`
 }
 
 test "the code is that of the name that's refused, and isn't given for other faults" {
-  expect complaint(`"Ash", "premium": 40`, `" ", "premium": "\u200e"`)
+  expect complaint(plain.replace(`"Ash", "premium": 40`, `" ", "premium": "\u200e"`))
     == `"quotes[0].name": can't be blank or hold control characters`
-  expect complaint(": 40", `: "\u200e"`) == `"quotes[0].premium": must be a whole number`
+  expect complaint(with_value(plain, "premium", 40, `"\u200e"`))
+    == `"quotes[0].premium": must be a whole number`
 }
