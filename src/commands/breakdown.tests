@@ -70,6 +70,7 @@ test "without kinds, the breakdown shows what the annual limit costs" with scena
 test "a single kind that's listed keeps its own annual limit in its row" with scenarios {
   (own_limit, row, beyond) = each(
     (320, "22.50          12.50%", "0.00"),
+    (400, "12.50          12.50%", "10.00"),
     (Int.max_value(), " 0.00              0%", "22.50"),
   )
   all = listed_kind("All", risk_of([(0, 1), (1, 1)], [(100, 3), (500, 1)]))

@@ -2,8 +2,10 @@
 
 import server/scenarios { CommandResult, run_command }
 import ../main { expect_output, with_tool }
+import ../model { risk_of }
 import ../plans {
-  cover, fire_and_theft_plan, quote_with_cover, three_kinds, warehouse, warehouse_with_risk_limit,
+  cover, fire_and_theft_plan, listed_kind, plain_plan, plain_quote, plan_with_kinds,
+  quote_with_cover, three_kinds, warehouse, warehouse_with_risk_limit,
 }
 
 pub const warehouse_report = """
@@ -48,6 +50,29 @@ test "a bad year that costs exactly the limit is marked as within it" with scena
   })
 }
 
+test "a ruinous year with a chance of 1 in N doesn't count against the risk limit" with scenarios {
+  quotes = [
+    plain_quote("Full", 10_000, deductible: 0, claim_limit: 1_000_000, annual_limit: 1_000_000),
+    plain_quote("None", 0, deductible: 0, claim_limit: 0, annual_limit: 0),
+    plain_quote("Bare", 0, deductible: 0, claim_limit: 0, annual_limit: 0),
+  ]
+
+  risk = risk_of([(0, 99), (1, 1)], [(1_000_000, 1)])
+  expected = """
+    Each cost is the premium plus the losses that the company keeps.
+    Risk limit: a 1-in-100 bad year may cost at most 10,000.
+
+    Quote  Premium  Expected cost  Bad-year cost  Worst year  Cover runs out  Risk limit
+    Full    10,000      10,000.00         10,000      10,000           1.00%  within
+    None         0      10,000.00              0   1,000,000            100%  within
+    Bare         0      10,000.00              0   1,000,000            100%  within
+
+    Recommended: None, the cheapest on average within the risk limit.
+
+    """
+  expect_output("compare -", plain_plan(risk, quotes, risk_limit: 10_000, one_in: 100), expected)
+}
+
 test "compares quotes over all the kinds together" with scenarios {
   expected = """
     Each cost is the premium plus the losses that the company keeps.
@@ -82,6 +107,42 @@ test "a shared limit can run out, and a kind that isn't covered can't" with scen
     Fire only       20          85.00            220         300              0%  within
 
     Recommended: Fire only, the cheapest on average within the risk limit.
+
+    """
+  expect_output("compare -", input, expected)
+}
+
+test "compares quotes over three kinds with many claims, whose limits can all run out"
+    with scenarios {
+  sizes = [(1000, 30), (2000, 25), (5000, 18), (10_000, 12), (25_000, 7), (50_000, 4)]
+
+  // More claims are steadily less likely, down to odds of 1 for the most.
+  kinds = [("Theft", 8), ("Fire", 6), ("Flood", 5)].map(((name, most)) => {
+    counts = List.filled_by(most + 1, claims => (Int(claims), most + 1 - claims))
+    listed_kind(name, risk_of(counts, sizes))
+  })
+
+  ash = quote_with_cover("Ash", 30_000, 150_000, [
+    cover("Theft", 1000, 20_000, 60_000),
+    cover("Fire", 2000, 50_000, 100_000),
+    cover("Flood", 5000, 25_000, 50_000),
+  ])
+  elm = quote_with_cover("Elm", 38_000, 200_000, [
+    cover("Flood", 1000, 50_000, 150_000),
+    cover("Theft", 2000, 50_000, 150_000),
+    cover("Fire", 1000, 40_000, 150_000),
+  ])
+
+  input = plan_with_kinds(kinds, [ash, elm], risk_limit: 150_000, one_in: 200)
+  expected = """
+    Each cost is the premium plus the losses that the company keeps.
+    Risk limit: a 1-in-200 bad year may cost at most 150,000.
+
+    Quote  Premium  Expected cost  Bad-year cost  Worst year  Cover runs out  Risk limit
+    Ash     30,000      46,509.65        106,000     830,000           1.68%  within
+    Elm     38,000      46,926.37         65,000     788,000           0.06%  within
+
+    Recommended: Ash, the cheapest on average within the risk limit.
 
     """
   expect_output("compare -", input, expected)

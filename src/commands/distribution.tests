@@ -140,6 +140,20 @@ test "a cost has one row where the cover lasts, and then one where it runs out" 
   expect_output("distribution - --quote Tight", input, costs)
 }
 
+test "the odds of repeated rows add up, and a small chance has an exponent" with scenarios {
+  risk = risk_of([(2, 1), (0, 2), (0, 1)], [(700, 1), (10, 2000), (10, 499)])
+  ash = plain_quote("Ash", premium: 5, deductible: 0, claim_limit: 0, annual_limit: 0)
+  losses = """
+    loss,chance,weight,out_of
+    0,0.75,18750000,25000000
+    20,0.24980004,6245001,25000000
+    710,0.00019992,4998,25000000
+    1400,4e-8,1,25000000
+
+    """
+  expect_output("distribution -", plain_plan(risk, [ash]), losses)
+}
+
 test "a chance that's too small for its column still has its exact weight" with scenarios {
   ash = plain_quote("Ash", premium: 0, deductible: 0, claim_limit: 0, annual_limit: 0)
   input = plain_plan(risk_of([(100, 1)], [(0, 9999), (7, 1)]), [ash])

@@ -60,6 +60,14 @@ test "a straight apostrophe finds a curly one, which still prints" with scenario
   expect_output(`compare - --current "Lloyd's"`, warehouse.replace("Birch", "Lloyd’s"), expected)
 }
 
+test "two quotes that differ only in case, an apostrophe and a dot exit with 2" with scenarios {
+  input = even_odds_plan([("Lloyd's İzmir", 100, 40), ("LLOYD’S IZMIR", 110, 20)])
+  with_tool(() => {
+    expect run_command("compare -", input: input)
+      == CommandResult { exit_code: 2, stderr: "losses: two quotes are named \"LLOYD’S IZMIR\"\n" }
+  })
+}
+
 test "a name that isn't found gets the first ten quotes in order, and a count of the rest"
     with scenarios {
   names: List<Str> = ["Z", "Lloyd’s", "Işık", "a, b", "E", "F", "G", "H", "J", "K", "L", "M"]

@@ -2,7 +2,10 @@
 
 import server/scenarios { CommandResult, run_command }
 import ../main { with_tool }
-import ../plans { cover, even_odds_plan, fire_and_theft_plan, quote_with_cover }
+import ../model { risk_of }
+import ../plans {
+  cover, even_odds_plan, fire_and_theft_plan, plain_plan, plain_quote, quote_with_cover,
+}
 
 test "bad input exits with 2 and prints no report" with scenarios {
   with_tool(() => {
@@ -19,6 +22,19 @@ test "bad input exits with 2 and prints no report" with scenarios {
 test "a cover that leaves out a kind exits with 2" with scenarios {
   input = fire_and_theft_plan([quote_with_cover("Ash", 50, 320, [cover("Fire", 50, 300, 1000)])])
   message = `quote "Ash" doesn't list "Theft" in its cover (give zeros if it isn't covered)`
+  with_tool(() => {
+    expect run_command("compare -", input: input)
+      == CommandResult { exit_code: 2, stderr: "losses: {message}\n" }
+  })
+}
+
+test "a premium that leaves no room for the largest loss exits with 2" with scenarios {
+  input = plain_plan(risk_of([(0, 1), (2, 1)], [(500, 1)]), [
+    plain_quote("Ash", 5, deductible: 0, claim_limit: 0, annual_limit: 0),
+    plain_quote("Elm", Int.max_value() - 999, deductible: 0, claim_limit: 500, annual_limit: 1000),
+  ])
+
+  message = "the worst year's losses and a premium add up to more than 9,223,372,036,854,775,807"
   with_tool(() => {
     expect run_command("compare -", input: input)
       == CommandResult { exit_code: 2, stderr: "losses: {message}\n" }

@@ -26,7 +26,7 @@ test "the report is as usual if a change is worth it, or there's none to make" w
 
 test "a current quote that breaks the risk limit changes nothing" with scenarios {
   // Alder is over the limit and the cheapest. At 47,999 every quote is over it.
-  options = "--current Alder --margin {each(0, 7000, Int.max_value())}"
+  options = "--current Alder --margin {each(0, 7000, 999_999, Int.max_value())}"
   expect_output("compare plan.json {options}", "", warehouse_report)
 
   input = warehouse_with_risk_limit(47_999)
