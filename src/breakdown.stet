@@ -7,14 +7,15 @@ import parallel
 import ./definition {
   Totals, Year, before_any_claim, longest_year, nothing_yet, over_kinds, own_answer,
   per_claim_payment, possible_years, sequences, sum_of_pieces, years_are_within_bounds,
-  years_with_count, largest_loss, largest_total, over_own_years, over_years, weighted_beyond,
+  years_with_count, largest_loss, largest_total, over_own_years, over_years, unlimited,
+  weighted_beyond,
 }
 import ./distribution { Distribution, is_distribution_of }
 import ./fraction { Fraction }
 import ./insurance { Insurance, InsuredKind }
 import ./measures { average_cost, chance_of_exhaustion }
 import ./policy { Money, Policy, uninsured }
-import ./risk { Risk, SizeOdds }
+import ./risk { Odds, Risk, SizeOdds }
 
 // One kind, under its own terms alone. The chance is that its annual limit runs out, or the quote's
 // if the plan lists no kinds. If that limit is 0, there's none to run out.
@@ -73,7 +74,7 @@ pub spec fn is_exact_for_all(figures: KindFigures, insurance: Insurance) -> Bool
 }
 
 spec fn has_only_the_quotes_limit(insurance: Insurance) -> Bool {
-  insurance.kinds.size == 1 and insurance.kinds[0].policy.annual_limit == Int.max_value()
+  insurance.kinds.size == 1 and insurance.kinds[0].policy.annual_limit == unlimited()
 }
 
 pub spec fn is_right_breakdown(
@@ -100,7 +101,7 @@ pub spec fn is_right_breakdown(
 }
 
 // The average of a table's values, each given with its odds.
-fn average(rows: [(Money, Money)]) -> Fraction {
+fn average(rows: [(u64, Odds)]) -> Fraction {
   proved require rows.sum(row => row.1) > 0
   claim result.numerator.value() == rows.sum(row => row.0 * row.1)
   claim result.denominator.value() == rows.sum(row => row.1)
@@ -108,7 +109,7 @@ fn average(rows: [(Money, Money)]) -> Fraction {
   var numerator = Nat.zero(), denominator = Nat.zero()
   for (value, odds) in rows {
     weight = Nat.from_u64(u64(odds))
-    numerator = numerator.add(weight.mul(Nat.from_u64(u64(value))))
+    numerator = numerator.add(weight.mul(Nat.from_u64(value)))
     denominator = denominator.add(weight)
   }
 
@@ -123,9 +124,9 @@ fn average_kept(risk: Risk, policy: Policy) -> Fraction {
     == kept_of(possible_years(risk), policy) * result.denominator.value()
 
   proof averages_multiply(risk, policy)
-  claims = average(risk.claim_counts.map(row => (Money(row.claims), Money(row.odds))))
+  claims = average(risk.claim_counts.map(row => (u64(row.claims), row.odds)))
   kept_each =
-    average(risk.claim_sizes.map(row => (Money(row.size - policy.owed(row.size)), Money(row.odds))))
+    average(risk.claim_sizes.map(row => (u64(row.size - policy.owed(row.size)), row.odds)))
   prove kept_each.numerator.value() == weighted_sizes(risk.claim_sizes, policy)
   prove kept_each.denominator.value() == size_odds(risk.claim_sizes)
   prove claims.numerator.value() == risk.claim_counts.sum(row => row.claims * row.odds)
@@ -225,7 +226,7 @@ pub fn Breakdown.new(insurance: Insurance, premium: Money, lists_kinds: Bool) ->
   // Nor may the quote's limit seem to cost more or less than lifting it would save.
   claim result.beyond_limit.numerator.value()
     == over_years(:amount_kept, insurance)
-      - over_kinds(:amount_kept, insurance.kinds, Int.max_value(), nothing_yet())
+      - over_kinds(:amount_kept, insurance.kinds, unlimited(), nothing_yet())
 
   prove every kind in insurance.kinds { largest_loss(kind.risk) <= largest_total(insurance.kinds) }
   losses = Distribution(insurance)

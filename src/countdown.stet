@@ -18,8 +18,8 @@ import ./definition {
   largest_size, longest_year, per_claim_payment, possible_years, sequences, years_with_count,
 }
 import ./insurance { InsuredKind }
-import ./policy { Money, Policy }
-import ./risk { ClaimCount, CountOdds, Odds, Risk, SizeOdds }
+import ./policy { ClaimCount, Money, Policy }
+import ./risk { CountOdds, Odds, Risk, SizeOdds }
 import ./sequel { Sequel }
 
 // A way for the year to end under the kind's own terms, and its weight. `is_at_limit` means that

@@ -174,6 +174,9 @@ pub spec fn stated_risk(kind: Kind) -> Risk {
 // Under these terms, the company keeps the whole of every loss.
 pub spec fn no_cover() -> Policy { Policy { deductible: 0, claim_limit: 0, annual_limit: 0 } }
 
+// The highest limit that there can be, which stands for having none.
+pub spec fn unlimited() -> Int { Int.max_value() }
+
 // Each of the plan's kinds, under the quote's terms for it.
 pub spec fn stated_terms(plan: Plan, quote: Quote) -> Insurance {
   kinds = range_list(0, plan.kinds.size).map(at => {

@@ -34,7 +34,7 @@ spec fn PlainPlan.says(self, plan: Plan) -> Bool {
         and every policy in quote.policies {
           policy.deductible == written.deductible
             and policy.claim_limit == written.claim_limit
-            and policy.annual_limit == Int.max_value()
+            and policy.annual_limit == unlimited()
         }
     }
 }
@@ -50,7 +50,7 @@ pub fn PlainPlan.plan(self) -> Plan {
     policy = Policy {
       deductible: quote.deductible,
       claim_limit: quote.claim_limit,
-      annual_limit: Int.max_value(),
+      annual_limit: no_limit,
     }
 
     Quote {

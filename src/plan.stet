@@ -7,9 +7,10 @@ import system
 import unicode
 import ./definition {
   amounts_fit, largest_stated_loss, largest_total, stated_losses, stated_risk, stated_terms,
+  unlimited,
 }
 import ./insurance { Insurance, InsuredKind }
-import ./policy { Money, Policy, uninsured }
+import ./policy { Money, Policy, no_limit, uninsured }
 import ./risk { CountTable, ReturnPeriod, Risk, SizeTable }
 
 pub type Name = Text where is_name(it), "can't be blank or hold control characters"
@@ -73,7 +74,7 @@ pub data Plan {
   where every quote in quotes { quote.policies.size == kinds.size },
     lists_kinds
       or (kinds.size == 1 and every quote in quotes {
-        every policy in quote.policies { policy.annual_limit == Int.max_value() }
+        every policy in quote.policies { policy.annual_limit == no_limit }
       })
 
 pub fn Plan.insurance(self, quote: Quote) -> Insurance {

@@ -3,7 +3,12 @@
 // An amount in whole money units.
 pub type Money = Int where it >= 0
 
+pub type ClaimCount = Int where it >= 0
+
 pub data Policy { deductible: Money, claim_limit: Money, annual_limit: Money }
+
+// A limit that never cuts a payment, since a plan is refused if it could lose more than this.
+pub const no_limit: Money = Int.max_value()
 
 pub const uninsured = Policy { deductible: 0, claim_limit: 0, annual_limit: 0 }
 
@@ -16,7 +21,7 @@ pub fn Policy.owed(self, loss: Money) -> Money {
 }
 
 // Divides a claim, or several of the same size, when `cover_left` of the annual limit is unused.
-pub fn Policy.divide(self, loss: Money, cover_left: Money, claims: Money = 1) -> Shares {
+pub fn Policy.divide(self, loss: Money, cover_left: Money, claims: ClaimCount = 1) -> Shares {
   proved require claims * loss <= Int.max_value()
   claim result.company + result.insurer == claims * loss
   claim result.insurer <= claims * @claim_limit and result.insurer <= cover_left

@@ -2,12 +2,10 @@
 
 import json { Json }
 import ./definition { largest_size, longest_year }
-import ./policy { Money }
+import ./policy { ClaimCount, Money }
 
 // Odds are relative to the others in their table, so 3 and 1 mean 75% and 25%.
 pub type Odds = Int where it >= 1
-
-pub type ClaimCount = Int where it >= 0
 
 pub data CountOdds is Json { claims: ClaimCount, odds: Odds }
 pub data SizeOdds is Json { size: Money, odds: Odds }

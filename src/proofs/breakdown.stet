@@ -255,9 +255,9 @@ proof fn lifted_limit_keeps_the_parts(figures: [KindFigures], insurance: Insuran
   require figures.size == kinds.size, largest_total(kinds) <= Int.max_value()
   require every at in 0..kinds.size { has_exact_kept(figures[at], kinds[at]) }
 
-  claim over_kinds(:amount_kept, kinds, Int.max_value(), nothing_yet())
+  claim over_kinds(:amount_kept, kinds, unlimited(), nothing_yet())
     == sum_of_kept(figures).numerator
 
-  parts_add_up(figures, kinds, Int.max_value(), nothing_yet())
-  nothing_is_beyond(kinds, Int.max_value(), 0)
+  parts_add_up(figures, kinds, unlimited(), nothing_yet())
+  nothing_is_beyond(kinds, unlimited(), 0)
 }
