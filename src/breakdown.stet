@@ -7,14 +7,15 @@ import parallel
 import ./definition {
   Totals, Year, before_any_claim, longest_year, nothing_yet, over_kinds, own_answer,
   per_claim_payment, possible_years, sequences, sum_of_pieces, years_are_within_bounds,
-  years_with_count, largest_loss, largest_total, over_own_years, over_years, unlimited,
-  weighted_beyond,
+  years_with_count, largest_loss, largest_total, over_own_years, over_years, amounts_fit,
+  stated_terms, unlimited, weighted_beyond,
 }
-import ./distribution { Distribution, is_distribution_of }
+import ./distribution { Distribution, costs_fit, is_distribution_of }
 import ./fraction { Fraction }
 import ./insurance { Insurance, InsuredKind }
 import ./measures { average_cost, chance_of_exhaustion }
-import ./policy { Money, Policy, uninsured }
+import ./plan { Plan, Quote }
+import ./policy { Policy, no_limit, uninsured }
 import ./risk { Odds, Risk, SizeOdds }
 
 // One kind, under its own terms alone. The chance is that its annual limit runs out, or the quote's
@@ -59,8 +60,9 @@ pub spec fn is_exact_for(figures: KindFigures, kind: InsuredKind) -> Bool {
     )
 }
 
-// The same for the only kind of a plan that lists none.
-pub spec fn is_exact_for_all(figures: KindFigures, insurance: Insurance) -> Bool {
+// The same for an insurance with just one kind, but with the chance that its cover runs out. That's
+// what the row of a plain plan shows.
+pub spec fn is_exact_alone(figures: KindFigures, insurance: Insurance) -> Bool {
   spec limit = insurance.annual_limit
   insurance.kinds.size == 1
     and has_exact_loss(figures, insurance.kinds[0])
@@ -73,30 +75,21 @@ pub spec fn is_exact_for_all(figures: KindFigures, insurance: Insurance) -> Bool
     )
 }
 
-spec fn has_only_the_quotes_limit(insurance: Insurance) -> Bool {
-  insurance.kinds.size == 1 and insurance.kinds[0].policy.annual_limit == unlimited()
-}
-
-pub spec fn is_right_breakdown(
-  breakdown: Breakdown,
-  insurance: Insurance,
-  premium: Int,
-  lists_kinds: Bool,
-) -> Bool {
+pub spec fn is_right_breakdown(breakdown: Breakdown, plan: Plan, quote: Quote) -> Bool {
+  spec insurance = stated_terms(plan, quote)
   spec total = over_years(:any_year, insurance)
   breakdown.kinds.size == insurance.kinds.size
     and every at, figures in breakdown.kinds {
-      if lists_kinds {
-        is_exact_for(figures, insurance.kinds[at])
-      } else {
-        is_exact_for_all(figures, insurance)
+      match plan.form {
+        :with_kinds => is_exact_for(figures, insurance.kinds[at])
+        :plain => is_exact_alone(figures, insurance)
       }
     }
     and breakdown.beyond_limit.numerator.value()
       == weighted_beyond(insurance.kinds, insurance.annual_limit, 0)
     and breakdown.beyond_limit.denominator.value() == total
     and breakdown.expected_cost.numerator.value()
-      == premium * total + over_years(:amount_kept, insurance)
+      == quote.premium * total + over_years(:amount_kept, insurance)
     and breakdown.expected_cost.denominator.value() == total
 }
 
@@ -134,42 +127,66 @@ fn average_kept(risk: Risk, policy: Policy) -> Fraction {
   claims.times(kept_each)
 }
 
-fn chance_of_running_out(limit: Money, losses: Distribution) -> Fraction? {
-  if limit == 0 { none } else { chance_of_exhaustion(losses) }
+// With no insurance the whole of every loss is kept, so what's kept is the loss.
+fn average_loss(kind: InsuredKind) -> Fraction {
+  claim result.numerator.value() * over_own_years(:any_year, kind)
+    == over_own_years(:amount_lost, kind) * result.denominator.value()
+
+  proof uninsured_keeps_the_loss(kind)
+  average_kept(kind.risk, uninsured)
 }
 
-fn KindFigures.new(kind: InsuredKind) -> KindFigures {
-  proved require largest_loss(kind.risk) <= Int.max_value()
-  claim is_exact_for(result, kind)
+// True if there's just one kind, and the annual limit is either its own or the only one.
+spec fn has_one_limit(alone: Insurance) -> Bool {
+  alone.kinds.size == 1
+    and (alone.kinds[0].policy.annual_limit == alone.annual_limit
+      or alone.kinds[0].policy.annual_limit == unlimited())
+}
 
-  proof alone_has_its_own_years(kind)
-  proof uninsured_keeps_the_loss(kind)
-  losses = Distribution(kind.alone())
-  KindFigures {
-    expected_loss: average_kept(kind.risk, uninsured),
-    expected_kept: average_cost(losses, 0),
-    exhaustion_chance: chance_of_running_out(kind.policy.annual_limit, losses),
+// What a kind keeps on average under its own terms, given the distribution that it has alone.
+fn average_own_kept(alone: Insurance, losses: Distribution) -> Fraction {
+  proved require has_one_limit(alone), is_distribution_of(losses, alone)
+  proved require largest_total(alone.kinds) <= Int.max_value(), costs_fit(losses, 0)
+  claim result.numerator.value() == over_own_years(:amount_kept, alone.kinds[0])
+  claim result.denominator.value() == over_own_years(:any_year, alone.kinds[0])
+
+  kind = alone.kinds[0]
+  if kind.policy.annual_limit != no_limit {
+    proof alone_has_its_own_years(kind)
+    prove alone == kind.alone()
+    return average_cost(losses, 0)
   }
-}
 
-// The one row of a plan that lists no kinds.
-fn KindFigures.for_all(insurance: Insurance, losses: Distribution) -> KindFigures {
-  proved require has_only_the_quotes_limit(insurance), is_distribution_of(losses, insurance)
-  proved require largest_total(insurance.kinds) <= Int.max_value()
-  claim is_exact_for_all(result, insurance)
-
-  kind = insurance.kinds[0]
+  // Any limit in the distribution is the quote's, which this figure has to leave out.
   proof uninsured_keeps_the_loss(kind)
-  proof only_per_claim_terms_apply(insurance)
+  proof only_per_claim_terms_apply(alone)
   kept = average_kept(kind.risk, kind.policy)
   prove losses.total.value() == over_own_years(:any_year, kind)
   prove kept.numerator.value() * losses.total.value()
     == over_own_years(:amount_kept, kind) * kept.denominator.value()
+  kept.out_of(losses.total)
+}
+
+// `alone` has just the row's kind, under the annual limit whose running out the row shows.
+fn KindFigures.new(alone: Insurance, losses: Distribution) -> KindFigures {
+  proved require has_one_limit(alone), is_distribution_of(losses, alone)
+  proved require largest_total(alone.kinds) <= Int.max_value(), costs_fit(losses, 0)
+  claim is_exact_alone(result, alone)
+
   KindFigures {
-    expected_loss: average_kept(kind.risk, uninsured),
-    expected_kept: kept.out_of(losses.total),
-    exhaustion_chance: chance_of_running_out(insurance.annual_limit, losses),
+    expected_loss: average_loss(alone.kinds[0]),
+    expected_kept: average_own_kept(alone, losses),
+    exhaustion_chance: if alone.annual_limit == 0 { none } else { chance_of_exhaustion(losses) },
   }
+}
+
+fn listed_kind_figures(kind: InsuredKind) -> KindFigures {
+  proved require largest_loss(kind.risk) <= Int.max_value()
+  claim is_exact_for(result, kind)
+
+  proof alone_has_its_own_years(kind)
+  alone = kind.alone()
+  KindFigures(alone, Distribution(alone))
 }
 
 spec data Ratio { numerator: Int, denominator: Int }
@@ -209,31 +226,33 @@ fn difference(larger: Nat, smaller: Nat) -> Nat {
   larger.checked_sub(smaller) else never
 }
 
-pub fn Breakdown.new(insurance: Insurance, premium: Money, lists_kinds: Bool) -> Breakdown {
-  proved require lists_kinds or has_only_the_quotes_limit(insurance)
-  proved require premium + largest_total(insurance.kinds) <= Int.max_value()
-  claim is_right_breakdown(result, insurance, premium, lists_kinds)
+pub fn Breakdown.new(plan: Plan, quote: Quote) -> Breakdown {
+  proved require amounts_fit(plan), plan.quotes.has(quote)
+  claim is_right_breakdown(result, plan, quote)
 
   // The harm that must never happen: part of the cost is left unexplained, or is counted twice.
   claim {
     spec kept = sum_of_kept(result.kinds)
     result.beyond_limit.denominator.value() == kept.denominator
       and result.expected_cost.denominator.value() == kept.denominator
-      and kept.numerator + result.beyond_limit.numerator.value() + premium * kept.denominator
+      and kept.numerator + result.beyond_limit.numerator.value() + quote.premium * kept.denominator
         == result.expected_cost.numerator.value()
   }
 
   // Nor may the quote's limit seem to cost more or less than lifting it would save.
-  claim result.beyond_limit.numerator.value()
-    == over_years(:amount_kept, insurance)
-      - over_kinds(:amount_kept, insurance.kinds, unlimited(), nothing_yet())
+  claim {
+    spec terms = stated_terms(plan, quote)
+    result.beyond_limit.numerator.value()
+      == over_years(:amount_kept, terms)
+        - over_kinds(:amount_kept, terms.kinds, unlimited(), nothing_yet())
+  }
 
+  insurance = plan.insurance(quote)
   prove every kind in insurance.kinds { largest_loss(kind.risk) <= largest_total(insurance.kinds) }
   losses = Distribution(insurance)
-  kinds: List<KindFigures> = if lists_kinds {
-    parallel.map(insurance.kinds, kind => KindFigures(kind))
-  } else {
-    [KindFigures.for_all(insurance, losses)]
+  kinds: List<KindFigures> = match plan.form {
+    :with_kinds => parallel.map(insurance.kinds, kind => listed_kind_figures(kind))
+    :plain => [KindFigures(insurance, losses)]  // Its only kind is alone already.
   }
 
   proof parts_add_up(kinds, insurance.kinds, insurance.annual_limit, nothing_yet())
@@ -245,6 +264,6 @@ pub fn Breakdown.new(insurance: Insurance, premium: Money, lists_kinds: Bool) ->
   Breakdown {
     kinds,
     beyond_limit: Fraction { numerator: beyond, denominator: losses.total },
-    expected_cost: average_cost(losses, premium),
+    expected_cost: average_cost(losses, quote.premium),
   }
 }

@@ -22,7 +22,7 @@ pub data PlainPlan is Json {
 // It counts as one kind, which has no annual limit but the quote's.
 spec fn PlainPlan.says(self, plan: Plan) -> Bool {
   plan.kinds == [Kind { name: "All", claim_counts: @claim_counts, claim_sizes: @claim_sizes }]
-    and not plan.lists_kinds
+    and plan.form is :plain
     and plan.bad_year_one_in == @bad_year_one_in
     and plan.risk_limit == @risk_limit
     and plan.quotes.size == @quotes.size
@@ -62,8 +62,8 @@ pub fn PlainPlan.plan(self) -> Plan {
   })
 
   Plan {
+    form: :plain,
     kinds: [all],
-    lists_kinds: false,
     bad_year_one_in: @bad_year_one_in,
     risk_limit: @risk_limit,
     quotes,
@@ -125,7 +125,7 @@ spec fn QuoteWithCover.says(self, kinds: [Kind], quote: Quote) -> Bool {
 
 spec fn PlanWithKinds.says(self, plan: Plan) -> Bool {
   plan.kinds == @kinds
-    and plan.lists_kinds
+    and plan.form is :with_kinds
     and plan.bad_year_one_in == @bad_year_one_in
     and plan.risk_limit == @risk_limit
     and plan.quotes.size == @quotes.size
@@ -197,8 +197,8 @@ fn PlanWithKinds.plan(self) -> Plan {
   }
 
   Plan {
+    form: :with_kinds,
     kinds: @kinds,
-    lists_kinds: true,
     bad_year_one_in: @bad_year_one_in,
     risk_limit: @risk_limit,
     quotes,

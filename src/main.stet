@@ -85,12 +85,7 @@ fn print_costs_csv(losses: Distribution, premium: Money) {
 }
 
 fn print_breakdown(plan: Plan, quote: Quote, breakdown: Breakdown) {
-  proved require is_right_breakdown(
-    breakdown,
-    stated_terms(plan, quote),
-    quote.premium,
-    plan.lists_kinds,
-  )
+  proved require is_right_breakdown(breakdown, plan, quote)
   claim if succeeds {
     io.printed() == report.breakdown_text(plan, quote, breakdown).bytes
   }
@@ -183,7 +178,7 @@ fn break_down(plan: Plan, name: Str) -> u8 {
     == if plan.find_quote(name) is none { 2 } else if print_breakdown failed _ { 3 } else { 0 }
 
   quote = plan.find_quote(name) else return report_unknown_quote(plan, name)
-  breakdown = Breakdown(plan.insurance(quote), quote.premium, plan.lists_kinds)
+  breakdown = Breakdown(plan, quote)
   print_breakdown(plan, quote, breakdown) catch e { return report_lost_output(e) }
 
   0

@@ -63,16 +63,20 @@ pub data Quote { name: Name, premium: Money, annual_limit: Money, policies: List
 pub type Kinds = List<Kind> where it.size > 0, "needs at least one kind"
 pub type Quotes<T> = List<T> where it.size > 0, "needs at least one quote"
 
-// A plan that doesn't list kinds has just one, with no annual limit of its own.
+// The two ways to write a plan. A plain one doesn't tell kinds of loss apart, so it's read as a
+// single kind that has no annual limit but the quote's. Only a breakdown treats the two
+// differently.
+pub type Form = plain | with_kinds
+
 pub data Plan {
+  form: Form,
   kinds: Kinds,
-  lists_kinds: Bool,
   bad_year_one_in: ReturnPeriod,
   risk_limit: Money,
   quotes: Quotes<Quote>,
 }
   where every quote in quotes { quote.policies.size == kinds.size },
-    lists_kinds
+    form is :with_kinds
       or (kinds.size == 1 and every quote in quotes {
         every policy in quote.policies { policy.annual_limit == no_limit }
       })

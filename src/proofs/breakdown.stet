@@ -152,7 +152,8 @@ proof fn uninsured_keeps_the_loss(kind: InsuredKind) {
 }
 
 proof fn only_per_claim_terms_apply(insurance: Insurance) {
-  require has_only_the_quotes_limit(insurance), largest_total(insurance.kinds) <= Int.max_value()
+  require insurance.kinds.size == 1, insurance.kinds[0].policy.annual_limit == unlimited()
+  require largest_total(insurance.kinds) <= Int.max_value()
 
   spec kind = insurance.kinds[0]
   claim over_years(:any_year, insurance) == over_own_years(:any_year, kind)
