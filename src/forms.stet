@@ -186,7 +186,11 @@ fn PlanWithKinds.plan(self) -> Plan {
       and every quote in @quotes { lists_each_once(quote.cover, @kinds) })
   claim if succeeds { @says(result) }
 
-  keys = distinct_keys(@kinds.map(kind => kind.name), "kinds")
+  keys = match check_names(@kinds.map(kind => kind.name)) {
+    :distinct(keys) => keys
+    :repeated(name) => fail repeated_name(name, "kinds")
+  }
+
   var quotes = List<Quote>()
   for at, written in @quotes {
     // Each quote so far is the one that's written at its position.
@@ -241,13 +245,18 @@ fn string_at(source: [u8], start: Size) -> Text? {
   none
 }
 
-// A name that's refused for a control character may look fine, so this adds the first one's code.
+// Returns the name that this error refuses, if it's about one. The error has only the value's
+// offset, and a `where` can't put the value in its message, so that one string is read again.
+//
+// An error has its own message only if it comes from a `where`. Every string in a plan is a Name,
+// so a string that fails a `where` is a refused name.
+fn refused_name(cause: json.Error, source: [u8]) -> Text? {
+  if cause.has_own_message() { string_at(source, try cause.offset) } else { none }
+}
+
 fn explanation(cause: json.Error, source: [u8]) -> Text {
-  if cause.has_own_message()
-      and cause.offset is some(start)
-      and string_at(source, start) is some(name)
-      and name.char_list().first_where(char => char.is_unsafe_to_print()) is some(control) {
-    return "{cause}, but has U+{Int(control).hex(4).upper_ascii()}"
+  if refused_name(cause, source) is some(name) and control_code(name) is some(code) {
+    return "{cause}, but has {code}"
   }
 
   "{cause}"

@@ -10,6 +10,7 @@ import ./comparison { Comparison, Renewal, follows_renewal, is_right_comparison 
 import ./definition { amounts_fit, stated_losses, stated_terms }
 import ./distribution { Distribution, costs_fit, is_distribution_of }
 import ./export
+import ./names { list_of_names }
 import ./plan { Plan, Quote }
 import ./policy { Money }
 import ./report
@@ -57,7 +58,7 @@ fn report_lost_output(cause: io.Error) -> u8 {
 }
 
 fn report_unknown_quote(plan: Plan, name: Str) -> u8 {
-  known = system.unquoted_line(report.quote_names(plan))
+  known = system.unquoted_line(list_of_names(plan.quote_names()))
   io.report(bad_input, "losses: no quote is named {name} (the plan has {known})")
 }
 

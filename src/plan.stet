@@ -4,49 +4,16 @@ part forms
 
 import json { Json }
 import system
-import unicode
 import ./definition {
   amounts_fit, largest_stated_loss, largest_total, stated_losses, stated_risk, stated_terms,
   unlimited,
 }
 import ./insurance { Insurance, InsuredKind }
+import ./names {
+  Name, are_different, are_keys_of, check_names, control_code, is_unambiguous, name_key,
+}
 import ./policy { Money, Policy, no_limit, uninsured }
 import ./risk { CountTable, ReturnPeriod, Risk, SizeTable }
-
-pub type Name = Text where is_name(it), "can't be blank or hold control characters"
-
-const dot_above = '\u{307}'
-
-// True for an accent that leaves room for a dot directly above its letter, such as one below it.
-// Unicode's normal form puts those before the dot.
-fn goes_before_dot(char: Char) -> Bool { unicode.nfd("{dot_above}{char}") == "{char}{dot_above}" }
-
-// Turkish pairs i with İ and ı with I, and a plan doesn't say its language, so all four become i.
-fn with_plain_i(lower_case: Str) -> Text {
-  var plain = "", is_on_i = false
-  for char in unicode.nfd(lower_case).chars {
-    if is_on_i and char == dot_above { continue }
-    is_on_i = char is 'i' | 'ı' or (is_on_i and goes_before_dot(char))
-    plain.push_char(if char == 'ı' { 'i' } else { char })
-  }
-
-  plain
-}
-
-// Names are compared by what a reader sees, since the report tells rows apart by nothing else.
-fn name_key(name: Str) -> Text {
-  var visible = ""
-  for char in name.chars {
-    if unicode.is_default_ignorable(char) { continue }
-    visible.push_char(if char.is_space() { ' ' } else if char is '‘' | '’' { '\'' } else { char })
-  }
-
-  with_plain_i(unicode.name_key(visible))
-}
-
-fn is_name(text: Str) -> Bool {
-  not name_key(text).is_empty() and not text.char_list().any(char => char.is_unsafe_to_print())
-}
 
 // A kind of loss, such as theft or fire.
 pub data Kind is Json { name: Name, claim_counts: CountTable, claim_sizes: SizeTable }
@@ -104,6 +71,8 @@ pub fn Plan.without_insurance(self) -> Insurance {
   }
 }
 
+pub fn Plan.quote_names(self) -> List<Name> { @quotes.map(quote => quote.name) }
+
 pub fn Plan.quote_position(self, name: Str) -> Size? {
   claim match result {
     some(at) => at < @quotes.size and name_key(@quotes[at].name) == name_key(name)
@@ -128,49 +97,8 @@ pub InvalidPlan is Shown {
   fn text(self) -> LogLine { system.unquoted_line(@message) }
 }
 
-spec fn are_different(names: [Name]) -> Bool {
-  every later in 0..names.size {
-    every earlier in 0..later { name_key(names[earlier]) != name_key(names[later]) }
-  }
-}
-
-// True if, whatever key a name has, it matches at most one of these.
-spec fn is_unambiguous(names: [Name]) -> Bool {
-  every key: Text {
-    every i in 0..names.size {
-      every j in 0..names.size {
-        if name_key(names[i]) == key and name_key(names[j]) == key { i == j }
-      }
-    }
-  }
-}
-
-spec fn are_keys_of(keys: Set<Text>, names: [Name]) -> Bool {
-  every name in names { keys.has(name_key(name)) } and every key in keys {
-    any name in names { name_key(name) == key }
-  }
-}
-
-// Returns the names' keys, or fails if two of these quotes or kinds have the same one.
-fn distinct_keys(names: [Name], noun: Str) -> Set<Text> {
-  claim succeeds == are_different(names)
-  claim if succeeds { are_keys_of(result, names) }
-
-  var seen = Set<Text>()
-  for at, name in names {
-    // The names so far are all different, and `seen` holds just their keys.
-    invariant are_different(names[..at])
-    invariant every i in 0..at { seen.has(name_key(names[i])) }
-    invariant every key in seen {
-      any i in 0..at { name_key(names[i]) == key }
-    }
-
-    if not seen.add(name_key(name)) {
-      fail InvalidPlan { message: "two {noun} are named \"{name}\"" }
-    }
-  }
-
-  seen
+fn repeated_name(name: Str, noun: Str) -> InvalidPlan {
+  InvalidPlan { message: "two {noun} are named \"{name}\"" }
 }
 
 // No amount that's worked out later is more than the largest premium plus the largest loss.
@@ -218,7 +146,7 @@ pub fn Plan.parse(source: [u8]) -> Plan {
   }
 
   plan = read_either_form(source)
-  _ = distinct_keys(plan.quotes.map(quote => quote.name), "quotes")
+  if check_names(plan.quote_names()) is :repeated(name) { fail repeated_name(name, "quotes") }
   check_amounts_fit(plan)
   plan
 }

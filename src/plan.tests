@@ -1,6 +1,6 @@
 import ./plans { with_value }
 
-const plain = """
+pub const plain = """
   \{
     "claim_counts": [\{"claims": 0, "odds": 3}, \{"claims": 2, "odds": 1}],
     "claim_sizes": [\{"size": 500, "odds": 7}],
@@ -13,7 +13,7 @@ const plain = """
   }
   """
 
-const with_kinds = """
+pub const with_kinds = """
   \{
     "kinds": [
       \{"name": "Fire", "claim_counts": [\{"claims": 1, "odds": 2}], "claim_sizes": [\{"size": 500, "odds": 3}]},
@@ -28,13 +28,10 @@ const with_kinds = """
   }
   """
 
-fn complaint(source: Str) -> Text {
+pub fn complaint(source: Str) -> Text {
   _ = Plan.parse(source) catch e { return e.message }
   "accepted"
 }
-
-const too_large =
-  "the worst year's losses and a premium add up to more than 9,223,372,036,854,775,807"
 
 test "reads the odds, the risk limit and the quotes" {
   plan = Plan.parse(plain)
@@ -46,6 +43,19 @@ test "reads the odds, the risk limit and the quotes" {
   expect plan.quotes[0].annual_limit == 300
   expect plan.quotes[0].policies
     == [Policy { deductible: 10, claim_limit: 200, annual_limit: Int.max_value() }]
+}
+
+test "reads kinds, and puts each quote's cover in their order" {
+  plan = Plan.parse(with_kinds)
+  expect plan.kinds.map(kind => kind.name) == ["Fire", "Theft"]
+  expect plan.kinds[1].claim_counts.map(row => (row.claims, row.odds)) == [(4, 5)]
+  expect plan.kinds[1].claim_sizes.map(row => (row.size, row.odds)) == [(25, 6)]
+  expect plan.bad_year_one_in == 100 and plan.risk_limit == 900
+  expect plan.quotes[0].premium == 40 and plan.quotes[0].annual_limit == 320
+  expect plan.quotes[0].policies == [
+    Policy { deductible: 50, claim_limit: 60, annual_limit: 70 },
+    Policy { deductible: 10, claim_limit: 20, annual_limit: 30 },
+  ]
 }
 
 test "a number that makes no sense is refused, with its place" {
@@ -78,146 +88,11 @@ test "an empty table and broken JSON are refused" {
     == "must be JSON, but has a syntax error at line 6, column 3"
 }
 
-test "each quote needs a printable name of its own" {
-  expect complaint(plain.replace("Elm", each("", " ")))
-    == `"quotes[1].name": can't be blank or hold control characters`
-  expect complaint(plain.replace("Elm", `E\nlm`))
-    == `"quotes[1].name": can't be blank or hold control characters, but has U+000A`
-  expect complaint(plain.replace("Elm", "ASH")) == `two quotes are named "ASH"`
-  expect complaint(plain.replace("Elm", " Ash ")) == `two quotes are named " Ash "`
-}
-
-test "the worst year's cost has to fit in 64 bits" {
-  expect complaint(with_value(plain, "premium", 40, "{Int.max_value() - 1000}")) == "accepted"
-  expect complaint(with_value(plain, "premium", 40, "{Int.max_value() - 999}")) == too_large
-}
-
-test "every quote's premium has to fit, and so does the loss itself" {
-  expect complaint(with_value(plain, "premium", 0, "{Int.max_value() - 1000}")) == "accepted"
-  expect complaint(with_value(plain, "premium", 0, "{Int.max_value() - 999}")) == too_large
-  expect complaint(with_value(plain, "size", 500, "{Int.max_value()}")) == too_large
-  expect complaint(with_value(plain, "claims", 2, "{Int.max_value()}")) == too_large
-}
-
 test "a plan needs a count and a quote" {
   expect complaint(plain.replace(`{"claims": 0, "odds": 3}, {"claims": 2, "odds": 1}`, ""))
     == `"claim_counts": needs at least one row`
   expect complaint(plain.cut_text(`"quotes":`).0 + `"quotes": []}`)
     == `"quotes": needs at least one quote`
-}
-
-test "a name that shows as nothing is blank" {
-  expect complaint(plain.replace("Elm", each(`\u200b`, `\u3164`, ` \ufeff `)))
-    == `"quotes[1].name": can't be blank or hold control characters`
-}
-
-test "a character that can't be seen doesn't give a quote a name of its own" {
-  expect complaint(plain.replace("Elm", `Ash\u200b`)) == "two quotes are named \"Ash\u{200b}\""
-}
-
-// Parts of a name, as JSON writes them and as a reader sees them, in lower case.
-table Piece        | written: Str   | seen: Str {
-  small            | "a"            | "a"
-  capital          | "A"            | "a"
-  accented         | `\u00e1`       | "á"
-  accented_in_two  | `A\u0301`      | "á"
-  small_i          | "i"            | "i"
-  capital_i        | "I"            | "i"
-  dotless_i        | "ı"            | "i"
-  dotted_capital_i | "İ"            | "i"
-  dotted_in_two    | `I\u0307`      | "i"
-  dotless_with_dot | `ı\u0307`      | "i"
-  dotted_a         | `a\u0307`      | "ȧ"
-  accented_i       | `ı\u0301`      | "í"
-  i_with_dot_below | `İ\u0323`      | "ị"
-  apostrophe       | "'"            | "'"
-  opening_quote    | "‘"            | "'"
-  closing_quote    | "’"            | "'"
-  backtick         | "`"            | "`"
-  space            | " "            | " "
-  no_break_space   | `\u00a0`       | " "
-  narrow_space     | `\u202f`       | " "
-  zero_width_space | `\u200b`       | ""
-  non_joiner       | `\u200c`       | ""
-  soft_hyphen      | `\u00ad`       | ""
-  byte_order_mark  | `\ufeff`       | ""
-  filler           | `\u3164`       | ""
-  tag              | `\udb40\udc41` | ""
-}
-
-type Spelling = List<Piece> where it.size <= 4
-
-fn written(name: [Piece]) -> Text { name.map(piece => piece.written).join("") }
-
-fn seen(name: [Piece]) -> Text { name.map(piece => piece.seen).join("").trim() }
-
-test "names are accepted and found by what a reader sees" (first: Spelling, second: Spelling) {
-  source = plain.replace("Elm", written(second)).replace("Ash", written(first))
-  if seen(first) == "" or seen(second) == "" or seen(first) == seen(second) {
-    expect Plan.parse(source) fails InvalidPlan { .. }
-    return
-  }
-
-  plan = Plan.parse(source)
-  for at, name in [seen(first), seen(second)] {
-    expect plan.find_quote(name) == plan.quotes[at]
-    expect plan.find_quote(plan.quotes[at].name) == plan.quotes[at]
-  }
-}
-
-test "every letter matches its capital and its small form" {
-  for code in 0..0x2_0000 {
-    letter = "{Char.of(u32(code)) else continue}"
-    for other in [unicode.upper(letter), unicode.lower(letter)] {
-      if other != letter { expect name_key(other) == name_key(letter) }
-    }
-  }
-}
-
-test "reads kinds, and puts each quote's cover in their order" {
-  plan = Plan.parse(with_kinds)
-  expect plan.kinds.map(kind => kind.name) == ["Fire", "Theft"]
-  expect plan.kinds[1].claim_counts.map(row => (row.claims, row.odds)) == [(4, 5)]
-  expect plan.kinds[1].claim_sizes.map(row => (row.size, row.odds)) == [(25, 6)]
-  expect plan.bad_year_one_in == 100 and plan.risk_limit == 900
-  expect plan.quotes[0].premium == 40 and plan.quotes[0].annual_limit == 320
-  expect plan.quotes[0].policies == [
-    Policy { deductible: 50, claim_limit: 60, annual_limit: 70 },
-    Policy { deductible: 10, claim_limit: 20, annual_limit: 30 },
-  ]
-}
-
-test "a cover with a missing, repeated or unknown kind is refused, by quote and kind" {
-  expect complaint(with_kinds.replace(" THEFT", "Flood"))
-    == `quote "Ash" covers "Flood", which isn't one of the kinds`
-  expect complaint(with_kinds.replace(" THEFT", "fire")) == `quote "Ash" covers "Fire" twice`
-  theft = `{"kind": " THEFT", "deductible": 10, "claim_limit": 20, "annual_limit": 30},`
-  expect complaint(with_kinds.replace(theft, ""))
-    == `quote "Ash" doesn't list "Theft" in its cover (give zeros if it isn't covered)`
-  expect complaint(with_kinds.cut_text(`"cover":`).0 + `"cover": []}]}`)
-    == `quote "Ash" doesn't list "Fire" in its cover (give zeros if it isn't covered)`
-}
-
-test "kinds' names are checked and matched as quotes' names are" {
-  expect complaint(with_kinds.replace("Theft", "FIRE ")) == `two kinds are named "FIRE "`
-  expect complaint(with_kinds.replace("Theft", each("", `\u200b`)))
-    == `"kinds[1].name": can't be blank or hold control characters`
-  expect complaint(with_kinds.replace("Theft", `The\nft`))
-    == `"kinds[1].name": can't be blank or hold control characters, but has U+000A`
-  expect complaint(with_kinds.replace(" THEFT", `Theft\n`))
-    == `"quotes[0].cover[0].kind": can't be blank or hold control characters, but has U+000A`
-  expect complaint(with_kinds.replace(" THEFT", `the\u00adft\u00a0`)) == "accepted"
-}
-
-test "a mix of the two forms is refused" {
-  expect complaint(with_kinds.replace(`"risk_limit"`, `"claim_sizes": [], "risk_limit"`))
-    == "line 7: the name at column 3 isn't allowed here"
-  expect complaint(with_kinds.replace(`"premium"`, `"deductible": 0, "premium"`))
-    == `"quotes[0]": line 8: the name at column 30 isn't allowed here`
-  expect complaint(plain.replace(`"premium": 40`, `"cover": [], "premium": 40`))
-    == `"quotes[0]": line 7: the name at column 21 isn't allowed here`
-  expect complaint(plain.replace(`"risk_limit"`, `"kinds": [], "risk_limit"`))
-    == "line 2: the name at column 3 isn't allowed here"
 }
 
 test "a plan with kinds needs every field, and at least one kind" {
@@ -238,43 +113,45 @@ test "broken JSON in a plan with kinds is reported as that" {
     == `"quotes[0].premium": appears twice`
 }
 
+test "a mix of the two forms is refused" {
+  expect complaint(with_kinds.replace(`"risk_limit"`, `"claim_sizes": [], "risk_limit"`))
+    == "line 7: the name at column 3 isn't allowed here"
+  expect complaint(with_kinds.replace(`"premium"`, `"deductible": 0, "premium"`))
+    == `"quotes[0]": line 8: the name at column 30 isn't allowed here`
+  expect complaint(plain.replace(`"premium": 40`, `"cover": [], "premium": 40`))
+    == `"quotes[0]": line 7: the name at column 21 isn't allowed here`
+  expect complaint(plain.replace(`"risk_limit"`, `"kinds": [], "risk_limit"`))
+    == "line 2: the name at column 3 isn't allowed here"
+}
+
+test "a cover with a missing, repeated or unknown kind is refused, by quote and kind" {
+  expect complaint(with_kinds.replace(" THEFT", "Flood"))
+    == `quote "Ash" covers "Flood", which isn't one of the kinds`
+  expect complaint(with_kinds.replace(" THEFT", "fire")) == `quote "Ash" covers "Fire" twice`
+  theft = `{"kind": " THEFT", "deductible": 10, "claim_limit": 20, "annual_limit": 30},`
+  expect complaint(with_kinds.replace(theft, ""))
+    == `quote "Ash" doesn't list "Theft" in its cover (give zeros if it isn't covered)`
+  expect complaint(with_kinds.cut_text(`"cover":`).0 + `"cover": []}]}`)
+    == `quote "Ash" doesn't list "Fire" in its cover (give zeros if it isn't covered)`
+}
+
+const too_large =
+  "the worst year's losses and a premium add up to more than 9,223,372,036,854,775,807"
+
+test "the worst year's cost has to fit in 64 bits" {
+  expect complaint(with_value(plain, "premium", 40, "{Int.max_value() - 1000}")) == "accepted"
+  expect complaint(with_value(plain, "premium", 40, "{Int.max_value() - 999}")) == too_large
+}
+
+test "every quote's premium has to fit, and so does the loss itself" {
+  expect complaint(with_value(plain, "premium", 0, "{Int.max_value() - 1000}")) == "accepted"
+  expect complaint(with_value(plain, "premium", 0, "{Int.max_value() - 999}")) == too_large
+  expect complaint(with_value(plain, "size", 500, "{Int.max_value()}")) == too_large
+  expect complaint(with_value(plain, "claims", 2, "{Int.max_value()}")) == too_large
+}
+
 test "the sum of the kinds' largest losses has to fit in 64 bits" {
   expect complaint(with_value(with_kinds, "premium", 40, "{Int.max_value() - 600}")) == "accepted"
   expect complaint(with_value(with_kinds, "premium", 40, "{Int.max_value() - 599}")) == too_large
   expect complaint(with_value(with_kinds, "size", 500, "{Int.max_value() - 139}")) == too_large
-}
-
-test "quotes or kinds whose names differ only in a Turkish i are repeats" {
-  expect complaint(plain.replace("Ash", "Işık").replace("Elm", "IŞIK"))
-    == `two quotes are named "IŞIK"`
-  expect complaint(with_kinds.replace("Theft", "FİRE")) == `two kinds are named "FİRE"`
-  expect complaint(with_kinds.replace(`"kind": "Fire"`, `"kind": "Fıre"`)) == "accepted"
-}
-
-test "only the dot that's directly on an i is ignored" {
-  expect name_key("i\u{323}\u{307}") == name_key("ị")
-  expect name_key("í\u{307}") != name_key("í")
-  expect name_key("iż") != name_key("iz")
-}
-
-test "quotes or kinds whose names differ only in the shape of an apostrophe are repeats" {
-  expect complaint(plain.replace("Ash", "Lloyd's").replace("Elm", "Lloyd’s"))
-    == `two quotes are named "Lloyd’s"`
-  curly = with_kinds.replace(`"name": "Fire"`, `"name": "‘Fire’"`)
-  expect complaint(curly.replace("Theft", "'Fire'")) == `two kinds are named "'Fire'"`
-  expect Plan.parse(curly.replace(`"Fire"`, `"'Fire'"`)).kinds[0].name == "‘Fire’"
-}
-
-test "a name that's refused for a character that can't be seen gets the first one's code" {
-  name = each(`Elm\u200e`, "Elm\u{200e}", `\u200e`, `E\u200b\"l\\\u200em\u200f\\`)
-  source = each("", "\u{feff}") + plain.replace("Elm", name)
-  expect complaint(source)
-    == `"quotes[1].name": can't be blank or hold control characters, but has U+200E`
-}
-
-test "the code is that of the name that's refused, and isn't given for other faults" {
-  expect complaint(plain.replace(`"Ash", "premium": 40`, `" ", "premium": "\u200e"`))
-    == `"quotes[0].name": can't be blank or hold control characters`
-  expect complaint(with_value(plain, "premium", 40, `"\u200e"`))
-    == `"quotes[0].premium": must be a whole number`
 }

@@ -1,4 +1,4 @@
-// Words a comparison, a breakdown or a list of the quotes for people to read.
+// Words a comparison or a breakdown for people to read.
 
 import unicode
 import ./breakdown { Breakdown, KindFigures }
@@ -224,12 +224,4 @@ pub fn breakdown_text(plan: Plan, quote: Quote, breakdown: Breakdown) -> Text {
     Expected cost: {breakdown.expected_cost.amount_text()}
 
     """
-}
-
-const most_names_listed = 10
-
-pub fn quote_names(plan: Plan) -> Text {
-  listed = plan.quotes.first_items(most_names_listed).map(quote => "\"{quote.name}\"").join(", ")
-  others = plan.quotes.size - most_names_listed
-  if others > 0 { "{listed} and {others.with_commas()} more" } else { listed }
 }
