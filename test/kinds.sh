@@ -1,8 +1,11 @@
 #!/bin/sh
 # Compares three quotes for three kinds that each have the warehouse example's odds, which is over
 # 4 trillion possible years. The terms differ from kind to kind, and only the quotes' own limits
-# are ever reached, so few years can be counted together. It should take under ten seconds.
+# are ever reached, so few years can be counted together.
 set -e
+. "$(dirname "$0")/helpers.sh"
+
+seconds_allowed=10
 
 kind() {
   cat <<END
@@ -24,9 +27,9 @@ END
 quote() {
   cat <<END
 {"name": "$1", "premium": 50000, "annual_limit": $2, "cover": [
-  {"kind": "Theft", "deductible": $3, "claim_limit": $4, "annual_limit": 1000000000},
-  {"kind": "Fire", "deductible": $5, "claim_limit": $6, "annual_limit": 1000000000},
-  {"kind": "Flood", "deductible": $7, "claim_limit": $8, "annual_limit": 1000000000}
+  {"kind": "Theft", $(terms $3 $4 1000000000)},
+  {"kind": "Fire", $(terms $5 $6 1000000000)},
+  {"kind": "Flood", $(terms $7 $8 1000000000)}
 ]}
 END
 }
@@ -45,14 +48,14 @@ cat > plan.json <<END
 END
 
 start=$(date +%s)
-timeout 40 "$PROGRAM" compare plan.json > out
+run compare plan.json > out
 echo "three kinds under three quotes took $(( $(date +%s) - start )) s"
 
 # These figures were worked out by a separate program.
-grep -q '^A  *50,000  *61,781.90  *255,500  *3,950,000  *<0.01%  within$' out
-grep -q '^B  *50,000  *76,120.25  *290,000  *4,450,000  *<0.01%  within$' out
-grep -q '^C  *50,000  *69,290.95  *261,494  *4,150,000  *<0.01%  within$' out
+expect_line 'A 50,000 61,781.90 255,500 3,950,000 <0.01% within'
+expect_line 'B 50,000 76,120.25 290,000 4,450,000 <0.01% within'
+expect_line 'C 50,000 69,290.95 261,494 4,150,000 <0.01% within'
 
-timeout 40 "$PROGRAM" breakdown plan.json --quote C > out
-grep -q '^Fire  *28,215.00  *4,608.13  *0%$' out
-grep -q '^Expected cost: 69,290.95$' out
+run breakdown plan.json --quote C > out
+expect_line 'Fire 28,215.00 4,608.13 0%'
+expect_line 'Expected cost: 69,290.95'

@@ -1,6 +1,7 @@
 #!/bin/sh
 # Checks the built program's output and exit codes.
 set -e
+. "$(dirname "$0")/helpers.sh"
 
 cat > plan.json <<'END'
 {
@@ -15,22 +16,13 @@ cat > plan.json <<'END'
 }
 END
 
-# Runs the program with the arguments after the first, which is the exit code to expect.
-expect_exit() {
-  expected=$1
-  shift
-  code=0
-  "$PROGRAM" "$@" || code=$?
-  [ "$code" = "$expected" ] || { echo "$*: exited with $code, not $expected" >&2; exit 1; }
-}
-
 expect_exit 0 compare plan.json > out
-grep -q '^Thin  *5  *95.00  *905  *905  *10.00%  over by 405$' out
-grep -q '^Recommended: Full,' out
+expect_line 'Thin 5 95.00 905 905 10.00% over by 405'
+expect_line 'Recommended: Full, the cheapest on average within the risk limit.'
 
-sed 's/500/199/' plan.json > strict.json
+sed 's/"risk_limit": 500/"risk_limit": 199/' plan.json > strict.json
 expect_exit 1 compare - < strict.json > out
-grep -q '^No quote is within the risk limit' out
+expect_line 'No quote is within the risk limit, so none is recommended.'
 
 expect_exit 2 compare missing.json
 
@@ -44,3 +36,12 @@ if [ -c /dev/full ]; then
   expect_exit 3 --help > /dev/full
   expect_exit 3 distribution --help > /dev/full
 fi
+
+# A reader that stops early ends the program quietly, and not with 0. That takes more output than a
+# pipe holds.
+cat > busy.json <<END
+{$(busy_risk 30), "bad_year_one_in": 200, "risk_limit": 1000000,
+ "quotes": [{"name": "None", "premium": 0, $(terms 0 0 0)}]}
+END
+{ "$PROGRAM" distribution busy.json 2> errors || echo $? > code; } | head -1 > out
+[ "$(cat code errors)" = 141 ]
