@@ -1,4 +1,7 @@
 // The command line. This is the only module that reads or writes anything.
+//
+// A `run_` function is a whole command, and returns its exit code. A `print_` function is only a
+// command's last step, which writes what it has worked out.
 
 must only panic explicitly
 
@@ -25,27 +28,30 @@ const output_lost: u8 = 3
 data Options { command: Command }
 
 type Command =
-  | compare(plan: cli.FileOrDash, Loyalty)         // show each quote's costs, and recommend one
-  | distribution(plan: cli.FileOrDash, Selection)  // print the odds of each year's loss, as CSV
-  | breakdown(plan: cli.FileOrDash, Subject)       // show where a quote's cost comes from
+  // show each quote's costs, and recommend one
+  | compare(plan: cli.FileOrDash, CompareOptions)
+  // print the odds of each year's loss, as CSV
+  | distribution(plan: cli.FileOrDash, DistributionOptions)
+  // show where a quote's cost comes from
+  | breakdown(plan: cli.FileOrDash, BreakdownOptions)
 
-data Loyalty {
+data CompareOptions {
   current: Text?,  // the current insurer's quote, to stay with if it's within the risk limit
   margin: Money?,  // the average saving that a change has to beat, by default 0
 } where margin is none or current is not none, "--margin needs --current"
 
-data Selection {
+data DistributionOptions {
   quote: Text?,  // print what the company pays under this quote instead
 }
 
-data Subject {
+data BreakdownOptions {
   quote: Text,  // the quote to break down
 }
 
 Options is cli.Cli { command as "COMMAND" }
-Loyalty is cli.Cli { current as "--current NAME", margin as "--margin AMOUNT" }
-Selection is cli.Cli { quote as "--quote NAME" }
-Subject is cli.Cli { quote as "--quote NAME" }
+CompareOptions is cli.Cli { current as "--current NAME", margin as "--margin AMOUNT" }
+DistributionOptions is cli.Cli { quote as "--quote NAME" }
+BreakdownOptions is cli.Cli { quote as "--quote NAME" }
 
 fn read_plan(file: cli.FileOrDash) -> Plan {
   claim if succeeds { amounts_fit(result) and Plan.parse returned result }
@@ -62,7 +68,7 @@ fn report_unknown_quote(plan: Plan, name: Str) -> u8 {
   io.report(bad_input, "losses: no quote is named {name} (the plan has {known})")
 }
 
-fn print_report(plan: Plan, comparison: Comparison) {
+fn print_comparison(plan: Plan, comparison: Comparison) {
   proved require is_right_comparison(comparison, plan)
   claim if succeeds {
     io.printed() == report.comparison_text(plan, comparison).bytes
@@ -72,13 +78,13 @@ fn print_report(plan: Plan, comparison: Comparison) {
   io.with_stdout(add => add(text))
 }
 
-fn print_losses_csv(losses: Distribution) {
+fn print_loss_distribution(losses: Distribution) {
   claim if succeeds { io.printed() == export.losses_csv(losses) }
 
   io.with_stdout(add => export.write_losses(losses, add))
 }
 
-fn print_costs_csv(losses: Distribution, premium: Money) {
+fn print_cost_distribution(losses: Distribution, premium: Money) {
   proved require costs_fit(losses, premium)
   claim if succeeds { io.printed() == export.costs_csv(losses, premium) }
 
@@ -95,28 +101,28 @@ fn print_breakdown(plan: Plan, quote: Quote, breakdown: Breakdown) {
   io.with_stdout(add => add(text))
 }
 
-fn compare(plan: Plan, loyalty: Loyalty) -> u8 {
+fn run_compare(plan: Plan, options: CompareOptions) -> u8 {
   proved require amounts_fit(plan)
 
-  spec is_unknown = loyalty.current is some(name) and plan.quote_position(name) is none
+  spec is_unknown = options.current is some(name) and plan.quote_position(name) is none
 
-  claim print_report.calls.size == if is_unknown { 0 } else { 1 }
+  claim print_comparison.calls.size == if is_unknown { 0 } else { 1 }
   claim (result == 2) == is_unknown
-  claim never uses Stdout except [print_report]
-  claim (result == 3) == (print_report failed _)
+  claim never uses Stdout except [print_comparison]
+  claim (result == 3) == (print_comparison failed _)
   claim if result != 2 and result != 3 {
-    any print_report(reported, comparison) returned _ {
+    any print_comparison(reported, comparison) returned _ {
       reported == plan and result == if comparison.recommended() is none { 1 } else { 0 }
     }
   }
 
   // The report is for the quote and the margin that were asked for.
-  claim before print_report(_, comparison) {
-    if loyalty.current is some(name) {
+  claim before print_comparison(_, comparison) {
+    if options.current is some(name) {
       plan.quote_position(name) is some(current)
         and follows_renewal(
           comparison,
-          Renewal { current, margin: loyalty.margin else 0 },
+          Renewal { current, margin: options.margin else 0 },
           plan.risk_limit,
         )
     } else {
@@ -125,20 +131,20 @@ fn compare(plan: Plan, loyalty: Loyalty) -> u8 {
   }
 
   var renewal: Renewal? = none
-  if loyalty.current is some(name) {
+  if options.current is some(name) {
     current = plan.quote_position(name) else return report_unknown_quote(plan, name)
-    renewal = Renewal { current, margin: loyalty.margin else 0 }
+    renewal = Renewal { current, margin: options.margin else 0 }
   }
 
   comparison = Comparison(plan, renewal)
-  print_report(plan, comparison) catch e { return report_lost_output(e) }
+  print_comparison(plan, comparison) catch e { return report_lost_output(e) }
 
   if comparison.recommended() is none { no_quote_qualifies } else { 0 }
 }
 
-fn print_losses(plan: Plan) -> u8 {
+fn run_loss_distribution(plan: Plan) -> u8 {
   proved require amounts_fit(plan)
-  claim result == if print_losses_csv failed _ { 3 } else { 0 }
+  claim result == if print_loss_distribution failed _ { 3 } else { 0 }
   claim if result == 0 {
     any Distribution.new(_) returned losses {
       is_distribution_of(losses, stated_losses(plan)) and io.printed() == export.losses_csv(losses)
@@ -146,15 +152,22 @@ fn print_losses(plan: Plan) -> u8 {
   }
 
   losses = Distribution(plan.without_insurance())
-  print_losses_csv(losses) catch e { return report_lost_output(e) }
+  print_loss_distribution(losses) catch e { return report_lost_output(e) }
 
   0
 }
 
-fn print_costs(plan: Plan, name: Str) -> u8 {
+fn run_cost_distribution(plan: Plan, name: Str) -> u8 {
   proved require amounts_fit(plan)
   claim result
-    == if plan.find_quote(name) is none { 2 } else if print_costs_csv failed _ { 3 } else { 0 }
+    == if plan.find_quote(name) is none {
+      2
+    } else if print_cost_distribution failed _ {
+      3
+    } else {
+      0
+    }
+
   claim if result == 0 {
     plan.find_quote(name) is some(quote)
       and any Distribution.new(_) returned losses {
@@ -165,12 +178,12 @@ fn print_costs(plan: Plan, name: Str) -> u8 {
 
   quote = plan.find_quote(name) else return report_unknown_quote(plan, name)
   losses = Distribution(plan.insurance(quote))
-  print_costs_csv(losses, quote.premium) catch e { return report_lost_output(e) }
+  print_cost_distribution(losses, quote.premium) catch e { return report_lost_output(e) }
 
   0
 }
 
-fn break_down(plan: Plan, name: Str) -> u8 {
+fn run_breakdown(plan: Plan, name: Str) -> u8 {
   proved require amounts_fit(plan)
   claim never uses Stdout except [print_breakdown]
   claim print_breakdown.calls.size == if plan.find_quote(name) is none { 0 } else { 1 }
@@ -185,7 +198,7 @@ fn break_down(plan: Plan, name: Str) -> u8 {
   0
 }
 
-fn print_help(lines: [LogLine]) -> u8 {
+fn run_help(lines: [LogLine]) -> u8 {
   claim result == if io.with_stdout failed _ { 3 } else { 0 }
 
   io.with_stdout(add => for line in lines { add("{line.unquoted()}\n") }) catch e {
@@ -200,28 +213,37 @@ fn run(command: Command) -> u8 {
   claim fails == (read_plan failed _)
 
   // The command that was asked for gives the exit code, and nothing else prints.
-  claim never uses Stdout except [compare, print_losses, print_costs, break_down]
-  claim compare.calls.size
-      + print_losses.calls.size
-      + print_costs.calls.size
-      + break_down.calls.size
+  claim never uses Stdout except [
+    run_compare,
+    run_loss_distribution,
+    run_cost_distribution,
+    run_breakdown,
+  ]
+  claim run_compare.calls.size
+      + run_loss_distribution.calls.size
+      + run_cost_distribution.calls.size
+      + run_breakdown.calls.size
     == if succeeds { 1 } else { 0 }
   claim if succeeds {
     any read_plan(_) returned plan {
       match command {
-        :compare(_, loyalty) => compare(plan, loyalty) returned result
-        :distribution(_, Selection { quote: none }) => print_losses(plan) returned result
-        :distribution(_, Selection { quote: some(name) }) => print_costs(plan, name) returned result
-        :breakdown(_, subject) => break_down(plan, subject.quote) returned result
+        :compare(_, options) => run_compare(plan, options) returned result
+        :distribution(_, DistributionOptions { quote: none }) =>
+          run_loss_distribution(plan) returned result
+        :distribution(_, DistributionOptions { quote: some(name) }) =>
+          run_cost_distribution(plan, name) returned result
+        :breakdown(_, options) => run_breakdown(plan, options.quote) returned result
       }
     }
   }
 
   match command {
-    :compare(file, loyalty) => compare(read_plan(file), loyalty)
-    :distribution(file, Selection { quote: none }) => print_losses(read_plan(file))
-    :distribution(file, Selection { quote: some(name) }) => print_costs(read_plan(file), name)
-    :breakdown(file, subject) => break_down(read_plan(file), subject.quote)
+    :compare(file, options) => run_compare(read_plan(file), options)
+    :distribution(file, DistributionOptions { quote: none }) =>
+      run_loss_distribution(read_plan(file))
+    :distribution(file, DistributionOptions { quote: some(name) }) =>
+      run_cost_distribution(read_plan(file), name)
+    :breakdown(file, options) => run_breakdown(read_plan(file), options.quote)
   }
 }
 
@@ -240,15 +262,15 @@ fn main() -> u8 {
 
   // A good command line is run once, and that's all that is printed.
   claim run.calls.size == if cli.read returned _ { 1 } else { 0 }
-  claim before print_help(_) { cli.read failed _ }
+  claim before run_help(_) { cli.read failed _ }
   claim before run(command) {
     any cli.read<Options>(_, _, _, _, _) returned options { options.command == command }
   }
 
-  claim never uses Stdout except [run, print_help, cli.read]
+  claim never uses Stdout except [run, run_help, cli.read]
 
   options = cli.read<Options>("losses", prints_help: false) catch e {
-    if e.reason is :help { return print_help(e.help) }
+    if e.reason is :help { return run_help(e.help) }
     return io.report(bad_input, "losses: {e} (see --help)")
   }
 
