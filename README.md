@@ -64,7 +64,7 @@ Kinds are independent of each other. A `cover` lists every kind exactly once, in
 
 ## What can mislead
 The figures are exact for the plan that you give, but they can still lead to a bad choice in these ways.
-- **A ruinous year doesn't count against the risk limit if its chance is at most 1 in N.** With a 1% chance of losing 1,000,000, going uninsured has a 1-in-100 bad year that costs 0, so it may be recommended. Only the "Worst year" column shows the danger.
+- **A ruinous year doesn't count against the risk limit if its chance is at most 1 in N.** With a 1% chance of losing 1,000,000, going uninsured has a 1-in-100 bad year that costs 0, so it may be recommended. Read the "Worst year" column to see that danger.
 - **One event that hits two kinds has to be written as one kind.** Kinds are taken to be independent. If a fire damages both building and stock, and those are listed as two kinds, the two losses will seldom fall in the same year, and the bad year can look too mild.
 - **"Cover runs out" ignores the per-claim limit and kinds that aren't covered, so less cover can look better.** A quote that pays only a little of each claim may never reach its annual limit, and then shows 0%. In examples/kinds.json, taking away Alder's theft cover brings its 0.55% down to <0.01%.
 - **A row that's repeated or left out changes the odds without a warning.** Odds needn't add up to 100, and those of repeated rows are added together. Leaving out the warehouse's largest size changes the recommendation from Birch to Alder.

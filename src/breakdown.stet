@@ -153,7 +153,6 @@ fn average_own_kept(alone: Insurance, losses: Distribution) -> Fraction {
   kind = alone.kinds[0]
   if kind.policy.annual_limit != no_limit {
     proof alone_has_its_own_years(kind)
-    prove alone == kind.alone()
     return average_cost(losses, 0)
   }
 

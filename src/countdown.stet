@@ -305,11 +305,7 @@ pub fn endings_after(
   claim if result is some(endings) { stand_for_starts(endings, starts, kind, horizon) }
 
   var years = Years()
-  for at, start in starts {
-    invariant holds_starts(years, starts[..at])
-
-    add_progress(edit years, start.key, start.value)
-  }
+  for start in starts { add_progress(edit years, start.key, start.value) }
 
   proof every_start_is_listed(years, starts, kind, horizon)
   var layers = starting_layers(years, kind, horizon), rest = kind

@@ -210,8 +210,9 @@ fn pair_group(
 
   spec later = kinds[1..]
   for at, year in group {
-    // The years so far have been paired with every ending.
     invariant are_possible_up_to(next, most_kept, ample_later)
+
+    // The years so far have been paired with every ending.
     invariant has_moved_on(next, old next, group[..at], kinds)
 
     add_endings(edit next, year.key, year.value, endings, ample_later, proof_only(later), most_kept)
@@ -308,7 +309,6 @@ fn with_kind(years: Standings, kinds: [InsuredKind], at: Size, ample_later: i128
   groups = by_base(years, kind)
   var next = Standings()
   for done in 0..groups.size {
-    invariant are_possible_up_to(next, most_kept, ample_later)
     invariant every question: Question {
       over_standings(question, kinds[at + 1..], next.entry_list())
         == over_groups(question, kinds[at..], groups.entry_list()[..done])

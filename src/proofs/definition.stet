@@ -210,9 +210,7 @@ proof fn any_kind_can_go_first(
   claim over_kinds(question, kinds, limit, so_far)
     == over_kinds(question, [kinds[at]] + kinds.without(at), limit, so_far)
 
-  if at == 0 {
-    prove [kinds[0]] + kinds.without(0) == kinds
-  } else {
+  if at > 0 {
     spec rest = kinds[1..].without(at - 1)
     prove every year in possible_years(kinds[0].risk) {
       spec next = so_far.plus(year, kinds[0].policy)
@@ -222,7 +220,6 @@ proof fn any_kind_can_go_first(
       any_kind_can_go_first(question, kinds[1..], at - 1, limit, so_far.plus(year, kinds[0].policy))
     }
 
-    prove ([kinds[0]] + ([kinds[at]] + rest))[1..] == [kinds[at]] + rest
     first_two_can_swap(question, kinds[0], kinds[at], rest, limit, so_far)
   }
 }
@@ -241,7 +238,6 @@ proof fn any_order_will_do(
   if not a.is_empty() {
     if b.find(a[0]) is some(at) {
       any_kind_can_go_first(question, b, at, limit, so_far)
-      prove is_permutation(a[1..], b.without(at))
       prove ([b[at]] + b.without(at))[1..] == b.without(at)
       prove every year in possible_years(a[0].risk) {
         spec next = so_far.plus(year, a[0].policy)
